@@ -1,0 +1,99 @@
+// The two stepping motors and their clock. Nothing outside this module can turn a motor, and
+// `pulse` holds each step back until its joint may take it.
+
+pub const steps_per_turn = 12_800
+const microseconds_per_second = 1_000_000
+
+// In degrees a second.
+pub type SpeedLimit = Int where it >= 1, "must be at least 1"
+
+pub type Step = Int where -1 <= it <= 1
+
+// One moment at which either motor or both take a step. The time is in microseconds from the start.
+pub data Pulse { time: Int, shoulder: Step, elbow: Step }
+
+// Whether one step in this many microseconds is within the limit.
+pub spec fn is_within_limit(microseconds: Int, limit: Int) -> Bool {
+  360 * microseconds_per_second <= microseconds * limit * steps_per_turn
+}
+
+// `gap` is the least time between two steps, and `ready` is the earliest time for the next.
+pub data Motor { limit: SpeedLimit, gap: Size, position: Int = 0, ready: Int }
+
+fn Motor.new(limit: SpeedLimit) -> Motor {
+  gap = (360 * microseconds_per_second / steps_per_turn).ceil_div(limit)
+  Motor { limit, gap, ready: gap }
+}
+
+fn Motor.earliest(self, step: Step, wanted: Int) -> Int {
+  if step == 0 { wanted } else { max(wanted, @ready) }
+}
+
+fn Motor.turn(edit self, step: Step, time: Int) {
+  @position += step
+  if step != 0 { @ready = time + @gap }
+}
+
+pub type Motors {
+  pub readonly shoulder: Motor,
+  pub readonly elbow: Motor,
+  pub readonly now: Int = 0,
+  pub readonly given: ProofOnly<List<Pulse>> = proof_only([]),
+}
+  // Neither joint exceeds its speed limit, between any two of all the pulses ever given.
+  claim every later in 0..@given.size {
+    every earlier in 0..later {
+      is_safe_pair(@given[earlier], @given[later], @shoulder.limit, @elbow.limit)
+    }
+  }
+
+  // These are why the next pulse will be safe too.
+  claim is_within_limit(@shoulder.gap, @shoulder.limit), is_within_limit(@elbow.gap, @elbow.limit)
+  claim every pulse in @given {
+    (pulse.shoulder == 0 or pulse.time + @shoulder.gap <= @shoulder.ready)
+      and (pulse.elbow == 0 or pulse.time + @elbow.gap <= @elbow.ready)
+  }
+
+pub spec fn is_safe_pair(
+  earlier: Pulse,
+  later: Pulse,
+  shoulder_limit: Int,
+  elbow_limit: Int,
+) -> Bool {
+  apart = later.time - earlier.time
+  (earlier.shoulder == 0 or later.shoulder == 0 or is_within_limit(apart, shoulder_limit))
+    and (earlier.elbow == 0 or later.elbow == 0 or is_within_limit(apart, elbow_limit))
+}
+
+pub fn Motors.new(shoulder_limit: SpeedLimit, elbow_limit: SpeedLimit) -> Motors {
+  claim result.shoulder.limit == shoulder_limit and result.elbow.limit == elbow_limit
+
+  Motors { shoulder: Motor(shoulder_limit), elbow: Motor(elbow_limit) }
+}
+
+// Takes the steps together, `wait` microseconds after the last pulse, or later if a joint needs it.
+pub fn Motors.pulse(edit self, shoulder: Step, elbow: Step, wait: Size) -> Pulse {
+  claim @given == old @given + [result]
+  claim result.shoulder == shoulder and result.elbow == elbow
+  claim result.time == @now and @now >= old @now + wait
+  claim @shoulder.position == old @shoulder.position + shoulder
+  claim @elbow.position == old @elbow.position + elbow
+  claim @shoulder.limit == old @shoulder.limit and @elbow.limit == old @elbow.limit
+
+  @now = @elbow.earliest(elbow, @shoulder.earliest(shoulder, @now + wait))
+  @shoulder.turn(shoulder, @now)
+  @elbow.turn(elbow, @now)
+  pulse = Pulse { time: @now, shoulder, elbow }
+  @given = proof_only(@given + [pulse])
+  pulse
+}
+
+test "a step waits for its own joint, and no longer" {
+  // These limits allow a step every 1,125 and 282 microseconds.
+  var motors = Motors(25, 100)
+  expect motors.pulse(1, 1, 0).time == 1125
+  expect motors.pulse(0, -1, 0).time == 1125 + 282
+  expect motors.pulse(1, 0, 10).time == 2250
+  expect motors.pulse(1, 0, 5000).time == 7250
+  expect motors.shoulder.position == 3 and motors.elbow.position == 0
+}
