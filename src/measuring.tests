@@ -1,0 +1,16 @@
+// Plain geometry for tests to judge by.
+import ./geometry { Point, point }
+
+pub type Hundredths = Int where -14_000 <= it <= 14_000
+
+// A generated place on the table. Small numbers are common, so many are near the center.
+pub data Place { x: Hundredths, y: Hundredths }
+
+pub fn Place.point(self) -> Point { point(F64(@x) / 100.0, F64(@y) / 100.0) }
+
+pub fn distance_to_segment(at: Point, from: Point, to: Point) -> F64 {
+  along = to - from
+  if along.length_squared() == 0.0 { return (at - from).length() }
+  share = ((at - from).dot(along) / along.length_squared()).clamp(0.0, 1.0)
+  (at - from.mix(to, share)).length()
+}
