@@ -1,19 +1,30 @@
-// The command: reads the drawings, and says what's in them.
+// The command: reads the drawings, runs the table, and writes what came of it.
 import cli
 import io
 import system
+import ./arm { Arm, Speed }
 import ./drawing { Drawing }
+import ./machine { Machine }
+import ./motors { SpeedLimit }
+import ./step_file
 
 type Files = List<cli.File> where it.size > 0
 
 // Draws line drawings on a simulated sand table.
-data Options { drawings: Files }
+data Options {
+  drawings: Files,
+  steps: cli.File?,                 // save the motor steps here
+  speed: Speed = 50,                // the ball's speed, in mm a second
+  shoulder_limit: SpeedLimit = 90,  // in degrees a second
+  elbow_limit: SpeedLimit = 120,    // in degrees a second
+}
 
 Options is cli.Cli { drawings as "DRAWING" }
 
 table Trouble | exit_code: u8 {
   bad_drawing | 1
   unreadable  | 2
+  same_file   | 2
   unwritable  | 3
 }
 
@@ -34,12 +45,38 @@ fn read_drawings(files: [cli.File]) -> List<Drawing> fails Failure {
   drawings
 }
 
+fn refuse_to_overwrite(output: cli.File, others: [cli.File]) fails Failure {
+  for other in others {
+    is_same = io.is_same_file(output.path(), other.path()) catch e { fail unwritable(e) }
+    if is_same or output.text() == other.text() {
+      fail Failure {
+        trouble: :same_file,
+        message: "{output.text()} would overwrite {other.text()}",
+      }
+    }
+  }
+}
+
+fn unwritable(error: io.Error) -> Failure { Failure { trouble: :unwritable, message: "{error}" } }
+
 fn run(options: Options) fails Failure {
   drawings = read_drawings(options.drawings)
-  strokes = drawings.sum(each_drawing => each_drawing.strokes.size)
-  io.write_stdout("{strokes.with_noun("stroke", "strokes")}\n") catch e {
-    fail Failure { trouble: :unwritable, message: "the report was lost: {e}" }
+  if options.steps is some(file) { refuse_to_overwrite(file, options.drawings) }
+
+  path = drawings.flat_map(layer => layer.strokes.flat_map(stroke => stroke.points))
+  var machine = Machine(Arm(options.speed, options.shoulder_limit, options.elbow_limit))
+  if options.steps is some(file) {
+    io.save_or_print(file.path(), add => {
+      step_file.write(add, record => machine.follow(path, record))
+    }) catch e {
+      fail unwritable(e)
+    }
+  } else {
+    machine.follow(path, _ => {})
   }
+
+  seconds = F64(machine.arm.motors.now) / 1e6
+  io.write_stdout("It takes {seconds.to_fixed(1)} s.\n") catch e { fail unwritable(e) }
 }
 
 fn main() -> u8 {

@@ -1,15 +1,36 @@
 // These tests run the real main on a simulated machine.
-import server/scenarios { CommandResult, run_command }
+import server/scenarios { CommandResult, read_file, run_command }
 
 fn with_tool(scene: fn()) {
   files: List<(Str, [u8])> = [("dash", "line 0,0 20,0\n"), ("bad", "line 0,0\nline 300,0\n")]
   scenarios.run(main, autostart: false, files: files, scene)
 }
 
-test "a drawing is read" with scenarios {
+test "the steps are saved" with scenarios {
   with_tool(() => {
-    expect run_command("dash") == CommandResult { stdout: "1 stroke\n" }
+    expect run_command("dash --steps out").exit_code == 0
+    steps = read_file("out") else panic("it was saved")
+    expect steps.starts_with("microseconds shoulder elbow\n313 -1 0\n626 -1 0\n")
   })
+}
+
+test "an output never replaces a drawing" with scenarios {
+  with_tool(() => {
+    expect run_command("dash --steps ./dash")
+      == CommandResult { exit_code: 2, stderr: "sand: ./dash would overwrite dash\n" }
+    expect read_file("dash") == "line 0,0 20,0\n"
+  })
+}
+
+test "an output that can't be written is an error" with scenarios {
+  with_tool(() => {
+    expect run_command("dash --steps nowhere/out").exit_code == 3
+  })
+}
+
+test "speeds have to be positive" with scenarios {
+  option = each("--speed", "--shoulder-limit", "--elbow-limit")
+  with_tool(() => { expect run_command("dash {option} 0").exit_code == 2 })
 }
 
 test "a bad or missing drawing is refused" with scenarios {

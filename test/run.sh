@@ -3,5 +3,6 @@
 set -e
 
 echo 'line 0,0 20,0' > dash
-"$PROGRAM" dash > report
-grep -q '1 stroke' report
+"$PROGRAM" dash --steps steps > report
+grep -q 'It takes' report
+test -s steps
