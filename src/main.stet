@@ -6,6 +6,7 @@ import ./arm { Arm, Speed }
 import ./drawing { Drawing }
 import ./machine { Machine }
 import ./motors { SpeedLimit }
+import ./picture
 import ./step_file
 
 type Files = List<cli.File> where it.size > 0
@@ -13,6 +14,7 @@ type Files = List<cli.File> where it.size > 0
 // Draws line drawings on a simulated sand table.
 data Options {
   drawings: Files,
+  picture: cli.File?,               // save the finished table here, as a PNG
   steps: cli.File?,                 // save the motor steps here
   speed: Speed = 50,                // the ball's speed, in mm a second
   shoulder_limit: SpeedLimit = 90,  // in degrees a second
@@ -59,9 +61,17 @@ fn refuse_to_overwrite(output: cli.File, others: [cli.File]) fails Failure {
 
 fn unwritable(error: io.Error) -> Failure { Failure { trouble: :unwritable, message: "{error}" } }
 
+fn check_outputs(options: Options) fails Failure {
+  if options.steps is some(steps) { refuse_to_overwrite(steps, options.drawings) }
+  if options.picture is some(file) {
+    refuse_to_overwrite(file, options.drawings)
+    if options.steps is some(steps) { refuse_to_overwrite(file, [steps]) }
+  }
+}
+
 fn run(options: Options) fails Failure {
   drawings = read_drawings(options.drawings)
-  if options.steps is some(file) { refuse_to_overwrite(file, options.drawings) }
+  check_outputs(options)
 
   path = drawings.flat_map(layer => layer.strokes.flat_map(stroke => stroke.points))
   var machine = Machine(Arm(options.speed, options.shoulder_limit, options.elbow_limit))
@@ -73,6 +83,12 @@ fn run(options: Options) fails Failure {
     }
   } else {
     machine.follow(path, _ => {})
+  }
+
+  if options.picture is some(file) {
+    check_outputs(options)  // Two names for one new file can only be told once it exists.
+    png = picture.render(machine.sand.bed, machine.sand.ball)
+    io.save_or_print(file.path(), add => add(png)) catch e { fail unwritable(e) }
   }
 
   seconds = F64(machine.arm.motors.now) / 1e6

@@ -14,10 +14,12 @@ test "the steps are saved" with scenarios {
   })
 }
 
-test "an output never replaces a drawing" with scenarios {
+test "an output never replaces a drawing or the other output" with scenarios {
   with_tool(() => {
     expect run_command("dash --steps ./dash")
       == CommandResult { exit_code: 2, stderr: "sand: ./dash would overwrite dash\n" }
+    expect run_command("dash --picture dash").exit_code == 2
+    expect run_command("dash --steps out --picture ./out").exit_code == 2
     expect read_file("dash") == "line 0,0 20,0\n"
   })
 }
