@@ -1,0 +1,123 @@
+// The planner's map of the table: which ground the ball has rolled over, and which it still will.
+// It has a site at each whole millimeter, in rows from the bottom left.
+import ./geometry { Point, center, distance, drawing_radius, point }
+
+// There's a margin round the drawings, so that no look around a site leaves the map.
+pub const map_side = 420
+pub const site_count = map_side * map_side
+
+// In millimeters, half the width of a groove in flat sand.
+const groove_radius = 3.0
+
+// Routes go this far out, so that they can reach every site beside a stroke on the edge.
+const route_radius = drawing_radius + 1.0
+
+// Ground counts as covered if all of these are. They stop 0.76 mm short of a groove's edge, so
+// that every later stroke has an unbroken line of covered sites along it.
+const under_ball: List<Int> = disc(5)
+
+// If all of these have been rolled over, a line is part of a solid fill and has no groove of its
+// own. They reach twice as far as a groove does, so a mere crossing doesn't count.
+const surroundings: List<Int> = disc(36)
+
+// A ball has left a site behind once it has rolled this many millimeters past it.
+const passing_length = groove_radius + 1.5
+
+// Returns the offsets of the sites in a disc, with the furthest first.
+fn disc(radius_squared: Int) -> List<Int> {
+  radius = radius_squared.isqrt()
+  var offsets = List<(Int, Int)>()
+  for y in -radius..=radius {
+    for x in -radius..=radius {
+      if x * x + y * y <= radius_squared { offsets.push((x, y)) }
+    }
+  }
+
+  offsets.sorted_by(((x, y)) => -x * x - y * y).map(((x, y)) => y * map_side + x)
+}
+
+pub fn site_point(site: Int) -> Point {
+  point(F64(site % map_side - map_side / 2), F64(site / map_side - map_side / 2))
+}
+
+pub fn nearest_site(at: Point) -> Int { line_below(at.y + 0.5) * map_side + line_below(at.x + 0.5) }
+
+fn line_below(mm: F64) -> Int {
+  (mm + F64(map_side / 2)).floor().to_int(0, map_side - 1) else panic("strokes are on the table")
+}
+
+pub fn for_sites_near(at: Point, radius: F64, visit: fn(Int)) {
+  for row in line_below(at.y - radius)..=line_below(at.y + radius) {
+    for column in line_below(at.x - radius)..=line_below(at.x + radius) {
+      offset = point(F64(column - map_side / 2), F64(row - map_side / 2)) - at
+      if offset.length_squared() <= radius * radius { visit(row * map_side + column) }
+    }
+  }
+}
+
+pub fn is_in_reach(site: Int) -> Bool {
+  site_point(site).length_squared() <= route_radius * route_radius
+}
+
+// One moment of a groove's cutting. Times here are readings of the ground's odometer.
+pub data Pass { at: Point, time: F64, drawing_began: F64 }
+
+pub type Ground {
+  // For each site, how many promised passes will roll over it, and how many of the sites under a
+  // ball there have any.
+  promised: List<u32> = List.filled(site_count, u32(0)),
+  covered_under_ball: List<u8> = List.filled(site_count, u8(0)),
+
+  // When each site was last rolled over, or -1.
+  rolled: List<F64> = List.filled(site_count, -1.0),
+
+  odometer: F64 = 0.0,
+  ball: Point = center,
+  drawing_began: F64 = 0.0,
+}
+
+pub fn Ground.new() -> Ground { Ground {} }
+
+pub fn Ground.begin_drawing(edit self) { @drawing_began = @odometer }
+
+// Records that a stroke will take the ball over this point.
+pub fn Ground.promise(edit self, at: Point) {
+  for_sites_near(at, groove_radius, site => {
+    @promised[site] += 1
+    if @promised[site] == 1 {
+      for offset in under_ball { @covered_under_ball[site + offset] += 1 }
+    }
+  })
+}
+
+// Takes back one call of `promise` for this point.
+pub fn Ground.release(edit self, at: Point) {
+  for_sites_near(at, groove_radius, site => {
+    @promised[site] -= 1
+    if @promised[site] == 0 {
+      for offset in under_ball { @covered_under_ball[site + offset] -= 1 }
+    }
+  })
+}
+
+// Whether later strokes will roll over the mark that the ball would leave at this site.
+pub fn Ground.is_covered_later(self, site: Int) -> Bool {
+  Int(@covered_under_ball[site]) == under_ball.size
+}
+
+pub fn Ground.roll(edit self, at: Point) -> Pass {
+  @odometer += distance(@ball, at)
+  @ball = at
+  time = @odometer
+  for_sites_near(at, groove_radius, site => @rolled[site] = time)
+  Pass { at, time, drawing_began: @drawing_began }
+}
+
+// Whether a groove has been lost in a solid fill, of its own drawing or a later one. The ball would
+// leave a new mark if it went that way again.
+pub fn Ground.is_buried(self, pass: Pass) -> Bool {
+  site = nearest_site(pass.at)
+  @rolled[site] > pass.time + passing_length and surroundings.all(offset => {
+    @rolled[site + offset] >= pass.drawing_began or not is_in_reach(site + offset)
+  })
+}
