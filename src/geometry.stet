@@ -33,6 +33,13 @@ pub fn walk<E>(from: Point, to: Point, longest: F64, visit: fn(Point) fails E) {
   if pieces > 0 { visit(to) }
 }
 
+// Returns the same path with points added, so that none is further than `longest` from the next.
+pub fn subdivided(path: [Point], longest: F64) -> List<Point> {
+  var points = copy path.first_items(1)
+  for i in 1..path.size { walk(path[i - 1], path[i], longest, at => points.push(at)) }
+  points
+}
+
 test "a walk ends exactly at its goal, and goes nowhere if it starts there" {
   var visited = List<Point>()
   walk(center, point(3.0, 0.0), 2.0, at => visited.push(at))

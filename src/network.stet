@@ -1,0 +1,132 @@
+// The ways that the ball can go between strokes, as a graph.
+//
+// Its vertices are the sites of the ground, and after those the knots, which are points along
+// lines. A knot is joined to the next one on its line, and to the sites beside it. So lines that
+// touch or cross meet at a site.
+import ./geometry { Point, distance }
+import ./ground { Ground, Pass, for_sites_near, is_in_reach, map_side, site_count, site_point }
+
+// In millimeters. Where two lines cross, some site is within 0.87 of a knot of each.
+pub const knot_spacing = 1.0
+const join_radius = 0.9
+
+// What a part of a route runs on. Only a cut shows in the finished design.
+pub type Footing = groove | covered | cut
+
+type State = undrawn | drawn(Pass) | buried
+
+// A search ends at an entrance, which is a knot where an undrawn stroke may be started.
+data Knot { at: Point, continues: Bool, is_entrance: Bool = false, state: State = :undrawn }
+
+pub type Network {
+  pub ground: Ground = Ground(),
+  knots: List<Knot> = [],
+  knots_beside: List<List<u32>> = List.filled(site_count, List<u32>()),
+}
+
+pub fn Network.new() -> Network { Network {} }
+
+pub fn Network.vertex_count(self) -> Size { site_count + @knots.size }
+
+pub fn is_site(vertex: Int) -> Bool { vertex < site_count }
+
+pub fn Network.point(self, vertex: Int) -> Point {
+  if is_site(vertex) { site_point(vertex) } else { @knots[vertex - site_count].at }
+}
+
+// Adds an undrawn line whose points have been promised to the ground, and are at most
+// `knot_spacing` apart. Returns the vertex of the first, which the others follow.
+pub fn Network.add_line(edit self, points: [Point]) -> Int {
+  first = @vertex_count()
+  for i, at in points {
+    @knots.push(Knot { at, continues: i + 1 < points.size })
+    for_sites_near(at, join_radius, site => @knots_beside[site].push(u32(first + i)))
+  }
+
+  first
+}
+
+pub fn Network.set_entrance(edit self, vertex: Int, is_entrance: Bool) {
+  @knots[vertex - site_count].is_entrance = is_entrance
+}
+
+pub fn Network.is_entrance(self, vertex: Int) -> Bool {
+  not is_site(vertex) and @knots[vertex - site_count].is_entrance
+}
+
+// Rolls the ball over a knot, which makes it part of a groove.
+pub fn Network.draw(edit self, vertex: Int) {
+  edit knot = @knots[vertex - site_count]
+  if knot.state is :undrawn { @ground.release(knot.at) }
+  knot.state = :drawn(@ground.roll(knot.at))
+  knot.is_entrance = false
+}
+
+// Returns the footing of the edge between two vertices.
+pub fn Network.footing(self, from: Int, to: Int) -> Footing {
+  knot = max(from, to)
+  if not is_site(knot) {
+    return if @knots[knot - site_count].state is :undrawn { :covered } else { :groove }
+  }
+
+  if @ground.is_covered_later(from) and @ground.is_covered_later(to) { :covered } else { :cut }
+}
+
+// Costs are lengths in hundredths of a millimeter, times these. No detour on the table costs as
+// much as the shortest cut. Lines are preferred to covered ground, since a mark there shows until
+// it's covered.
+const line_weight = 1
+const join_weight = 2
+const covered_weight = 10
+const cut_weight = 1 << 32
+
+const site_steps: List<(Int, Int)> = [
+  (1, 100),
+  (-1, 100),
+  (map_side, 100),
+  (-map_side, 100),
+  (map_side + 1, 141),
+  (map_side - 1, 141),
+  (1 - map_side, 141),
+  (-1 - map_side, 141),
+]
+
+// Visits each neighbor of a vertex, with the cost of going there.
+pub fn Network.for_edges(edit self, vertex: Int, visit: fn(Int, Int)) {
+  at = @point(vertex)
+  if is_site(vertex) {
+    for (step, length) in site_steps {
+      if not is_in_reach(vertex + step) { continue }
+      weight = if @footing(vertex, vertex + step) is :cut { cut_weight } else { covered_weight }
+      visit(vertex + step, length * weight)
+    }
+
+    @knots_beside[vertex].retain(knot => is_open(edit @knots[knot - site_count], @ground))
+    for knot in @knots_beside[vertex] { visit(knot, hundredths(at, @point(knot)) * join_weight) }
+    return
+  }
+
+  for_sites_near(
+    at,
+    join_radius,
+    site => visit(site, hundredths(at, site_point(site)) * join_weight),
+  )
+  index = vertex - site_count
+  if @knots[index].continues and is_open(edit @knots[index + 1], @ground) {
+    visit(vertex + 1, hundredths(at, @knots[index + 1].at) * line_weight)
+  }
+
+  if index > 0 and @knots[index - 1].continues and is_open(edit @knots[index - 1], @ground) {
+    visit(vertex - 1, hundredths(at, @knots[index - 1].at) * line_weight)
+  }
+}
+
+// A buried groove never opens again, so that's remembered.
+fn is_open(edit knot: Knot, ground: Ground) -> Bool {
+  if knot.state is :drawn(pass) and ground.is_buried(pass) { knot.state = :buried }
+  knot.state is not :buried
+}
+
+fn hundredths(a: Point, b: Point) -> Int {
+  (distance(a, b) * 100.0).ceil().to_int() else panic("neighbors are close together")
+}
