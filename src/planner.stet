@@ -1,0 +1,138 @@
+// Orders the strokes and connects them. The ball always goes next to the stroke that it can reach
+// with the least cutting, and among those to the nearest.
+import ./drawing { Drawing, Stroke }
+import ./geometry { Point, center, subdivided }
+import ./ground { nearest_site }
+import ./network { Footing, Network, is_site, knot_spacing }
+import ./search { Search }
+
+// A straight part of a route.
+pub data Move { from: Point, to: Point, footing: Footing }
+
+// The route to a stroke, and then the stroke's points in the order that the ball takes them.
+pub data Visit { route: List<Move>, stroke: Stroke }
+
+pub fn Visit.path(self) -> List<Point> { @route.map(move => move.to) + @stroke.points }
+
+// `ball` is a vertex of the network.
+type Planner { network: Network, search: Search, ball: Int }
+
+// A stroke, as the vertices of its first and last knots.
+data Span { first: Int, last: Int, is_loop: Bool }
+
+pub fn plan(drawings: [Drawing]) -> List<Visit> {
+  var planner = Planner { network: Network(), search: Search(), ball: nearest_site(center) }
+  for drawing in drawings {
+    for stroke in drawing.strokes {
+      for at in knots_of(stroke) { planner.network.ground.promise(at) }
+    }
+  }
+
+  var visits = List<Visit>()
+  for drawing in drawings { planner.draw(drawing, edit visits) }
+  visits
+}
+
+fn knots_of(stroke: Stroke) -> List<Point> { subdivided(stroke.points, knot_spacing) }
+
+fn Planner.draw(edit self, drawing: Drawing, edit visits: List<Visit>) {
+  @network.ground.begin_drawing()
+  var spans = List<Span>()
+  for stroke in drawing.strokes { spans.push(@add_stroke(stroke)) }
+
+  for _ in spans {
+    way = @search.way_from(@ball, edit @network)
+    route = route_along(way, @network)
+    for move in route {
+      if move.footing is :cut { @add_cut(move) }
+    }
+
+    entrance = way[way.size - 1]
+    index = spans.partition_point(span => span.last < entrance)
+    points = @trace(spans[index], entrance)
+    visits.push(Visit { route, stroke: Stroke { points, source: drawing.strokes[index].source } })
+  }
+}
+
+// A loop may be started anywhere, and any other stroke at either end.
+fn Planner.add_stroke(edit self, stroke: Stroke) -> Span {
+  knots = knots_of(stroke)
+  first = @network.add_line(knots)
+  span = Span { first, last: first + knots.size - 1, is_loop: knots.first() == knots.last() }
+  for vertex in span.first..=span.last {
+    @network.set_entrance(vertex, span.is_loop or vertex == span.first or vertex == span.last)
+  }
+
+  span
+}
+
+// Once a cut has been made, later routes can use its groove and do no more harm.
+fn Planner.add_cut(edit self, cut: Move) {
+  knots = subdivided([cut.from, cut.to], knot_spacing)
+  for at in knots { @network.ground.promise(at) }
+  first = @network.add_line(knots)
+  for vertex in first..first + knots.size { @network.draw(vertex) }
+}
+
+// Draws a stroke from one of its entrances, and returns its points in that order.
+fn Planner.trace(edit self, span: Span, entrance: Int) -> List<Point> {
+  var points = List<Point>()
+  for vertex in span.vertices_from(entrance) {
+    @network.draw(vertex)
+    points.push(@network.point(vertex))
+    @ball = vertex
+  }
+
+  points
+}
+
+fn Span.vertices_from(self, entrance: Int) -> List<Int> {
+  forward = List.filled_by(@last - @first + 1, i => @first + i)
+  if entrance == @first { return forward }
+  if not @is_loop { return forward.reversed() }
+  forward[entrance - @first..] + forward[..=entrance - @first]
+}
+
+// Turns a way through the network into moves. The sites of a cut make a staircase, which is
+// replaced by one straight move.
+fn route_along(way: [Int], network: Network) -> List<Move> {
+  var route = List<Move>(), from = network.point(way[0])
+  for i, footing in footings_along(way, network) {
+    // Where lines meet, the ball hops straight from knot to knot, and not by way of the site.
+    if not is_site(way[i]) and is_site(way[i + 1]) and not is_site(way[i + 2]) { continue }
+
+    to = network.point(way[i + 1])
+    if footing is :cut and route.last()?.footing == :cut {
+      route[route.size - 1].to = to
+    } else if to != from {
+      route.push(Move { from, to, footing })
+    }
+
+    from = to
+  }
+
+  route
+}
+
+// A cut that stops within this many edges of a line is carried on to it, so that their grooves
+// join.
+const cut_overrun = 3
+
+fn footings_along(way: [Int], network: Network) -> List<Footing> {
+  edges = List.filled_by(way.size - 1, i => network.footing(way[i], way[i + 1]))
+  var footings = copy edges
+  for i, edge in edges {
+    if edge is not :cut { continue }
+    if way[i + 2..].first_items(cut_overrun).find_where(vertex => not is_site(vertex))
+        is some(ahead) {
+      footings[i + 1..=i + 1 + ahead].fill(:cut)
+    }
+
+    start = max(i - cut_overrun, 0)
+    if way[start..i].find_last_where(vertex => not is_site(vertex)) is some(behind) {
+      footings[start + behind..i].fill(:cut)
+    }
+  }
+
+  footings
+}

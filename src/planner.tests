@@ -1,0 +1,59 @@
+import ./drawing { parse }
+import ./geometry { distance, path_length, point }
+
+fn plan_of(texts: [Str]) -> List<Visit> {
+  plan(List.filled_by(texts.size, i => parse("{i + 1}", texts[i])))
+}
+
+fn order(visits: [Visit]) -> Text { visits.map(visit => visit.stroke.source).join(" ") }
+
+fn cuts_in(visits: [Visit]) -> List<Move> {
+  visits.flat_map(visit => visit.route.filter(move => move.footing is :cut))
+}
+
+test "nothing to draw makes an empty plan" { expect plan_of(["", "# nothing"]).is_empty() }
+
+test "strokes are reordered and reversed to follow on from each other" {
+  visits = plan_of(["line 20,20 40,20\nline 20,20 20,0\nline 0,0 20,0"])
+  expect order(visits) == "1:3 1:2 1:1"
+  expect visits.all(visit => visit.route.is_empty())
+}
+
+test "drawings keep their order" {
+  expect order(plan_of(["line 30,0 60,0", "line 0,0 30,0"])) == "1:1 2:1"
+}
+
+test "a loop is entered at its nearest point, and drawn all the way round" {
+  visits = plan_of(["line 50,50 10,50 10,-50 50,-50 50,50"])
+  expect cuts_in(visits) == [Move { from: center, to: point(10.0, 0.0), footing: :cut }]
+  points = visits[0].stroke.points
+  expect points.first() == points.last() and path_length(points).round() == 280.0
+}
+
+test "the ball goes back along its grooves" {
+  visits = plan_of(["line 0,0 50,7\nline 0,0 -50,31\nline 0,0 3,-50\nline -25,-20 -25,40"])
+  expect visits.size == 4 and cuts_in(visits).is_empty()
+}
+
+test "it uses the grooves of an earlier drawing, and the lines of a later one" {
+  (bridge, islands) = ("line -60,-21 60,21", "circle -70,-21 10\ncircle 70,21 10")
+  expect cuts_in(plan_of([bridge, islands])).is_empty()
+  expect cuts_in(plan_of([islands, bridge])).is_empty()
+}
+
+test "islands are joined by the shortest cuts, and each cut is made once" {
+  cuts = cuts_in(plan_of(["circle 0,0 20\ncircle 60,0 10\ncircle -65,0 10\ncircle 90,0 10"]))
+  expect cuts.size == 4
+
+  // The map's sites are a millimeter apart, so each end may be half of that from the best place.
+  for i, gap in [20.0, 30.0, 10.0, 35.0] {
+    expect gap - 0.1 < distance(cuts[i].from, cuts[i].to) < gap + 1.0
+  }
+}
+
+test "a groove that a fill has buried can't be used" {
+  fill = "line " + List.filled_by(11, i => "{20 + 4 * i},-20 {22 + 4 * i},20").join(" ")
+  line = "line 0,0 100,0"
+  expect cuts_in(plan_of([line, "line 100,0 100,9", "line 0,0 0,9"])).is_empty()
+  expect not cuts_in(plan_of([line, fill, "line 100,0 100,9", "line 0,0 0,9"])).is_empty()
+}
