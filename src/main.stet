@@ -7,6 +7,8 @@ import ./drawing { Drawing }
 import ./machine { Machine }
 import ./motors { SpeedLimit }
 import ./picture
+import ./planner
+import ./report
 import ./step_file
 
 type Files = List<cli.File> where it.size > 0
@@ -73,7 +75,8 @@ fn run(options: Options) fails Failure {
   drawings = read_drawings(options.drawings)
   check_outputs(options)
 
-  path = drawings.flat_map(layer => layer.strokes.flat_map(stroke => stroke.points))
+  visits = planner.plan(drawings)
+  path = visits.flat_map(visit => visit.path())
   var machine = Machine(Arm(options.speed, options.shoulder_limit, options.elbow_limit))
   if options.steps is some(file) {
     io.save_or_print(file.path(), add => {
@@ -91,8 +94,7 @@ fn run(options: Options) fails Failure {
     io.save_or_print(file.path(), add => add(png)) catch e { fail unwritable(e) }
   }
 
-  seconds = F64(machine.arm.motors.now) / 1e6
-  io.write_stdout("It takes {seconds.to_fixed(1)} s.\n") catch e { fail unwritable(e) }
+  io.write_stdout(report.text(visits, machine.arm.motors.now)) catch e { fail unwritable(e) }
 }
 
 fn main() -> u8 {

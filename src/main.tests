@@ -1,9 +1,27 @@
 // These tests run the real main on a simulated machine.
-import server/scenarios { CommandResult, read_file, run_command }
+import server/scenarios { CommandResult, read_file, run_command, write_file }
 
 fn with_tool(scene: fn()) {
   files: List<(Str, [u8])> = [("dash", "line 0,0 20,0\n"), ("bad", "line 0,0\nline 300,0\n")]
   scenarios.run(main, autostart: false, files: files, scene)
+}
+
+test "the report lists each cut, and the stroke that it leads to" with scenarios {
+  with_tool(() => {
+    write_file("islands", "line 60,0 70,0\nline 10,30 10,40\n")
+    expect run_command("dash islands") == CommandResult {
+      stdout: """
+        Strokes: 3, 40 mm
+        Routes along grooves: 60 mm
+        Routes that are covered later: 0 mm
+        Time: 0:00:06
+        Cuts across the design: 2, 70 mm
+          30.0 mm from 10,0 to 10,30, on the way to islands:2
+          40.0 mm from 20,0 to 60,0, on the way to islands:1
+
+        """,
+    }
+  })
 }
 
 test "the steps are saved" with scenarios {

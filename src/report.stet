@@ -1,0 +1,73 @@
+// What the maker is told about a run.
+import ./geometry { Point, distance, path_length }
+import ./network { Footing }
+import ./planner { Move, Visit }
+
+// `destination` is the source of the stroke that the ball was on its way to.
+pub data Cut { move: Move, destination: Text }
+
+pub fn cuts(visits: [Visit]) -> List<Cut> {
+  // Every move that's marked as a cut is listed, and nothing else is.
+  claim every visit in visits {
+    every move in visit.route {
+      if move.footing is :cut {
+        any cut in result { identical(cut.move, move) }
+      }
+    }
+  }
+
+  claim every cut in result { cut.move.footing is :cut }
+
+  var found = List<Cut>()
+  for visit in visits {
+    for move in visit.route {
+      if move.footing is :cut { found.push(Cut { move, destination: visit.stroke.source }) }
+    }
+  }
+
+  found
+}
+
+pub fn text(visits: [Visit], microseconds: Int) -> Text {
+  var drawn = 0.0
+  for visit in visits { drawn += path_length(visit.stroke.points) }
+
+  all_cuts = cuts(visits)
+  var report = """
+    Strokes: {visits.size}, {drawn.to_fixed(0)} mm
+    Routes along grooves: {route_length(visits, :groove).to_fixed(0)} mm
+    Routes that are covered later: {route_length(visits, :covered).to_fixed(0)} mm
+    Time: {clock_text(microseconds)}
+    Cuts across the design: {all_cuts.size}, {route_length(visits, :cut).to_fixed(0)} mm
+
+    """
+  for cut in all_cuts {
+    Move { from, to, .. } = cut.move
+    report.add("  {distance(from, to).to_fixed(1)} mm from {point_text(from)} to {point_text(to)}")
+    report.add(", on the way to {cut.destination}\n")
+  }
+
+  report
+}
+
+fn route_length(visits: [Visit], footing: Footing) -> F64 {
+  var length = 0.0
+  for visit in visits {
+    for move in visit.route {
+      if move.footing == footing { length += distance(move.from, move.to) }
+    }
+  }
+
+  length
+}
+
+// Adding zero turns -0 into 0.
+fn point_text(at: Point) -> Text { "{at.x.round_to(1) + 0.0},{at.y.round_to(1) + 0.0}" }
+
+fn clock_text(microseconds: Int) -> Text {
+  seconds = microseconds.ceil_div(1_000_000)
+  "{seconds / 3600}:{(seconds / 60 % 60).zero_pad(2)}:{(seconds % 60).zero_pad(2)}"
+}
+
+expect clock_text(0) == "0:00:00" and clock_text(3_724_000_001) == "1:02:05"
+expect point_text(Point { x: -0.01, y: 12.34 }) == "0,12.3"
