@@ -9,3 +9,4 @@ y running up, and are separated by spaces or commas. Strokes stay within 200 mm 
     line 0,0 40,0 40,30           # through any number of points
     circle 0,0 50                 # a center and a radius
     curve 0,0 10,30 30,30 40,0    # cubic Béziers: a first point, then three more for each bend
+    wipe                          # erases the table; the strokes after it are a new drawing

@@ -10,14 +10,15 @@ pub type Points = List<Point> where it.size > 0
 pub data Stroke { points: Points, source: Text }
 
 // The strokes of one drawing may be drawn in any order, and in either direction.
-pub data Drawing { strokes: List<Stroke> }
+pub type Drawing = strokes(List<Stroke>) | wipe(source: Text)
 
 pub table Problem | message: Str {
-  unknown_shape   | "expected line, circle or curve"
+  unknown_shape   | "expected line, circle, curve or wipe"
   not_a_number    | "expected a number"
   bad_line        | "a line takes an x and a y for each of its points"
   bad_circle      | "a circle takes an x, a y and a radius above 0"
   bad_curve       | "a curve takes a first point, and then three points for each bend"
+  bad_wipe        | "a wipe takes no numbers"
   off_the_table   | "this goes more than 200 mm from the center"
 }
 
@@ -29,20 +30,28 @@ const chord_length = 1.0
 // Keeps rounding from refusing a stroke that runs along the very edge.
 const edge_allowance = 0.01
 
-pub fn parse(file_name: Str, text: Str) -> Drawing fails Mistake {
-  var strokes = List<Stroke>()
+// A wipe ends one drawing, and the strokes after it are the next.
+pub fn parse(file_name: Str, text: Str) -> List<Drawing> fails Mistake {
+  var drawings = List<Drawing>(), strokes = List<Stroke>()
   for index, line in text.lines() {
     (statement, _) = line.cut('#')
     [shape, ..] = statement.words().list() else continue
     source = "{file_name}:{index + 1}"
-    points = parse_shape(shape, statement.trim()[shape.size..]) catch problem {
-      fail Mistake { source, problem }
+    arguments = statement.trim()[shape.size..]
+    if shape == "wipe" {
+      if not arguments.is_empty() { fail Mistake { source, problem: :bad_wipe } }
+      if not strokes.is_empty() { drawings.push(:strokes(replace(edit strokes, []))) }
+      drawings.push(:wipe(source))
+      continue
     }
+
+    points = parse_shape(shape, arguments) catch problem { fail Mistake { source, problem } }
 
     strokes.push(Stroke { points, source })
   }
 
-  Drawing { strokes }
+  if not strokes.is_empty() { drawings.push(:strokes(strokes)) }
+  drawings
 }
 
 fn parse_shape(shape: Str, arguments: Str) -> Points fails Problem {

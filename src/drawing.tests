@@ -1,11 +1,21 @@
-fn only_stroke(text: Str) -> List<Point> { parse("a", text).strokes[0].points }
+fn strokes_of(text: Str) -> List<Stroke> {
+  [:strokes(strokes)] = parse("a", text) else panic("it's one drawing")
+  strokes
+}
+
+fn only_stroke(text: Str) -> List<Point> { strokes_of(text)[0].points }
 
 test "each line is a stroke, apart from comments and blank lines" {
-  drawing = parse("a", "# title\n\n line 0,0 10,-2.5  # note\r\nline\t1 2\n")
-  expect drawing.strokes == [
+  strokes = strokes_of("# title\n\n line 0,0 10,-2.5  # note\r\nline\t1 2\n")
+  expect strokes == [
     Stroke { points: [center, point(10.0, -2.5)], source: "a:3" },
     Stroke { points: [point(1.0, 2.0)], source: "a:4" },
   ]
+}
+
+test "a wipe splits a file into drawings" {
+  expect parse("a", "wipe\nline 0,0\nline 1,1\nwipe # again\nline 2,2")
+    is [:wipe("a:1"), :strokes([_, _]), :wipe("a:4"), :strokes([_])]
 }
 
 test "a circle is a loop at its radius" {
@@ -24,7 +34,7 @@ test "a curve follows its control points" {
 }
 
 test "strokes may touch the edge, and control points may be beyond it" {
-  expect parse("a", "circle 0 0 200\ncurve -90,0 -90,250 90,250 90,0").strokes.size == 2
+  expect strokes_of("circle 0 0 200\ncurve -90,0 -90,250 90,250 90,0").size == 2
 }
 
 test "a mistake names its line" {
@@ -38,6 +48,7 @@ test "a mistake names its line" {
     ("circle 1 2", :bad_circle),
     ("circle 1 2 0", :bad_circle),
     ("curve 0,0 1,1 2,2", :bad_curve),
+    ("wipe 1", :bad_wipe),
     ("line 150 150", :off_the_table),
     ("circle 1 0 200", :off_the_table),
     ("circle 0 0 1e300", :off_the_table),
@@ -52,6 +63,6 @@ test "a mistake names its line" {
 
 test "whatever the numbers, a stroke is refused or is on the table" (numbers: List<F64>) {
   text = "{each("line", "circle", "curve")} {numbers.map(number => "{number}").join(" ")}"
-  drawing = parse("a", text) catch _ { return }
-  expect drawing.strokes[0].points.all(at => at.length() <= 200.01)
+  points = only_stroke(text) catch _ { return }
+  expect points.all(at => at.length() <= 200.01)
 }

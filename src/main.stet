@@ -41,7 +41,7 @@ fn read_drawings(files: [cli.File]) -> List<Drawing> fails Failure {
       fail Failure { trouble: :unreadable, message: "{e}" }
     }
 
-    drawings.push(drawing.parse(file.text(), text) catch mistake {
+    drawings.append(drawing.parse(file.text(), text) catch mistake {
       fail Failure { trouble: :bad_drawing, message: "{mistake.source}: {mistake.problem.message}" }
     })
   }

@@ -5,6 +5,7 @@ import ./geometry { Point, center, subdivided }
 import ./ground { nearest_site }
 import ./network { Footing, Network, is_site, knot_spacing }
 import ./search { Search }
+import ./wipe
 
 // A straight part of a route.
 pub data Move { from: Point, to: Point, footing: Footing }
@@ -22,23 +23,39 @@ data Span { first: Int, last: Int, is_loop: Bool }
 
 pub fn plan(drawings: [Drawing]) -> List<Visit> {
   var planner = Planner { network: Network(), search: Search(), ball: nearest_site(center) }
-  for drawing in drawings {
-    for stroke in drawing.strokes {
-      for at in knots_of(stroke) { planner.network.ground.promise(at) }
+  layers = List.filled_by(drawings.size, i => layer_of(drawings[i], drawings.get(i + 1)))
+  for layer in layers {
+    for stroke in layer.strokes {
+      for at in stroke.points { planner.network.ground.promise(at) }
     }
   }
 
   var visits = List<Visit>()
-  for drawing in drawings { planner.draw(drawing, edit visits) }
+  for layer in layers { planner.draw(layer, edit visits) }
   visits
 }
 
-fn knots_of(stroke: Stroke) -> List<Point> { subdivided(stroke.points, knot_spacing) }
+// A drawing whose points are close enough together to be knots.
+data Layer { strokes: List<Stroke>, is_one_way: Bool }
 
-fn Planner.draw(edit self, drawing: Drawing, edit visits: List<Visit>) {
+fn layer_of(drawing: Drawing, next: read Drawing?) -> Layer {
+  match drawing {
+    :strokes(strokes) => Layer {
+      strokes: strokes.map(stroke => knotted(stroke.points, stroke.source)),
+      is_one_way: false,
+    }
+    :wipe(source) => Layer { strokes: [knotted(wipe.path_before(next), source)], is_one_way: true }
+  }
+}
+
+fn knotted(path: [Point], source: Str) -> Stroke {
+  Stroke { points: subdivided(path, knot_spacing), source }
+}
+
+fn Planner.draw(edit self, layer: Layer, edit visits: List<Visit>) {
   @network.ground.begin_drawing()
   var spans = List<Span>()
-  for stroke in drawing.strokes { spans.push(@add_stroke(stroke)) }
+  for stroke in layer.strokes { spans.push(@add_stroke(stroke.points, layer.is_one_way)) }
 
   for _ in spans {
     way = @search.way_from(@ball, edit @network)
@@ -50,17 +67,17 @@ fn Planner.draw(edit self, drawing: Drawing, edit visits: List<Visit>) {
     entrance = way[way.size - 1]
     index = spans.partition_point(span => span.last < entrance)
     points = @trace(spans[index], entrance)
-    visits.push(Visit { route, stroke: Stroke { points, source: drawing.strokes[index].source } })
+    visits.push(Visit { route, stroke: Stroke { points, source: layer.strokes[index].source } })
   }
 }
 
-// A loop may be started anywhere, and any other stroke at either end.
-fn Planner.add_stroke(edit self, stroke: Stroke) -> Span {
-  knots = knots_of(stroke)
+// A loop may be started anywhere, and any other stroke at either end, unless it's one-way.
+fn Planner.add_stroke(edit self, knots: [Point], is_one_way: Bool) -> Span {
   first = @network.add_line(knots)
   span = Span { first, last: first + knots.size - 1, is_loop: knots.first() == knots.last() }
   for vertex in span.first..=span.last {
-    @network.set_entrance(vertex, span.is_loop or vertex == span.first or vertex == span.last)
+    is_other_way_in = span.is_loop or vertex == span.last
+    @network.set_entrance(vertex, vertex == span.first or (is_other_way_in and not is_one_way))
   }
 
   span

@@ -2,7 +2,7 @@ import ./drawing { parse }
 import ./geometry { distance, path_length, point }
 
 fn plan_of(texts: [Str]) -> List<Visit> {
-  plan(List.filled_by(texts.size, i => parse("{i + 1}", texts[i])))
+  plan(List.filled_by(texts.size, i => parse("{i + 1}", texts[i])).join([]))
 }
 
 fn order(visits: [Visit]) -> Text { visits.map(visit => visit.stroke.source).join(" ") }
@@ -56,4 +56,15 @@ test "a groove that a fill has buried can't be used" {
   line = "line 0,0 100,0"
   expect cuts_in(plan_of([line, "line 100,0 100,9", "line 0,0 0,9"])).is_empty()
   expect not cuts_in(plan_of([line, fill, "line 100,0 100,9", "line 0,0 0,9"])).is_empty()
+}
+
+test "nothing before a wipe is a cut" {
+  visits = plan_of(["circle 90,0 10\nline -200,0\nline 0,200\nwipe"])
+  expect visits.size == 4 and cuts_in(visits).is_empty()
+}
+
+test "a wipe ends near the next drawing, and leaves no groove to follow but its last" {
+  (radius, from) = each((20.0, 0.0), (180.0, 200.0))
+  [cut] = cuts_in(plan_of(["circle 0,0 {radius}\nwipe\ncircle 0,0 {radius}"])) else panic("one cut")
+  expect (cut.from.length() - from).abs() < 3.0 and (cut.to.length() - radius).abs() < 0.1
 }
