@@ -3,7 +3,7 @@
 import ./geometry { Point, center, distance, drawing_radius, point }
 
 // There's a margin round the drawings, so that no look around a site leaves the map.
-pub const map_side = 420
+pub const map_side = 428
 pub const site_count = map_side * map_side
 
 // In millimeters, half the width of a groove in flat sand.
@@ -16,9 +16,11 @@ const route_radius = drawing_radius + 1.0
 // that every later stroke has an unbroken line of covered sites along it.
 const under_ball: List<Int> = disc(5)
 
-// If all of these have been rolled over, a line is part of a solid fill and has no groove of its
-// own. They reach twice as far as a groove does, so a mere crossing doesn't count.
-const surroundings: List<Int> = disc(36)
+// A line is part of a solid fill if all of a patch beside it has been rolled over. The patch is
+// wider than a groove, so a mere crossing doesn't count. Its middle is this many millimeters from
+// the line.
+const patch: List<Int> = disc(17)
+const patch_distance = 5.0
 
 // A ball has left a site behind once it has rolled this many millimeters past it.
 const passing_length = groove_radius + 1.5
@@ -59,8 +61,9 @@ pub fn is_in_reach(site: Int) -> Bool {
   site_point(site).length_squared() <= route_radius * route_radius
 }
 
-// One moment of a groove's cutting. Times here are readings of the ground's odometer.
-pub data Pass { at: Point, time: F64, drawing_began: F64 }
+// One moment of a groove's cutting: the site under the ball, and the middles of the patches on its
+// left and right. Times here are readings of the ground's odometer.
+pub data Pass { site: u32, sides: [u32; 2], time: F64, drawing_began: F64 }
 
 pub type Ground {
   // For each site, how many promised passes will roll over it, and how many of the sites under a
@@ -105,19 +108,21 @@ pub fn Ground.is_covered_later(self, site: Int) -> Bool {
   Int(@covered_under_ball[site]) == under_ball.size
 }
 
-pub fn Ground.roll(edit self, at: Point) -> Pass {
+// `heading` points along the line, either way.
+pub fn Ground.roll(edit self, at: Point, heading: Point) -> Pass {
   @odometer += distance(@ball, at)
   @ball = at
   time = @odometer
   for_sites_near(at, groove_radius, site => @rolled[site] = time)
-  Pass { at, time, drawing_began: @drawing_began }
+  across = point(heading.y, -heading.x).normalize_or_zero().scale(patch_distance)
+  sides = [u32(nearest_site(at + across)), u32(nearest_site(at - across))]
+  Pass { site: u32(nearest_site(at)), sides, time, drawing_began: @drawing_began }
 }
 
-// Whether a groove has been lost in a solid fill, of its own drawing or a later one. The ball would
-// leave a new mark if it went that way again.
+// Whether a groove has been rolled over and lost in a solid fill, of its own drawing or a later
+// one. The ball would leave a new mark if it went that way again.
 pub fn Ground.is_buried(self, pass: Pass) -> Bool {
-  site = nearest_site(pass.at)
-  @rolled[site] > pass.time + passing_length and surroundings.all(offset => {
-    @rolled[site + offset] >= pass.drawing_began or not is_in_reach(site + offset)
+  @rolled[pass.site] > pass.time + passing_length and pass.sides.any(side => {
+    patch.all(offset => @rolled[Int(side) + offset] >= pass.drawing_began)
   })
 }

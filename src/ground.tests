@@ -1,10 +1,11 @@
+import ./geometry { polar }
 import ./measuring { Place }
 
 fn row_of_points(y: Int) -> List<Point> { List.filled_by(41, i => point(F64(i - 20), F64(y))) }
 
 fn Ground.roll_row(edit self, y: Int) -> Pass {
   var passes = List<Pass>()
-  for at in row_of_points(y) { passes.push(@roll(at)) }
+  for at in row_of_points(y) { passes.push(@roll(at, point(1.0, 0.0))) }
   passes[20]
 }
 
@@ -32,10 +33,14 @@ test "strokes cover the ground between them only if their grooves meet" {
   expect ground.covers(gap / 2) == (gap == 6)
 }
 
-test "a crossing doesn't bury a groove" {
+test "a crossing doesn't bury a groove, at any angle" {
+  (heading, x) = (polar(1.0, F64(each(0..18) * 10).to_radians()), F64(each(0..6)) * 0.9)
   var ground = Ground()
   pass = ground.roll_row(0)
-  for y in -20..=20 { _ = ground.roll(point(0.0, F64(y))) }
+  for along in -20..=20 {
+    _ = ground.roll(point(x, 0.0) + heading.scale(F64(along)), heading)
+  }
+
   expect not ground.is_buried(pass)
 }
 
@@ -45,10 +50,11 @@ test "a fill buries what was there and its own lines, but not what's drawn on it
   ground.begin_drawing()
   var fill = List<Pass>()
   for y in -10..=10 by 2 { fill.push(ground.roll_row(y)) }
-  expect ground.is_buried(before) and ground.is_buried(fill[5]) and not ground.is_buried(fill[10])
+  expect ground.is_buried(before) and fill[..10].all(pass => ground.is_buried(pass))
+  expect not ground.is_buried(fill[10])
 
   ground.begin_drawing()
   after = ground.roll_row(0)
-  for y in -20..=20 { _ = ground.roll(point(0.0, F64(y))) }
+  for y in -20..=20 { _ = ground.roll(point(0.0, F64(y)), point(0.0, 1.0)) }
   expect not ground.is_buried(after)
 }

@@ -56,11 +56,18 @@ pub fn Network.is_entrance(self, vertex: Int) -> Bool {
 
 // Rolls the ball over a knot, which makes it part of a groove.
 pub fn Network.draw(edit self, vertex: Int) {
-  edit knot = @knots[vertex - site_count]
+  index = vertex - site_count
+  before = if @has_previous(index) { index - 1 } else { index }
+  after = if @knots[index].continues { index + 1 } else { index }
+  heading = @knots[after].at - @knots[before].at
+
+  edit knot = @knots[index]
   if knot.state is :undrawn { @ground.release(knot.at) }
-  knot.state = :drawn(@ground.roll(knot.at))
+  knot.state = :drawn(@ground.roll(knot.at, heading))
   knot.is_entrance = false
 }
+
+fn Network.has_previous(self, index: Int) -> Bool { index > 0 and @knots[index - 1].continues }
 
 // Returns the footing of the edge between two vertices.
 pub fn Network.footing(self, from: Int, to: Int) -> Footing {
@@ -116,7 +123,7 @@ pub fn Network.for_edges(edit self, vertex: Int, visit: fn(Int, Int)) {
     visit(vertex + 1, hundredths(at, @knots[index + 1].at) * line_weight)
   }
 
-  if index > 0 and @knots[index - 1].continues and is_open(edit @knots[index - 1], @ground) {
+  if @has_previous(index) and is_open(edit @knots[index - 1], @ground) {
     visit(vertex - 1, hundredths(at, @knots[index - 1].at) * line_weight)
   }
 }
