@@ -57,9 +57,11 @@ pub fn for_sites_near(at: Point, radius: F64, visit: fn(Int)) {
   }
 }
 
-pub fn is_in_reach(site: Int) -> Bool {
+const sites_in_reach: List<Bool> = List.filled_by(site_count, site => {
   site_point(site).length_squared() <= route_radius * route_radius
-}
+})
+
+pub fn is_in_reach(site: Int) -> Bool { sites_in_reach[site] }
 
 // One moment of a groove's cutting: the site under the ball, and the middles of the patches on its
 // left and right. Times here are readings of the ground's odometer.

@@ -76,7 +76,11 @@ pub fn Network.footing(self, from: Int, to: Int) -> Footing {
     return if @knots[knot - site_count].state is :undrawn { :covered } else { :groove }
   }
 
-  if @ground.is_covered_later(from) and @ground.is_covered_later(to) { :covered } else { :cut }
+  if @is_covered(from, to) { :covered } else { :cut }
+}
+
+fn Network.is_covered(self, from: Int, to: Int) -> Bool {
+  @ground.is_covered_later(from) and @ground.is_covered_later(to)
 }
 
 // Costs are lengths in hundredths of a millimeter, times these. No detour on the table costs as
@@ -87,26 +91,22 @@ const join_weight = 2
 const covered_weight = 10
 const cut_weight = 1 << 32
 
-const site_steps: List<(Int, Int)> = [
-  (1, 100),
-  (-1, 100),
-  (map_side, 100),
-  (-map_side, 100),
-  (map_side + 1, 141),
-  (map_side - 1, 141),
-  (1 - map_side, 141),
-  (-1 - map_side, 141),
-]
+const straight_steps = [1, -1, map_side, -map_side]
+const diagonal_steps = [map_side + 1, map_side - 1, 1 - map_side, -1 - map_side]
+const straight_length = 100
+const diagonal_length = 141
+
+// These are the only costs that an edge which cuts can have.
+pub const straight_cut_cost = straight_length * cut_weight
+pub const diagonal_cut_cost = diagonal_length * cut_weight
 
 // Visits each neighbor of a vertex, with the cost of going there.
 pub fn Network.for_edges(edit self, vertex: Int, visit: fn(Int, Int)) {
   at = @point(vertex)
   if is_site(vertex) {
-    for (step, length) in site_steps {
-      if not is_in_reach(vertex + step) { continue }
-      weight = if @footing(vertex, vertex + step) is :cut { cut_weight } else { covered_weight }
-      visit(vertex + step, length * weight)
-    }
+    for step in straight_steps { @cross_ground(vertex, vertex + step, straight_length, visit) }
+    for step in diagonal_steps { @cross_ground(vertex, vertex + step, diagonal_length, visit) }
+    if @knots_beside[vertex].is_empty() { return }
 
     @knots_beside[vertex].retain(knot => is_open(edit @knots[knot - site_count], @ground))
     for knot in @knots_beside[vertex] { visit(knot, hundredths(at, @point(knot)) * join_weight) }
@@ -126,6 +126,11 @@ pub fn Network.for_edges(edit self, vertex: Int, visit: fn(Int, Int)) {
   if @has_previous(index) and is_open(edit @knots[index - 1], @ground) {
     visit(vertex - 1, hundredths(at, @knots[index - 1].at) * line_weight)
   }
+}
+
+inline fn Network.cross_ground(self, from: Int, to: Int, length: Int, visit: fn(Int, Int)) {
+  if not is_in_reach(to) { return }
+  visit(to, length * if @is_covered(from, to) { covered_weight } else { cut_weight })
 }
 
 // A buried groove never opens again, so that's remembered.

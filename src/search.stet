@@ -1,11 +1,11 @@
 // Finds the cheapest way from the ball to an entrance, by Dijkstra's algorithm.
-import ./network { Network }
+import ./network { Network, diagonal_cut_cost, straight_cut_cost }
 
 // A mark is stale unless it's from the current round, so a short search costs little however large
 // the network is.
 data Mark { cost: Int = 0, previous: u32 = 0, round: u32 = 0 }
 
-pub type Search { marks: List<Mark> = [], round: u32 = 0, queue: Heap<(Int, Int)> = Heap() }
+pub type Search { marks: List<Mark> = [], round: u32 = 0, frontier: Frontier = Frontier {} }
 
 pub fn Search.new() -> Search { Search {} }
 
@@ -13,21 +13,22 @@ pub fn Search.new() -> Search { Search {} }
 pub fn Search.way_from(edit self, start: Int, edit network: Network) -> List<Int> {
   @round += 1
   @marks.grow_to(network.vertex_count(), Mark {})
-  @queue.clear()
-  @reach(start, start, 0)
+  @frontier.clear()
+  @reach(start, Entry { cost: 0, vertex: start }, 0)
   loop {
-    (cost, vertex) = @queue.pop((a, b) => a.0 < b.0) else panic("a cut can reach any entrance")
-    if cost > @marks[vertex].cost { continue }
-    if network.is_entrance(vertex) { return @way_to(vertex) }
-    network.for_edges(vertex, (next, edge_cost) => @reach(next, vertex, cost + edge_cost))
+    entry = @frontier.pop() else panic("a cut can reach any entrance")
+    if entry.cost > @marks[entry.vertex].cost { continue }
+    if network.is_entrance(entry.vertex) { return @way_to(entry.vertex) }
+    network.for_edges(entry.vertex, (next, edge_cost) => @reach(next, entry, edge_cost))
   }
 }
 
-fn Search.reach(edit self, vertex: Int, previous: Int, cost: Int) {
+inline fn Search.reach(edit self, vertex: Int, from: Entry, edge_cost: Int) {
+  cost = from.cost + edge_cost
   edit mark = @marks[vertex]
   if mark.round == @round and mark.cost <= cost { return }
-  mark = Mark { cost, previous: u32(previous), round: @round }
-  @queue.push((cost, vertex), (a, b) => a.0 < b.0)
+  mark = Mark { cost, previous: u32(from.vertex), round: @round }
+  @frontier.push(Entry { cost, vertex }, edge_cost)
 }
 
 fn Search.way_to(self, end: Int) -> List<Int> {
@@ -39,4 +40,40 @@ fn Search.way_to(self, end: Int) -> List<Int> {
 
   way.reverse()
   way
+}
+
+data Entry { cost: Int, vertex: Int }
+
+// A priority queue. Vertices leave it in order of cost, so those that are reached by edges of one
+// cost arrive in order too. Most edges are cuts, which can therefore skip the heap.
+type Frontier {
+  straight_cuts: Deque<Entry> = Deque(),
+  diagonal_cuts: Deque<Entry> = Deque(),
+  others: Heap<Entry> = Heap(),
+}
+
+fn Frontier.clear(edit self) {
+  @straight_cuts.clear()
+  @diagonal_cuts.clear()
+  @others.clear()
+}
+
+inline fn Frontier.push(edit self, entry: Entry, edge_cost: Int) {
+  if edge_cost == straight_cut_cost {
+    @straight_cuts.push_back(entry)
+  } else if edge_cost == diagonal_cut_cost {
+    @diagonal_cuts.push_back(entry)
+  } else {
+    @others.push(entry, (a, b) => a.cost < b.cost)
+  }
+}
+
+fn Frontier.pop(edit self) -> Entry? {
+  straight = @straight_cuts.first()?.cost else Int.max_value()
+  diagonal = @diagonal_cuts.first()?.cost else Int.max_value()
+  if @others.peek() is some(other) and other.cost <= min(straight, diagonal) {
+    return @others.pop((a, b) => a.cost < b.cost)
+  }
+
+  if straight <= diagonal { @straight_cuts.pop_front() } else { @diagonal_cuts.pop_front() }
 }

@@ -60,3 +60,17 @@ test "grooves that cross are joined" (place: Place, first_angle: u8, second_angl
   (goal, _) = add(edit network, [at - b, at + b.scale(0.8)], true)
   expect lengths(edit network, start, goal).get(:cut) == 0.0
 }
+
+test "the frontier gives up its entries in order of cost" (steps: List<(u8, Bool)>) {
+  var frontier = Frontier {}, waiting = List<Int>(), reached = 0
+  for (choice, pops) in steps {
+    edge_cost = [straight_cut_cost, diagonal_cut_cost, Int(choice)][choice % 3]
+    frontier.push(Entry { cost: reached + edge_cost, vertex: 0 }, edge_cost)
+    waiting.push(reached + edge_cost)
+    if pops {
+      waiting.sort()
+      reached = waiting.remove(0)
+      expect frontier.pop()?.cost == reached
+    }
+  }
+}
