@@ -1,4 +1,6 @@
 // The sand: one byte of height for each cell, and what the ball does to the cells under it.
+part footprint
+
 import ./geometry { Point, point }
 
 pub const cells_per_mm = 2
@@ -22,7 +24,7 @@ const repose = 12
 // The ball's position is kept to a quarter of a cell, or slanted grooves would be jagged.
 const phases = 4
 
-type Coordinate = Int where ball_radius * phases <= it < (side - ball_radius - 1) * phases
+type Coordinate = Int where (ball_radius + 1) * phases <= it < (side - ball_radius - 1) * phases
 
 // Where the ball is, in quarters of a cell.
 pub data Spot { x: Coordinate, y: Coordinate }
@@ -34,10 +36,16 @@ fn coordinate(mm: F64) -> Coordinate {
   quarters.floor().to_int() else panic("the ball is within the arm's reach")
 }
 
-// The offsets are from the ball, in quarters of a cell.
-fn is_under_ball(dx: Int, dy: Int) -> Bool {
-  dx * dx + dy * dy <= ball_radius * phases * ball_radius * phases
+fn Spot.cell(self) -> Int { @y / phases * side + @x / phases }
+
+fn Spot.phase(self) -> Phase { @y % phases * phases + @x % phases }
+
+// Whether any part of the ball is over the middle of a cell.
+pub spec fn touches(ball: Spot, cell: Int) -> Bool {
+  is_within(cell % side * phases - ball.x, cell / side * phases - ball.y, ball_radius * phases)
 }
+
+spec fn is_within(dx: Int, dy: Int, radius: Int) -> Bool { dx * dx + dy * dy <= radius * radius }
 
 pub fn cell_center(column: Int, row: Int) -> Point {
   point(F64(column - side / 2), F64(row - side / 2)).scale(1.0 / F64(cells_per_mm))
@@ -50,85 +58,90 @@ pub type Bed { pub readonly cells: List<u8> } where cells.size == cell_count
 pub fn Bed.flat() -> Bed { Bed { cells: List.filled(cell_count, u8(flat_level)) } }
 
 // Sets the ball down at a spot. The sand in its way is pushed outward, and what's too steep slides.
-pub fn Bed.press(edit self, spot: Spot) {
-  origin = spot.y / phases * side + spot.x / phases
-  for link in footprints[spot.y % phases * phases + spot.x % phases] {
-    inner = origin + link.inner
-    outer = origin + link.outer
-    moved = flow(@cells[inner], @cells[outer], link.ceiling, link.share)
-    @cells[inner] = u8(Int(@cells[inner]) - moved)
-    @cells[outer] = u8(Int(@cells[outer]) + moved)
+pub simd fn Bed.press(edit self, spot: Spot) {
+  // Only cells that touch the ball change.
+  claim every cell in 0..cell_count { touches(spot, cell) or @cells[cell] == (old @cells)[cell] }
+
+  origin = spot.cell()
+  footprint = footprints[spot.phase()]
+  for strip in footprint.along_rows { exchange(edit @cells, origin, 2, 1, strip, footprint.phase) }
+
+  for strip in footprint.along_columns {
+    exchange(edit @cells, origin, 1, side, strip, footprint.phase)
+  }
+
+  prove every cell in 0..cell_count {
+    touches(spot, cell) or not covers(footprint.phase, cell - origin)
+  } by {
+    offsets_agree(spot, cell)
   }
 }
 
-type Share = Int where 0 <= it <= 256
+spec fn is_same_beyond(phase: Phase, origin: Int, now: [u8], before: [u8]) -> Bool {
+  now.size == before.size
+    and every cell in 0..now.size { covers(phase, cell - origin) or now[cell] == before[cell] }
+}
 
-// Two neighboring cells under the ball, as offsets from the cell that it's in. `ceiling` is the
-// height of the ball's surface over the inner one, and `share` is how many 256ths of the sand above
-// that go to the outer one.
-data Link { inner: Int, outer: Int, ceiling: u8, share: Share }
+// The ball is far enough from the sides that an offset under it never wraps round to another row.
+proof fn offsets_agree(spot: Spot, cell: Int) {
+  require 0 <= cell < cell_count
+  claim if covers(spot.phase(), cell - spot.cell()) { touches(spot, cell) }
 
-// Returns how much sand goes from the inner cell to the outer, which is negative if it slides back.
-fn flow(inner: u8, outer: u8, ceiling: u8, share: Share) -> Int {
-  claim 0 <= Int(inner) - result <= 255 and 0 <= Int(outer) + result <= 255
+  (phase, offset) = (spot.phase(), cell - spot.cell())
+  if covers(phase, offset) {
+    prove -ball_radius * phases <= across(phase, offset) <= ball_radius * phases
+    prove across(phase, offset) == cell % side * phases - spot.x
+    prove up(phase, offset) == cell / side * phases - spot.y
+  }
+}
 
-  drop = Int(inner) - Int(outer)
+// Moves sand within each of a strip's pairs of cells. Each pair is `stride` after the one before,
+// and its second cell is `gap` after its first. The three loops become a few vector instructions.
+inline fn exchange(
+  edit cells: [u8],
+  origin: Int,
+  stride: Int,
+  gap: Int,
+  strip: Strip,
+  phase: Phase,
+) {
+  require (stride == 2 and gap == 1) or (stride == 1 and gap == side)
+  require 0 <= origin + strip.start, origin + strip.start + (lanes - 1) * stride + gap < cells.size
+  proved require strip.keeps_under_ball(phase, stride, gap)
+  claim cells.sum() == (old cells).sum()
+  claim is_same_beyond(phase, origin, cells, old cells)
+
+  start = origin + strip.start
+  var first = [u8(0); lanes], second = [u8(0); lanes]
+  for k in 0..lanes {
+    first[k] = cells[start + k * stride]
+    second[k] = cells[start + k * stride + gap]
+  }
+
+  var moved = [i16(0); lanes]
+  for k in 0..lanes {
+    moved[k] = transfer(first[k], second[k], strip.outward[k], strip.ceiling[k], strip.share[k])
+  }
+
+  for k in 0..lanes {
+    cells[start + k * stride] = u8(i16(first[k]) - moved[k])
+    cells[start + k * stride + gap] = u8(i16(second[k]) + moved[k])
+  }
+}
+
+// Returns how much sand goes from the first cell of a pair to the second, which may be negative.
+inline fn transfer(first: u8, second: u8, outward: i8, ceiling: u8, share: Share) -> i16 {
+  claim 0 <= Int(first) - result <= 255 and 0 <= Int(second) + result <= 255
+  claim if outward == 0 { result == 0 }
+
+  inner = i16(if outward > 0 { first } else { second })
+  outer = i16(if outward > 0 { second } else { first })
+  drop = inner - outer
   slide = (drop - drop.clamp(-repose, repose)) / 2
-  excess = Int(inner) - Int(ceiling)
-  pushed = if excess > 0 { (excess * share + 128) >> 8 } else { excess }
-  min(max(slide, pushed), 255 - Int(outer))
-}
 
-const footprints: List<List<Link>> =
-  List.filled_by(phases * phases, i => { footprint(i % phases, i / phases) })
-
-// Links each cell under the ball to its neighbors further out. The middle comes first, so that one
-// pass carries sand all the way to the ball's outline.
-fn footprint(phase_x: Int, phase_y: Int) -> List<Link> {
-  var cells = List<(Int, Int)>()
-  for row in -ball_radius..=ball_radius + 1 {
-    for column in -ball_radius..=ball_radius + 1 {
-      cells.push((column * phases - phase_x, row * phases - phase_y))
-    }
-  }
-
-  cells.sort_by_int(((dx, dy)) => dx * dx + dy * dy)
-  var links = List<Link>()
-  for (dx, dy) in cells {
-    inner = (dy + phase_y) / phases * side + (dx + phase_x) / phases
-    ways = outward_ways(dx, dy)
-    var weight_left = ways.sum(way => way.weight)
-    for way in ways {
-      share = 256 * way.weight / weight_left
-      weight_left -= way.weight
-      links.push(Link { inner, outer: inner + way.step, ceiling: ceiling_at(dx, dy), share })
-    }
-  }
-
-  links
-}
-
-data Way { step: Int, weight: Int }
-
-// Weighing each way by how much further out it leads makes the sand spread evenly in all
-// directions, and not along the rows and columns.
-fn outward_ways(dx: Int, dy: Int) -> List<Way> {
-  var ways = List<Way>()
-  for (x, y) in [(1, 0), (-1, 0), (0, 1), (0, -1)] {
-    weight = 2 * (dx * x + dy * y) + phases
-    if weight > 0 and is_under_ball(dx + x * phases, dy + y * phases) {
-      ways.push(Way { step: y * side + x, weight })
-    }
-  }
-
-  ways
-}
-
-fn ceiling_at(dx: Int, dy: Int) -> u8 {
-  radius = ball_radius * phases
-  rise = F64(radius) - F64(radius * radius - dx * dx - dy * dy).sqrt()
-  height = F64(ball_bottom) + rise * F64(levels_per_mm) / F64(phases * cells_per_mm)
-
-  // Near its outline, the ball is higher than a cell can be.
-  u8(height.round().to_int_clamped(0, 255))
+  // Below the ball's surface the excess is negative, and limits how much can slide back in.
+  excess = inner - i16(ceiling)
+  pushed = min(excess, (max(excess, 0) * i16(share) + whole_share / 2) >> share_bits)
+  flow = min(max(slide, pushed), 255 - outer)
+  if outward > 0 { flow } else if outward < 0 { -flow } else { 0 }
 }
