@@ -90,6 +90,8 @@ proof fn offsets_agree(spot: Spot, cell: Int) {
   (phase, offset) = (spot.phase(), cell - spot.cell())
   if covers(phase, offset) {
     prove -ball_radius * phases <= across(phase, offset) <= ball_radius * phases
+
+    // So the tables and the claim measure from the ball to the same cell.
     prove across(phase, offset) == cell % side * phases - spot.x
     prove up(phase, offset) == cell / side * phases - spot.y
   }

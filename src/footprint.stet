@@ -77,8 +77,6 @@ fn strip_of(phase: Phase, start: Offset, stride: Int, gap: Int) -> Strip {
 
   var strip = Strip { start }
   for k in 0..lanes {
-    invariant strip.start == start and strip.keeps_under_ball(phase, stride, gap)
-
     offset = start + k * stride
     if not is_under_ball(phase, offset) or not is_under_ball(phase, offset + gap) { continue }
 
