@@ -134,11 +134,10 @@ test "in the sand, no groove shows but the last drawing's lines and the reported
 
     // A ball that's set down leaves more sand behind it than one that has rolled in.
     if visits.any(visit => distance(at, visit.stroke.points[0]) < 6.5) { continue }
-    if reported.any(cut => is_near(at, [cut.move.from, cut.move.to], 3.0)) {
-      explained += 1
-    } else {
-      expect strokes_in(on_top).any(stroke => is_near(at, stroke.points, 3.0))
-    }
+
+    is_reported = reported.any(cut => is_near(at, [cut.move.from, cut.move.to], 3.0))
+    expect is_reported or strokes_in(on_top).any(stroke => is_near(at, stroke.points, 3.0))
+    if is_reported { explained += 1 }
   }
 
   expect explained > 40

@@ -1,9 +1,16 @@
 #!/bin/sh
-# Runs the built program, $PROGRAM, in an empty folder.
+# Runs the built program, $PROGRAM, on the examples, and reads its files with another program.
 set -e
 here=$(dirname "$0")
+examples=$here/../examples
 
-echo 'line -20,0.1 20,0.1' > dash
-"$PROGRAM" dash --picture out.png --steps steps --shoulder-limit 70 --elbow-limit 20 > report
-grep -q 'Cuts across the design: 0,' report
+"$PROGRAM" "$examples/flower.txt" > report
+grep -q 'Cuts across the design: 9,' report
+
+# The wipe hides the flower's cuts, and ends by crawling round the center.
+"$PROGRAM" "$examples/flower.txt" "$examples/wipe.txt" "$examples/boat.txt" \
+  --picture out.png --steps steps --speed 500 --shoulder-limit 70 --elbow-limit 20 > report
+grep -q 'Cuts across the design: 2,' report
+grep -q 'on the way to .*boat.txt:10$' report
+grep -q 'on the way to .*boat.txt:11$' report
 python3 "$here/check_outputs.py" out.png steps 70 20

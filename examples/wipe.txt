@@ -1,0 +1,2 @@
+# Put this between two drawings to erase the first.
+wipe
