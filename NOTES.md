@@ -19,3 +19,20 @@
 6. A route doesn't cut my design when there's a harmless way round.
 
 ## Other rules
+- The ball is 12 mm across. It trails the magnet by 0.25 to 0.75 mm, so it rounds sharp corners a
+  little, and stops just short of a line's end. It's left where the last stroke ends, and is in the picture.
+- Where a joint can't keep up, both slow down and the path stays the same. Lost time isn't made up.
+  The motors have no limit on acceleration, and the shoulder can turn without end.
+- The ball goes next to the stroke that it can reach with the least cutting, however long the detour.
+- A cut is straight. Later routes may follow its groove, and aren't reported again.
+- Routes are planned on a 1 mm map. A route counts as on a line if it's within 1 mm of it, so a gap
+  of under 2 mm between two lines may be crossed with no report.
+- Ground counts as covered later if later grooves take in the middle 4 mm of the ball's mark.
+- Going back along a groove is harmless, even where it changes which of two crossing lines is on top.
+  But once a groove has been rolled over and lies in or beside a solid patch 8 mm across, it's gone,
+  and going that way is a cut. So lines that crowd together can need short cuts, though they touch.
+- A wipe is a spiral with turns 2 mm apart, and leaves fine ripples. It runs inward if the next
+  drawing comes at least as near the center as the edge, and otherwise outward. It carries some sand
+  the way that it runs, so after many wipes in one direction, grooves at the other end are shallow.
+- With neither `--picture` nor `--steps`, only the report is printed. An output may replace an old
+  file, but never one of the drawings or the other output.

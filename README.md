@@ -1,12 +1,63 @@
 # Sand Drawing Table
 
-A simulated table where a hidden two-jointed arm drags a ball through sand.
+A simulated table where a hidden two-jointed arm drags a ball through sand. You supply line
+drawings. It orders their strokes, and connects them along existing grooves or over ground that will
+be covered later. Then it runs the motors, the ball and the sand together, and gives you a shaded
+picture, the motor steps, and a list of the routes that had to cut across your design.
+
+    stet build -o tmp/sand
+    tmp/sand examples/flower.txt --picture tmp/flower.png
+    tmp/sand examples/flower.txt examples/wipe.txt examples/boat.txt --picture tmp/boat.png --steps tmp/steps.txt
+
+The last of those takes about a second, and prints:
+
+    Strokes: 37, 71830 mm
+    Routes along grooves: 2955 mm
+    Routes that are covered later: 690 mm
+    Time: 0:25:52
+    Cuts across the design: 2, 37 mm
+      15.9 mm from 150.4,116.2 to 138.8,105.3, on the way to examples/boat.txt:11
+      21.0 mm from -131,137.7 to -116.5,122.4, on the way to examples/boat.txt:10
+
+`--speed` sets the ball's speed (50 mm a second), and `--shoulder-limit` and `--elbow-limit` set the
+joints' limits (90 and 120 degrees a second). The exit code is 0 even if there are cuts, 1 for a
+mistake in a drawing, 2 for a bad option or an unreadable drawing, and 3 if output couldn't be written.
 
 ## Drawings
 A drawing is a text file with one stroke on each line. Numbers are millimeters from the center, with
 y running up, and are separated by spaces or commas. Strokes stay within 200 mm of the center.
 
-    line 0,0 40,0 40,30           # through any number of points
+    line 0,0 40,0 40,30           # through any number of points; one point makes a dot
     circle 0,0 50                 # a center and a radius
     curve 0,0 10,30 30,30 40,0    # cubic Béziers: a first point, then three more for each bend
     wipe                          # erases the table; the strokes after it are a new drawing
+
+Drawings go on top of each other in the order given. Within one, the tool chooses each stroke's turn
+and direction, and where to start a loop. The ball starts at the center, and its groove is 6 mm wide.
+To get rid of a cut, add a line of your own that joins the two parts.
+
+## Motor steps
+After a heading, each line has a time in microseconds, and then the shoulder's step and the elbow's,
+as 1, 0 or -1. A turn is 12,800 steps, and both links are 102.5 mm long. The arm starts with its
+upper link along the x axis and its elbow folded shut. A shoulder step of 1 turns it
+counterclockwise, and an elbow step of 1 opens it, by turning the forearm clockwise.
+
+## What's proved, and what's tested
+Proved:
+- The total amount of sand never changes (src/bed.stet).
+- Pressing the ball into the bed changes only the cells under the ball (src/bed.stet). That it's
+  pressed where it really is, all along its journey, is only tested.
+- No two steps of a joint are closer in time than its speed limit allows, wherever the arm is
+  (src/motors.stet). Passing your limits to the motors, and writing their steps to the file, are only
+  tested.
+- The list of cuts has every move that the planner marked as a cut, and only moves that are marked
+  so (src/report.stet). Marking the right moves, and printing the list, are only tested.
+
+Only tested:
+- Every stroke is drawn once and whole, in one unbroken journey, and the arm keeps within 0.2 mm of it.
+- A route that isn't reported stays on a line or on ground that's covered later. Plain geometry
+  judges this on generated drawings, and the sand itself on one.
+- A design that's all in one piece, and has no solid fill, isn't cut.
+- The vector code that moves sand agrees with a plain version, and the picture is a valid PNG.
+
+Indexes and arithmetic that the compiler couldn't prove safe are checked at run time.
