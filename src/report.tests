@@ -31,6 +31,10 @@ fn strokes_in(drawings: [Drawing]) -> List<Stroke> {
   drawings.flat_map(drawing => if drawing is :strokes(strokes) { copy strokes } else { [] })
 }
 
+fn cut_paths(visits: [Visit]) -> List<List<Point>> {
+  cuts(visits).map(cut => [cut.move.from, cut.move.to].map(end => end))
+}
+
 fn is_near(at: Point, path: [Point], reach: F64) -> Bool {
   for i, to in path {
     if distance_to_segment(at, path[max(i - 1, 0)], to) <= reach { return true }
@@ -67,8 +71,7 @@ test "every stroke is drawn once and whole, in one unbroken journey" (sketches: 
 test "the ball is always on a line, a reported cut, or ground covered later" (sketches: Sketches) {
   drawings = drawings_of(sketches)
   visits = plan(drawings)
-  lines = strokes_in(drawings).map(stroke => copy stroke.points)
-    + cuts(visits).map(cut => [cut.move.from, cut.move.to].map(end => end))
+  lines = cut_paths(visits) + strokes_in(drawings).map(stroke => copy stroke.points[..])
   for i, visit in visits {
     for at in subdivided(visit.route.map(move => move.from) + [visit.stroke.points[0]], 0.5) {
       if lines.any(line => is_near(at, line, 1.0)) { continue }
@@ -108,11 +111,12 @@ test "a design that's all in one piece is never cut" (branches: Branches, slant:
 // Only here can the ball be lifted.
 fn bed_without_routes(visits: [Visit]) -> Bed {
   var bed = Bed.flat()
-  for visit in visits {
-    for at in subdivided(visit.stroke.points, 0.25) { bed.press(Spot.nearest(at)) }
-  }
-
+  for visit in visits { press_along(edit bed, visit.stroke.points) }
   bed
+}
+
+fn press_along(edit bed: Bed, path: [Point]) {
+  for at in subdivided(path, 0.25) { bed.press(Spot.nearest(at)) }
 }
 
 test "in the sand, no groove shows but the last drawing's lines and the reported cuts" {
@@ -141,4 +145,106 @@ test "in the sand, no groove shows but the last drawing's lines and the reported
   }
 
   expect explained > 40
+}
+
+type Shape = straight | wavy | bent | widening_arcs | narrowing_arcs
+type Division = one_stroke | many_strokes | many_drawings
+type FillGap = Int where 20 <= it <= 60
+type LineCount = Int where 6 <= it <= 9
+type Percent = Int where 0 <= it <= 100
+
+// Lines side by side, with a dot to be drawn afterward on one that isn't the last.
+data Pattern { shape: Shape, slant: u8, line_count: LineCount, dot_line: u8, dot_place: Percent }
+
+// The gap is in tenths of a millimeter. The lines run to and fro, starting where the ball does.
+fn Pattern.lines(self, tenths: Int) -> List<List<Point>> {
+  gap = F64(tenths) / 10.0
+  List.filled_by(@line_count, line => List.filled_by(41, i => {
+    share = F64(if line % 2 == 0 { i } else { 40 - i }) / 40.0
+    (@place(gap, line, share) - @place(gap, 0, 0.0)).rotate(polar(1.0, F64(@slant)))
+  }))
+}
+
+fn Pattern.place(self, gap: F64, line: Int, share: F64) -> Point {
+  (x, y) = (60.0 * share, gap * F64(line))
+  match @shape {
+    :straight => point(x, y)
+    :wavy => point(x, y + (x / 6.0).sin())
+    :bent => point(x, y * F64(2).sqrt() + (x - 30.0).abs())
+    :widening_arcs => polar(10.0 + y, 3.0 * share)
+    :narrowing_arcs => polar(10.0 + gap * F64(@line_count) - y, 3.0 * share)
+  }
+}
+
+// It's in the middle half of its line, away from the turns that lead to the last one.
+fn Pattern.dot(self, lines: [List<Point>]) -> Point {
+  lines[Int(@dot_line) % (@line_count - 1)][10 + @dot_place / 5]
+}
+
+// The turn that leads to the last line counts as a part of it.
+fn last_line(lines: [List<Point>]) -> List<Point> {
+  lines[lines.size - 2].last_items(4) + lines[lines.size - 1]
+}
+
+fn drawing_of(paths: [List<Point>]) -> Drawing {
+  :strokes(paths.map(points => Stroke { points, source: "test" }))
+}
+
+fn plan_with_dot(lines: [List<Point>], division: Division, dot: Point) -> List<Visit> {
+  var drawings: List<Drawing> = match division {
+    :one_stroke => [drawing_of([lines.join([])])]
+    :many_strokes => [drawing_of(lines)]
+    :many_drawings => lines.map(line => drawing_of([line]))
+  }
+
+  drawings.push(drawing_of([[dot]]))
+  plan(drawings)
+}
+
+test "a route into a fill is reported from where it leaves the last line" (
+  pattern: Pattern,
+  gap: FillGap,
+  division: Division,
+) {
+  lines = pattern.lines(gap)
+  dot = pattern.dot(lines)
+  visits = plan_with_dot(lines, division, dot)
+  grooves = [last_line(lines)] + cut_paths(visits)
+  for move in visits[visits.size - 1].route {
+    expect distance(move.to, dot) <= 2.0 or grooves.any(groove => is_near(move.to, groove, 1.0))
+  }
+
+  // It takes one cut, unless the groove of an earlier one lies on the way.
+  made = cut_paths(visits.last_items(1))
+  expect made.size == 1 or cuts(visits).size > made.size
+
+  // The search goes in eight directions, so a cut may be 9% over the shortest, and a site long.
+  var least = 0.0
+  for cut in made { least += path_length(cut) / 1.09 - 1.5 }
+  expect not is_near(dot, lines[lines.size - 1], least)
+}
+
+test "in the sand, a route that isn't reported leaves a fill as it was" (
+  pattern: Pattern,
+  gap: FillGap,
+) {
+  lines = pattern.lines(gap)
+  visits = plan_with_dot(lines, :one_stroke, pattern.dot(lines))
+  var real = Bed.flat(), reported = Bed.flat()
+  for visit in visits {
+    for move in visit.route {
+      press_along(edit real, [move.from, move.to])
+      if move.footing is :cut { press_along(edit reported, [move.from, move.to]) }
+    }
+
+    press_along(edit real, visit.stroke.points)
+    press_along(edit reported, visit.stroke.points)
+  }
+
+  // A ball in the last line moves the sand under it, and a cut can carry some of that along.
+  excused = [last_line(lines)] + cut_paths(visits)
+  for cell, height in real.cells {
+    if height == reported.cells[cell] { continue }
+    expect excused.any(path => is_near(cell_center(cell % side, cell / side), path, 7.0))
+  }
 }
