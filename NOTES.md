@@ -17,6 +17,7 @@
 4. I'm told about every connecting route that will show in my finished design.
 5. Every stroke of mine is drawn, where I put it, and the ball is never lifted.
 6. A route doesn't cut my design when there's a harmless way round.
+7. When the report lists no cuts, no route has left a ring or a band in my solid fill.
 
 ## Other rules
 - The ball is 12 mm across. It trails the magnet by 0.25 to 0.75 mm, so it rounds sharp corners a
@@ -31,6 +32,11 @@
 - Going back along a groove is harmless, even where it changes which of two crossing lines is on top.
   But once a groove has been rolled over and lies in or beside a solid patch 8 mm across, it's gone,
   and going that way is a cut. So lines that crowd together can need short cuts, though they touch.
+- Lines are side by side if they part by no more than 1 mm in 3. They make a fill if the outer ones are
+  over 6 mm apart, so two lines never do. Both of those 6 mm limits allow 0.1 mm for rounding.
+- A line of a fill is buried once a later line runs beside it. So is any older groove under the fill,
+  and any turn, corner or stroke of up to 28 mm that was drawn between two buried stretches.
+- A later drawing can add lines to a fill's edge. Lines that it draws on top aren't part of that fill.
 - A wipe is a spiral with turns 2 mm apart, and leaves fine ripples. It runs inward if the next
   drawing comes at least as near the center as the edge, and otherwise outward. It carries some sand
   the way that it runs, so after many wipes in one direction, grooves at the other end are shallow.

@@ -12,8 +12,8 @@ picture, the motor steps, and a list of the routes that had to cut across your d
 The last of those takes about a second, and prints:
 
     Strokes: 37, 71830 mm
-    Routes along grooves: 2955 mm
-    Routes that are covered later: 690 mm
+    Routes along grooves: 2950 mm
+    Routes that are covered later: 694 mm
     Time: 0:25:52
     Cuts across the design: 2, 37 mm
       15.9 mm from 150.4,116.2 to 138.8,105.3, on the way to examples/boat.txt:11
@@ -36,6 +36,17 @@ Drawings go on top of each other in the order given. Within one, the tool choose
 and direction, and where to start a loop. The ball starts at the center, and its groove is 6 mm wide.
 To get rid of a cut, add a line of your own that joins the two parts.
 
+## Fills
+Lines that run side by side **6 mm apart or less** make a solid fill, at any slant, straight or curved,
+in one stroke or many. Each line pushes sand into the one before, so going back along one is a cut.
+The ball takes the least cutting instead, and the report lists it. A fill's last line is still a
+harmless groove, and so is a mere pair of lines.
+
+Lines that are further apart count as separate grooves, and the ball goes back along them with no
+report. That may still show. The ball is 12 mm across, and pushes the ridges between close lines the
+other way, which can leave a faint ring or band where the route ends. It's plainest just over the
+limit, and fades as the gap widens.
+
 ## Motor steps
 After a heading, each line has a time in microseconds, and then the shoulder's step and the elbow's,
 as 1, 0 or -1. A turn is 12,800 steps, and both links are 102.5 mm long. The arm starts with its
@@ -57,6 +68,8 @@ Only tested:
 - Every stroke is drawn once and whole, in one unbroken journey, and the arm keeps within 0.2 mm of it.
 - A route that isn't reported stays on a line or on ground that's covered later. Plain geometry
   judges this on generated drawings, and the sand itself on one.
+- A route into a fill is reported from where it leaves the last line. Plain geometry and the sand
+  both judge this on generated fills.
 - A design that's all in one piece, and has no solid fill, isn't cut.
 - The vector code that moves sand agrees with a plain version, and the picture is a valid PNG.
 

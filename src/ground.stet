@@ -1,5 +1,6 @@
 // The planner's map of the table: which ground the ball has rolled over, and which it still will.
 // It has a site at each whole millimeter, in rows from the bottom left.
+import ./fills { Fills }
 import ./geometry { Point, center, distance, drawing_radius, point }
 
 // There's a margin round the drawings, so that no look around a site leaves the map.
@@ -76,6 +77,7 @@ pub type Ground {
   // When each site was last rolled over, or -1.
   rolled: List<F64> = List.filled(site_count, -1.0),
 
+  fills: Fills = Fills(),
   odometer: F64 = 0.0,
   ball: Point = center,
   drawing_began: F64 = 0.0,
@@ -116,14 +118,17 @@ pub fn Ground.roll(edit self, at: Point, heading: Point) -> Pass {
   @ball = at
   time = @odometer
   for_sites_near(at, groove_radius, site => @rolled[site] = time)
-  across = point(heading.y, -heading.x).normalize_or_zero().scale(patch_distance)
-  sides = [u32(nearest_site(at + across)), u32(nearest_site(at - across))]
+  across = point(heading.y, -heading.x).normalize_or_zero()
+  @fills.add(at, across, time, @drawing_began)
+  aside = across.scale(patch_distance)
+  sides = [u32(nearest_site(at + aside)), u32(nearest_site(at - aside))]
   Pass { site: u32(nearest_site(at)), sides, time, drawing_began: @drawing_began }
 }
 
 // Whether a groove has been rolled over and lost in a solid fill, of its own drawing or a later
 // one. The ball would leave a new mark if it went that way again.
 pub fn Ground.is_buried(self, pass: Pass) -> Bool {
+  if @fills.has_buried(pass.site, pass.time) { return true }
   @rolled[pass.site] > pass.time + passing_length and pass.sides.any(side => {
     patch.all(offset => @rolled[Int(side) + offset] >= pass.drawing_began)
   })

@@ -58,6 +58,26 @@ test "a groove that a fill has buried can't be used" {
   expect not cuts_in(plan_of([line, fill, "line 100,0 100,9", "line 0,0 0,9"])).is_empty()
 }
 
+// Nine rows in one stroke, from the center upward.
+fn rows(gap: Int) -> Text {
+  ends = List.filled_by(18, i => "{(i + 1) / 2 % 2 * 60},{i / 2 * gap}")
+  "line " + ends.join(" ")
+}
+
+test "a fill buries a groove that runs across it, between its lines too" {
+  gap = each(2..=6)
+  across = "line 0,0 0,-20 30,-20 30,70 30,-20 0,-20 0,0"
+  expect cuts_in(plan_of([across, rows(gap), "line 30,{2 * gap}"]))
+      .map(cut => (distance(cut.from, cut.to) / F64(gap)).round())
+    == [6.0]
+}
+
+test "the ball can go on along a comb's back while its teeth make a fill" {
+  gap = each(2..=6)
+  teeth = List.filled_by(9, i => "line 0,{i * gap} 50,{i * gap}").join("\n")
+  expect cuts_in(plan_of(["line 0,0 0,{8 * gap} 0,0", teeth])).is_empty()
+}
+
 test "nothing before a wipe is a cut" {
   visits = plan_of(["circle 90,0 10\nline -200,0\nline 0,200\nwipe"])
   expect visits.size == 4 and cuts_in(visits).is_empty()

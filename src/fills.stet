@@ -1,0 +1,145 @@
+// Finds where lines run side by side to make a solid fill. Each line of a fill pushes sand into the
+// one before, so only the last is still a groove.
+//
+// The map's sites only serve to find lines. Gaps are measured between the lines themselves, or a
+// fill near the limit would be buried in some places and not in others.
+import ./geometry { Point }
+import ./ground { for_sites_near, nearest_site, site_count }
+
+// In millimeters, the widest gap between the lines of a fill. It's a groove's width, and a little
+// for rounding. A fill is wider than one such gap, so two lines never make one.
+const widest_gap = 6.1
+
+// Lines that are closer than this share one groove.
+const same_groove = 1.0
+
+// The cosine of the widest angle between lines that are side by side. They part by 1 mm in 3.
+const least_alignment = 0.948
+
+// A line is recorded at the sites this near it, so a look across it in 1 mm steps can't miss it.
+const record_radius = 0.9
+
+// A look goes this many steps each way, which takes in two gaps.
+const look_steps = 13
+
+// At a fill's turns and corners, a line has no neighbor straight across from it. Up to this many
+// millimeters between two buried stretches are buried with them. That's enough to go round a square
+// corner, two gaps outside the line that's being drawn.
+const longest_turn = 28.0
+
+// One moment of a line's drawing. `across` is a unit vector, or zero for a dot. Times are readings
+// of the ground's odometer, and lines from before `fill_began` are only a background to this one.
+data Track { at: Point, across: Point, time: F64, fill_began: F64, buried_at: F64? = none }
+
+fn Track.is_buried(self) -> Bool { @buried_at is not none }
+
+// A track that a look across a line has found, and how far along the look it is.
+data Neighbor { track: Int, offset: F64 }
+
+pub type Fills {
+  // In order of time.
+  tracks: List<Track> = [],
+
+  // For each site, the latest track there, and the time of the latest that's buried, or -1.
+  on_top: List<u32?> = List.filled(site_count, none),
+  buried: List<F64> = List.filled(site_count, -1.0),
+}
+
+pub fn Fills.new() -> Fills { Fills {} }
+
+// Whether the groove that was made at this site and time has been lost in a fill.
+pub fn Fills.has_buried(self, site: Int, time: F64) -> Bool { time <= @buried[site] }
+
+// Records a point of a line, and buries the lines beside it that are now inside a fill.
+pub fn Fills.add(edit self, at: Point, across: Point, time: F64, drawing_began: F64) {
+  newest = @tracks.size
+  @tracks.push(Track { at, across, time, fill_began: drawing_began })
+  for_sites_near(at, record_radius, site => @on_top[site] = u32(newest))
+
+  lines = @side_by_side(at, across)
+  if lines.first_where(line => @is_carried_on(line, lines, drawing_began)) is some(line) {
+    @tracks[newest].fill_began = @tracks[line.track].fill_began
+  }
+
+  for line in lines {
+    if @tracks[line.track].is_buried() { continue }
+    gap = gap_to_later_line(line, lines) else continue
+
+    // Older grooves under the fill go too, a little beyond halfway to the next line.
+    if @fill_width(line, lines) > widest_gap {
+      @bury_with_turns(line.track, (gap + same_groove) / 2.0, time)
+    }
+  }
+}
+
+// Returns the lines that run the same way as the one at this point, from one side to the other.
+fn Fills.side_by_side(self, at: Point, across: Point) -> List<Neighbor> {
+  var lines = List<Neighbor>()
+  lines.reserve(2 * look_steps + 1)
+  for step in -look_steps..=look_steps {
+    index = @on_top[nearest_site(at + across.scale(F64(step)))] else continue
+    if lines.last()?.track == Int(index) { continue }
+    track = @tracks[index]
+    if track.across.dot(across).abs() >= least_alignment {
+      lines.push(Neighbor { track: index, offset: (track.at - at).dot(across) })
+    }
+  }
+
+  lines
+}
+
+// Whether an earlier drawing left this line as a groove, and the newest one has been added beside
+// it with nothing beyond. The two then belong to one fill.
+fn Fills.is_carried_on(self, line: Neighbor, lines: [Neighbor], drawing_began: F64) -> Bool {
+  track = @tracks[line.track]
+  if track.time >= drawing_began or not is_fill_gap(line.offset.abs()) { return false }
+  if track.buried_at is some(time) and time <= drawing_began { return false }
+  not lines.any(other => other.offset * line.offset < 0.0 and is_fill_gap(other.offset.abs()))
+}
+
+fn gap_to_later_line(line: Neighbor, lines: [Neighbor]) -> F64? {
+  var nearest: F64? = none
+  for other in lines {
+    gap = (other.offset - line.offset).abs()
+    if other.track > line.track and is_fill_gap(gap) { nearest = min(gap, nearest else gap) }
+  }
+
+  nearest
+}
+
+fn is_fill_gap(gap: F64) -> Bool { same_groove < gap <= widest_gap }
+
+// Returns the distance between the outermost lines that no wide gap parts from this one.
+fn Fills.fill_width(self, line: Neighbor, lines: [Neighbor]) -> F64 {
+  began = @tracks[line.track].fill_began
+  members = lines.filter(other => @tracks[other.track].time >= began)
+  var low = line.offset, high = line.offset
+  for other in members {
+    if is_fill_gap(other.offset - high) { high = other.offset }
+  }
+
+  for other in reverse members {
+    if is_fill_gap(low - other.offset) { low = other.offset }
+  }
+
+  high - low
+}
+
+fn Fills.bury_with_turns(edit self, index: Int, radius: F64, now: F64) {
+  for i in @end_of_turn(index, -1)..=@end_of_turn(index, 1) {
+    edit track = @tracks[i]
+    track.buried_at = track.buried_at else now
+    for_sites_near(track.at, radius, site => @buried[site] = max(@buried[site], track.time))
+  }
+}
+
+// Returns the next buried track in one direction, if it's only a turn away, and otherwise `start`.
+fn Fills.end_of_turn(self, start: Int, direction: Int) -> Int {
+  var index = start
+  loop {
+    index += direction
+    track = @tracks.get(index) else return start
+    if (track.time - @tracks[start].time).abs() > longest_turn { return start }
+    if track.is_buried() { return index }
+  }
+}
