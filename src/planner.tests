@@ -72,6 +72,18 @@ test "a fill buries a groove that runs across it, between its lines too" {
     == [6.0]
 }
 
+test "a fill's last line is still a groove where other lines have met it" {
+  gap = each(2..=6)
+  stems = [10, 30, 50].map(x => "line {x},{8 * gap} {x},80").join("\n")
+  expect cuts_in(plan_of([rows(gap), stems])).is_empty()
+}
+
+test "the ball can go back through the middle of an asterisk" {
+  asterisk = "line -40,0 40,0\nline 0,-40 0,40\nline -30,-30 30,30\nline -30,30 30,-30"
+  tips = "line 40,0\nline 0,40\nline 30,30\nline 30,-30"
+  expect cuts_in(plan_of([asterisk, tips])).is_empty()
+}
+
 test "the ball can go on along a comb's back while its teeth make a fill" {
   gap = each(2..=6)
   teeth = List.filled_by(9, i => "line 0,{i * gap} 50,{i * gap}").join("\n")
