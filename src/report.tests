@@ -31,8 +31,10 @@ fn strokes_in(drawings: [Drawing]) -> List<Stroke> {
   drawings.flat_map(drawing => if drawing is :strokes(strokes) { copy strokes } else { [] })
 }
 
+fn segment(from: Point, to: Point) -> List<Point> { [from, to] }
+
 fn cut_paths(visits: [Visit]) -> List<List<Point>> {
-  cuts(visits).map(cut => [cut.move.from, cut.move.to].map(end => end))
+  cuts(visits).map(cut => segment(cut.move.from, cut.move.to))
 }
 
 fn is_near(at: Point, path: [Point], reach: F64) -> Bool {
@@ -150,6 +152,7 @@ test "in the sand, no groove shows but the last drawing's lines and the reported
 type Shape = straight | wavy | bent | widening_arcs | narrowing_arcs
 type Division = one_stroke | many_strokes | many_drawings
 type FillGap = Int where 20 <= it <= 60
+type OpenGap = Int where 63 <= it <= 100
 type LineCount = Int where 6 <= it <= 9
 type Percent = Int where 0 <= it <= 100
 
@@ -247,4 +250,47 @@ test "in the sand, a route that isn't reported leaves a fill as it was" (
     if height == reported.cells[cell] { continue }
     expect excused.any(path => is_near(cell_center(cell % side, cell / side), path, 7.0))
   }
+}
+
+test "lines that are too far apart for a fill are never cut" (pattern: Pattern, gap: OpenGap) {
+  lines = pattern.lines(gap)
+  expect cuts(plan_with_dot(lines, :one_stroke, pattern.dot(lines))).is_empty()
+}
+
+test "two lines don't make a fill" (pattern: Pattern, gap: FillGap) {
+  lines = pattern.lines(gap)
+  expect cuts(plan_with_dot(lines[..2], :one_stroke, center)).is_empty()
+}
+
+type CrossingAngle = Int where 40 <= it <= 140
+type SpokeCount = Int where 2 <= it <= 8
+
+// Spokes that are closer than this can make a solid patch round their hub, which buries a groove.
+type SpokeAngle = Int where 30 <= it <= 45
+
+test "lines that merely meet are never cut" (count: SpokeCount, degrees: SpokeAngle, slant: u8) {
+  tips = List.filled_by(count, i => polar(50.0, F64(slant) + F64(i * degrees).to_radians()))
+  spokes = drawing_of(tips.map(tip => segment(center, tip)))
+  dots = drawing_of(tips.map(tip => List.filled(1, tip)))
+  expect cuts(plan([spokes, dots])).is_empty()
+}
+
+test "lines that cross a fill's last line don't block it" (
+  pattern: Pattern,
+  gap: FillGap,
+  degrees: CrossingAngle,
+) {
+  lines = pattern.lines(gap)
+  last = lines[lines.size - 1]
+
+  // A longer line inside a tight arc wouldn't merely cross it, but go on to run beside it.
+  reach = if pattern.shape is :narrowing_arcs | :widening_arcs { 2.0 } else { 10.0 }
+  crossings = [30, 10].map(i => {
+    along = (last[i + 1] - last[i]).normalize_or_zero()
+    across = along.rotate(polar(reach, F64(degrees).to_radians()))
+    segment(last[i] - across, last[i] + across)
+  })
+
+  drawings = [drawing_of([lines.join([])]), drawing_of(crossings), drawing_of([[last[0]]])]
+  expect cuts(plan(drawings)).is_empty()
 }
