@@ -18,6 +18,7 @@
 5. Every stroke of mine is drawn, where I put it, and the ball is never lifted.
 6. A route doesn't cut my design when there's a harmless way round.
 7. When the report lists no cuts, no route has left a ring or a band in my solid fill.
+8. A design that's all in one piece, and has no solid fill, isn't cut.
 
 ## Other rules
 - The ball is 12 mm across. It trails the magnet by 0.25 to 0.75 mm, so it rounds sharp corners a
@@ -30,9 +31,11 @@
   of under 2 mm between two lines may be crossed with no report.
 - Ground counts as covered later if later grooves take in the middle 4 mm of the ball's mark.
 - Going back along a groove is harmless, even where it changes which of two crossing lines is on top.
-  But once a groove has been rolled over and lies in or beside a solid patch 8 mm across, it's gone,
-  and going that way is a cut. So lines that crowd together can need short cuts, though they touch.
-- Lines are side by side if they part by no more than 1 mm in 3. They make a fill if the outer ones are
+  Where it has been rolled over beside a solid patch 8 mm across, any other harmless way is preferred.
+- A groove is buried, so that going that way is a cut, where later strokes of any shape have rolled over
+  all the ground for 14 mm along it and 12 mm to each side. So a hub of a dozen spokes can need short
+  cuts. So can three lines that cross at such slight angles that they make a fill.
+- Lines are side by side if they part by less than 1 mm in 3. They make a fill if the outer ones are
   over 6 mm apart, so two lines never do. Both of those 6 mm limits allow 0.1 mm for rounding.
 - A line of a fill is buried once a later line runs beside it. So is any older groove under the fill,
   and any turn, corner or stroke of up to 28 mm that was drawn between two buried stretches.

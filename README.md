@@ -40,12 +40,12 @@ To get rid of a cut, add a line of your own that joins the two parts.
 Lines that run side by side **6 mm apart or less** make a solid fill, at any slant, straight or curved,
 in one stroke or many. Each line pushes sand into the one before, so going back along one is a cut.
 The ball takes the least cutting instead, and the report lists it. A fill's last line is still a
-harmless groove, and so is a mere pair of lines.
+harmless groove. So are a mere pair of lines, and lines that cross or meet without making a solid patch.
 
 Lines that are further apart count as separate grooves, and the ball goes back along them with no
 report. That may still show. The ball is 12 mm across, and pushes the ridges between close lines the
 other way, which can leave a faint ring or band where the route ends. It's plainest just over the
-limit, and fades as the gap widens.
+limit, and can still be made out at 8 mm.
 
 ## Motor steps
 After a heading, each line has a time in microseconds, and then the shoulder's step and the elbow's,

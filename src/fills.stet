@@ -3,7 +3,7 @@
 //
 // The map's sites only serve to find lines. Gaps are measured between the lines themselves, or a
 // fill near the limit would be buried in some places and not in others.
-import ./geometry { Point }
+import ./geometry { Point, point }
 import ./ground { for_sites_near, nearest_site, site_count }
 
 // In millimeters, the widest gap between the lines of a fill. It's a groove's width, and a little
@@ -13,8 +13,8 @@ const widest_gap = 6.1
 // Lines that are closer than this share one groove.
 const same_groove = 1.0
 
-// The cosine of the widest angle between lines that are side by side. They part by 1 mm in 3.
-const least_alignment = 0.948
+// Lines are side by side if they part by less than this for each millimeter along them.
+const steepest_parting = 1.0 / 3.0
 
 // A line is recorded at the sites this near it, so a look across it in 1 mm steps can't miss it.
 const record_radius = 0.9
@@ -32,6 +32,14 @@ const longest_turn = 28.0
 data Track { at: Point, across: Point, time: F64, fill_began: F64, buried_at: F64? = none }
 
 fn Track.is_buried(self) -> Bool { @buried_at is not none }
+
+// The track has to be level with the point, or a line that cuts across a tight curve would count
+// as beside some further part of it.
+fn Track.runs_beside(self, at: Point, across: Point) -> Bool {
+  (heading, apart) = (point(@across.y, -@across.x), at - @at)
+  heading.dot(across).abs() < @across.dot(across).abs() * steepest_parting
+    and heading.dot(apart).abs() <= @across.dot(apart).abs() * steepest_parting + same_groove
+}
 
 // A track that a look across a line has found, and how far along the look it is.
 data Neighbor { track: Int, offset: F64 }
@@ -80,7 +88,7 @@ fn Fills.side_by_side(self, at: Point, across: Point) -> List<Neighbor> {
     index = @on_top[nearest_site(at + across.scale(F64(step)))] else continue
     if lines.last()?.track == Int(index) { continue }
     track = @tracks[index]
-    if track.across.dot(across).abs() >= least_alignment {
+    if track.runs_beside(at, across) {
       lines.push(Neighbor { track: index, offset: (track.at - at).dot(across) })
     }
   }

@@ -17,10 +17,11 @@ const route_radius = drawing_radius + 1.0
 // that every later stroke has an unbroken line of covered sites along it.
 const under_ball: List<Int> = disc(5)
 
-// A line is part of a solid fill if all of a patch beside it has been rolled over. The patch is
-// wider than a groove, so a mere crossing doesn't count. Its middle is this many millimeters from
-// the line.
-const patch: List<Int> = disc(17)
+// Ground beside a line is solid if all of a patch there has been rolled over. Both patches are
+// wider than a groove, so a mere crossing doesn't count. Their middles are this many millimeters
+// from the line.
+const small_patch: List<Int> = disc(17)
+const large_patch: List<Int> = disc(49)
 const patch_distance = 5.0
 
 // A ball has left a site behind once it has rolled this many millimeters past it.
@@ -125,11 +126,22 @@ pub fn Ground.roll(edit self, at: Point, heading: Point) -> Pass {
   Pass { site: u32(nearest_site(at)), sides, time, drawing_began: @drawing_began }
 }
 
-// Whether a groove has been rolled over and lost in a solid fill, of its own drawing or a later
-// one. The ball would leave a new mark if it went that way again.
+// Whether a groove has been lost, in a fill or under a solid patch of later strokes of any shape.
+// The ball would leave a new mark if it went that way again.
 pub fn Ground.is_buried(self, pass: Pass) -> Bool {
   if @fills.has_buried(pass.site, pass.time) { return true }
-  @rolled[pass.site] > pass.time + passing_length and pass.sides.any(side => {
-    patch.all(offset => @rolled[Int(side) + offset] >= pass.drawing_began)
-  })
+  @is_rolled_over(pass) and pass.sides.all(side => @is_solid(side, large_patch, pass.time))
+}
+
+// Whether a groove has been rolled over where lines crowd together, in its own drawing or later.
+pub fn Ground.is_worn(self, pass: Pass) -> Bool {
+  @is_rolled_over(pass) and pass.sides.any(side => @is_solid(side, small_patch, pass.drawing_began))
+}
+
+fn Ground.is_rolled_over(self, pass: Pass) -> Bool {
+  @rolled[pass.site] > pass.time + passing_length
+}
+
+fn Ground.is_solid(self, middle: Int, patch: [Int], since: F64) -> Bool {
+  patch.all(offset => @rolled[middle + offset] >= since)
 }

@@ -58,3 +58,13 @@ test "a fill buries what was there and its own lines, but not what's drawn on it
   for y in -20..=20 { _ = ground.roll(point(0.0, F64(y)), point(0.0, 1.0)) }
   expect not ground.is_buried(after)
 }
+
+test "a solid patch of dots buries a groove, though no lines run side by side" {
+  var ground = Ground()
+  pass = ground.roll_row(0)
+  for y in -12..=12 by 4 {
+    for x in -8..=8 by 4 { _ = ground.roll(point(F64(x), F64(y)), center) }
+  }
+
+  expect ground.is_buried(pass)
+}

@@ -91,6 +91,9 @@ const join_weight = 2
 const covered_weight = 10
 const cut_weight = 1 << 32
 
+// Each worn knot costs this much more, which makes its groove the last resort before a cut.
+const worn_cost = 1 << 24
+
 const straight_steps = [1, -1, map_side, -map_side]
 const diagonal_steps = [map_side + 1, map_side - 1, 1 - map_side, -1 - map_side]
 const straight_length = 100
@@ -109,7 +112,7 @@ pub fn Network.for_edges(edit self, vertex: Int, visit: fn(Int, Int)) {
     if @knots_beside[vertex].is_empty() { return }
 
     @knots_beside[vertex].retain(knot => is_open(edit @knots[knot - site_count], @ground))
-    for knot in @knots_beside[vertex] { visit(knot, hundredths(at, @point(knot)) * join_weight) }
+    for knot in @knots_beside[vertex] { visit(knot, @cost_to_knot(at, knot, join_weight)) }
     return
   }
 
@@ -120,17 +123,23 @@ pub fn Network.for_edges(edit self, vertex: Int, visit: fn(Int, Int)) {
   )
   index = vertex - site_count
   if @knots[index].continues and is_open(edit @knots[index + 1], @ground) {
-    visit(vertex + 1, hundredths(at, @knots[index + 1].at) * line_weight)
+    visit(vertex + 1, @cost_to_knot(at, vertex + 1, line_weight))
   }
 
   if @has_previous(index) and is_open(edit @knots[index - 1], @ground) {
-    visit(vertex - 1, hundredths(at, @knots[index - 1].at) * line_weight)
+    visit(vertex - 1, @cost_to_knot(at, vertex - 1, line_weight))
   }
 }
 
 inline fn Network.cross_ground(self, from: Int, to: Int, length: Int, visit: fn(Int, Int)) {
   if not is_in_reach(to) { return }
   visit(to, length * if @is_covered(from, to) { covered_weight } else { cut_weight })
+}
+
+fn Network.cost_to_knot(self, from: Point, vertex: Int, weight: Int) -> Int {
+  knot = @knots[vertex - site_count]
+  is_worn = knot.state is :drawn(pass) and @ground.is_worn(pass)
+  hundredths(from, knot.at) * weight + if is_worn { worn_cost } else { 0 }
 }
 
 // A buried groove never opens again, so that's remembered.

@@ -44,6 +44,21 @@ test "a long way round by a groove is better than a short cut" {
   expect totals.get(:cut) == 0.0 and totals.get(:groove) is some(length) and length > 295.0
 }
 
+test "a worn groove is only taken if there's no way round" {
+  has_way_round = each(false, true)
+  var network = Network()
+  (west, east) = (point(-40.0, 0.0), point(40.0, 0.0))
+  (start, goal) = add(edit network, [west, east], true)
+  for x in [-4.0, 0.0, 4.0] {
+    for y in [2.0, 6.0, 10.0] { _ = add(edit network, [point(x, y)], true) }
+  }
+
+  if has_way_round { _ = add(edit network, [west, point(0.0, -90.0), east], true) }
+  totals = lengths(edit network, start, goal)
+  expect totals.get(:cut) == 0.0
+  expect totals.get(:groove) is some(length) and (length > 100.0) == has_way_round
+}
+
 test "ground under a later stroke is free" (angle: u8) {
   var network = Network()
   end = polar(30.0, F64(angle))
