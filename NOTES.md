@@ -1,15 +1,5 @@
 # Notes
 
-## Open questions about the spec
-- **Is bare sand part of "the finished design"?** It's taken to be. A route that leaves any new
-  line in the last picture is reported, even if it crosses no stroke.
-- **Do several drawings add up, or replace each other?** They add up, in the order given, and the
-  finished design is whatever shows at the end. A maker who wants a clean bed asks for a `wipe`.
-- **Which cells are "touching the ball"?** Those under its outline, seen from above. The ball
-  presses on the middle ones, and the sand that it pushes aside heaps up against its flanks.
-- **When "must" a route cut?** When no harmless way leads from the ball to any stroke that's left
-  in the drawing. The tool doesn't try every order of the strokes to find the least cutting.
-
 ## Rules that must always hold
 1. The total amount of sand never changes.
 2. Only the sand that touches the ball moves.
@@ -21,6 +11,14 @@
 8. A design that's all in one piece, and has no solid fill, isn't cut.
 
 ## Other rules
+- Bare sand is part of the finished design. A route that leaves any new line in the last picture is
+  reported, even if it crosses no stroke.
+- Drawings add up, in the order given, and the finished design is whatever shows at the end. A maker
+  who wants a clean bed asks for a `wipe`.
+- The cells that touch the ball are those under its outline, seen from above. The ball presses on the
+  middle ones, and the sand that it pushes aside heaps up against its flanks.
+- A route must cut when no harmless way leads from the ball to any stroke that's left in the drawing.
+  The tool doesn't try every order of the strokes to find the least cutting.
 - The ball is 12 mm across. It trails the magnet by 0.25 to 0.75 mm, so it rounds sharp corners a
   little, and stops just short of a line's end. It's left where the last stroke ends, and is in the picture.
 - Where a joint can't keep up, both slow down and the path stays the same. Lost time isn't made up.
