@@ -23,7 +23,7 @@ fn check_path(path: [Point], shoulder_limit: SpeedLimit, elbow_limit: SpeedLimit
       forearm = upper_arm + 180.0 - F64(elbow) * degrees_per_step
       reached = polar(102.5, upper_arm.to_radians()) + polar(102.5, forearm.to_radians())
       expect distance(reached, magnet) < 1e-6
-      expect distance_to_segment(reached, from, goal) < 0.2
+      expect distance_to_segment(reached, from, goal) < 0.17
     })
 
     expect distance(reached, goal) < 0.1
@@ -38,6 +38,11 @@ test "any path is followed within the limits" (a: Place, b: Place, shoulder: u8,
 test "so is a line through the center, or just past it" {
   miss = each(0.0, 0.01, -0.03, 0.1, 0.5, -2.0)
   check_path([point(-5.0, miss), point(5.0, miss), center, point(0.0, -3.0)], 90, 120)
+}
+
+test "so is any turn at the center" (a: Place, b: Place, c: Place) {
+  size = each(0.002, 0.01, 1.0)
+  check_path([a.point().scale(size), center, b.point().scale(size), c.point().scale(size)], 90, 120)
 }
 
 test "so is the edge of the table" {

@@ -27,6 +27,13 @@ pub data Mistake { source: Text, problem: Problem }
 // Curves become chords of about this many millimeters.
 const chord_length = 1.0
 
+// Where a curve is tight, its points are closer, so that it's within this many millimeters of the
+// chords between them. Leaving out some of those points may add as much again.
+const chord_error = 0.01
+
+// A circle with this many sides, none longer than a chord, is within 0.02 mm of them.
+const fewest_sides = 40
+
 // Keeps rounding from refusing a stroke that runs along the very edge.
 const edge_allowance = 0.01
 
@@ -94,7 +101,7 @@ fn circle_points(numbers: [F64]) -> List<Point> fails Problem {
   if radius > drawing_radius + edge_allowance { fail Problem.off_the_table }
 
   // The last point is exactly the first, which is what marks a stroke as a loop.
-  sides = max(piece_count(tau * radius, chord_length), 12)
+  sides = max(piece_count(tau * radius, chord_length), fewest_sides)
   List.filled_by(sides + 1, i => point(x, y) + polar(radius, tau * F64(i % sides) / F64(sides)))
 }
 
@@ -111,17 +118,46 @@ fn curve_points(numbers: [F64]) -> List<Point> fails Problem {
       fail Problem.off_the_table
     }
 
-    // No part of a cubic is traced more than three times as fast as its control polygon.
-    chords = piece_count(3.0 * path_length(bend), chord_length)
-    for i in 1..chords {
-      next = bezier(bend, F64(i) / F64(chords))
-      if distance(points[points.size - 1], next) >= chord_length / 2.0 { points.push(next) }
-    }
-
-    points.push(bend[3])
+    points.extend(thinned(points_along(bend))[1..])
   }
 
   points
+}
+
+// Returns points at equal steps along a cubic, with both of its ends.
+fn points_along(bend: [Point]) -> List<Point> {
+  // No part of it is traced faster than three times its control polygon's length, or speeds up or
+  // turns by more than six times that. A chord then misses by an eighth of that, over steps
+  // squared.
+  length = path_length(bend)
+  steps = max(
+    piece_count(3.0 * length, chord_length),
+    piece_count((0.75 * length).sqrt(), chord_error.sqrt()),
+  )
+
+  var points: List<Point> = [bend[0]]
+  for i in 1..steps { points.push(bezier(bend, F64(i) / F64(steps))) }
+  points + [bend[3]]
+}
+
+// Leaves out the points that would make short chords, except where the path needs them to turn.
+fn thinned(path: [Point]) -> List<Point> {
+  var kept: List<Point> = [path[0]], last = 0
+  for i in 1..path.size - 1 {
+    is_needed = distance(path[last], path[i]) >= chord_length / 2.0
+      or path[last + 1..=i].any(at => distance_to_chord(at, path[last], path[i + 1]) > chord_error)
+    if is_needed {
+      kept.push(path[i])
+      last = i
+    }
+  }
+
+  kept + path.last_items(1)
+}
+
+fn distance_to_chord(at: Point, from: Point, to: Point) -> F64 {
+  heading = (to - from).normalize_or_zero()
+  distance(at, from + heading.scale((at - from).dot(heading).clamp(0.0, distance(from, to))))
 }
 
 fn bezier(controls: [Point], t: F64) -> Point {

@@ -1,3 +1,7 @@
+import ./arm { Arm }
+import ./geometry { subdivided }
+import ./measuring { Place, passes_in_order }
+
 fn strokes_of(text: Str) -> List<Stroke> {
   [:strokes(strokes)] = parse("a", text) else panic("it's one drawing")
   strokes
@@ -65,4 +69,48 @@ test "whatever the numbers, a stroke is refused or is on the table" (numbers: Li
   text = "{each("line", "circle", "curve")} {numbers.map(number => "{number}").join(" ")}"
   points = only_stroke(text) catch _ { return }
   expect points.all(at => at.length() <= 200.01)
+}
+
+// The shape is the true one, as points that are much closer together than any chord's ends. The arm
+// may stray by 0.17 mm on its own, which leaves the chords little of the 0.2 mm that's promised.
+fn expect_faithful(text: Str, shape: [Point]) {
+  chords = only_stroke(text)
+  expect passes_in_order(chords, shape, 0.025)
+  expect passes_in_order(shape, subdivided(chords, 0.1), 0.025)
+
+  var arm = Arm(50, 90, 120), trail: List<Point> = [center]
+  arm.move_to(chords[0], (_, tip) => trail[0] = tip)
+  for goal in chords { arm.move_to(goal, (_, tip) => trail.push(tip)) }
+  expect passes_in_order(trail, shape, 0.2) and passes_in_order(shape, trail, 0.2)
+}
+
+fn expect_faithful_curve(controls: [Point]) {
+  shape = List.filled_by(2001, i => {
+    (t, u) = (F64(i) / 2000.0, F64(2000 - i) / 2000.0)
+    controls[0].scale(u * u * u)
+      + controls[1].scale(3.0 * u * u * t)
+      + controls[2].scale(3.0 * u * t * t)
+      + controls[3].scale(t * t * t)
+  })
+
+  expect_faithful("curve " + controls.map(at => "{at.x},{at.y}").join(" "), shape)
+}
+
+test "the arm goes right into a curve's hairpin" {
+  expect_faithful_curve(pairs([2.14, 3.19, 33.71, 4.94, -0.17, -1.79, 21.29, 1.53]))
+}
+
+test "the arm follows any curve, however small" (a: Place, b: Place, c: Place, d: Place) {
+  size = each(1.0, 0.1, 0.01)
+  expect_faithful_curve([a, b, c, d].map(place => place.point().scale(size)))
+}
+
+type Radius = Int where 1 <= it <= 1000
+
+// The arm strays most at the center, so each circle goes through it.
+test "the arm follows any circle, however small" (hundredths: Radius, slant: u8) {
+  radius = F64(hundredths) / 100.0 * each(1.0, 10.0)
+  middle = polar(radius, F64(slant))
+  shape = List.filled_by(2001, i => middle + polar(radius, tau * F64(i) / 2000.0))
+  expect_faithful("circle {middle.x},{middle.y} {radius}", shape)
 }

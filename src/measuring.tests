@@ -14,3 +14,24 @@ pub fn distance_to_segment(at: Point, from: Point, to: Point) -> F64 {
   share = ((at - from).dot(along) / along.length_squared()).clamp(0.0, 1.0)
   (at - from.mix(to, share)).length()
 }
+
+pub fn is_near(at: Point, path: [Point], reach: F64) -> Bool {
+  for i, to in path {
+    if distance_to_segment(at, path[max(i - 1, 0)], to) <= reach { return true }
+  }
+
+  false
+}
+
+// Whether a path passes within reach of each of the points, and in their order.
+pub fn passes_in_order(path: [Point], points: [Point], reach: F64) -> Bool {
+  var i = 0
+  for at in points {
+    while distance_to_segment(at, path[max(i - 1, 0)], path[i]) > reach {
+      i += 1
+      if i == path.size { return false }
+    }
+  }
+
+  true
+}

@@ -5,7 +5,7 @@ import ./bed { Bed, Spot, cell_center, side }
 import ./drawing { Drawing, Stroke, parse }
 import ./geometry { center, point, polar, subdivided }
 import ./machine { Machine }
-import ./measuring { distance_to_segment }
+import ./measuring { is_near }
 import ./planner { plan }
 
 // There are few places, so that strokes often touch, cross and repeat.
@@ -35,14 +35,6 @@ fn segment(from: Point, to: Point) -> List<Point> { [from, to] }
 
 fn cut_paths(visits: [Visit]) -> List<List<Point>> {
   cuts(visits).map(cut => segment(cut.move.from, cut.move.to))
-}
-
-fn is_near(at: Point, path: [Point], reach: F64) -> Bool {
-  for i, to in path {
-    if distance_to_segment(at, path[max(i - 1, 0)], to) <= reach { return true }
-  }
-
-  false
 }
 
 test "every stroke is drawn once and whole, in one unbroken journey" (sketches: Sketches) {
