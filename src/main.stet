@@ -72,6 +72,24 @@ fn check_outputs(options: Options) fails Failure {
 }
 
 fn run(options: Options) fails Failure {
+  // There's one plan. The ball follows it, and the report that's printed is about it.
+  claim planner.plan.calls.size <= 1
+  claim before Machine.follow(_, path, _) {
+    any planner.plan(_) returned visits { identical(path, visits.flat_map(visit => visit.path())) }
+  }
+
+  claim before report.text(reported, _) {
+    any planner.plan(_) returned visits { identical(reported, visits) }
+  }
+
+  claim before io.write_stdout(printed) {
+    last report.text(_, _) returned text and printed == text.bytes
+  }
+
+  claim if succeeds {
+    Machine.follow.calls.size == 1 and io.write_stdout returned _
+  }
+
   drawings = read_drawings(options.drawings)
   check_outputs(options)
 

@@ -6,6 +6,12 @@ import ./planner { Move, Visit }
 // `destination` is the source of the stroke that the ball was on its way to.
 pub data Cut { move: Move, destination: Text }
 
+spec fn cuts_on_way_to(visit: Visit) -> [Cut] {
+  visit.route
+    .filter(move => move.footing is :cut)
+    .map(move => Cut { move, destination: visit.stroke.source })
+}
+
 pub fn cuts(visits: [Visit]) -> List<Cut> {
   // Every move that's marked as a cut is listed, and nothing else is.
   claim every visit in visits {
@@ -18,6 +24,9 @@ pub fn cuts(visits: [Visit]) -> List<Cut> {
 
   claim every cut in result { cut.move.footing is :cut }
 
+  // Each is listed once, in the order that the ball makes them, with the stroke that it leads to.
+  claim identical(result, visits.flat_map(visit => cuts_on_way_to(visit)))
+
   var found = List<Cut>()
   for visit in visits {
     for move in visit.route {
@@ -29,6 +38,9 @@ pub fn cuts(visits: [Visit]) -> List<Cut> {
 }
 
 pub fn text(visits: [Visit], microseconds: Int) -> Text {
+  // It ends with a line for each cut.
+  claim result.bytes.ends_with(cuts(visits).flat_map(cut => line_for(cut).bytes))
+
   var drawn = 0.0
   for visit in visits { drawn += path_length(visit.stroke.points) }
 
@@ -41,13 +53,14 @@ pub fn text(visits: [Visit], microseconds: Int) -> Text {
     Cuts across the design: {all_cuts.size}, {route_length(visits, :cut).to_fixed(0)} mm
 
     """
-  for cut in all_cuts {
-    Move { from, to, .. } = cut.move
-    report.add("  {distance(from, to).to_fixed(1)} mm from {point_text(from)} to {point_text(to)}")
-    report.add(", on the way to {cut.destination}\n")
-  }
-
+  for cut in all_cuts { report.add(line_for(cut)) }
   report
+}
+
+fn line_for(cut: Cut) -> Text {
+  Move { from, to, .. } = cut.move
+  ends = "from {point_text(from)} to {point_text(to)}"
+  "  {distance(from, to).to_fixed(1)} mm {ends}, on the way to {cut.destination}\n"
 }
 
 fn route_length(visits: [Visit], footing: Footing) -> F64 {
