@@ -4,8 +4,8 @@ import io
 import system
 import ./arm { Arm, Speed }
 import ./drawing { Drawing }
-import ./machine { Machine }
-import ./motors { SpeedLimit }
+import ./machine { Machine, Sand }
+import ./motors { Motors, SpeedLimit }
 import ./picture
 import ./planner
 import ./report
@@ -71,6 +71,13 @@ fn check_outputs(options: Options) fails Failure {
   }
 }
 
+// So the claims on `run` cover every pulse.
+claim never uses Motors.pulse except [run]
+
+spec fn is_every_pulse_recorded() -> Bool {
+  after Motors.pulse(_, _, _, _) returned _ { step_file.Listing.record called }
+}
+
 fn run(options: Options) fails Failure {
   // There's one plan. The ball follows it, and the report that's printed is about it.
   claim planner.plan.calls.size <= 1
@@ -89,6 +96,22 @@ fn run(options: Options) fails Failure {
   claim if succeeds {
     Machine.follow.calls.size == 1 and io.write_stdout returned _
   }
+
+  // Every pulse comes from one pair of motors, which has the maker's limits.
+  claim Motors.new.calls.size <= 1
+  claim before Motors.pulse(motors, _, _, _) {
+    motors.has_limits(options.shoulder_limit, options.elbow_limit)
+  }
+
+  // The steps file is given just those pulses: each once, before the ball or a motor moves on.
+  claim before step_file.Listing.record(_, recorded) {
+    not is_every_pulse_recorded()
+      and last Motors.pulse(_, _, _, _) returned pulse
+      and recorded == pulse
+  }
+
+  claim before Motors.pulse(_, _, _, _) { options.steps is none or is_every_pulse_recorded() }
+  claim before Sand.drag_ball(_, _, _) { options.steps is none or is_every_pulse_recorded() }
 
   drawings = read_drawings(options.drawings)
   check_outputs(options)

@@ -34,7 +34,8 @@ fn Motor.turn(edit self, step: Step, time: Int) {
   if step != 0 { @ready = time + @gap }
 }
 
-pub type Motors {
+// It's unique, so that no copy of it can step the same joints on a clock of its own.
+pub unique type Motors {
   pub readonly shoulder: Motor,
   pub readonly elbow: Motor,
   pub readonly now: Int = 0,
@@ -65,8 +66,12 @@ pub spec fn is_safe_pair(
     and (earlier.elbow == 0 or later.elbow == 0 or is_within_limit(apart, elbow_limit))
 }
 
+pub spec fn Motors.has_limits(self, shoulder_limit: Int, elbow_limit: Int) -> Bool {
+  @shoulder.limit == shoulder_limit and @elbow.limit == elbow_limit
+}
+
 pub fn Motors.new(shoulder_limit: SpeedLimit, elbow_limit: SpeedLimit) -> Motors {
-  claim result.shoulder.limit == shoulder_limit and result.elbow.limit == elbow_limit
+  claim result.has_limits(shoulder_limit, elbow_limit) and result.given.is_empty()
 
   Motors { shoulder: Motor(shoulder_limit), elbow: Motor(elbow_limit) }
 }

@@ -3,24 +3,51 @@ import ./motors { Pulse, Step }
 
 const batch_size = 1 << 16
 
+const heading = "microseconds shoulder elbow\n"
+
+spec fn line_for(pulse: Pulse) -> [u8] { "{pulse.time} {pulse.shoulder} {pulse.elbow}\n".bytes }
+
+// `sent` is the text of the batches before this one.
+type Listing {
+  batch: List<u8>,
+  sent: ProofOnly<List<u8>> = proof_only([]),
+  pulses: ProofOnly<List<Pulse>> = proof_only([]),
+}
+  // Wherever the batches end, the text is exactly that of the pulses.
+  claim @sent + @batch == heading.bytes + @pulses.flat_map(pulse => line_for(pulse))
+
 // Calls `run` with a function that records a pulse, and passes the text to `add` in batches.
 pub fn write<E>(add: fn([u8]) fails E, run: fn(fn(Pulse) fails E) fails E) {
-  var text = copy "microseconds shoulder elbow\n".bytes
+  var listing = Listing { batch: copy heading.bytes }
   run(pulse => {
-    text.extend_number(pulse.time, 10)
-    add_step(edit text, pulse.shoulder)
-    add_step(edit text, pulse.elbow)
-    text.push('\n')
-    if text.size >= batch_size {
-      add(text)
-      text.clear()
-    }
+    listing.record(pulse)
+    if listing.batch.size >= batch_size { listing.send(add) }
   })
 
-  add(text)
+  listing.send(add)
+}
+
+fn Listing.record(edit self, pulse: Pulse) {
+  claim @pulses == old @pulses + [pulse]
+
+  @batch.extend_number(pulse.time, 10)
+  add_step(edit @batch, pulse.shoulder)
+  add_step(edit @batch, pulse.elbow)
+  @batch.push('\n')
+  @pulses = proof_only(@pulses + [pulse])
+}
+
+fn Listing.send<E>(edit self, add: fn([u8]) fails E) {
+  claim @pulses == old @pulses
+
+  add(@batch)
+  @sent = proof_only(@sent + @batch)
+  @batch.clear()
 }
 
 fn add_step(edit text: List<u8>, step: Step) {
+  claim text == old text + " {step}".bytes
+
   text.push(' ')
   if step < 0 { text.push('-') }
   text.push(if step == 0 { '0' } else { '1' })
