@@ -2,6 +2,7 @@
 // use nothing of the planner's map.
 import ./arm { Arm }
 import ./bed { Bed, Spot, cell_center, side }
+import ./designs { Figure, design, drawings_in }
 import ./drawing { Drawing, Stroke, parse }
 import ./geometry { center, point, polar, subdivided }
 import ./machine { Machine }
@@ -37,11 +38,14 @@ fn cut_paths(visits: [Visit]) -> List<List<Point>> {
   cuts(visits).map(cut => segment(cut.move.from, cut.move.to))
 }
 
-test "every stroke is drawn once and whole, in one unbroken journey" (sketches: Sketches) {
-  drawings = drawings_of(sketches)
+fn drawing_number(stroke: Stroke) -> Int {
+  stroke.source.cut(':').0.to_int() else panic("drawings are named by number")
+}
+
+fn expect_whole_journey(drawings: [Drawing]) {
   (strokes, visits) = (strokes_in(drawings), plan(drawings))
-  expect visits.size == strokes.size
-  expect visits.map(visit => visit.stroke.source[0]).is_sorted()
+  expect visits.size == strokes.size + drawings.count(drawing => drawing is :wipe(_))
+  expect visits.map(visit => drawing_number(visit.stroke)).is_sorted()
   for stroke in strokes {
     visit = visits.first_where(visit => visit.stroke.source == stroke.source) else panic("missing")
     drawn = visit.stroke.points
@@ -60,6 +64,14 @@ test "every stroke is drawn once and whole, in one unbroken journey" (sketches: 
     expect visit.stroke.points[0] == ball
     ball = visit.stroke.points[visit.stroke.points.size - 1]
   }
+}
+
+test "every stroke is drawn once and whole, in one unbroken journey" (sketches: Sketches) {
+  expect_whole_journey(drawings_of(sketches))
+}
+
+test "so is every stroke of any design" (seed: u64) {
+  expect_whole_journey(drawings_in(design(seed, Figure.all, 5, has_wipe: seed % 4 == 0)))
 }
 
 test "the ball is always on a line, a reported cut, or ground covered later" (sketches: Sketches) {
