@@ -27,9 +27,21 @@ const look_steps = 13
 // corner, two gaps outside the line that's being drawn.
 const longest_turn = 28.0
 
+// The tracks of this many millimeters before a point are its own line's, and not one that it
+// retraces.
+const own_length = 3.0
+
 // One moment of a line's drawing. `across` is a unit vector, or zero for a dot. Times are readings
 // of the ground's odometer, and lines from before `fill_began` are only a background to this one.
-data Track { at: Point, across: Point, time: F64, fill_began: F64, buried_at: F64? = none }
+// `retraces` is the earlier track in the same groove, which this one hides from a look.
+data Track {
+  at: Point,
+  across: Point,
+  time: F64,
+  fill_began: F64,
+  retraces: u32?,
+  buried_at: F64? = none,
+}
 
 fn Track.is_buried(self) -> Bool { @buried_at is not none }
 
@@ -61,7 +73,8 @@ pub fn Fills.has_buried(self, site: Int, time: F64) -> Bool { time <= @buried[si
 // Records a point of a line, and buries the lines beside it that are now inside a fill.
 pub fn Fills.add(edit self, at: Point, across: Point, time: F64, drawing_began: F64) {
   newest = @tracks.size
-  @tracks.push(Track { at, across, time, fill_began: drawing_began })
+  retraces = @track_in_groove(at, across, time)
+  @tracks.push(Track { at, across, time, fill_began: drawing_began, retraces })
   for_sites_near(at, record_radius, site => @on_top[site] = u32(newest))
 
   lines = @side_by_side(at, across)
@@ -78,6 +91,21 @@ pub fn Fills.add(edit self, at: Point, across: Point, time: F64, drawing_began: 
       @bury_with_turns(line.track, (gap + same_groove) / 2.0, time)
     }
   }
+}
+
+// This looks a step each way along the line, since the line itself has hidden what's behind it.
+fn Fills.track_in_groove(self, at: Point, across: Point, time: F64) -> u32? {
+  for ahead in [at + across.perpendicular(), at - across.perpendicular()] {
+    index = @on_top[nearest_site(ahead)] else continue
+    track = @tracks[index]
+    if time - track.time > own_length
+        and (track.at - at).dot(across).abs() <= same_groove
+        and track.runs_beside(ahead, across) {
+      return index
+    }
+  }
+
+  none
 }
 
 // Returns the lines that run the same way as the one at this point, from one side to the other.
@@ -133,11 +161,18 @@ fn Fills.fill_width(self, line: Neighbor, lines: [Neighbor]) -> F64 {
   high - low
 }
 
-fn Fills.bury_with_turns(edit self, index: Int, radius: F64, now: F64) {
-  for i in @end_of_turn(index, -1)..=@end_of_turn(index, 1) {
-    edit track = @tracks[i]
-    track.buried_at = track.buried_at else now
-    for_sites_near(track.at, radius, site => @buried[site] = max(@buried[site], track.time))
+// The tracks that these retrace go too, each with turns of its own.
+fn Fills.bury_with_turns(edit self, first: Int, radius: F64, now: F64) {
+  var index = first, hidden = List<u32>()
+  loop {
+    for i in @end_of_turn(index, -1)..=@end_of_turn(index, 1) {
+      edit track = @tracks[i]
+      if not track.is_buried() and track.retraces is some(under) { hidden.push(under) }
+      track.buried_at = track.buried_at else now
+      for_sites_near(track.at, radius, site => @buried[site] = max(@buried[site], track.time))
+    }
+
+    index = hidden.pop() else return
   }
 }
 

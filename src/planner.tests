@@ -100,3 +100,10 @@ test "a wipe ends near the next drawing, and leaves no groove to follow but its 
   [cut] = cuts_in(plan_of(["circle 0,0 {radius}\nwipe\ncircle 0,0 {radius}"])) else panic("one cut")
   expect (cut.from.length() - from).abs() < 3.0 and (cut.to.length() - radius).abs() < 0.1
 }
+
+test "a frame's short side is buried with its long ones, even if one of those was drawn twice" {
+  again = each("", "line 0,0 40,0")
+  framed = "line 0,0 40,0 40,10 0,10 0,0\n{again}\nline 0,5 40,5"
+  expect cuts_in(plan_of([framed, "line 40,10"]))
+    == [Move { from: point(40.0, 5.0), to: point(40.0, 10.0), footing: :cut }]
+}

@@ -1,0 +1,210 @@
+// A plain model of which grooves are buried, by the rules in NOTES.md. It measures between the
+// lines themselves, and uses nothing of the planner's map.
+//
+// That map is only good to a millimeter, so the rules are read in two ways. A route must keep off
+// what's surely buried, and mustn't miss a way that isn't even maybe buried.
+import ./geometry { Point, distance, point }
+import ./measuring { distance_to_segment }
+
+// In millimeters, but for `parting`, which is how fast lines that are side by side may part.
+// `rolled` is half of a groove's width.
+pub table Reading | least: F64 | most: F64 | width: F64 | parting: F64 | turn: F64 | rolled: F64 {
+  surely          | 1.2        | 6.05      | 6.3        | 0.15         | 20.0      | 2.2
+  maybe           | 0.7        | 6.6       | 5.5        | 0.45         | 30.0      | 3.8
+}
+
+fn Reading.is_fill_gap(self, gap: F64) -> Bool { @least < gap <= @most }
+
+// A point of a stroke or a cut. `line` counts those, and `odometer` is how far the ball has come.
+pub data Mark { at: Point, heading: Point, line: Int, drawing: Int, odometer: F64 }
+
+// A mark's index is its time. `squares` only serves to find the marks near a place.
+pub type Marks { pub readonly all: List<Mark> = [], squares: Map<(Int, Int), List<Int>> = Map() }
+
+pub fn Marks.new() -> Marks { Marks {} }
+
+fn square_of(mm: F64) -> Int { (mm / 5.0).floor().to_int() else panic("it's on the table") }
+
+// The points are at most a millimeter apart.
+pub fn Marks.add_line(edit self, points: [Point], drawing: Int) {
+  line = (@all.last()?.line else 0) + 1
+  for i, at in points {
+    heading = (points[min(i + 1, points.size - 1)] - points[max(i - 1, 0)]).normalize_or_zero()
+    odometer = if @all.last() is some(last) { last.odometer + distance(last.at, at) } else { 0.0 }
+    @squares.get_or_insert((square_of(at.x), square_of(at.y)), []).push(@all.size)
+    @all.push(Mark { at, heading, line, drawing, odometer })
+  }
+}
+
+pub fn Marks.near(self, at: Point, reach: F64) -> List<Int> {
+  var found = List<Int>()
+  for y in square_of(at.y - reach)..=square_of(at.y + reach) {
+    for x in square_of(at.x - reach)..=square_of(at.x + reach) {
+      for i in @squares.get((x, y)) else continue {
+        (dx, dy) = (@all[i].at.x - at.x, @all[i].at.y - at.y)
+        if dx * dx + dy * dy <= reach * reach { found.push(i) }
+      }
+    }
+  }
+
+  found
+}
+
+// Returns the mark that follows this one on its line, or itself at the end.
+pub fn Marks.next(self, i: Int) -> Int {
+  if @all.get(i + 1)?.line == @all[i].line { i + 1 } else { i }
+}
+
+// Returns the marks whose lines pass within reach before their next marks.
+pub fn Marks.lines_near(self, at: Point, reach: F64) -> List<Int> {
+  @near(at, reach + 1.0)
+    .filter(i => distance_to_segment(at, @all[i].at, @all[@next(i)].at) <= reach)
+}
+
+// For each mark, the time when a fill buries it.
+pub type Burials { reading: Reading, times: List<Int> }
+
+pub fn Burials.is_buried(self, marks: Marks, i: Int, now: Int) -> Bool {
+  @times[i] < now or is_under_patch(marks, i, now, @reading)
+}
+
+// Whether later lines have rolled over all the ground for 14 mm along a mark and 12 mm to each
+// side. A round patch on each side may be enough.
+fn is_under_patch(marks: Marks, i: Int, now: Int, reading: Reading) -> Bool {
+  mark = marks.all[i]
+  (ahead, aside) = if mark.heading.normalize() is some(way) {
+    (way, 5)
+  } else {
+    (point(1.0, 0.0), 0)
+  }
+
+  for across in -13..=13 {
+    for along in -8..=8 {
+      if reading is :maybe and along.pow(2) + (across.abs() - aside).pow(2) > 36 { continue }
+      at = mark.at + point(F64(along), F64(across)).rotate(ahead)
+      if not marks.near(at, reading.rolled).any(other => i < other < now) { return false }
+    }
+  }
+
+  true
+}
+
+const never_buried = Int.max_value()
+
+pub fn Burials.new(marks: Marks, reading: Reading) -> Burials {
+  beside = List.filled_by(marks.all.size, i => lines_beside(marks, i, reading))
+  in_fills = List.filled_by(marks.all.size, i => time_in_fill(i, beside[i], reading))
+  times = match reading {
+    :surely =>
+      with_grooves_between(marks, beside, with_turns(marks, sustained(marks, in_fills), reading))
+    :maybe => with_grooves_near(marks, with_turns(marks, in_fills, reading))
+  }
+
+  Burials { reading, times }
+}
+
+// Lines that are side by side only for a moment, as tight curves can be, needn't count.
+fn sustained(marks: Marks, times: [Int]) -> List<Int> {
+  List.filled_by(times.size, i => {
+    if i < 2 or marks.all[i - 2].line != marks.all.get(i + 2)?.line { return never_buried }
+    times[i - 2..=i + 2].max() else never_buried
+  })
+}
+
+// What was drawn between two buried stretches is buried too.
+fn with_turns(marks: Marks, times: [Int], reading: Reading) -> List<Int> {
+  var sooner = copy times
+  for start, mark in marks.all {
+    if times[start] == never_buried { continue }
+    var end = start
+    while marks.all.get(end + 1) is some(next) and next.odometer - mark.odometer <= reading.turn {
+      end += 1
+    }
+
+    var other_side = never_buried
+    for i in reverse start..=end {
+      other_side = min(other_side, times[i])
+      sooner[i] = min(sooner[i], max(times[start], other_side))
+    }
+  }
+
+  sooner
+}
+
+// An older groove is surely under a fill if it's between two of its buried lines.
+fn with_grooves_between(marks: Marks, beside: [List<Beside>], times: [Int]) -> List<Int> {
+  var sooner = copy times
+  for i, mark in marks.all {
+    if times[i] == never_buried { continue }
+    older = marks.near(mark.at, 6.0).filter(j => j < i)
+    for other in beside[i] {
+      if other.mark < i or other.offset.abs() > Reading.surely.most { continue }
+      for j in older {
+        if distance_to_segment(marks.all[j].at, mark.at, marks.all[other.mark].at) <= 0.6 {
+          sooner[j] = min(sooner[j], max(times[i], times[other.mark]))
+        }
+      }
+    }
+  }
+
+  sooner
+}
+
+// It may be if it's anywhere near one.
+fn with_grooves_near(marks: Marks, times: [Int]) -> List<Int> {
+  var sooner = copy times
+  for i, mark in marks.all {
+    if times[i] == never_buried { continue }
+    for j in marks.near(mark.at, 4.6) {
+      if j <= i + 2 { sooner[j] = min(sooner[j], times[i]) }
+    }
+  }
+
+  sooner
+}
+
+data Beside { mark: Int, offset: F64 }
+
+// Returns the marks that are straight across from one, on lines that run the same way, oldest
+// first.
+fn lines_beside(marks: Marks, i: Int, reading: Reading) -> List<Beside> {
+  mark = marks.all[i]
+  marks.near(mark.at, 2.0 * reading.most + 1.0).sorted().filter_map(j => {
+    other = marks.all[j]
+    apart = other.at - mark.at
+    offset = mark.heading.cross(apart)
+    level = if reading is :surely { 0.5 } else { 1.6 + offset.abs() * reading.parting }
+    is_beside = mark.heading.dot(apart).abs() <= level
+      and mark.heading.cross(other.heading).abs()
+        < mark.heading.dot(other.heading).abs() * reading.parting
+      and (reading is :maybe or other.drawing >= mark.drawing)
+    if is_beside { Beside { mark: j, offset } } else { none }
+  })
+}
+
+// A line is buried once a later one runs beside it, and they're part of a wide enough fill.
+fn time_in_fill(i: Int, beside: [Beside], reading: Reading) -> Int {
+  var offsets = List<F64>(), has_later = false
+  for other in beside {
+    offsets.insert(offsets.partition_point(offset => offset < other.offset), other.offset)
+    has_later = has_later or (other.mark > i and reading.is_fill_gap(other.offset.abs()))
+    if has_later and width_around_zero(offsets, reading) > reading.width { return other.mark }
+  }
+
+  never_buried
+}
+
+fn width_around_zero(sorted: [F64], reading: Reading) -> F64 {
+  // Lines that share a groove needn't make a fill any wider.
+  least = if reading is :surely { reading.least } else { 0.0 }
+  var low = 0.0, high = 0.0
+  for offset in sorted {
+    if least < offset - high <= reading.most { high = offset }
+  }
+
+  for offset in reverse sorted {
+    if least < low - offset <= reading.most { low = offset }
+  }
+
+  high - low
+}
