@@ -83,12 +83,12 @@ pub fn Fills.add(edit self, at: Point, across: Point, time: F64, drawing_began: 
   }
 
   for line in lines {
-    if @tracks[line.track].is_buried() { continue }
+    unburied = @unburied_at(line.track) else continue
     gap = gap_to_later_line(line, lines) else continue
 
     // Older grooves under the fill go too, a little beyond halfway to the next line.
     if @fill_width(line, lines) > widest_gap {
-      @bury_with_turns(line.track, (gap + same_groove) / 2.0, time)
+      @bury_groove(unburied, (gap + same_groove) / 2.0, time)
     }
   }
 }
@@ -161,18 +161,27 @@ fn Fills.fill_width(self, line: Neighbor, lines: [Neighbor]) -> F64 {
   high - low
 }
 
-// The tracks that these retrace go too, each with turns of its own.
-fn Fills.bury_with_turns(edit self, first: Int, radius: F64, now: F64) {
-  var index = first, hidden = List<u32>()
-  loop {
-    for i in @end_of_turn(index, -1)..=@end_of_turn(index, 1) {
-      edit track = @tracks[i]
-      if not track.is_buried() and track.retraces is some(under) { hidden.push(under) }
-      track.buried_at = track.buried_at else now
-      for_sites_near(track.at, radius, site => @buried[site] = max(@buried[site], track.time))
-    }
+// Returns a track, or else the one that it retraces, if that isn't buried yet.
+fn Fills.unburied_at(self, index: Int) -> Int? {
+  if not @tracks[index].is_buried() { return index }
+  under = try @tracks[index].retraces
+  if @tracks[under].is_buried() { none } else { Int(under) }
+}
 
-    index = hidden.pop() else return
+// A groove that was drawn more than once has different turns each time.
+fn Fills.bury_groove(edit self, top: Int, radius: F64, now: F64) {
+  var index = top
+  loop {
+    @bury_with_turns(index, radius, now)
+    index = @unburied_at(index) else return
+  }
+}
+
+fn Fills.bury_with_turns(edit self, index: Int, radius: F64, now: F64) {
+  for i in @end_of_turn(index, -1)..=@end_of_turn(index, 1) {
+    edit track = @tracks[i]
+    track.buried_at = track.buried_at else now
+    for_sites_near(track.at, radius, site => @buried[site] = max(@buried[site], track.time))
   }
 }
 

@@ -29,7 +29,9 @@ fn square_of(mm: F64) -> Int { (mm / 5.0).floor().to_int() else panic("it's on t
 pub fn Marks.add_line(edit self, points: [Point], drawing: Int) {
   line = (@all.last()?.line else 0) + 1
   for i, at in points {
-    heading = (points[min(i + 1, points.size - 1)] - points[max(i - 1, 0)]).normalize_or_zero()
+    // A loop's last point is its first again.
+    ahead = if i + 1 < points.size { i + 1 } else if at == points[0] { min(i, 1) } else { i }
+    heading = (points[ahead] - points[max(ahead - 1, 0)]).normalize_or_zero()
     odometer = if @all.last() is some(last) { last.odometer + distance(last.at, at) } else { 0.0 }
     @squares.get_or_insert((square_of(at.x), square_of(at.y)), []).push(@all.size)
     @all.push(Mark { at, heading, line, drawing, odometer })

@@ -35,3 +35,15 @@ pub fn passes_in_order(path: [Point], points: [Point], reach: F64) -> Bool {
 
   true
 }
+
+// Whether two segments cross, or come within a fiftieth of a millimeter.
+pub fn segments_meet(a: Point, b: Point, c: Point, d: Point) -> Bool {
+  if (b - a).cross(c - a) * (b - a).cross(d - a) < 0.0
+      and (d - c).cross(a - c) * (d - c).cross(b - c) < 0.0 {
+    return true
+  }
+
+  [(a, c, d), (b, c, d), (c, a, b), (d, a, b)].any(
+    ((at, from, to)) => distance_to_segment(at, from, to) <= 0.02
+  )
+}

@@ -10,6 +10,9 @@ import ./ground { Ground, Pass, for_sites_near, is_in_reach, map_side, site_coun
 pub const knot_spacing = 1.0
 const join_radius = 0.9
 
+// A line has a corner where it turns aside by more than this for each millimeter, which is 27°.
+const sharpest_bend = 0.5
+
 // What a part of a route runs on. Only a cut shows in the finished design.
 pub type Footing = groove | covered | cut
 
@@ -59,12 +62,20 @@ pub fn Network.draw(edit self, vertex: Int) {
   index = vertex - site_count
   before = if @has_previous(index) { index - 1 } else { index }
   after = if @knots[index].continues { index + 1 } else { index }
-  heading = @knots[after].at - @knots[before].at
+  heading = heading_through(@knots[before].at, @knots[index].at, @knots[after].at)
 
   edit knot = @knots[index]
   if knot.state is :undrawn { @ground.release(knot.at) }
   knot.state = :drawn(@ground.roll(knot.at, heading))
   knot.is_entrance = false
+}
+
+// At a corner, neither side runs the way that's halfway between them, and a line that does mustn't
+// count as beside it.
+fn heading_through(before: Point, at: Point, after: Point) -> Point {
+  (inward, outward) = (at - before, after - at)
+  is_corner = inward.cross(outward).abs() > inward.dot(outward) * sharpest_bend
+  if is_corner { outward } else { after - before }
 }
 
 fn Network.has_previous(self, index: Int) -> Bool { index > 0 and @knots[index - 1].continues }

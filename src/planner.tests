@@ -107,3 +107,19 @@ test "a frame's short side is buried with its long ones, even if one of those wa
   expect cuts_in(plan_of([framed, "line 40,10"]))
     == [Move { from: point(40.0, 5.0), to: point(40.0, 10.0), footing: :cut }]
 }
+
+test "a sharp tip doesn't make a fill with the lines that pass across it" {
+  design = """
+    line -2.065,187.367 0,0 3.577,-5.982 -2.065,187.367
+    circle -4.751,-7.397 8.791
+    line -13.542,-7.397 3.985,-8.381 3.169,-3.583 3.547,-10.3 -13.542,-7.397
+    circle 5.311,145.34 39.382
+    """
+  expect cuts_in(plan_of([design])).is_empty()
+}
+
+test "squares that are too narrow for a fill don't make one at their corners" {
+  squares = [13.0, 10.5, 8.0].map(r => "line {-r},{-r} {r},{-r} {r},{r} {-r},{r} {-r},{-r}")
+  visits = plan_of(["line 0,0 0,-13", squares.join("\n"), "line 0,0 0,-13", "line 0,13"])
+  expect cuts_in(visits).is_empty()
+}

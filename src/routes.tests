@@ -1,7 +1,9 @@
 // These judge the routes of generated designs, by the plain model in grooves.tests.
+import math { tau }
 import ./designs { Figure, design, drawings_in, fills, outlines }
 import ./geometry { Point, center, distance, polar, subdivided }
 import ./grooves { Burials, Marks }
+import ./measuring { segments_meet }
 import ./planner { Move, Visit, plan }
 
 // The way to one stroke. Its cuts' marks begin at the time `leaves`, and the stroke's at `arrives`.
@@ -100,4 +102,125 @@ test "the judge sees a cut that's left out of the report" {
   var visits = plan(drawings_in(texts))
   for edit move in visits[1].route { move.footing = :groove }
   expect Journey(texts, visits).unreported().size == 1
+}
+
+// At one time, the marks that the ball can surely go over without a cut.
+data Ways { is_open: List<Bool>, now: Int }
+
+fn Journey.ways_at(self, burials: Burials, now: Int) -> Ways {
+  is_open = List.filled_by(@marks.all.size, mark => {
+    if mark >= now { @is_stroke[mark] } else { not burials.is_buried(@marks, mark, now) }
+  })
+
+  Ways { is_open, now }
+}
+
+// Returns all the marks that harmless ways lead to from the given ones.
+fn Journey.reach(self, ways: Ways, starts: [Int]) -> Set<Int> {
+  var waiting = starts.filter(mark => ways.is_open[mark])
+  var reached = Set.of(waiting)
+  while waiting.pop() is some(mark) {
+    for other in @marks.near(@marks.all[mark].at, 6.0) {
+      if ways.is_open[other] and not reached.has(other) and @are_joined(ways, mark, other) {
+        reached.add(other)
+        waiting.push(other)
+      }
+    }
+  }
+
+  reached
+}
+
+// The ball can go along a line, change to one that meets it, or hop to one over covered ground.
+fn Journey.are_joined(self, ways: Ways, a: Int, b: Int) -> Bool {
+  (marks, after_a, after_b) = (@marks.all[..], @marks.next(a), @marks.next(b))
+  if after_a == b or after_b == a { return true }
+
+  do_meet = segments_meet(marks[a].at, marks[after_a].at, marks[b].at, marks[after_b].at)
+  if do_meet and ways.is_open[after_a] and ways.is_open[after_b] { return true }
+
+  marks[a].line != marks[b].line
+    and subdivided([marks[a].at, marks[b].at], 0.5).all(at => @is_surely_covered(at, ways.now))
+}
+
+// A later groove runs right through this place, or they take in all of the ball's mark there.
+fn Journey.is_surely_covered(self, at: Point, now: Int) -> Bool {
+  if @marks.lines_near(at, 0.5).any(mark => @is_to_come(mark, now)) { return true }
+  for radius in [3.0, 2.0, 1.0] {
+    for spoke in 0..16 {
+      edge = at + polar(radius, F64(spoke) * tau / 16.0)
+      if not @marks.near(edge, 2.7).any(mark => @is_to_come(mark, now)) { return false }
+    }
+  }
+
+  true
+}
+
+// Returns the marks where the strokes that are left in a trip's drawing may be started.
+fn Journey.entrances(self, index: Int) -> List<Int> {
+  drawing = drawing_number(@trips[index].visit)
+  @trips[index..].filter(trip => drawing_number(trip.visit) == drawing).flat_map(trip => {
+    points = trip.visit.stroke.points
+    marks = List.filled_by(points.size, i => trip.arrives + i)
+    if points.first() == points.last() { marks } else { marks.first_items(1) + marks.last_items(1) }
+  })
+}
+
+// Returns what's wrong with a trip's cuts, if there was a harmless way round or a shorter cut.
+fn Journey.better_way(self, burials: Burials, index: Int) -> Text? {
+  trip = @trips[index]
+  cuts = cuts_in(trip.visit)
+  if cuts.is_empty() { return none }
+
+  (ball, ways) = (trip.visit.route[0].from, @ways_at(burials, trip.leaves))
+  near_side = @reach(ways, @marks.near(ball, 0.02))
+  far_side = @reach(ways, @entrances(index))
+  if near_side.has_any(far_side) { return "a harmless way leads to {trip.visit.stroke.source}" }
+
+  // The search goes in eight directions, so a cut may be 9% over the shortest, and a site further
+  // at each end. It may also be carried on over covered ground, to join a line.
+  var least = 0.0
+  for cut in cuts {
+    bare = subdivided([cut.from, cut.to], 0.5).count(at => not @is_covered(at, trip.leaves))
+    least += F64(bare) * 0.5 / 1.09 - 3.5
+  }
+
+  shore = [ball] + near_side.map(mark => @marks.all[mark].at)
+  if least > 0.0 and shore.any(at => @marks.near(at, least).any(mark => far_side.has(mark))) {
+    return "a shorter cut leads to {trip.visit.stroke.source}"
+  }
+
+  none
+}
+
+fn Journey.needless_cuts(self) -> List<Text> {
+  burials = Burials(@marks, :maybe)
+  List.filled_by(@trips.size, index => @better_way(burials, index)).filter_map(found => found)
+}
+
+fn expect_no_needless_cut(texts: [Text]) {
+  Log.line("the design is {texts}")
+  expect journey_of(texts).needless_cuts() == []
+}
+
+test "no cut among outlines has a harmless way round, or is longer than it need be" (seed: u64) {
+  expect_no_needless_cut(design(seed, outlines, 8))
+}
+
+test "nor does a cut among fills" (seed: u64) { expect_no_needless_cut(design(seed, fills, 3)) }
+
+test "nor does a cut among both, or after a wipe" (seed: u64) {
+  expect_no_needless_cut(design(seed, Figure.all, 6, has_wipe: seed % 4 == 1))
+}
+
+test "the judge finds the way that a planner missed" {
+  (texts, complaint): (List<Text>, Str) = each(
+    (["line 0,0 40,0 40,30", "line 60,20 0,20"], "a harmless way leads to 1:1"),
+    (["line 0,0 40,0", "line 0,20", "line 20,-5 20,30 0,30 0,20"], "a harmless way leads to 1:1"),
+    (["line 0,0 40,0", "line 0,20"], "a shorter cut leads to 1:1"),
+  )
+  var visits = plan(drawings_in(texts))
+  (from, to) = (visits[1].route[0].from, visits[1].stroke.points[0])
+  visits[1].route = [Move { from, to, footing: :cut }]
+  expect Journey(texts, visits).needless_cuts() == [complaint]
 }
