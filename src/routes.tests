@@ -1,8 +1,11 @@
-// These judge the routes of generated designs, by the plain model in grooves.tests.
+// These judge the routes of generated designs, by the plain model in grooves.tests and in the sand.
 import math { tau }
+import ./arm { Arm }
+import ./bed { Bed, Spot, cell_center, side }
 import ./designs { Figure, design, drawings_in, fills, outlines }
 import ./geometry { Point, center, distance, polar, subdivided }
 import ./grooves { Burials, Marks }
+import ./machine { Machine }
 import ./measuring { segments_meet }
 import ./planner { Move, Visit, plan }
 
@@ -57,12 +60,21 @@ fn Journey.is_covered(self, at: Point, now: Int) -> Bool {
   })
 }
 
-fn Journey.is_harmless(self, burials: Burials, trip: Trip, at: Point) -> Bool {
+fn Journey.is_in_groove(self, burials: Burials, trip: Trip, at: Point) -> Bool {
   @marks.lines_near(at, 1.0).any(mark => {
-    if mark >= trip.leaves { return mark < trip.arrives or @is_stroke[mark] }
-    not burials.is_buried(@marks, mark, trip.leaves)
-      or not burials.is_buried(@marks, @marks.next(mark), trip.leaves)
-  }) or @is_covered(at, trip.leaves)
+    if mark >= trip.leaves { return mark < trip.arrives }
+    [mark, @marks.next(mark)].any(end => not burials.is_buried(@marks, end, trip.leaves))
+  })
+}
+
+fn Journey.is_harmless(self, burials: Burials, trip: Trip, at: Point) -> Bool {
+  @is_in_groove(burials, trip, at)
+    or @marks.lines_near(at, 1.0).any(mark => @is_to_come(mark, trip.leaves))
+    or @is_covered(at, trip.leaves)
+}
+
+fn place_text(at: Point, visit: Visit) -> Text {
+  "{at.x.round_to(1)},{at.y.round_to(1)} on the way to {visit.stroke.source}"
 }
 
 // Returns the first place on each route that shows and isn't reported.
@@ -71,7 +83,7 @@ fn Journey.unreported(self) -> List<Text> {
   @trips.filter_map(trip => {
     path = trip.visit.route.flat_map(move => subdivided([move.from, move.to], 0.5))
     at = try path.first_where(at => not @is_harmless(burials, trip, at))
-    "{at.x.round_to(1)},{at.y.round_to(1)} on the way to {trip.visit.stroke.source}"
+    place_text(at, trip.visit)
   })
 }
 
@@ -223,4 +235,91 @@ test "the judge finds the way that a planner missed" {
   (from, to) = (visits[1].route[0].from, visits[1].stroke.points[0])
   visits[1].route = [Move { from, to, footing: :cut }]
   expect Journey(texts, visits).needless_cuts() == [complaint]
+}
+
+fn finished_bed(visits: [Visit]) -> Bed {
+  var machine = Machine(Arm(50, 90, 120))
+  for visit in visits {
+    machine.follow(visit.path(), _ => {})
+  }
+
+  machine.sand.bed
+}
+
+// Returns the most levels of sand that are in the way of the ball's middle 4 mm, if it's set down
+// here. Its lowest point is at level 32.
+fn depth_in_way(bed: Bed, at: Point) -> F64 {
+  nearest = [at.x, at.y].map(mm => (2.0 * mm).round().to_int_clamped(-420, 420) + side / 2)
+  var depth = 0.0
+  for row in nearest[1] - 4..=nearest[1] + 4 {
+    for column in nearest[0] - 4..=nearest[0] + 4 {
+      apart = distance(cell_center(column, row), at)
+      if apart > 2.0 { continue }
+      surface = 32.0 + 40.0 * (6.0 - (36.0 - apart * apart).sqrt())
+      depth = max(depth, F64(bed.cells[row * side + column]) - surface)
+    }
+  }
+
+  depth
+}
+
+// The bed as it would be if the ball were lifted over every route that isn't reported.
+fn lifted_bed(visits: [Visit]) -> Bed {
+  var bed = Bed.flat()
+  for visit in visits {
+    cuts = cuts_in(visit).map(cut => subdivided([cut.from, cut.to], 0.25))
+    for at in cuts.join([]) + subdivided(visit.stroke.points, 0.25) { bed.press(Spot.nearest(at)) }
+  }
+
+  bed
+}
+
+// Returns the routes whose own groove is still in the sand at the end, where there's no line and
+// no cut. A covered route may leave a notch in the side of a later line, but no more than 4 mm.
+fn grooves_left(texts: [Text], visits: [Visit]) -> List<Text> {
+  (journey, real, lifted) = (Journey(texts, visits), finished_bed(visits), lifted_bed(visits))
+  burials = Burials(journey.marks, :surely)
+  var found = List<Text>()
+  for visit in visits {
+    trip = journey.trips.first_where(trip => trip.visit.stroke.source == visit.stroke.source)
+    path = subdivided(visit.route.map(move => move.from) + [visit.stroke.points[0]], 0.5)
+    var length = 0.0
+    for i in 1..path.size {
+      at = path[i]
+      shows = depth_in_way(real, at) <= 6.0
+        and depth_in_way(lifted, at) >= 20.0
+        and not journey.marks.lines_near(at, 1.0)
+          .any(mark => journey.is_to_come(mark, trip?.leaves else 0))
+        and not (trip is some(known) and journey.is_in_groove(burials, known, at))
+      length = if shows { length + distance(path[i - 1], at) } else { 0.0 }
+      if length > 4.0 {
+        found.push(place_text(at, visit))
+        break
+      }
+    }
+  }
+
+  found
+}
+
+fn expect_no_groove_left(texts: [Text]) {
+  Log.line("the design is {texts}")
+  expect grooves_left(texts, plan(drawings_in(texts))) == []
+}
+
+test "in the sand, a route that isn't reported leaves no groove of its own" (seed: u64) {
+  expect_no_groove_left(design(seed, Figure.all, 4))
+}
+
+test "nor does one before a wipe or after it" {
+  set_time_limit(120s)
+  expect_no_groove_left(design(u64(each(0..3)), Figure.all, 4, has_wipe: true))
+}
+
+test "the sand shows a cut that's left out of the report" {
+  under = each("line 0,0 60,0", "line 0,0 60,0 60,4 0,4 0,8 60,8 60,12 0,12 0,16 60,16 60,20 0,20")
+  texts: List<Text> = [under, "line 30,-20"]
+  var visits = plan(drawings_in(texts))
+  for edit move in visits[1].route { move.footing = :groove }
+  expect grooves_left(texts, visits).size == 1
 }
