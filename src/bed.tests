@@ -1,3 +1,5 @@
+import ./measuring { Place }
+
 fn Bed.total(self) -> Int { @cells.sum(height => Int(height)) }
 
 fn Bed.level_at(self, x: F64, y: F64) -> u8 {
@@ -74,4 +76,10 @@ test "pressing matches a plain version, in every phase" {
   }
 
   expect bed.cells == plain
+}
+
+test "a spot is within a sixteenth of a millimeter of the ball, each way" (place: Place) {
+  spot = Spot.nearest(place.point())
+  offset = point(F64(spot.x - 1760), F64(spot.y - 1760)).scale(0.125) - place.point()
+  expect offset.max_abs_component() <= 0.0625
 }

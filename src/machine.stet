@@ -1,7 +1,7 @@
 // The whole table. Each pulse of the motors moves the magnet, which drags the ball, which plows the
 // sand.
 import ./arm { Arm }
-import ./bed { Bed, Spot }
+import ./bed { Bed, Spot, cell_count, touches }
 import ./geometry { Point, center, distance }
 import ./motors { Pulse }
 
@@ -40,6 +40,11 @@ pub fn Machine.follow<E>(edit self, path: [Point], on_pulse: fn(Pulse) fails E) 
 }
 
 fn Sand.drag_ball(edit self, magnet: Point, time: Int) {
+  // Sand only moves under the place where the ball now is.
+  claim every cell in 0..cell_count {
+    touches(Spot.nearest(@ball), cell) or @bed.cells[cell] == (old @bed).cells[cell]
+  }
+
   @ball = dragged(@ball, magnet, F64(time - @time))
   @time = time
   spot = Spot.nearest(@ball)

@@ -3,6 +3,7 @@ import cli
 import io
 import system
 import ./arm { Arm, Speed }
+import ./bed { Bed }
 import ./drawing { Drawing }
 import ./machine { Machine, Sand }
 import ./motors { Motors, SpeedLimit }
@@ -70,6 +71,9 @@ fn check_outputs(options: Options) fails Failure {
     if options.steps is some(steps) { refuse_to_overwrite(file, [steps]) }
   }
 }
+
+// Nothing but the ball moves the sand.
+claim never uses Bed.press except [Machine.new, Sand.drag_ball]
 
 // So the claims on `run` cover every pulse.
 claim never uses Motors.pulse except [run]
