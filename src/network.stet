@@ -19,7 +19,14 @@ pub type Footing = groove | covered | cut
 type State = undrawn | drawn(Pass) | buried
 
 // A search ends at an entrance, which is a knot where an undrawn stroke may be started.
-data Knot { at: Point, continues: Bool, is_entrance: Bool = false, state: State = :undrawn }
+// An `is_avoided` one is worse than the ground beside it, until it's drawn.
+data Knot {
+  at: Point,
+  continues: Bool,
+  is_entrance: Bool = false,
+  is_avoided: Bool = false,
+  state: State = :undrawn,
+}
 
 pub type Network {
   pub ground: Ground = Ground(),
@@ -53,6 +60,8 @@ pub fn Network.set_entrance(edit self, vertex: Int, is_entrance: Bool) {
   @knots[vertex - site_count].is_entrance = is_entrance
 }
 
+pub fn Network.avoid(edit self, vertex: Int) { @knots[vertex - site_count].is_avoided = true }
+
 pub fn Network.is_entrance(self, vertex: Int) -> Bool {
   not is_site(vertex) and @knots[vertex - site_count].is_entrance
 }
@@ -68,6 +77,7 @@ pub fn Network.draw(edit self, vertex: Int) {
   if knot.state is :undrawn { @ground.release(knot.at) }
   knot.state = :drawn(@ground.roll(knot.at, heading))
   knot.is_entrance = false
+  knot.is_avoided = false
 }
 
 // At a corner, neither side runs the way that's halfway between them, and a line that does mustn't
@@ -100,6 +110,7 @@ fn Network.is_covered(self, from: Int, to: Int) -> Bool {
 const line_weight = 1
 const join_weight = 2
 const covered_weight = 10
+const avoided_weight = 2 * covered_weight
 const cut_weight = 1 << 32
 
 // Each worn knot costs this much more, which makes its groove the last resort before a cut.
@@ -150,7 +161,8 @@ inline fn Network.cross_ground(self, from: Int, to: Int, length: Int, visit: fn(
 fn Network.cost_to_knot(self, from: Point, vertex: Int, weight: Int) -> Int {
   knot = @knots[vertex - site_count]
   is_worn = knot.state is :drawn(pass) and @ground.is_worn(pass)
-  hundredths(from, knot.at) * weight + if is_worn { worn_cost } else { 0 }
+  hundredths(from, knot.at) * (if knot.is_avoided { avoided_weight } else { weight })
+    + if is_worn { worn_cost } else { 0 }
 }
 
 // A buried groove never opens again, so that's remembered.

@@ -36,15 +36,15 @@ pub fn plan(drawings: [Drawing]) -> List<Visit> {
 }
 
 // A drawing whose points are close enough together to be knots.
-data Layer { strokes: List<Stroke>, is_one_way: Bool }
+data Layer { strokes: List<Stroke>, is_wipe: Bool }
 
 fn layer_of(drawing: Drawing, next: read Drawing?) -> Layer {
   match drawing {
     :strokes(strokes) => Layer {
       strokes: strokes.map(stroke => knotted(stroke.points, stroke.source)),
-      is_one_way: false,
+      is_wipe: false,
     }
-    :wipe(source) => Layer { strokes: [knotted(wipe.path_before(next), source)], is_one_way: true }
+    :wipe(source) => Layer { strokes: [knotted(wipe.path_before(next), source)], is_wipe: true }
   }
 }
 
@@ -55,7 +55,7 @@ fn knotted(path: [Point], source: Str) -> Stroke {
 fn Planner.draw(edit self, layer: Layer, edit visits: List<Visit>) {
   @network.ground.begin_drawing()
   var spans = List<Span>()
-  for stroke in layer.strokes { spans.push(@add_stroke(stroke.points, layer.is_one_way)) }
+  for stroke in layer.strokes { spans.push(@add_stroke(stroke.points, layer.is_wipe)) }
 
   for _ in spans {
     way = @search.way_from(@ball, edit @network)
@@ -71,13 +71,14 @@ fn Planner.draw(edit self, layer: Layer, edit visits: List<Visit>) {
   }
 }
 
-// A loop may be started anywhere, and any other stroke at either end, unless it's one-way.
-fn Planner.add_stroke(edit self, knots: [Point], is_one_way: Bool) -> Span {
+// A loop may be started anywhere, and any other stroke at either end, unless it's a wipe.
+fn Planner.add_stroke(edit self, knots: [Point], is_wipe: Bool) -> Span {
   first = @network.add_line(knots)
   span = Span { first, last: first + knots.size - 1, is_loop: knots.first() == knots.last() }
   for vertex in span.first..=span.last {
     is_other_way_in = span.is_loop or vertex == span.last
-    @network.set_entrance(vertex, vertex == span.first or (is_other_way_in and not is_one_way))
+    @network.set_entrance(vertex, vertex == span.first or (is_other_way_in and not is_wipe))
+    if is_wipe and wipe.is_inner_turn(@network.point(vertex)) { @network.avoid(vertex) }
   }
 
   span

@@ -1,5 +1,6 @@
 import ./drawing { parse }
 import ./geometry { distance, path_length, point }
+import ./measuring { Place }
 
 fn plan_of(texts: [Str]) -> List<Visit> {
   plan(List.filled_by(texts.size, i => parse("{i + 1}", texts[i])).join([]))
@@ -122,4 +123,19 @@ test "squares that are too narrow for a fill don't make one at their corners" {
   squares = [13.0, 10.5, 8.0].map(r => "line {-r},{-r} {r},{-r} {r},{r} {-r},{r} {-r},{-r}")
   visits = plan_of(["line 0,0 0,-13", squares.join("\n"), "line 0,0 0,-13", "line 0,13"])
   expect cuts_in(visits).is_empty()
+}
+
+// A route along them would leave a band in the wipe's ripples.
+test "the way to a wipe crosses its turns, and follows only the edge" (
+  place: Place,
+  is_inward: Bool,
+) {
+  ball = place.point()
+  visits = plan_of(["line {ball.x},{ball.y}", "wipe", if is_inward { "line 0,0" } else { "" }])
+  var inside = 0.0
+  for move in visits[1].route {
+    if move.to.length() < 199.0 { inside += distance(move.from, move.to) }
+  }
+
+  expect inside <= 1.25 * (visits[1].stroke.points[0].length() - ball.length()).abs() + 3.0
 }
