@@ -38,23 +38,27 @@ pub fn cuts(visits: [Visit]) -> List<Cut> {
 }
 
 pub fn text(visits: [Visit], microseconds: Int) -> Text {
-  // It ends with a line for each cut.
-  claim result.bytes.ends_with(cuts(visits).flat_map(cut => line_for(cut).bytes))
+  // After the totals there's a line for each cut, and nothing else.
+  claim result.bytes
+    == totals(visits, microseconds).bytes + cuts(visits).flat_map(cut => line_for(cut).bytes)
 
+  var report = totals(visits, microseconds)
+  for cut in cuts(visits) { report.add(line_for(cut)) }
+  report
+}
+
+fn totals(visits: [Visit], microseconds: Int) -> Text {
   var drawn = 0.0
   for visit in visits { drawn += path_length(visit.stroke.points) }
 
-  all_cuts = cuts(visits)
-  var report = """
+  """
     Strokes: {visits.size}, {drawn.to_fixed(0)} mm
     Routes along grooves: {route_length(visits, :groove).to_fixed(0)} mm
     Routes that are covered later: {route_length(visits, :covered).to_fixed(0)} mm
     Time: {clock_text(microseconds)}
-    Cuts across the design: {all_cuts.size}, {route_length(visits, :cut).to_fixed(0)} mm
+    Cuts across the design: {cuts(visits).size}, {route_length(visits, :cut).to_fixed(0)} mm
 
     """
-  for cut in all_cuts { report.add(line_for(cut)) }
-  report
 }
 
 fn line_for(cut: Cut) -> Text {
