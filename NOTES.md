@@ -1,5 +1,11 @@
 # Notes
 
+## Open question
+- Does a band in the ripples count as showing, under rules 4 and 7? A route that runs the same way as
+  the lines of a later wipe or fill is covered, but leaves them deeper there. To see one, draw
+  `line 27,-170` and `line 150,-20`, then `wipe`, then `line 0,0`. For now it isn't reported, since
+  SPEC.md lets a route use ground that will be covered later, and a wiped stroke leaves such a band too.
+
 ## Rules that must always hold
 1. The total amount of sand never changes.
 2. Only the sand that touches the ball moves.
@@ -24,7 +30,8 @@
 - Where a joint can't keep up, both slow down and the path stays the same. Lost time isn't made up.
   The motors have no limit on acceleration, and the shoulder can turn without end.
 - The ball goes next to the stroke that it can reach with the least cutting, however long the detour.
-- A cut is straight. Later routes may follow its groove, and aren't reported again.
+- A cut is straight, and goes on to join a line that's within about 3 mm of its end. Later routes may
+  follow its groove, and aren't reported again.
 - Routes are planned on a 1 mm map. A route counts as on a line if it's within 1 mm of it, so a gap
   of under 2 mm between two lines may be crossed with no report.
 - Ground counts as covered later if later grooves take in the middle 4 mm of the ball's mark.
@@ -35,6 +42,7 @@
   cuts. So can three lines that cross at such slight angles that they make a fill.
 - Lines are side by side if they part by less than 1 mm in 3. They make a fill if the outer ones are
   over 6 mm apart, so two lines never do. Both of those 6 mm limits allow 0.1 mm for rounding.
+  Lines that are 1 mm apart or less share one groove.
 - A line of a fill is buried once a later line runs beside it. So is any older groove under the fill,
   and any turn, corner or stroke of up to 28 mm that was drawn between two buried stretches.
 - A later drawing can add lines to a fill's edge. Lines that it draws on top aren't part of that fill.

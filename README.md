@@ -47,6 +47,9 @@ report. That may still show. The ball is 12 mm across, and pushes the ridges bet
 other way, which can leave a faint ring or band where the route ends. It's plainest just over the
 limit, and can still be made out at 8 mm.
 
+A wipe or a fill covers the grooves under it, but doesn't put their sand back. So a stroke or a route
+that ran the same way as its lines can leave a band in them, and such a route isn't reported.
+
 ## Motor steps
 After a heading, each line has a time in microseconds, and then the shoulder's step and the elbow's,
 as 1, 0 or -1. A turn is 12,800 steps, and both links are 102.5 mm long. The arm starts with its
@@ -56,21 +59,34 @@ counterclockwise, and an elbow step of 1 opens it, by turning the forearm clockw
 ## What's proved, and what's tested
 Proved:
 - The total amount of sand never changes (src/bed.stet).
-- Pressing the ball into the bed changes only the cells under the ball (src/bed.stet). That it's
-  pressed where it really is, all along its journey, is only tested.
-- No two steps of a joint are closer in time than its speed limit allows, wherever the arm is
-  (src/motors.stet). Passing your limits to the motors, and writing their steps to the file, are only
-  tested.
-- The list of cuts has every move that the planner marked as a cut, and only moves that are marked
-  so (src/report.stet). Marking the right moves, and printing the list, are only tested.
+- As the ball rolls, sand only moves in the cells under it (src/bed.stet, src/machine.stet). Where
+  the ball is, and rounding that to an eighth of a millimeter, are only tested.
+- No two steps of a joint are closer in time than the limit that you gave for it allows, wherever the
+  arm is (src/motors.stet, src/main.stet). Reading the options is only tested.
+- Each of the motors' pulses goes into the text of the steps file before the ball or a motor moves
+  on. That text is the heading and then those pulses, each once and in order (src/main.stet,
+  src/step_file.stet). Handing it to the file, a batch at a time, is only tested.
+- After its totals, the printed report has just a line for each move that the planner marked as a cut:
+  each once, in the order of the plan, and with the stroke that it leads to. The ball is sent along
+  that same plan (src/report.stet, src/main.stet). Marking the right moves, turning the plan into one
+  path, a line's wording and the totals are only tested.
 
 Only tested:
-- Every stroke is drawn once and whole, in one unbroken journey, and the arm keeps within 0.2 mm of it.
-- A route that isn't reported stays on a line or on ground that's covered later. Plain geometry
-  judges this on generated drawings, and the sand itself on one.
+- Every stroke is drawn once and whole, in one unbroken journey. The arm keeps within 0.2 mm of the
+  true line, circle or curve.
+- The steps file, replayed by a separate program, draws every stroke in its drawing's turn and makes
+  every listed cut (test/replay.sh, on the examples and a few awkward strokes).
+- A route that isn't reported stays in a groove that's still open, or on ground that's covered later.
+  Elsewhere, it leaves no more than 4 mm of its own groove in the finished sand.
+- No cut has a harmless way round, and none is much longer than it need be. So a design that's all in
+  one piece, and has no solid fill, isn't cut.
 - A route into a fill is reported from where it leaves the last line. Plain geometry and the sand
   both judge this on generated fills.
-- A design that's all in one piece, and has no solid fill, isn't cut.
 - The vector code that moves sand agrees with a plain version, and the picture is a valid PNG.
+
+Routes and cuts are judged on generated designs of dots, lines, circles, curves, hatching, rings,
+spirals and wipes, anywhere on the table (src/routes.tests), though the sand judges only three that
+have a wipe. A plain model of the rules in NOTES.md says which grooves are buried
+(src/grooves.tests). It accepts either answer near a rule's limit, such as for gaps of 6.05 to 6.6 mm.
 
 Indexes and arithmetic that the compiler couldn't prove safe are checked at run time.
