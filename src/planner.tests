@@ -1,5 +1,5 @@
 import ./drawing { parse }
-import ./geometry { distance, path_length, point }
+import ./geometry { distance, path_length, point, polar }
 import ./measuring { Place }
 
 fn plan_of(texts: [Str]) -> List<Visit> {
@@ -71,6 +71,23 @@ test "a fill buries a groove that runs across it, between its lines too" {
   expect cuts_in(plan_of([across, rows(gap), "line 30,{2 * gap}"]))
       .map(cut => (distance(cut.from, cut.to) / F64(gap)).round())
     == [6.0]
+}
+
+test "the way back into a fill of zigzags is one cut" {
+  corners = List.filled_by(12 * 21, i => {
+    (row, column) = (i / 21, if i / 21 % 2 == 0 { i % 21 } else { 20 - i % 21 })
+    "{5 * column},{4 * row + 5 * (column % 2)}"
+  })
+
+  [cut] = cuts_in(plan_of(["line " + corners.join(" "), "line 50,12"])) else panic("one cut")
+  expect distance(cut.from, point(50.0, 44.0)) < 1.0 and cut.to == point(50.0, 12.0)
+}
+
+test "so is the way back into a square spiral that twists as it grows" {
+  corners = List.filled_by(50, i => polar(F64(i) / 2.0, F64(i) * 1.6))
+  spiral = "line " + corners.map(at => "{at.x},{at.y}").join(" ")
+  [cut] = cuts_in(plan_of([spiral, "line 1.6,4.1"])) else panic("one cut")
+  expect distance(cut.from, cut.to) > 10.0
 }
 
 test "a fill's last line is still a groove where other lines have met it" {
