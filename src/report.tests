@@ -1,5 +1,7 @@
 // These judge a whole plan as the maker would, from the drawings and the reported cuts alone. They
 // use nothing of the planner's map.
+import math { tau }
+import random
 import ./arm { Arm }
 import ./bed { Bed, Spot, cell_center, side }
 import ./designs { Figure, design, drawings_in }
@@ -208,6 +210,13 @@ fn plan_with_dot(lines: [List<Point>], division: Division, dot: Point) -> List<V
   plan(drawings)
 }
 
+fn expect_route_keeps_to_last_line(lines: [List<Point>], visits: [Visit], dot: Point) {
+  grooves = [last_line(lines)] + cut_paths(visits)
+  for move in visits[visits.size - 1].route {
+    expect distance(move.to, dot) <= 2.0 or grooves.any(groove => is_near(move.to, groove, 1.0))
+  }
+}
+
 test "a route into a fill is reported from where it leaves the last line" (
   pattern: Pattern,
   gap: FillGap,
@@ -216,10 +225,7 @@ test "a route into a fill is reported from where it leaves the last line" (
   lines = pattern.lines(gap)
   dot = pattern.dot(lines)
   visits = plan_with_dot(lines, division, dot)
-  grooves = [last_line(lines)] + cut_paths(visits)
-  for move in visits[visits.size - 1].route {
-    expect distance(move.to, dot) <= 2.0 or grooves.any(groove => is_near(move.to, groove, 1.0))
-  }
+  expect_route_keeps_to_last_line(lines, visits, dot)
 
   // It takes one cut, unless the groove of an earlier one lies on the way.
   made = cut_paths(visits.last_items(1))
@@ -231,12 +237,8 @@ test "a route into a fill is reported from where it leaves the last line" (
   expect not is_near(dot, lines[lines.size - 1], least)
 }
 
-test "in the sand, a route that isn't reported leaves a fill as it was" (
-  pattern: Pattern,
-  gap: FillGap,
-) {
-  lines = pattern.lines(gap)
-  visits = plan_with_dot(lines, :one_stroke, pattern.dot(lines))
+fn expect_fill_unharmed(lines: [List<Point>], dot: Point) {
+  visits = plan_with_dot(lines, :one_stroke, dot)
   var real = Bed.flat(), reported = Bed.flat()
   for visit in visits {
     for move in visit.route {
@@ -254,6 +256,61 @@ test "in the sand, a route that isn't reported leaves a fill as it was" (
     if height == reported.cells[cell] { continue }
     expect excused.any(path => is_near(cell_center(cell % side, cell / side), path, 7.0))
   }
+}
+
+test "in the sand, a route that isn't reported leaves a fill as it was" (
+  pattern: Pattern,
+  gap: FillGap,
+) {
+  lines = pattern.lines(gap)
+  expect_fill_unharmed(lines, pattern.dot(lines))
+}
+
+// Rows that wiggle in any way, with corners or without, and are all alike.
+data Wiggles { seed: u64, slant: u8 }
+
+// The gap is in tenths of a millimeter. The rows run to and fro, and fill 24 mm or more.
+fn Wiggles.lines(self, tenths: Int) -> List<List<Point>> {
+  var rng = random.new(@seed)
+  (period, slope, shape) = (4.0 + 16.0 * rng.float(), 0.5 + rng.float(), rng.below(3))
+  row = List.filled_by(rng.between(50, 70) * 2, i => {
+    share = F64(i) / 2.0 / period % 1.0
+    point(
+      F64(i) / 2.0,
+      slope * period * match shape {
+        0 => min(share, 1.0 - share)
+        1 => (1.0 - (tau * share).cos()) / tau
+        else => share * (1.0 - share)
+      },
+    )
+  })
+
+  List.filled_by(240 / tenths + 2, line => {
+    shifted = row.map(at => at + point(0.0, F64(line * tenths) / 10.0))
+    turned = shifted.map(at => at.rotate(polar(1.0, F64(@slant))))
+    if line % 2 == 0 { turned } else { turned.reversed() }
+  })
+}
+
+// It's halfway along a row that isn't the last.
+fn Wiggles.dot(self, lines: [List<Point>]) -> Point {
+  line = lines[Int(@seed % 1000) % (lines.size - 1)]
+  line[line.size / 2]
+}
+
+test "a route into a fill is reported, however its rows wiggle" (
+  wiggles: Wiggles,
+  gap: FillGap,
+  division: Division,
+) {
+  lines = wiggles.lines(gap)
+  dot = wiggles.dot(lines)
+  expect_route_keeps_to_last_line(lines, plan_with_dot(lines, division, dot), dot)
+}
+
+test "and what isn't reported leaves their sand as it was" (wiggles: Wiggles, gap: FillGap) {
+  lines = wiggles.lines(gap)
+  expect_fill_unharmed(lines, wiggles.dot(lines))
 }
 
 test "lines that are too far apart for a fill are never cut" (pattern: Pattern, gap: OpenGap) {
