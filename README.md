@@ -38,7 +38,8 @@ To get rid of a cut, add a line of your own that joins the two parts.
 
 ## Fills
 Lines that run side by side **6 mm apart or less** make a solid fill, at any slant, straight or curved,
-in one stroke or many. Each line pushes sand into the one before, so going back along one is a cut.
+in one stroke or many. Tight waves and zigzags do too, once their patch is 18 mm across. Each line
+pushes sand into the one before, so going back along one is a cut.
 The ball takes the least cutting instead, and the report lists it. A fill's last line is still a
 harmless groove. So are a mere pair of lines, and lines that cross or meet without making a solid patch.
 
@@ -81,7 +82,7 @@ Only tested:
 - No cut has a harmless way round, and none is much longer than it need be. So a design that's all in
   one piece, and has no solid fill, isn't cut.
 - A route into a fill is reported from where it leaves the last line. Plain geometry and the sand
-  both judge this on generated fills.
+  both judge this on generated fills, whose rows are straight, curved or wiggle.
 - The vector code that moves sand agrees with a plain version, and the picture is a valid PNG.
 
 Routes and cuts are judged on generated designs of dots, lines, circles, curves, hatching, rings,

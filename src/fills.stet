@@ -4,7 +4,7 @@
 // The map's sites only serve to find lines. Gaps are measured between the lines themselves, or a
 // fill near the limit would be buried in some places and not in others.
 import ./geometry { Point, point }
-import ./ground { for_sites_near, nearest_site, site_count }
+import ./ground { disc, for_sites_near, nearest_site, site_count }
 
 // In millimeters, the widest gap between the lines of a fill. It's a groove's width, and a little
 // for rounding. A fill is wider than one such gap, so two lines never make one.
@@ -22,6 +22,9 @@ const record_radius = 0.9
 // A look goes this many steps each way, which takes in two gaps.
 const look_steps = 13
 
+// Any line within the widest gap of a point is recorded at one of these sites round it.
+const within_gap: List<Int> = disc(41)
+
 // At a fill's turns and corners, a line has no neighbor straight across from it. Up to this many
 // millimeters between two buried stretches are buried with them. That's enough to go round a square
 // corner, two gaps outside the line that's being drawn.
@@ -30,6 +33,18 @@ const longest_turn = 28.0
 // The tracks of this many millimeters before a point are its own line's, and not one that it
 // retraces.
 const own_length = 3.0
+
+// A line that wiggles comes back beside itself, so a point doesn't flank the tracks of this many
+// millimeters before it.
+const wiggle_length = 14.0
+
+// A line that merely crosses a curve is soon past the part that runs its way. So a line only flanks
+// others once it has been alongside them for this many millimeters, with no break longer than this.
+const shortest_flank = 6.0
+const longest_break = 3.0
+
+// Older grooves this near a flanked line are buried with it.
+const flanked_radius = 2.0
 
 // One moment of a line's drawing. `across` is a unit vector, or zero for a dot. Times are readings
 // of the ground's odometer, and lines from before `fill_began` are only a background to this one.
@@ -40,17 +55,28 @@ data Track {
   time: F64,
   fill_began: F64,
   retraces: u32?,
-  buried_at: F64? = none,
+  is_buried: Bool = false,
 }
 
-fn Track.is_buried(self) -> Bool { @buried_at is not none }
+fn Track.is_parallel(self, across: Point) -> Bool {
+  @across.cross(across).abs() < @across.dot(across).abs() * steepest_parting
+}
 
 // The track has to be level with the point, or a line that cuts across a tight curve would count
 // as beside some further part of it.
 fn Track.runs_beside(self, at: Point, across: Point) -> Bool {
   (heading, apart) = (point(@across.y, -@across.x), at - @at)
-  heading.dot(across).abs() < @across.dot(across).abs() * steepest_parting
+  @is_parallel(across)
     and heading.dot(apart).abs() <= @across.dot(apart).abs() * steepest_parting + same_groove
+}
+
+// Whether this runs the same way as an earlier track and within a gap of it, level with it or not.
+fn Track.is_alongside(self, earlier: Track) -> Bool {
+  apart = earlier.at - @at
+  @time - earlier.time > wiggle_length
+    and earlier.is_parallel(@across)
+    and apart.dot(@across).abs() > same_groove
+    and apart.length_squared() <= widest_gap * widest_gap
 }
 
 // A track that a look across a line has found, and how far along the look it is.
@@ -63,6 +89,13 @@ pub type Fills {
   // For each site, the latest track there, and the time of the latest that's buried, or -1.
   on_top: List<u32?> = List.filled(site_count, none),
   buried: List<F64> = List.filled(site_count, -1.0),
+
+  // For each site, a track there that a later line has flanked, until a solid patch buries it.
+  flanked: List<u32?> = List.filled(site_count, none),
+
+  // When the ball came alongside an open groove, and when it last was.
+  alongside_since: F64 = 0.0,
+  last_alongside: F64 = 0.0,
 }
 
 pub fn Fills.new() -> Fills { Fills {} }
@@ -71,26 +104,60 @@ pub fn Fills.new() -> Fills { Fills {} }
 pub fn Fills.has_buried(self, site: Int, time: F64) -> Bool { time <= @buried[site] }
 
 // Records a point of a line, and buries the lines beside it that are now inside a fill.
-pub fn Fills.add(edit self, at: Point, across: Point, time: F64, drawing_began: F64) {
-  newest = @tracks.size
+// `oldest_ground` is when the ball was last on the least recent part of the ground under it.
+pub fn Fills.add(
+  edit self,
+  at: Point,
+  across: Point,
+  time: F64,
+  drawing_began: F64,
+  oldest_ground: F64,
+) {
   retraces = @track_in_groove(at, across, time)
-  @tracks.push(Track { at, across, time, fill_began: drawing_began, retraces })
-  for_sites_near(at, record_radius, site => @on_top[site] = u32(newest))
+  var newest = Track { at, across, time, fill_began: drawing_began, retraces }
+  newest.fill_began = @flank(newest, oldest_ground)
+  for_sites_near(at, record_radius, site => @on_top[site] = u32(@tracks.size))
+  @tracks.push(newest)
 
   lines = @side_by_side(at, across)
-  if lines.first_where(line => @is_carried_on(line, lines, drawing_began)) is some(line) {
-    @tracks[newest].fill_began = @tracks[line.track].fill_began
-  }
-
   for line in lines {
     unburied = @unburied_at(line.track) else continue
     gap = gap_to_later_line(line, lines) else continue
 
     // Older grooves under the fill go too, a little beyond halfway to the next line.
-    if @fill_width(line, lines) > widest_gap {
-      @bury_groove(unburied, (gap + same_groove) / 2.0, time)
-    }
+    if @fill_width(line, lines) > widest_gap { @bury_groove(unburied, (gap + same_groove) / 2.0) }
   }
+}
+
+// Returns when the fill that's being drawn was begun, which may be in an earlier drawing.
+pub fn Fills.began(self) -> F64 { @tracks[@tracks.size - 1].fill_began }
+
+// Where lines wiggle or fan out, no look straight across finds a fill's whole width. So any that
+// are flanked are buried too, at each site of a patch that's solid.
+pub fn Fills.bury_flanked(edit self, site: Int) {
+  index = @flanked[site].take() else return
+  if @unburied_at(index) is some(unburied) { @bury_groove(unburied, flanked_radius) }
+}
+
+// Marks the grooves that a new track flanks, and returns when its fill began. It carries on the
+// fill of any line alongside it, if it takes in ground which that fill hadn't reached.
+fn Fills.flank(edit self, newest: Track, oldest_ground: F64) -> F64 {
+  middle = nearest_site(newest.at)
+  var began = newest.fill_began
+  for offset in within_gap {
+    index = @on_top[middle + offset] else continue
+    track = @tracks[index]
+    if oldest_ground < track.fill_began < began and newest.is_alongside(track) {
+      began = track.fill_began
+    }
+
+    if track.is_buried or not newest.is_alongside(track) { continue }
+    if newest.time - @last_alongside > longest_break { @alongside_since = newest.time }
+    @last_alongside = newest.time
+    if newest.time - @alongside_since > shortest_flank { @flanked[middle + offset] = index }
+  }
+
+  began
 }
 
 // This looks a step each way along the line, since the line itself has hidden what's behind it.
@@ -124,15 +191,6 @@ fn Fills.side_by_side(self, at: Point, across: Point) -> List<Neighbor> {
   lines
 }
 
-// Whether an earlier drawing left this line as a groove, and the newest one has been added beside
-// it with nothing beyond. The two then belong to one fill.
-fn Fills.is_carried_on(self, line: Neighbor, lines: [Neighbor], drawing_began: F64) -> Bool {
-  track = @tracks[line.track]
-  if track.time >= drawing_began or not is_fill_gap(line.offset.abs()) { return false }
-  if track.buried_at is some(time) and time <= drawing_began { return false }
-  not lines.any(other => other.offset * line.offset < 0.0 and is_fill_gap(other.offset.abs()))
-}
-
 fn gap_to_later_line(line: Neighbor, lines: [Neighbor]) -> F64? {
   var nearest: F64? = none
   for other in lines {
@@ -163,24 +221,24 @@ fn Fills.fill_width(self, line: Neighbor, lines: [Neighbor]) -> F64 {
 
 // Returns a track, or else the one that it retraces, if that isn't buried yet.
 fn Fills.unburied_at(self, index: Int) -> Int? {
-  if not @tracks[index].is_buried() { return index }
+  if not @tracks[index].is_buried { return index }
   under = try @tracks[index].retraces
-  if @tracks[under].is_buried() { none } else { Int(under) }
+  if @tracks[under].is_buried { none } else { Int(under) }
 }
 
 // A groove that was drawn more than once has different turns each time.
-fn Fills.bury_groove(edit self, top: Int, radius: F64, now: F64) {
+fn Fills.bury_groove(edit self, top: Int, radius: F64) {
   var index = top
   loop {
-    @bury_with_turns(index, radius, now)
+    @bury_with_turns(index, radius)
     index = @unburied_at(index) else return
   }
 }
 
-fn Fills.bury_with_turns(edit self, index: Int, radius: F64, now: F64) {
+fn Fills.bury_with_turns(edit self, index: Int, radius: F64) {
   for i in @end_of_turn(index, -1)..=@end_of_turn(index, 1) {
     edit track = @tracks[i]
-    track.buried_at = track.buried_at else now
+    track.is_buried = true
     for_sites_near(track.at, radius, site => @buried[site] = max(@buried[site], track.time))
   }
 }
@@ -192,6 +250,6 @@ fn Fills.end_of_turn(self, start: Int, direction: Int) -> Int {
     index += direction
     track = @tracks.get(index) else return start
     if (track.time - @tracks[start].time).abs() > longest_turn { return start }
-    if track.is_buried() { return index }
+    if track.is_buried { return index }
   }
 }

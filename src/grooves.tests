@@ -15,6 +15,10 @@ pub table Reading | least: F64 | most: F64 | width: F64 | parting: F64 | turn: F
 
 fn Reading.is_fill_gap(self, gap: F64) -> Bool { @least < gap <= @most }
 
+fn Reading.are_parallel(self, a: Mark, b: Mark) -> Bool {
+  a.heading.cross(b.heading).abs() < a.heading.dot(b.heading).abs() * @parting
+}
+
 // A point of a stroke or a cut. `line` counts those, and `odometer` is how far the ball has come.
 pub data Mark { at: Point, heading: Point, line: Int, drawing: Int, odometer: F64 }
 
@@ -99,7 +103,7 @@ pub fn Burials.new(marks: Marks, reading: Reading) -> Burials {
   times = match reading {
     :surely =>
       with_grooves_between(marks, beside, with_turns(marks, sustained(marks, in_fills), reading))
-    :maybe => with_grooves_near(marks, with_turns(marks, in_fills, reading))
+    :maybe => with_grooves_near(marks, with_turns(marks, with_patches(marks, in_fills), reading))
   }
 
   Burials { reading, times }
@@ -111,6 +115,60 @@ fn sustained(marks: Marks, times: [Int]) -> List<Int> {
     if i < 2 or marks.all[i - 2].line != marks.all.get(i + 2)?.line { return never_buried }
     times[i - 2..=i + 2].max() else never_buried
   })
+}
+
+// A line may also be buried once a later one flanks it, level with it or not, in a solid patch.
+fn with_patches(marks: Marks, times: [Int]) -> List<Int> {
+  solid = times_in_patches(marks)
+  List.filled_by(times.size, i => {
+    mark = marks.all[i]
+    in_patch = solid.get(peg_of(mark.at)) else return times[i]
+    flanked =
+      marks.near(mark.at, Reading.maybe.most).filter(j => j > i and flanks(marks.all[j], mark))
+    min(times[i], max(in_patch, flanked.min() else never_buried))
+  })
+}
+
+fn flanks(later: Mark, mark: Mark) -> Bool {
+  later.odometer - mark.odometer > 13.0
+    and later.heading.cross(mark.at - later.at).abs() > Reading.maybe.least
+    and Reading.maybe.are_parallel(later, mark)
+}
+
+// Patches are measured by pegs, which are 2 mm apart.
+type Peg = (Int, Int)
+
+fn peg_of(at: Point) -> Peg { (square_of(at.x * 2.5 + 2.5), square_of(at.y * 2.5 + 2.5)) }
+
+fn pegs_round(peg: Peg, mm: Int) -> List<Peg> {
+  var pegs = List<Peg>()
+  for y in -mm / 2..=mm / 2 {
+    for x in -mm / 2..=mm / 2 {
+      if 4 * (x * x + y * y) <= mm * mm { pegs.push((peg.0 + x, peg.1 + y)) }
+    }
+  }
+
+  pegs
+}
+
+// Returns the time when each peg is first in or near a solid patch that may be 18 mm across.
+fn times_in_patches(marks: Marks) -> Map<Peg, Int> {
+  var rolled = Map<Peg, Int>(), solid = Map<Peg, Int>()
+  for i, mark in marks.all {
+    for peg in pegs_round(peg_of(mark.at), 5) {
+      at = point(F64(2 * peg.0), F64(2 * peg.1))
+      if distance(at, mark.at) <= Reading.maybe.rolled and not rolled.has(peg) { rolled[peg] = i }
+    }
+  }
+
+  for middle, _ in rolled {
+    time =
+      pegs_round(middle, 8).map(peg => rolled.get(peg) else never_buried).max() else never_buried
+    if time == never_buried { continue }
+    for peg in pegs_round(middle, 14) { solid[peg] = min(time, solid.get(peg) else time) }
+  }
+
+  solid
 }
 
 // What was drawn between two buried stretches is buried too.
@@ -177,8 +235,7 @@ fn lines_beside(marks: Marks, i: Int, reading: Reading) -> List<Beside> {
     offset = mark.heading.cross(apart)
     level = if reading is :surely { 0.5 } else { 1.6 + offset.abs() * reading.parting }
     is_beside = mark.heading.dot(apart).abs() <= level
-      and mark.heading.cross(other.heading).abs()
-        < mark.heading.dot(other.heading).abs() * reading.parting
+      and reading.are_parallel(mark, other)
       and (reading is :maybe or other.drawing >= mark.drawing)
     if is_beside { Beside { mark: j, offset } } else { none }
   })

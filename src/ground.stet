@@ -4,7 +4,7 @@ import ./fills { Fills }
 import ./geometry { Point, center, distance, drawing_radius, point }
 
 // There's a margin round the drawings, so that no look around a site leaves the map.
-pub const map_side = 428
+pub const map_side = 440
 pub const site_count = map_side * map_side
 
 // In millimeters, half the width of a groove in flat sand.
@@ -24,11 +24,19 @@ const small_patch: List<Int> = disc(17)
 const large_patch: List<Int> = disc(49)
 const patch_distance = 5.0
 
+// Lines side by side make a fill in a solid patch 18 mm across, which a pair of them can't make,
+// even where another crosses it. Such patches are looked for all round the ball, each time that it
+// has rolled this many millimeters. One buries the flanked lines in it, and just round it.
+const fill_patch: List<Int> = disc(81)
+const round_fill_patch: List<Int> = disc(121)
+const fill_patch_middles = [(9, 0), (6, 6), (0, 9), (-6, 6), (-9, 0), (-6, -6), (0, -9), (6, -6)]
+const fill_patch_spacing = 4.0
+
 // A ball has left a site behind once it has rolled this many millimeters past it.
 const passing_length = groove_radius + 1.5
 
 // Returns the offsets of the sites in a disc, with the furthest first.
-fn disc(radius_squared: Int) -> List<Int> {
+pub fn disc(radius_squared: Int) -> List<Int> {
   radius = radius_squared.isqrt()
   var offsets = List<(Int, Int)>()
   for y in -radius..=radius {
@@ -82,6 +90,10 @@ pub type Ground {
   odometer: F64 = 0.0,
   ball: Point = center,
   drawing_began: F64 = 0.0,
+
+  // Where and when the ball was, as it last looked for a fill's patches.
+  looked_from: Point = center,
+  looked_at: F64 = 0.0,
 }
 
 pub fn Ground.new() -> Ground { Ground {} }
@@ -118,12 +130,26 @@ pub fn Ground.roll(edit self, at: Point, heading: Point) -> Pass {
   @odometer += distance(@ball, at)
   @ball = at
   time = @odometer
-  for_sites_near(at, groove_radius, site => @rolled[site] = time)
+  var oldest = time
+  for_sites_near(at, groove_radius, site => oldest = min(oldest, replace(edit @rolled[site], time)))
   across = point(heading.y, -heading.x).normalize_or_zero()
-  @fills.add(at, across, time, @drawing_began)
+  @fills.add(at, across, time, @drawing_began, oldest)
+  if time - @looked_at >= fill_patch_spacing { @bury_in_patches() }
+
   aside = across.scale(patch_distance)
   sides = [u32(nearest_site(at + aside)), u32(nearest_site(at - aside))]
   Pass { site: u32(nearest_site(at)), sides, time, drawing_began: @drawing_began }
+}
+
+// This looks round a place behind the ball, since the ground ahead of it isn't solid yet.
+fn Ground.bury_in_patches(edit self) {
+  site = nearest_site(replace(edit @looked_from, @ball))
+  @looked_at = @odometer
+  for (x, y) in fill_patch_middles {
+    middle = site + y * map_side + x
+    if not @is_solid(middle, fill_patch, @fills.began()) { continue }
+    for offset in round_fill_patch { @fills.bury_flanked(middle + offset) }
+  }
 }
 
 // Whether a groove has been lost, in a fill or under a solid patch of later strokes of any shape.

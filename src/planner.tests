@@ -90,6 +90,11 @@ test "so is the way back into a square spiral that twists as it grows" {
   expect distance(cut.from, cut.to) > 10.0
 }
 
+test "a pair of lines isn't a fill where another crosses it, nor on top of a wipe" {
+  pair = "line 0,0 60,0 60,6 30,6 30,-15 30,20 30,6 0,6"
+  expect cuts_in(plan_of([each("", "wipe"), pair, "line 20,0", "line 45,0"])).is_empty()
+}
+
 test "a fill's last line is still a groove where other lines have met it" {
   gap = each(2..=6)
   stems = [10, 30, 50].map(x => "line {x},{8 * gap} {x},80").join("\n")

@@ -336,11 +336,7 @@ test "lines that merely meet are never cut" (count: SpokeCount, degrees: SpokeAn
   expect cuts(plan([spokes, dots])).is_empty()
 }
 
-test "lines that cross a fill's last line don't block it" (
-  pattern: Pattern,
-  gap: FillGap,
-  degrees: CrossingAngle,
-) {
+fn expect_crossings_harmless(pattern: Pattern, gap: FillGap, degrees: CrossingAngle) {
   lines = pattern.lines(gap)
   last = lines[lines.size - 1]
 
@@ -354,4 +350,17 @@ test "lines that cross a fill's last line don't block it" (
 
   drawings = [drawing_of([lines.join([])]), drawing_of(crossings), drawing_of([[last[0]]])]
   expect cuts(plan(drawings)).is_empty()
+}
+
+test "lines that cross a fill's last line don't block it" (
+  pattern: Pattern,
+  gap: FillGap,
+  degrees: CrossingAngle,
+) {
+  expect_crossings_harmless(pattern, gap, degrees)
+}
+
+test "nor do they where a tight arc comes round to run their way" {
+  arcs = Pattern { shape: :narrowing_arcs, slant: 251, line_count: 9, dot_line: 0, dot_place: 0 }
+  expect_crossings_harmless(arcs, 20, each(120..=140))
 }
