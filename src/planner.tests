@@ -124,6 +124,10 @@ test "a wipe ends near the next drawing, and leaves no groove to follow but its 
   expect (cut.from.length() - from).abs() < 3.0 and (cut.to.length() - radius).abs() < 0.1
 }
 
+test "a design that's all in one piece isn't cut after a wipe, though it's in two drawings" {
+  expect cuts_in(plan_of(["wipe", "line 150,0 160,0", "line 0,0 150,0"])).is_empty()
+}
+
 test "a frame's short side is buried with its long ones, even if one of those was drawn twice" {
   again = each("", "line 0,0 40,0")
   framed = "line 0,0 40,0 40,10 0,10 0,0\n{again}\nline 0,5 40,5"
