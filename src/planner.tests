@@ -1,3 +1,4 @@
+import random
 import ./drawing { parse }
 import ./geometry { distance, path_length, point, polar }
 import ./measuring { Place }
@@ -126,6 +127,27 @@ test "a wipe ends near the next drawing, and leaves no groove to follow but its 
 
 test "a design that's all in one piece isn't cut after a wipe, though it's in two drawings" {
   expect cuts_in(plan_of(["wipe", "line 150,0 160,0", "line 0,0 150,0"])).is_empty()
+}
+
+// A wipe can end at the center or the edge, so the nearer of those is all that there is to cross.
+test "after a wipe, a design in one piece is cut no more than it must be, in any drawings" (
+  seed: u64,
+) {
+  var rng = random.new(seed)
+  (angle, radii) = (7.0 * rng.float(), List.filled_by(4, _ => F64(rng.below(201))).sorted())
+  var pieces = List.filled_by(3, i => {
+    (from, to) = (polar(radii[i], angle), polar(radii[i + 1], angle))
+    "line {from.x},{from.y} {to.x},{to.y}"
+  })
+
+  rng.shuffle(edit pieces)
+  var length = 0.0
+  for cut in cuts_in(plan_of(["wipe", pieces[0], pieces[1], pieces[2]])) {
+    length += distance(cut.from, cut.to)
+  }
+
+  // The search goes in eight directions, so a cut may be 9% over the shortest, and a site long.
+  expect length <= 1.09 * min(radii[0], 200.0 - radii[3]) + 1.5
 }
 
 test "a frame's short side is buried with its long ones, even if one of those was drawn twice" {
