@@ -48,9 +48,10 @@
 - A line of a fill is buried once a later line runs beside it. So is any older groove under the fill,
   and any turn, corner or stroke of up to 28 mm that was drawn between two buried stretches.
 - A later drawing can add lines to a fill's edge. Lines that it draws on top aren't part of that fill.
-- A wipe is a spiral with turns 2 mm apart, and leaves fine ripples. It runs inward if the next
-  drawing comes at least as near the center as the edge, and otherwise outward. It carries some sand
-  the way that it runs, so after many wipes in one direction, grooves at the other end are shallow.
+- A wipe is a spiral with turns 2 mm apart, and leaves fine ripples. It runs inward if the drawings
+  from there to the next wipe come at least as near the center as the edge, and otherwise outward. It
+  carries some sand the way that it runs, so after many wipes in one direction, grooves at the other
+  end are shallow.
   The way to a wipe's start crosses its turns, and follows only the one round the edge.
 - With neither `--picture` nor `--steps`, only the report is printed. An output may replace an old
   file, but never one of the drawings or the other output.

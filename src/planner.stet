@@ -23,7 +23,7 @@ data Span { first: Int, last: Int, is_loop: Bool }
 
 pub fn plan(drawings: [Drawing]) -> List<Visit> {
   var planner = Planner { network: Network(), search: Search(), ball: nearest_site(center) }
-  layers = List.filled_by(drawings.size, i => layer_of(drawings[i], drawings.get(i + 1)))
+  layers = List.filled_by(drawings.size, i => layer_of(drawings[i], drawings[i + 1..]))
   for layer in layers {
     for stroke in layer.strokes {
       for at in stroke.points { planner.network.ground.promise(at) }
@@ -38,13 +38,13 @@ pub fn plan(drawings: [Drawing]) -> List<Visit> {
 // A drawing whose points are close enough together to be knots.
 data Layer { strokes: List<Stroke>, is_wipe: Bool }
 
-fn layer_of(drawing: Drawing, next: read Drawing?) -> Layer {
+fn layer_of(drawing: Drawing, later: [Drawing]) -> Layer {
   match drawing {
     :strokes(strokes) => Layer {
       strokes: strokes.map(stroke => knotted(stroke.points, stroke.source)),
       is_wipe: false,
     }
-    :wipe(source) => Layer { strokes: [knotted(wipe.path_before(next), source)], is_wipe: true }
+    :wipe(source) => Layer { strokes: [knotted(wipe.path_before(later), source)], is_wipe: true }
   }
 }
 

@@ -147,7 +147,8 @@ test "after a wipe, a design in one piece is cut no more than it must be, in any
   }
 
   // The search goes in eight directions, so a cut may be 9% over the shortest, and a site long.
-  expect length <= 1.09 * min(radii[0], 200.0 - radii[3]) + 1.5
+  // It may also be carried on for 3 mm under a later piece, to join the one that it leads to.
+  expect length <= 1.09 * min(radii[0], 200.0 - radii[3]) + 1.5 + 3.0
 }
 
 test "a frame's short side is buried with its long ones, even if one of those was drawn twice" {

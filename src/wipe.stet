@@ -7,22 +7,22 @@ import ./geometry { Point, drawing_radius, polar, subdivided }
 const pitch = 2.0
 const chord_length = 0.9
 
-// Runs inward or outward, to leave the ball as near as it can to the next drawing.
-pub fn path_before(next: read Drawing?) -> List<Point> {
-  var path = outward_spiral()
-  if next is some(:strokes(strokes)) {
-    var nearest = drawing_radius, furthest = 0.0
+// Runs inward or outward, to leave the ball as near as it can to the drawings before the next wipe.
+// They all count, since a route may go under the later ones.
+pub fn path_before(later: [Drawing]) -> List<Point> {
+  var nearest = drawing_radius, furthest = 0.0
+  for drawing in later {
+    :strokes(strokes) = drawing else break
     for stroke in strokes {
       for at in subdivided(stroke.points, chord_length) {
         nearest = min(nearest, at.length())
         furthest = max(furthest, at.length())
       }
     }
-
-    if nearest <= drawing_radius - furthest { path.reverse() }
   }
 
-  path
+  is_inward = later.first() is some(:strokes(_)) and nearest <= drawing_radius - furthest
+  if is_inward { outward_spiral().reversed() } else { outward_spiral() }
 }
 
 // A wipe levels a groove that crosses its turns, but one that ran along them leaves a band in its
