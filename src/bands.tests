@@ -1,10 +1,11 @@
 // These judge the routes that a later fill or wipe covers. It levels a groove that crosses its
 // lines, but one that ran along them is left as a band in its ripples.
 import math { tau }
+import random
 import ./bed { Bed, Spot, cell_center, side }
 import ./designs { drawings_in }
-import ./geometry { Point, polar, subdivided }
-import ./planner { plan }
+import ./geometry { Point, center, distance, point, polar, subdivided }
+import ./planner { Visit, plan }
 import ./report { cuts }
 
 fn line_text(points: [Point]) -> Text { "line " + points.map(at => "{at.x},{at.y}").join(" ") }
@@ -35,4 +36,91 @@ test "in the sand, a route under a later fill leaves no band in it" {
   }
 
   expect sunken_cells == 0
+}
+
+type Shape = spiral | rings | hatching | wipe
+
+// A round or square fill, with `count` gaps from its middle to its outermost lines.
+data Cover { shape: Shape, middle: Point, slant: F64, gap: F64, count: Size }
+
+const wipe = Cover { shape: :wipe, middle: center, slant: 0.0, gap: 2.0, count: 100 }
+
+fn Cover.reach(self) -> F64 { @gap * F64(@count) }
+
+fn Cover.text(self) -> Text {
+  match @shape {
+    :spiral => @stroke(spiral(@gap, @count))
+    :rings =>
+      List.filled_by(@count, i => "circle {@middle.x},{@middle.y} {@gap * F64(i + 1)}").join("\n")
+    :hatching => @stroke(List.filled_by(4 * @count + 2, i => {
+      point(if (i + 1) / 2 % 2 == 0 { -@reach() } else { @reach() }, @gap * F64(i / 2 - @count))
+    }))
+    :wipe => "wipe"
+  }
+}
+
+fn Cover.stroke(self, points: [Point]) -> Text {
+  line_text(points.map(at => @middle + at.rotate(polar(1.0, @slant))))
+}
+
+// Returns how far across the lines a place is, unless it's among the outermost ones or beyond them.
+fn Cover.level(self, at: Point) -> F64? {
+  upright = (at - @middle).rotate(polar(1.0, -@slant))
+  (level, out) = match @shape {
+    :hatching => (upright.y, max(upright.x.abs(), upright.y.abs()))
+    else => (upright.length(), upright.length())
+  }
+
+  if out < @reach() - @gap - 2.0 { level } else { none }
+}
+
+// Returns the furthest that a covered route gets while it stays within a groove's width of one
+// line.
+fn Cover.longest_band(self, visits: [Visit]) -> F64 {
+  var longest = 0.0
+  for visit in visits {
+    for moves in visit.route.split_where(move => move.footing is not :covered) {
+      path = moves.flat_map(move => subdivided([move.from, move.to], 1.0))
+      for start, from in path {
+        level = @level(from) else continue
+        for to in path[start..] {
+          if not (@level(to) is some(other) and (other - level).abs() <= 6.0) { break }
+          longest = max(longest, distance(from, to))
+        }
+      }
+    }
+  }
+
+  longest
+}
+
+// A route that crosses the middle of a spiral or of rings can seem to follow them for 25 mm.
+fn expect_no_band(under: Str, cover: Cover, on_top: Str) {
+  Log.line("{cover} is drawn over {under}")
+  visits = plan(drawings_in([under, cover.text(), on_top]))
+  expect cover.longest_band(visits[..visits.size - on_top.lines().size]) < 30.0
+}
+
+test "a route under a later fill or wipe crosses its lines, and follows only the outermost" (
+  seed: u64,
+  shape: Shape,
+) {
+  var rng = random.new(seed)
+  (middle, gap) = (polar(40.0 * rng.float(), tau * rng.float()), 1.5 + 3.5 * rng.float())
+  count = (70.0 / gap).to_int() else panic("it's small")
+  cover = if shape is :wipe {
+    wipe
+  } else {
+    Cover { shape, middle, slant: tau * rng.float(), gap, count }
+  }
+
+  dots = List.filled_by(3, _ => {
+    cover.stroke([polar(0.9 * cover.reach() * rng.float().sqrt(), tau * rng.float())])
+  })
+
+  expect_no_band(dots.join("\n"), cover, if rng.chance(0.5) { "line 0,0" } else { "" })
+}
+
+test "so does the way between two dots that are wiped" {
+  expect_no_band("line 27,-170\nline 150,-20", wipe, "line 0,0")
 }
