@@ -1,10 +1,9 @@
 # Notes
 
 ## Open question
-- Does a band in the ripples count as showing, under rules 4 and 7? A route that runs the same way as
-  the lines of a later wipe or fill is covered, but leaves them deeper there. To see one, draw
-  `line 27,-170` and `line 150,-20`, then `wipe`, then `line 0,0`. For now it isn't reported, since
-  SPEC.md lets a route use ground that will be covered later, and a wiped stroke leaves such a band too.
+- Should a wipe erase more thoroughly? A wiped stroke that ran along its turns leaves a ring, and many
+  routes across them leave faint streaks. To see a ring, draw `circle 0,0 150` and then `wipe`. For now
+  a wipe is one pass, and none of this is reported.
 
 ## Rules that must always hold
 1. The total amount of sand never changes.
@@ -52,6 +51,7 @@
   from there to the next wipe come at least as near the center as the edge, and otherwise outward. It
   carries some sand the way that it runs, so after many wipes in one direction, grooves at the other
   end are shallow.
-  The way to a wipe's start crosses its turns, and follows only the one round the edge.
+- A route under a later fill or wipe goes up to about 20 mm further across its lines, to save going 1 mm
+  along an inner one. Where several will cover a place, the last one's lines count.
 - With neither `--picture` nor `--steps`, only the report is printed. An output may replace an old
   file, but never one of the drawings or the other output.

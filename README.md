@@ -12,9 +12,9 @@ picture, the motor steps, and a list of the routes that had to cut across your d
 The last of those takes about a second, and prints:
 
     Strokes: 37, 71830 mm
-    Routes along grooves: 2949 mm
-    Routes that are covered later: 807 mm
-    Time: 0:25:54
+    Routes along grooves: 3002 mm
+    Routes that are covered later: 344 mm
+    Time: 0:25:46
     Cuts across the design: 2, 37 mm
       15.9 mm from 150.4,116.2 to 138.8,105.3, on the way to examples/boat.txt:11
       21.0 mm from -131,137.7 to -116.5,122.4, on the way to examples/boat.txt:10
@@ -48,8 +48,9 @@ report. That may still show. The ball is 12 mm across, and pushes the ridges bet
 other way, which can leave a faint ring or band where the route ends. It's plainest just over the
 limit, and can still be made out at 8 mm.
 
-A wipe or a fill covers the grooves under it, but doesn't put their sand back. So a stroke or a route
-that ran the same way as its lines can leave a band in them, and such a route isn't reported.
+A wipe or a fill covers the grooves under it, but doesn't put their sand back. So a stroke that ran
+the same way as its lines can leave a band in them. Routes cross those lines instead, and follow only
+the outermost, which can be a long way round. They may leave a faint trace, and aren't reported.
 
 ## Motor steps
 After a heading, each line has a time in microseconds, and then the shoulder's step and the elbow's,
@@ -83,6 +84,8 @@ Only tested:
   one piece, and has no solid fill, isn't cut.
 - A route into a fill is reported from where it leaves the last line. Plain geometry and the sand
   both judge this on generated fills, whose rows are straight, curved or wiggle.
+- A route under a later wipe, spiral, rings or hatching doesn't follow their inner lines for 30 mm
+  (src/bands.tests).
 - The vector code that moves sand agrees with a plain version, and the picture is a valid PNG.
 
 Routes and cuts are judged on generated designs of dots, lines, circles, curves, hatching, rings,

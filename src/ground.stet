@@ -73,6 +73,17 @@ const sites_in_reach: List<Bool> = List.filled_by(site_count, site => {
 
 pub fn is_in_reach(site: Int) -> Bool { sites_in_reach[site] }
 
+// The way that lines run, to the nearest of the map's directions, so that a route can go straight
+// across them. `near` leads to a site just beside a line, and `far` to one beyond its groove.
+table Grain  | x: F64 | y: F64 | near: Int    | far: Int {
+  east       | 1.0    | 0.0    | 2 * map_side | 5 * map_side
+  north_east | 0.707  | 0.707  | map_side - 1 | 4 * (map_side - 1)
+  north      | 0.0    | 1.0    | 2            | 5
+  north_west | -0.707 | 0.707  | map_side + 1 | 4 * (map_side + 1)
+}
+
+fn Grain.length_along(self, step: Point) -> F64 { step.dot(point(@x, @y)).abs() }
+
 // One moment of a groove's cutting: the site under the ball, and the middles of the patches on its
 // left and right. Times here are readings of the ground's odometer.
 pub data Pass { site: u32, sides: [u32; 2], time: F64, drawing_began: F64 }
@@ -82,6 +93,9 @@ pub type Ground {
   // ball there have any.
   promised: List<u32> = List.filled(site_count, u32(0)),
   covered_under_ball: List<u8> = List.filled(site_count, u8(0)),
+
+  // For each site, the way that the last promised line over it runs.
+  grain: List<Grain?> = List.filled(site_count, none),
 
   // When each site was last rolled over, or -1.
   rolled: List<F64> = List.filled(site_count, -1.0),
@@ -108,6 +122,28 @@ pub fn Ground.promise(edit self, at: Point) {
       for offset in under_ball { @covered_under_ball[site + offset] += 1 }
     }
   })
+}
+
+// Records which way a promised line runs. Later lines replace the grain of earlier ones.
+pub fn Ground.lay_grain(edit self, points: [Point]) {
+  for i in 1..points.size {
+    step = points[i] - points[i - 1]
+    grain = Grain.all.max_by(grain => grain.length_along(step)) else panic("there are four")
+    for_sites_near(points[i], groove_radius, site => @grain[site] = grain)
+  }
+}
+
+// Returns how far a step from a site runs along the lines of a fill or a wipe that's still to come.
+// Their outermost line doesn't count, since it has no ripples beyond it, and nor do lines that
+// merely cross.
+pub fn Ground.length_along_grain(self, site: Int, step: Point) -> F64 {
+  grain = @grain[site] else return 0.0
+  is_inside = [site + grain.near, site - grain.near].all(side => @is_covered_later(side))
+    and [site + grain.far, site - grain.far].any(side => {
+      @is_covered_later(side) and @grain[side] == grain
+    })
+
+  if is_inside { grain.length_along(step) } else { 0.0 }
 }
 
 // Takes back one call of `promise` for this point.

@@ -4,7 +4,9 @@
 // lines. A knot is joined to the next one on its line, and to the sites beside it. So lines that
 // touch or cross meet at a site.
 import ./geometry { Point, distance }
-import ./ground { Ground, Pass, for_sites_near, is_in_reach, map_side, site_count, site_point }
+import ./ground {
+  Ground, Pass, for_sites_near, is_in_reach, map_side, nearest_site, site_count, site_point,
+}
 
 // In millimeters. Where two lines cross, some site is within 0.87 of a knot of each.
 pub const knot_spacing = 1.0
@@ -19,14 +21,7 @@ pub type Footing = groove | covered | cut
 type State = undrawn | drawn(Pass) | buried
 
 // A search ends at an entrance, which is a knot where an undrawn stroke may be started.
-// An `is_avoided` one is worse than the ground beside it, until it's drawn.
-data Knot {
-  at: Point,
-  continues: Bool,
-  is_entrance: Bool = false,
-  is_avoided: Bool = false,
-  state: State = :undrawn,
-}
+data Knot { at: Point, continues: Bool, is_entrance: Bool = false, state: State = :undrawn }
 
 pub type Network {
   pub ground: Ground = Ground(),
@@ -60,8 +55,6 @@ pub fn Network.set_entrance(edit self, vertex: Int, is_entrance: Bool) {
   @knots[vertex - site_count].is_entrance = is_entrance
 }
 
-pub fn Network.avoid(edit self, vertex: Int) { @knots[vertex - site_count].is_avoided = true }
-
 pub fn Network.is_entrance(self, vertex: Int) -> Bool {
   not is_site(vertex) and @knots[vertex - site_count].is_entrance
 }
@@ -77,7 +70,6 @@ pub fn Network.draw(edit self, vertex: Int) {
   if knot.state is :undrawn { @ground.release(knot.at) }
   knot.state = :drawn(@ground.roll(knot.at, heading))
   knot.is_entrance = false
-  knot.is_avoided = false
 }
 
 // At a corner, neither side runs the way that's halfway between them, and a line that does mustn't
@@ -110,8 +102,11 @@ fn Network.is_covered(self, from: Int, to: Int) -> Bool {
 const line_weight = 1
 const join_weight = 2
 const covered_weight = 10
-const avoided_weight = 2 * covered_weight
 const cut_weight = 1 << 32
+
+// A fill or a wipe levels a groove that crosses its lines, but one that ran along them leaves a
+// band in its ripples. So each length that's gone that way costs this much more.
+const grain_weight = 200
 
 // Each worn knot costs this much more, which makes its groove the last resort before a cut.
 const worn_cost = 1 << 24
@@ -138,12 +133,11 @@ pub fn Network.for_edges(edit self, vertex: Int, visit: fn(Int, Int)) {
     return
   }
 
-  for_sites_near(
-    at,
-    join_radius,
-    site => visit(site, hundredths(at, site_point(site)) * join_weight),
-  )
   index = vertex - site_count
+  for_sites_near(at, join_radius, site => {
+    visit(site, @line_cost(index, site_point(site), join_weight))
+  })
+
   if @knots[index].continues and is_open(edit @knots[index + 1], @ground) {
     visit(vertex + 1, @cost_to_knot(at, vertex + 1, line_weight))
   }
@@ -155,14 +149,26 @@ pub fn Network.for_edges(edit self, vertex: Int, visit: fn(Int, Int)) {
 
 inline fn Network.cross_ground(self, from: Int, to: Int, length: Int, visit: fn(Int, Int)) {
   if not is_in_reach(to) { return }
-  visit(to, length * if @is_covered(from, to) { covered_weight } else { cut_weight })
+  if not @is_covered(from, to) { return visit(to, length * cut_weight) }
+  visit(to, length * covered_weight + @grain_cost(from, site_point(to) - site_point(from)))
 }
 
 fn Network.cost_to_knot(self, from: Point, vertex: Int, weight: Int) -> Int {
   knot = @knots[vertex - site_count]
   is_worn = knot.state is :drawn(pass) and @ground.is_worn(pass)
-  hundredths(from, knot.at) * (if knot.is_avoided { avoided_weight } else { weight })
-    + if is_worn { worn_cost } else { 0 }
+  @line_cost(vertex - site_count, from, weight) + if is_worn { worn_cost } else { 0 }
+}
+
+// Returns the cost of the way between a knot and its neighbor.
+fn Network.line_cost(self, index: Int, neighbor: Point, weight: Int) -> Int {
+  knot = @knots[index]
+  cost = hundredths(distance(neighbor, knot.at)) * weight
+  if knot.state is not :undrawn { return cost }
+  cost + @grain_cost(nearest_site(knot.at), neighbor - knot.at)
+}
+
+fn Network.grain_cost(self, site: Int, step: Point) -> Int {
+  hundredths(@ground.length_along_grain(site, step)) * grain_weight
 }
 
 // A buried groove never opens again, so that's remembered.
@@ -171,6 +177,6 @@ fn is_open(edit knot: Knot, ground: Ground) -> Bool {
   knot.state is not :buried
 }
 
-fn hundredths(a: Point, b: Point) -> Int {
-  (distance(a, b) * 100.0).ceil().to_int() else panic("neighbors are close together")
+fn hundredths(mm: F64) -> Int {
+  (mm * 100.0).ceil().to_int() else panic("neighbors are close together")
 }

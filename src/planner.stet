@@ -27,6 +27,7 @@ pub fn plan(drawings: [Drawing]) -> List<Visit> {
   for layer in layers {
     for stroke in layer.strokes {
       for at in stroke.points { planner.network.ground.promise(at) }
+      planner.network.ground.lay_grain(stroke.points)
     }
   }
 
@@ -78,7 +79,6 @@ fn Planner.add_stroke(edit self, knots: [Point], is_wipe: Bool) -> Span {
   for vertex in span.first..=span.last {
     is_other_way_in = span.is_loop or vertex == span.last
     @network.set_entrance(vertex, vertex == span.first or (is_other_way_in and not is_wipe))
-    if is_wipe and wipe.is_inner_turn(@network.point(vertex)) { @network.avoid(vertex) }
   }
 
   span

@@ -138,6 +138,8 @@ test "in the sand, no groove shows but the last drawing's lines and the reported
   }
 
   (ideal, reported) = (bed_without_routes(visits), cuts(visits))
+  filled = visits.first_where(visit => visit.stroke.source == "b:1") else panic("it's drawn")
+  first_line = filled.stroke.points.first_items(51)
   var explained = 0
   for cell, height in machine.sand.bed.cells {
     // This is a cell at the bottom of a groove, where the design has none.
@@ -146,6 +148,10 @@ test "in the sand, no groove shows but the last drawing's lines and the reported
 
     // A ball that's set down leaves more sand behind it than one that has rolled in.
     if visits.any(visit => distance(at, visit.stroke.points[0]) < 6.5) { continue }
+
+    // Nor is the fill's first line a route's groove, though it's deeper where a route has joined
+    // it.
+    if is_near(at, first_line, 1.0) { continue }
 
     is_reported = reported.any(cut => is_near(at, [cut.move.from, cut.move.to], 3.0))
     expect is_reported or strokes_in(on_top).any(stroke => is_near(at, stroke.points, 3.0))

@@ -25,10 +25,6 @@ pub fn path_before(later: [Drawing]) -> List<Point> {
   if is_inward { outward_spiral().reversed() } else { outward_spiral() }
 }
 
-// A wipe levels a groove that crosses its turns, but one that ran along them leaves a band in its
-// ripples. So routes keep off all but the turn round the edge, which has no ripples beyond it.
-pub fn is_inner_turn(at: Point) -> Bool { at.length() < drawing_radius - pitch / 4.0 }
-
 // It ends with a whole turn round the edge.
 fn outward_spiral() -> List<Point> {
   last_angle = (drawing_radius / pitch + 1.0) * tau
