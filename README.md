@@ -61,8 +61,9 @@ counterclockwise, and an elbow step of 1 opens it, by turning the forearm clockw
 ## What's proved, and what's tested
 Proved:
 - The total amount of sand never changes (src/bed.stet).
-- As the ball rolls, sand only moves in the cells under it (src/bed.stet, src/machine.stet). Where
-  the ball is, and rounding that to an eighth of a millimeter, are only tested.
+- As the ball rolls, sand only moves in the cells under it (src/bed.stet, src/machine.stet). There's
+  one bed, which is never leveled (src/main.stet). Where the ball is,
+  rounding that to an eighth of a millimeter, and what the picture shows are only tested.
 - No two steps of a joint are closer in time than the limit that you gave for it allows, wherever the
   arm is (src/motors.stet, src/main.stet). Reading the options is only tested.
 - Each of the motors' pulses goes into the text of the steps file before the ball or a motor moves

@@ -72,8 +72,9 @@ fn check_outputs(options: Options) fails Failure {
   }
 }
 
-// Nothing but the ball moves the sand.
+// Nothing but the ball moves the sand, and nothing levels it once the machine is made.
 claim never uses Bed.press except [Machine.new, Sand.drag_ball]
+claim never uses Bed.flat except [Machine.new]
 
 // So the claims on `run` cover every pulse.
 claim never uses Motors.pulse except [run]
@@ -100,6 +101,9 @@ fn run(options: Options) fails Failure {
   claim if succeeds {
     Machine.follow.calls.size == 1 and io.write_stdout returned _
   }
+
+  // There's one bed.
+  claim Machine.new.calls.size <= 1
 
   // Every pulse comes from one pair of motors, which has the maker's limits.
   claim Motors.new.calls.size <= 1

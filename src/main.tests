@@ -1,5 +1,5 @@
 // These tests run the real main on a simulated machine.
-import server/scenarios { CommandResult, read_file, run_command, write_file }
+import server/scenarios { CommandResult, read_file, read_file_bytes, run_command, write_file }
 
 fn with_tool(scene: fn()) {
   files: List<(Str, [u8])> = [("dash", "line 0,0 20,0\n"), ("bad", "line 0,0\nline 300,0\n")]
@@ -82,6 +82,24 @@ test "the steps are saved" with scenarios {
     expect run_command("dash --steps out").exit_code == 0
     steps = read_file("out") else panic("it was saved")
     expect steps.starts_with("microseconds shoulder elbow\n313 -1 0\n626 -1 0\n")
+  })
+}
+
+test "the picture is of the sand and the ball as the drawing leaves them" with scenarios {
+  var machine = Machine(Arm(50, 90, 120))
+  machine.follow(planner.plan(drawing.parse("dash", "line 0,0 20,0"))[0].path(), _ => {})
+  with_tool(() => {
+    expect run_command("dash --picture out").exit_code == 0
+    expect read_file_bytes("out") == picture.render(machine.sand.bed, machine.sand.ball)
+  })
+}
+
+test "the ball goes at the speed that's asked for" with scenarios {
+  (speed, time) = each((1, "0:01:11"), (2, "0:00:36"), (20, "0:00:04"))
+  with_tool(() => {
+    write_file("long", "line 0,0 0,70.5")
+    report = run_command("long --speed {speed} --shoulder-limit 9000").stdout
+    expect report.contains("Time: {time}\n")
   })
 }
 
