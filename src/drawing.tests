@@ -17,6 +17,10 @@ test "each line is a stroke, apart from comments and blank lines" {
   ]
 }
 
+test "a comment ends at a carriage return" {
+  expect parse("a", "# title\rline 1,2\r") == parse("a", "# title\nline 1,2\n")
+}
+
 test "a wipe splits a file into drawings" {
   expect parse("a", "wipe\nline 0,0\nline 1,1\nwipe # again\nline 2,2")
     is [:wipe("a:1"), :strokes([_, _]), :wipe("a:4"), :strokes([_])]
