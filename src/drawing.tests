@@ -21,6 +21,20 @@ test "a comment ends at a carriage return" {
   expect parse("a", "# title\rline 1,2\r") == parse("a", "# title\nline 1,2\n")
 }
 
+type Content = stroke | remarked_stroke | remark
+type Ending = line_feed | carriage_return | both
+
+test "no stroke is lost or misnumbered, however the lines end" (lines: List<(Content, Ending)>) {
+  var text = "line 0,0\n", sources: List<Text> = ["a:1"]
+  for i, (content, ending) in lines {
+    text.add(["line 1,2", "line 1,2 # note", "# note"][Int(content)])
+    text.add(["\n", "\r", "\r\n"][Int(ending)])
+    if content is not :remark { sources.push("a:{i + 2}") }
+  }
+
+  expect strokes_of(text).map(stroke => stroke.source) == sources
+}
+
 test "a wipe splits a file into drawings" {
   expect parse("a", "wipe\nline 0,0\nline 1,1\nwipe # again\nline 2,2")
     is [:wipe("a:1"), :strokes([_, _]), :wipe("a:4"), :strokes([_])]
