@@ -40,7 +40,7 @@ const edge_allowance = 0.01
 // A wipe ends one drawing, and the strokes after it are the next.
 pub fn parse(file_name: Str, text: Str) -> List<Drawing> fails Mistake {
   var drawings = List<Drawing>(), strokes = List<Stroke>()
-  for index, line in text.lines() {
+  for index, line in text.replace("\r\n", "\n").replace("\r", "\n").lines() {
     (statement, _) = line.cut('#')
     [shape, ..] = statement.words().list() else continue
     source = "{file_name}:{index + 1}"
