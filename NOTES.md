@@ -1,6 +1,15 @@
 # Notes
 
-## Open question
+## Open questions
+- Is a narrow strip of tight waves or zigzags a solid fill, under rule 7? For now it's one only if it's
+  solid for 18 mm across. Four rows of 5 mm zigzags, 4 mm apart, aren't, and the ball goes back along
+  them with no report. A smaller patch would also take in a pair of lines where another crosses them.
+- Is the hub of a dozen spokes a solid fill, under rule 8? For now it is, so a later drawing at their
+  tips gets a cut or two there, each about 2 mm long. The alternative is to let routes through any
+  small solid patch, such as one of dots, with no report.
+- Should wipes keep the bed level, for rule 5? For now each runs the way that needs the least cutting.
+  After three outward ones, `circle 0,0 30` can hardly be seen. Taking turns would carry the sand back,
+  but can need a longer cut.
 - Should a wipe erase more thoroughly? A wiped stroke that ran along its turns leaves a ring, and many
   routes across them leave faint streaks. To see a ring, draw `circle 0,0 150` and then `wipe`. For now
   a wipe is one pass, and none of this is reported.

@@ -38,10 +38,12 @@ To get rid of a cut, add a line of your own that joins the two parts.
 
 ## Fills
 Lines that run side by side **6 mm apart or less** make a solid fill, at any slant, straight or curved,
-in one stroke or many. Tight waves and zigzags do too, once their patch is 18 mm across. Each line
-pushes sand into the one before, so going back along one is a cut.
+in one stroke or many. Each line pushes sand into the one before, so going back along one is a cut.
 The ball takes the least cutting instead, and the report lists it. A fill's last line is still a
 harmless groove. So are a mere pair of lines, and lines that cross or meet without making a solid patch.
+
+Tight waves and zigzags make a fill only where they're solid for 18 mm across. If they're more than
+5.5 mm apart, a stretch of a row may now and then be taken for an open groove.
 
 Lines that are further apart count as separate grooves, and the ball goes back along them with no
 report. That may still show. The ball is 12 mm across, and pushes the ridges between close lines the
@@ -62,8 +64,8 @@ counterclockwise, and an elbow step of 1 opens it, by turning the forearm clockw
 Proved:
 - The total amount of sand never changes (src/bed.stet).
 - As the ball rolls, sand only moves in the cells under it (src/bed.stet, src/machine.stet). There's
-  one bed, which is never leveled (src/main.stet). Where the ball is,
-  rounding that to an eighth of a millimeter, and what the picture shows are only tested.
+  one bed, which is never leveled (src/main.stet). Where the ball is, rounding that to an eighth of
+  a millimeter, and what the picture shows are only tested.
 - No two steps of a joint are closer in time than the limit that you gave for it allows, wherever the
   arm is (src/motors.stet, src/main.stet). Reading the options is only tested.
 - Each of the motors' pulses goes into the text of the steps file before the ball or a motor moves
@@ -82,7 +84,8 @@ Only tested:
 - A route that isn't reported stays in a groove that's still open, or on ground that's covered later.
   Elsewhere, it leaves no more than 4 mm of its own groove in the finished sand.
 - No cut has a harmless way round, and none is much longer than it need be. So a design that's all in
-  one piece, and has no solid fill, isn't cut.
+  one piece, and has no solid fill, isn't cut once the ball has reached it. The hub of a dozen spokes
+  counts as solid.
 - A route into a fill is reported from where it leaves the last line. Plain geometry and the sand
   both judge this on generated fills, whose rows are straight, curved or wiggle.
 - A route under a later wipe, spiral, rings or hatching doesn't follow their inner lines for 30 mm
