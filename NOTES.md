@@ -61,6 +61,7 @@
   carries some sand the way that it runs, so after many wipes in one direction, grooves at the other
   end are shallow.
 - A route under a later fill or wipe goes up to about 20 mm further across its lines, to save going 1 mm
-  along an inner one. Where several will cover a place, the last one's lines count.
+  along an inner one. Where several will cover a place, the last one's lines count. That may change
+  which stroke is next, but not within a fill that's been begun and that nothing will cover.
 - With neither `--picture` nor `--steps`, only the report is printed. An output may replace an old
   file, but never one of the drawings or the other output.

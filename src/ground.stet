@@ -94,8 +94,9 @@ pub type Ground {
   promised: List<u32> = List.filled(site_count, u32(0)),
   covered_under_ball: List<u8> = List.filled(site_count, u8(0)),
 
-  // For each site, the way that the last promised line over it runs.
+  // For each site, the way that the last promised line over it runs, and that line's drawing.
   grain: List<Grain?> = List.filled(site_count, none),
+  grain_drawing: List<Int> = List.filled(site_count, -1),
 
   // When each site was last rolled over, or -1.
   rolled: List<F64> = List.filled(site_count, -1.0),
@@ -125,13 +126,19 @@ pub fn Ground.promise(edit self, at: Point) {
 }
 
 // Records which way a promised line runs. Later lines replace the grain of earlier ones.
-pub fn Ground.lay_grain(edit self, points: [Point]) {
+pub fn Ground.lay_grain(edit self, points: [Point], drawing: Int) {
   for i in 1..points.size {
     step = points[i] - points[i - 1]
     grain = Grain.all.max_by(grain => grain.length_along(step)) else panic("there are four")
-    for_sites_near(points[i], groove_radius, site => @grain[site] = grain)
+    for_sites_near(points[i], groove_radius, site => {
+      @grain[site] = grain
+      @grain_drawing[site] = drawing
+    })
   }
 }
+
+// Returns the number of the last drawing that has a line over a place, or -1.
+pub fn Ground.last_drawing_over(self, at: Point) -> Int { @grain_drawing[nearest_site(at)] }
 
 // Returns how far a step from a site runs along the lines of a fill or a wipe that's still to come.
 // Their outermost line doesn't count, since it has no ripples beyond it, and nor do lines that

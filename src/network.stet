@@ -96,6 +96,12 @@ fn Network.is_covered(self, from: Int, to: Int) -> Bool {
   @ground.is_covered_later(from) and @ground.is_covered_later(to)
 }
 
+// Returns how far an edge runs along the inner lines of a fill or a wipe that will cover it.
+pub fn Network.length_along_grain(self, from: Int, to: Int) -> F64 {
+  if @footing(from, to) is not :covered { return 0.0 }
+  @ground.length_along_grain(nearest_site(@point(max(from, to))), @point(to) - @point(from))
+}
+
 // Costs are lengths in hundredths of a millimeter, times these. No detour on the table costs as
 // much as the shortest cut. Lines are preferred to covered ground, since a mark there shows until
 // it's covered.
@@ -104,9 +110,8 @@ const join_weight = 2
 const covered_weight = 10
 const cut_weight = 1 << 32
 
-// A fill or a wipe levels a groove that crosses its lines, but one that ran along them leaves a
-// band in its ripples. So each length that's gone that way costs this much more.
-const grain_weight = 200
+// A search that minds the grain adds this cost for each millimeter along it.
+const grain_cost = 20_000.0
 
 // Each worn knot costs this much more, which makes its groove the last resort before a cut.
 const worn_cost = 1 << 24
@@ -133,11 +138,12 @@ pub fn Network.for_edges(edit self, vertex: Int, visit: fn(Int, Int)) {
     return
   }
 
+  for_sites_near(
+    at,
+    join_radius,
+    site => visit(site, hundredths(at, site_point(site)) * join_weight),
+  )
   index = vertex - site_count
-  for_sites_near(at, join_radius, site => {
-    visit(site, @line_cost(index, site_point(site), join_weight))
-  })
-
   if @knots[index].continues and is_open(edit @knots[index + 1], @ground) {
     visit(vertex + 1, @cost_to_knot(at, vertex + 1, line_weight))
   }
@@ -147,28 +153,25 @@ pub fn Network.for_edges(edit self, vertex: Int, visit: fn(Int, Int)) {
   }
 }
 
+// Does the same, with the cost of the grain added.
+pub fn Network.for_edges_with_grain(edit self, vertex: Int, visit: fn(Int, Int)) {
+  var edges = List<(Int, Int)>()
+  @for_edges(vertex, (next, cost) => edges.push((next, cost)))
+  for (next, cost) in edges {
+    extra = (@length_along_grain(vertex, next) * grain_cost).to_int() else panic("edges are short")
+    visit(next, cost + extra)
+  }
+}
+
 inline fn Network.cross_ground(self, from: Int, to: Int, length: Int, visit: fn(Int, Int)) {
   if not is_in_reach(to) { return }
-  if not @is_covered(from, to) { return visit(to, length * cut_weight) }
-  visit(to, length * covered_weight + @grain_cost(from, site_point(to) - site_point(from)))
+  visit(to, length * if @is_covered(from, to) { covered_weight } else { cut_weight })
 }
 
 fn Network.cost_to_knot(self, from: Point, vertex: Int, weight: Int) -> Int {
   knot = @knots[vertex - site_count]
   is_worn = knot.state is :drawn(pass) and @ground.is_worn(pass)
-  @line_cost(vertex - site_count, from, weight) + if is_worn { worn_cost } else { 0 }
-}
-
-// Returns the cost of the way between a knot and its neighbor.
-fn Network.line_cost(self, index: Int, neighbor: Point, weight: Int) -> Int {
-  knot = @knots[index]
-  cost = hundredths(distance(neighbor, knot.at)) * weight
-  if knot.state is not :undrawn { return cost }
-  cost + @grain_cost(nearest_site(knot.at), neighbor - knot.at)
-}
-
-fn Network.grain_cost(self, site: Int, step: Point) -> Int {
-  hundredths(@ground.length_along_grain(site, step)) * grain_weight
+  hundredths(from, knot.at) * weight + if is_worn { worn_cost } else { 0 }
 }
 
 // A buried groove never opens again, so that's remembered.
@@ -177,6 +180,6 @@ fn is_open(edit knot: Knot, ground: Ground) -> Bool {
   knot.state is not :buried
 }
 
-fn hundredths(mm: F64) -> Int {
-  (mm * 100.0).ceil().to_int() else panic("neighbors are close together")
+fn hundredths(a: Point, b: Point) -> Int {
+  (distance(a, b) * 100.0).ceil().to_int() else panic("neighbors are close together")
 }

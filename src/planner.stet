@@ -23,11 +23,11 @@ data Span { first: Int, last: Int, is_loop: Bool }
 
 pub fn plan(drawings: [Drawing]) -> List<Visit> {
   var planner = Planner { network: Network(), search: Search(), ball: nearest_site(center) }
-  layers = List.filled_by(drawings.size, i => layer_of(drawings[i], drawings[i + 1..]))
+  layers = List.filled_by(drawings.size, i => layer_of(drawings, i))
   for layer in layers {
     for stroke in layer.strokes {
       for at in stroke.points { planner.network.ground.promise(at) }
-      planner.network.ground.lay_grain(stroke.points)
+      planner.network.ground.lay_grain(stroke.points, layer.number)
     }
   }
 
@@ -37,15 +37,20 @@ pub fn plan(drawings: [Drawing]) -> List<Visit> {
 }
 
 // A drawing whose points are close enough together to be knots.
-data Layer { strokes: List<Stroke>, is_wipe: Bool }
+data Layer { number: Int, strokes: List<Stroke>, is_wipe: Bool }
 
-fn layer_of(drawing: Drawing, later: [Drawing]) -> Layer {
-  match drawing {
+fn layer_of(drawings: [Drawing], number: Int) -> Layer {
+  match drawings[number] {
     :strokes(strokes) => Layer {
+      number,
       strokes: strokes.map(stroke => knotted(stroke.points, stroke.source)),
       is_wipe: false,
     }
-    :wipe(source) => Layer { strokes: [knotted(wipe.path_before(later), source)], is_wipe: true }
+    :wipe(source) => Layer {
+      number,
+      strokes: [knotted(wipe.path_before(drawings[number + 1..]), source)],
+      is_wipe: true,
+    }
   }
 }
 
@@ -58,8 +63,8 @@ fn Planner.draw(edit self, layer: Layer, edit visits: List<Visit>) {
   var spans = List<Span>()
   for stroke in layer.strokes { spans.push(@add_stroke(stroke.points, layer.is_wipe)) }
 
-  for _ in spans {
-    way = @search.way_from(@ball, edit @network)
+  for turn in 0..spans.size {
+    way = @way_to_next_stroke(layer, turn == 0)
     route = route_along(way, @network)
     for move in route {
       if move.footing is :cut { @add_cut(move) }
@@ -70,6 +75,21 @@ fn Planner.draw(edit self, layer: Layer, edit visits: List<Visit>) {
     points = @trace(spans[index], entrance)
     visits.push(Visit { route, stroke: Stroke { points, source: layer.strokes[index].source } })
   }
+}
+
+// A fill or a wipe levels a groove that crosses its lines, but one that ran along them leaves a
+// band in its ripples. So the way is found again if it runs along any.
+fn Planner.way_to_next_stroke(edit self, layer: Layer, is_first: Bool) -> List<Int> {
+  way = @search.way_from(@ball, edit @network)
+  var along = 0.0
+  for i in 1..way.size { along += @network.length_along_grain(way[i - 1], way[i]) }
+  if along == 0.0 { return way }
+
+  // A fill that's been begun has to be drawn in turn, unless a later drawing will cover it.
+  entrance = way[way.size - 1]
+  is_any_turn =
+    is_first or @network.ground.last_drawing_over(@network.point(entrance)) > layer.number
+  @search.way_across_grain(@ball, if is_any_turn { none } else { entrance }, edit @network)
 }
 
 // A loop may be started anywhere, and any other stroke at either end, unless it's a wipe.

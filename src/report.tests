@@ -304,6 +304,14 @@ fn Wiggles.dot(self, lines: [List<Point>]) -> Point {
   line[line.size / 2]
 }
 
+test "a fill's own strokes are drawn in turn, though the way to the next runs along others" {
+  (seed, slant, gap) = each((0, 214, 33), (67, 67, 38), (542, 60, 42))
+  lines = Wiggles { seed: u64(seed), slant: u8(slant) }.lines(gap)
+  for i, visit in plan([drawing_of(lines)]) {
+    expect is_near(visit.stroke.points[0], lines[i], 1e-6)
+  }
+}
+
 test "a route into a fill is reported, however its rows wiggle" (
   wiggles: Wiggles,
   gap: FillGap,

@@ -11,15 +11,44 @@ pub fn Search.new() -> Search { Search {} }
 
 // Returns the vertices along the way, with both ends. The network must have an entrance.
 pub fn Search.way_from(edit self, start: Int, edit network: Network) -> List<Int> {
+  @begin(start, network)
+  loop {
+    entry = @next()
+    if network.is_entrance(entry.vertex) { return @way_to(entry.vertex) }
+    network.for_edges(entry.vertex, (next, edge_cost) => @reach(next, entry, edge_cost))
+  }
+}
+
+// Does the same, but keeps off the grain as far as it can without cutting more. If there's a goal,
+// no other entrance will do.
+pub fn Search.way_across_grain(
+  edit self,
+  start: Int,
+  goal: Int?,
+  edit network: Network,
+) -> List<Int> {
+  @begin(start, network)
+  loop {
+    entry = @next()
+    if network.is_entrance(entry.vertex) and (goal is none or goal == entry.vertex) {
+      return @way_to(entry.vertex)
+    }
+
+    network.for_edges_with_grain(entry.vertex, (next, edge_cost) => @reach(next, entry, edge_cost))
+  }
+}
+
+fn Search.begin(edit self, start: Int, network: Network) {
   @round += 1
   @marks.grow_to(network.vertex_count(), Mark {})
   @frontier.clear()
   @reach(start, Entry { cost: 0, vertex: start }, 0)
+}
+
+inline fn Search.next(edit self) -> Entry {
   loop {
     entry = @frontier.pop() else panic("a cut can reach any entrance")
-    if entry.cost > @marks[entry.vertex].cost { continue }
-    if network.is_entrance(entry.vertex) { return @way_to(entry.vertex) }
-    network.for_edges(entry.vertex, (next, edge_cost) => @reach(next, entry, edge_cost))
+    if entry.cost <= @marks[entry.vertex].cost { return entry }
   }
 }
 
