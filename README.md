@@ -12,9 +12,9 @@ picture, the motor steps, and a list of the routes that had to cut across your d
 The last of those takes about a second, and prints:
 
     Strokes: 37, 71830 mm
-    Routes along grooves: 3002 mm
-    Routes that are covered later: 344 mm
-    Time: 0:25:46
+    Routes along grooves: 3024 mm
+    Routes that are covered later: 655 mm
+    Time: 0:25:52
     Cuts across the design: 2, 37 mm
       15.9 mm from 150.4,116.2 to 138.8,105.3, on the way to examples/boat.txt:11
       21.0 mm from -131,137.7 to -116.5,122.4, on the way to examples/boat.txt:10

@@ -28,10 +28,11 @@ test "in the sand, a route under a later fill leaves no band in it" {
     press_along(edit lifted, visit.stroke.points)
   }
 
-  // These are half a millimeter lower than a lifted ball would leave them, well inside the fill.
+  // These are half a millimeter lower than a lifted ball would leave them, away from the fill's
+  // edge and its middle, where routes may turn.
   var sunken_cells = 0
   for cell, height in real.cells {
-    is_inside = cell_center(cell % side, cell / side).length() < 82.0
+    is_inside = 18.0 < cell_center(cell % side, cell / side).length() < 82.0
     if is_inside and Int(lifted.cells[cell]) - Int(height) >= 20 { sunken_cells += 1 }
   }
 

@@ -99,7 +99,13 @@ fn Network.is_covered(self, from: Int, to: Int) -> Bool {
 // Returns how far an edge runs along the inner lines of a fill or a wipe that will cover it.
 pub fn Network.length_along_grain(self, from: Int, to: Int) -> F64 {
   if @footing(from, to) is not :covered { return 0.0 }
-  @ground.length_along_grain(nearest_site(@point(max(from, to))), @point(to) - @point(from))
+
+  // Where the grain turns, a step is across it if that's so at either end.
+  (a, b) = (@point(from), @point(to))
+  min(
+    @ground.length_along_grain(nearest_site(a), b - a),
+    @ground.length_along_grain(nearest_site(b), b - a),
+  )
 }
 
 // Costs are lengths in hundredths of a millimeter, times these. No detour on the table costs as

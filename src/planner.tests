@@ -175,10 +175,7 @@ test "squares that are too narrow for a fill don't make one at their corners" {
 }
 
 // A route along them would leave a band in the wipe's ripples.
-test "the way to a wipe crosses its turns, and follows only the edge" (
-  place: Place,
-  is_inward: Bool,
-) {
+fn expect_way_across_turns(place: Place, is_inward: Bool) {
   ball = place.point()
   visits = plan_of(["line {ball.x},{ball.y}", "wipe", if is_inward { "line 0,0" } else { "" }])
   var inside = 0.0
@@ -186,5 +183,19 @@ test "the way to a wipe crosses its turns, and follows only the edge" (
     if move.to.length() < 199.0 { inside += distance(move.from, move.to) }
   }
 
-  expect inside <= 1.25 * (visits[1].stroke.points[0].length() - ball.length()).abs() + 3.0
+  // From near the center, the shortest way to the edge's start may be straight through it.
+  is_through = is_inward and ball.length() < 40.0 and inside <= 1.09 * (ball.length() + 200.0)
+  expect is_through
+    or inside <= 1.25 * (visits[1].stroke.points[0].length() - ball.length()).abs() + 3.0
+}
+
+test "the way to a wipe crosses its turns, and follows only the edge" (
+  place: Place,
+  is_inward: Bool,
+) {
+  expect_way_across_turns(place, is_inward)
+}
+
+test "it crosses them straight where they turn from one of the map's directions to the next" {
+  expect_way_across_turns(Place { x: -1287, y: -12624 }, false)
 }
