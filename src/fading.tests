@@ -1,0 +1,82 @@
+// These look at the sand itself after several wipes.
+import ./arm { Arm }
+import ./bed { Bed, cells_per_mm, side }
+import ./drawing { parse }
+import ./geometry { Point, distance, subdivided }
+import ./machine { Machine }
+import ./planner { plan }
+
+const boat: Str = embed "../examples/boat.txt"
+const flower: Str = embed "../examples/flower.txt"
+
+// In levels of sand, of which the ball sinks 32 into a flat bed. A plain groove is half as deep as
+// that for half of its length, and has this least depth for nine tenths. A wipe's ripples have
+// neither.
+const usual_depth = 16
+const least_depth = 10
+
+// In millimeters. This near another stroke, a groove has no bank, even in a flat bed.
+const junction_radius = 5.0
+
+fn bed_after(text: Str) -> Bed {
+  var machine = Machine(Arm(50, 90, 120))
+  for visit in plan(parse("run", text)) {
+    machine.follow(visit.path(), _ => {})
+  }
+
+  machine.sand.bed
+}
+
+fn height(bed: Bed, at: Point) -> Int { bed.cells[cell_line(at.y) * side + cell_line(at.x)] }
+
+fn cell_line(mm: F64) -> Int {
+  side / 2 + ((mm * F64(cells_per_mm)).round().to_int() else panic("it's on the table"))
+}
+
+// Returns how far a place is below the lower of its two banks, which are within the ball's radius.
+fn depth(bed: Bed, at: Point, heading: Point) -> Int {
+  step = heading.normalize_or_zero().perpendicular().scale(0.5)
+  var left = 0, right = 0
+  for i in 1..=12 {
+    left = max(left, height(bed, at + step.scale(F64(i))))
+    right = max(right, height(bed, at - step.scale(F64(i))))
+  }
+
+  min(left, right) - height(bed, at)
+}
+
+// `others` are points along the drawing's other strokes.
+fn has_plain_groove(bed: Bed, path: [Point], others: [Point]) -> Bool {
+  var depths = List<Int>()
+  for i in 1..path.size {
+    if others.any(other => distance(other, path[i]) < junction_radius) { continue }
+    depths.push(depth(bed, path[i], path[i] - path[i - 1]))
+  }
+
+  depths.sort()
+  depths[depths.size / 2] >= usual_depth and depths[depths.size / 10] >= least_depth
+}
+
+// Plays one text and then a drawing, and returns the lines of that drawing which have faded.
+fn faded_strokes(before: Str, last: Str) -> List<Text> {
+  [:strokes(strokes)] = parse("last", last) else panic("it's one drawing")
+  paths = strokes.map(stroke => subdivided(stroke.points, 1.0))
+  bed = bed_after(before + last)
+  var faded = List<Text>()
+  for i, stroke in strokes {
+    others = (paths[..i] + paths[i + 1..]).join([])
+    if not has_plain_groove(bed, paths[i], others) { faded.push(stroke.source) }
+  }
+
+  faded
+}
+
+test "the seventh boat has all its strokes, with a wipe after each of the others" {
+  set_time_limit(400s)
+  expect faded_strokes("{boat}wipe\n".repeat(6), boat) == []
+}
+
+test "so does the fifth flower" {
+  set_time_limit(400s)
+  expect faded_strokes("{flower}wipe\n".repeat(4), flower) == []
+}
