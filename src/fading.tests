@@ -80,3 +80,11 @@ test "so does the fifth flower" {
   set_time_limit(400s)
   expect faded_strokes("{flower}wipe\n".repeat(4), flower) == []
 }
+
+// The spoke takes the last wipe to the center or to the edge.
+test "after six wipes, rings all over the table leave plain grooves, wherever those wipes led" {
+  set_time_limit(400s)
+  (between, spoke) = (each("", "line 0,0", "line 200,0"), each("line 0,0 0,190", "line 0,15 0,200"))
+  rings = [15, 30, 100, 175, 190].map(radius => "circle 0,0 {radius}\n").join("")
+  expect faded_strokes("wipe\n{between}\n".repeat(5) + "wipe\n", rings + spoke) == []
+}

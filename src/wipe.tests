@@ -1,0 +1,76 @@
+// These judge a run's wipes by where the plan takes the ball, and by the rules in NOTES.md.
+import ./designs { drawings_in }
+import ./planner { Visit, plan }
+
+type Radius = Int where 0 <= it <= 200
+type Part = wipe | dot(Radius)
+type Parts = List<Part> where it.size <= 7
+
+fn Part.text(self) -> Text {
+  if self is :dot(radius) { "line {radius},0" } else { "wipe" }
+}
+
+// Each part is a file of its own, or they're all in one.
+fn plan_of(parts: [Part], is_one_file: Bool) -> List<Visit> {
+  texts = parts.map(part => part.text())
+  plan(drawings_in(if is_one_file { [texts.join("\n")] } else { texts }))
+}
+
+// All other strokes here are dots.
+fn is_pass(visit: Visit) -> Bool { visit.stroke.points.size > 1 }
+
+fn is_inward(pass: Visit) -> Bool { pass.stroke.points[0].length() > 100.0 }
+
+// Wipes with no strokes between them, and the radii of the dots from there to the next wipe.
+data Row { wipes: Int, dots: List<Int> }
+
+fn rows_of(parts: [Part]) -> List<Row> {
+  var rows = List<Row>()
+  for i, part in parts {
+    if part is :wipe {
+      if i == 0 or parts[i - 1] is :dot(_) { rows.push(Row { wipes: 0, dots: [] }) }
+      rows[rows.size - 1].wipes += 1
+    } else if part is :dot(radius) and not rows.is_empty() {
+      rows[rows.size - 1].dots.push(radius)
+    }
+  }
+
+  rows
+}
+
+fn expect_rules_of_rows(parts: [Part], visits: [Visit]) {
+  passes = visits.filter(is_pass).map(is_inward)
+  for i in 1..passes.size { expect passes[i] != passes[i - 1] }
+
+  rows = rows_of(parts)
+  made = visits
+    .split_where(visit => not is_pass(visit))
+    .map(row => row.map(is_inward))
+    .filter(row => not row.is_empty())
+  expect made.size == rows.size
+  for i, row in rows {
+    // Passes take turns, so just one of two counts can end at the right place.
+    may_need_more = i > 0 and not row.dots.is_empty()
+    expect made[i].size == row.wipes or (may_need_more and made[i].size == row.wipes + 1)
+    if (row.dots.min(), row.dots.max()) is (some(nearest), some(furthest)) {
+      expect made[i].last() == (nearest <= 200 - furthest)
+    } else if i == 0 {
+      expect made[i].first() == false
+    }
+  }
+}
+
+test "passes take turns, end near the next strokes, and are no more than that takes" (
+  parts: Parts,
+  is_one_file: Bool,
+) {
+  expect_rules_of_rows(parts, plan_of(parts, is_one_file))
+}
+
+test "so they do where a row is as near the center as the edge, or the last has no strokes" {
+  parts: List<Part> = each(
+    [:wipe, :dot(100), :wipe, :dot(30), :dot(170), :wipe],
+    [:dot(0), :wipe, :wipe, :wipe, :dot(101), :wipe, :wipe, :dot(0)],
+  )
+  expect_rules_of_rows(parts, plan_of(parts, true))
+}
