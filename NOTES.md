@@ -7,9 +7,6 @@
 - Is the hub of a dozen spokes a solid fill, under rule 8? For now it is, so a later drawing at their
   tips gets a cut or two there, each about 2 mm long. The alternative is to let routes through any
   small solid patch, such as one of dots, with no report.
-- Should wipes keep the bed level, for rule 5? For now each runs the way that needs the least cutting.
-  After three outward ones, `circle 0,0 30` can hardly be seen. Taking turns would carry the sand back,
-  but can need a longer cut.
 - Should a wipe erase more thoroughly? A wiped stroke that ran along its turns leaves a ring, and many
   routes across them leave faint streaks. To see a ring, draw `circle 0,0 150` and then `wipe`. For now
   a wipe is one pass, and none of this is reported.
@@ -23,6 +20,9 @@
 6. A route doesn't cut my design when there's a harmless way round.
 7. When the report lists no cuts, no route has left a ring or a band in my solid fill.
 8. A design that's all in one piece, and has no solid fill, isn't cut.
+9. Two passes in a row never run the same way, whatever I draw between them.
+10. After six wipes, every stroke of my last drawing still leaves a plain groove, near the center and
+    near the edge.
 
 ## Other rules
 - Bare sand is part of the finished design. A route that leaves any new line in the last picture is
@@ -56,10 +56,13 @@
 - A line of a fill is buried once a later line runs beside it. So is any older groove under the fill,
   and any turn, corner or stroke of up to 28 mm that was drawn between two buried stretches.
 - A later drawing can add lines to a fill's edge. Lines that it draws on top aren't part of that fill.
-- A wipe is a spiral with turns 2 mm apart, and leaves fine ripples. It runs inward if the drawings
-  from there to the next wipe come at least as near the center as the edge, and otherwise outward. It
-  carries some sand the way that it runs, so after many wipes in one direction, grooves at the other
-  end are shallow.
+- A pass is a spiral with turns 2 mm apart, run once, inward or outward. It leaves fine ripples. A row
+  is one or more wipes with no strokes between them, in one file or several.
+- A row ends at the center if the drawings from there to the next wipe come at least as near the center
+  as the edge, and otherwise at the edge. A row with no strokes after it just goes on taking turns, and
+  starts outward if it's the only row.
+- Each wipe makes one pass. A row makes one more only if it couldn't otherwise take turns and end there.
+  The run's first pass may go either way, so the first row never needs one more.
 - A route under a later fill or wipe goes up to about 20 mm further across its lines, to save going 1 mm
   along an inner one. Where several will cover a place, the last one's lines count. That may change
   which stroke is next, but not within a fill that's been begun and that nothing will cover.

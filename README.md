@@ -36,6 +36,18 @@ Drawings go on top of each other in the order given. Within one, the tool choose
 and direction, and where to start a loop. The ball starts at the center, and its groove is 6 mm wide.
 To get rid of a cut, add a line of your own that joins the two parts.
 
+## Wipes
+A wipe is a pass of a tight spiral over the whole table. A pass carries some sand the way that it runs,
+so passes take turns, inward and outward, through the whole run. The last one before a drawing ends at
+the center or the edge, whichever the drawing comes nearer.
+
+**A wipe takes two passes when one would end at the wrong place, and each takes about 22 minutes.** So
+if two drawings both come nearer the center, or both nearer the edge, and each has one wipe before it,
+the second of those wipes takes two. Several wipes with no strokes between them add one pass at most,
+and none if they're the run's first or nothing follows them. The report counts each pass as a stroke.
+
+Sand may still creep over a long run, so that lines get thinner in places.
+
 ## Fills
 Lines that run side by side **6 mm apart or less** make a solid fill, at any slant, straight or curved,
 in one stroke or many. Each line pushes sand into the one before, so going back along one is a cut.

@@ -23,7 +23,7 @@ data Span { first: Int, last: Int, is_loop: Bool }
 
 pub fn plan(drawings: [Drawing]) -> List<Visit> {
   var planner = Planner { network: Network(), search: Search(), ball: nearest_site(center) }
-  layers = List.filled_by(drawings.size, i => layer_of(drawings, i))
+  layers = layers_of(drawings)
   for layer in layers {
     for stroke in layer.strokes {
       for at in stroke.points { planner.network.ground.promise(at) }
@@ -36,22 +36,26 @@ pub fn plan(drawings: [Drawing]) -> List<Visit> {
   visits
 }
 
-// A drawing whose points are close enough together to be knots.
+// A drawing, or one pass of a wipe, whose points are close enough together to be knots.
 data Layer { number: Int, strokes: List<Stroke>, is_wipe: Bool }
 
-fn layer_of(drawings: [Drawing], number: Int) -> Layer {
-  match drawings[number] {
-    :strokes(strokes) => Layer {
-      number,
-      strokes: strokes.map(stroke => knotted(stroke.points, stroke.source)),
-      is_wipe: false,
-    }
-    :wipe(source) => Layer {
-      number,
-      strokes: [knotted(wipe.path_before(drawings[number + 1..]), source)],
-      is_wipe: true,
+fn layers_of(drawings: [Drawing]) -> List<Layer> {
+  var layers = List<Layer>()
+  for i, directions in wipe.passes(drawings) {
+    match drawings[i] {
+      :strokes(strokes) => layers.push(Layer {
+        number: layers.size,
+        strokes: strokes.map(stroke => knotted(stroke.points, stroke.source)),
+        is_wipe: false,
+      })
+      :wipe(source) => for direction in directions {
+        pass = knotted(wipe.spiral(direction), source)
+        layers.push(Layer { number: layers.size, strokes: [pass], is_wipe: true })
+      }
     }
   }
+
+  layers
 }
 
 fn knotted(path: [Point], source: Str) -> Stroke {

@@ -1,4 +1,5 @@
-// A wipe is a tight spiral over the whole table, which erases all that was there.
+// A wipe erases the table with a pass, which is a tight spiral over all of it. A pass carries sand
+// the way that it runs, so the next one has to run the other way, and carry it back.
 import math { tau }
 import ./drawing { Drawing }
 import ./geometry { Point, drawing_radius, polar, subdivided }
@@ -7,9 +8,42 @@ import ./geometry { Point, drawing_radius, polar, subdivided }
 const pitch = 2.0
 const chord_length = 0.9
 
-// Runs inward or outward, to leave the ball as near as it can to the drawings before the next wipe.
-// They all count, since a route may go under the later ones.
-pub fn path_before(later: [Drawing]) -> List<Point> {
+pub type Direction = inward | outward
+
+fn Direction.opposite(self) -> Direction {
+  if self is :inward { :outward } else { :inward }
+}
+
+// Returns the passes that each drawing makes. Strokes make none, and a wipe makes a second if its
+// first would end at the wrong place for the strokes after it.
+pub fn passes(drawings: [Drawing]) -> List<List<Direction>> {
+  var made = List<List<Direction>>(), next = first_direction(drawings)
+  for i, drawing in drawings {
+    if drawing is :strokes(_) {
+      made.push([])
+    } else if drawings.get(i + 1) is some(:strokes(_))
+        and next != direction_before(drawings[i + 1..]) {
+      made.push([next, next.opposite()])
+    } else {
+      made.push([next])
+      next = next.opposite()
+    }
+  }
+
+  made
+}
+
+// The first row of wipes starts whichever way saves it a second pass.
+fn first_direction(drawings: [Drawing]) -> Direction {
+  start = drawings.find_where(drawing => drawing is :wipe(_)) else return :outward
+  count = drawings[start..].find_where(drawing => drawing is :strokes(_)) else return :outward
+  last = direction_before(drawings[start + count..])
+  if count % 2 == 1 { last } else { last.opposite() }
+}
+
+// Returns the direction that leaves the ball as near as it can to the drawings before the next
+// wipe. They all count, since a route may go under the later ones.
+fn direction_before(later: [Drawing]) -> Direction {
   var nearest = drawing_radius, furthest = 0.0
   for drawing in later {
     :strokes(strokes) = drawing else break
@@ -21,8 +55,11 @@ pub fn path_before(later: [Drawing]) -> List<Point> {
     }
   }
 
-  is_inward = later.first() is some(:strokes(_)) and nearest <= drawing_radius - furthest
-  if is_inward { outward_spiral().reversed() } else { outward_spiral() }
+  if nearest <= drawing_radius - furthest { :inward } else { :outward }
+}
+
+pub fn spiral(direction: Direction) -> List<Point> {
+  if direction is :inward { outward_spiral().reversed() } else { outward_spiral() }
 }
 
 // It ends with a whole turn round the edge.

@@ -1,6 +1,8 @@
 // These judge a run's wipes by where the plan takes the ball, and by the rules in NOTES.md.
-import ./designs { drawings_in }
+import ./designs { Figure, design, drawings_in }
+import ./geometry { path_length }
 import ./planner { Visit, plan }
+import ./report { cuts }
 
 type Radius = Int where 0 <= it <= 200
 type Part = wipe | dot(Radius)
@@ -16,8 +18,8 @@ fn plan_of(parts: [Part], is_one_file: Bool) -> List<Visit> {
   plan(drawings_in(if is_one_file { [texts.join("\n")] } else { texts }))
 }
 
-// All other strokes here are dots.
-fn is_pass(visit: Visit) -> Bool { visit.stroke.points.size > 1 }
+// A pass is 64 meters long, and no other stroke here is near that.
+fn is_pass(visit: Visit) -> Bool { path_length(visit.stroke.points) > 60_000.0 }
 
 fn is_inward(pass: Visit) -> Bool { pass.stroke.points[0].length() > 100.0 }
 
@@ -73,4 +75,26 @@ test "so they do where a row is as near the center as the edge, or the last has 
     [:dot(0), :wipe, :wipe, :wipe, :dot(101), :wipe, :wipe, :dot(0)],
   )
   expect_rules_of_rows(parts, plan_of(parts, true))
+}
+
+test "the runs of test/passes.sh make their passes in these orders" {
+  (middle, near, edge) = ("line 0,0 0,75", "line 180,0 150,0", "line 200,0 150,0")
+  (texts, order): (List<Text>, Str) = each(
+    (["wipe", middle, "wipe", middle], "in out in"),
+    (["wipe", near, "wipe", near, "wipe", near], "out in out in out"),
+    (["wipe", middle, "wipe", edge], "in out"),
+    (["wipe", edge, "wipe"], "out in"),
+    (["line 0,0 80,0", "wipe", "wipe", edge], "in out"),
+    (["wipe", middle, "wipe", "wipe", edge], "in out in out"),
+    (["circle 0,0 150", "wipe", "wipe"], "out in"),
+  )
+  made = plan(drawings_in(texts)).filter(is_pass)
+  expect made.map(pass => if is_inward(pass) { "in" } else { "out" }).join(" ") == order
+}
+
+test "earlier wipes and drawings don't change the cuts after the last wipe" {
+  before = each("wipe", "wipe\nline 0,0 0,75", "wipe\ncircle 0,0 200")
+  last = ["wipe"] + design(u64(each(0..4)), Figure.all, 3)
+  (alone, later) = (plan(drawings_in(last)), plan(drawings_in([before] + last)))
+  expect cuts(later).map(cut => cut.move) == cuts(alone).map(cut => cut.move)
 }
