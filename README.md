@@ -87,8 +87,16 @@ Proved:
   each once, in the order of the plan, and with the stroke that it leads to. The ball is sent along
   that same plan (src/report.stet, src/main.stet). Marking the right moves, turning the plan into one
   path, a line's wording and the totals are only tested.
+- In the list of passes that's chosen for a run, no two in a row run the same way. Each wipe has one,
+  or two at most if strokes come next, and the last before any strokes runs the way that was picked
+  for them (src/wipe.stet). Picking that way, sparing the first wipes a second pass, and sending the
+  ball along those passes are only tested.
 
 Only tested:
+- After six wipes, rings 15 to 190 mm from the center, a spoke and the example boat leave plain grooves
+  in the sand, as the fifth flower does (src/fading.tests). Away from junctions, half of each is at
+  least 0.4 mm deep, and nine tenths at least 0.25 mm.
+- Earlier wipes and drawings don't change the cuts after the last wipe, in a dozen cases.
 - Every stroke is drawn once and whole, in one unbroken journey. The arm keeps within 0.2 mm of the
   true line, circle or curve.
 - The steps file, replayed by a separate program, draws every stroke in its drawing's turn and makes

@@ -14,9 +14,33 @@ fn Direction.opposite(self) -> Direction {
   if self is :inward { :outward } else { :inward }
 }
 
+spec fn take_turns(run: [Direction]) -> Bool {
+  every i in 1..run.size { run[i] != run[i - 1] }
+}
+
 // Returns the passes that each drawing makes. Strokes make none, and a wipe makes a second if its
 // first would end at the wrong place for the strokes after it.
 pub fn passes(drawings: [Drawing]) -> List<List<Direction>> {
+  // Two passes in a row never run the same way, whatever is drawn between them.
+  claim take_turns(result.flat_map(own => own))
+
+  // Every wipe makes a pass, and only one that has strokes next can make two.
+  claim result.size == drawings.size
+  claim every i, own in result {
+    if drawings[i] is :strokes(_) {
+      own.size == 0
+    } else {
+      own.size == 1 or (own.size == 2 and drawings.get(i + 1) is some(:strokes(_)))
+    }
+  }
+
+  // The last pass before any strokes runs the way that they decide.
+  claim every i in 1..drawings.size {
+    if drawings[i - 1] is :wipe(_) and drawings[i] is :strokes(_) {
+      result[i - 1].last() == direction_before(drawings[i..])
+    }
+  }
+
   var made = List<List<Direction>>(), next = first_direction(drawings)
   for i, drawing in drawings {
     if drawing is :strokes(_) {
