@@ -59,8 +59,8 @@
 - A pass is a spiral with turns 2 mm apart, run once, inward or outward. It leaves fine ripples. A row
   is one or more wipes with no strokes between them, in one file or several.
 - A row ends at the center if the drawings from there to the next wipe come at least as near the center
-  as the edge, and otherwise at the edge. A row with no strokes after it just goes on taking turns, and
-  starts outward if it's the only row.
+  as the edge, and otherwise at the edge. That's judged to about half a millimeter. A row with no
+  strokes after it just goes on taking turns, and starts outward if it's the only row.
 - Each wipe makes one pass. A row makes one more only if it couldn't otherwise take turns and end there.
   The run's first pass may go either way, so the first row never needs one more.
 - A route under a later fill or wipe goes up to about 20 mm further across its lines, to save going 1 mm

@@ -99,8 +99,8 @@ Only tested:
 - Earlier wipes and drawings don't change the cuts after the last wipe, in a dozen cases.
 - Every stroke is drawn once and whole, in one unbroken journey. The arm keeps within 0.2 mm of the
   true line, circle or curve.
-- The steps file, replayed by a separate program, draws every stroke in its drawing's turn and makes
-  every listed cut (test/replay.sh, on the examples and a few awkward strokes).
+- The steps file, replayed by a separate program, draws every stroke in its drawing's turn, and makes
+  every pass and listed cut (test/replay.sh, on the examples and a few awkward strokes).
 - A route that isn't reported stays in a groove that's still open, or on ground that's covered later.
   Elsewhere, it leaves no more than 4 mm of its own groove in the finished sand.
 - No cut has a harmless way round, and none is much longer than it need be. So a design that's all in

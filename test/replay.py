@@ -9,6 +9,7 @@ import math
 import re
 import sys
 from collections import defaultdict
+from itertools import takewhile
 
 LINK = 102.5
 STEP = math.tau / 12_800
@@ -113,6 +114,13 @@ def read_drawings(paths):
     return [shapes for shapes in drawings if shapes]
 
 
+def is_nearer_center(later):
+    """Whether the drawings before the next wipe come at least as near the center as the edge."""
+    drawings = takewhile(lambda shapes: not isinstance(shapes[0], Wipe), later)
+    radii = [abs(at) for shapes in drawings for shape in shapes for at in shape.points]
+    return min(radii) <= TABLE_RADIUS - max(radii)
+
+
 def read_cuts(report):
     # The report rounds to 0.1 mm.
     return [
@@ -137,12 +145,19 @@ def main(steps_path, report_path, *drawing_paths):
     assert f"Time: {seconds // 3600}:{seconds // 60 % 60:02}:{seconds % 60:02}\n" in report
 
     # What shows at the end is what comes after the last wipe.
-    finished, wiped, showing = 0, 0, []
-    for shapes in read_drawings(drawing_paths):
+    finished, wiped, showing, ran_inward = 0, 0, [], []
+    drawings = read_drawings(drawing_paths)
+    for number, shapes in enumerate(drawings):
         finished = max(shape.finish(trail, finished) for shape in shapes)
         showing += shapes
         if isinstance(shapes[0], Wipe):
+            ran_inward.append(abs(trail[finished]) < 1)
+            later = drawings[number + 1 :]
+            if later and not isinstance(later[0][0], Wipe) and ran_inward[-1] != is_nearer_center(later):
+                finished = shapes[0].finish(trail, finished)
+                ran_inward.append(abs(trail[finished]) < 1)
             wiped, showing = finished, []
+    assert all(a != b for a, b in zip(ran_inward, ran_inward[1:])), "two passes in a row run the same way"
     assert all(abs(at - trail[finished]) < 1 for at in trail[finished:]), "the arm goes on after the last stroke"
 
     cuts, made = read_cuts(report), wiped

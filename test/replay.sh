@@ -26,3 +26,6 @@ echo 'circle 0,0 200' > edge
 options='--speed 900 --shoulder-limit 7 --elbow-limit 1000'
 replay awkward edge awkward
 replay awkward "$examples/wipe.txt" "$examples/boat.txt"
+
+# The second wipe takes two passes.
+replay "$examples/wipe.txt" "$examples/boat.txt" "$examples/wipe.txt" "$examples/boat.txt"
