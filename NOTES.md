@@ -1,15 +1,10 @@
 # Notes
 
 ## Open questions
-- Is a narrow strip of tight waves or zigzags a solid fill, under rule 7? For now it's one only if it's
-  solid for 18 mm across. Four rows of 5 mm zigzags, 4 mm apart, aren't, and the ball goes back along
-  them with no report. A smaller patch would also take in a pair of lines where another crosses them.
-- Is the hub of a dozen spokes a solid fill, under rule 8? For now it is, so a later drawing at their
-  tips gets a cut or two there, each about 2 mm long. The alternative is to let routes through any
-  small solid patch, such as one of dots, with no report.
-- Should a wipe erase more thoroughly? A wiped stroke that ran along its turns leaves a ring, and many
-  routes across them leave faint streaks. To see a ring, draw `circle 0,0 150` and then `wipe`. For now
-  a wipe is one pass, and none of this is reported.
+- Does rule 10 cover a stroke within about 6 mm of the center, when the last pass runs outward? For now
+  it's faint, about 0.3 mm deep or less, and nothing is reported. To see one, draw `circle 0,0 5` and
+  `circle 0,0 200` after a wipe. It's much the same after six wipes as after one, and mending it would
+  change a run with one.
 
 ## Rules that must always hold
 1. The total amount of sand never changes.
@@ -46,13 +41,14 @@
 - Going back along a groove is harmless, even where it changes which of two crossing lines is on top.
   Where it has been rolled over beside a solid patch 8 mm across, any other harmless way is preferred.
 - A groove is buried, so that going that way is a cut, where later strokes of any shape have rolled over
-  all the ground for 14 mm along it and 12 mm to each side. So a hub of a dozen spokes can need short
-  cuts. So can three lines that cross at such slight angles that they make a fill.
+  all the ground for 14 mm along it and 12 mm to each side. So the hub of a dozen spokes is a solid fill,
+  and its short cuts are reported. Three lines can make one too, if they cross at slight enough angles.
 - Lines are side by side if they part by less than 1 mm in 3. They make a fill if the outer ones are
   over 6 mm apart, so two lines never do. Both of those 6 mm limits allow 0.1 mm for rounding.
   Lines that are 1 mm apart or less share one groove.
 - Lines that wiggle or fan out, so that no three are abreast, make a fill where they run the same way
-  within 6 mm of each other, in a solid patch 18 mm across.
+  within 6 mm of each other, in a solid patch 18 mm across. So a strip of zigzags or waves that's under
+  18 mm across isn't a solid fill, and the ball may go back along it with no report.
 - A line of a fill is buried once a later line runs beside it. So is any older groove under the fill,
   and any turn, corner or stroke of up to 28 mm that was drawn between two buried stretches.
 - A later drawing can add lines to a fill's edge. Lines that it draws on top aren't part of that fill.
@@ -63,6 +59,8 @@
   strokes after it just goes on taking turns, and starts outward if it's the only row.
 - Each wipe makes one pass. A row makes one more only if it couldn't otherwise take turns and end there.
   The run's first pass may go either way, so the first row never needs one more.
+- One pass needn't erase everything. A wiped stroke's ring and a covered route's faint trace aren't
+  cuts, and don't break rules 4 and 7.
 - A route under a later fill or wipe goes up to about 20 mm further across its lines, to save going 1 mm
   along an inner one. Where several will cover a place, the last one's lines count. That may change
   which stroke is next, but not within a fill that's been begun and that nothing will cover.

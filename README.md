@@ -46,7 +46,11 @@ if two drawings both come nearer the center, or both nearer the edge, and each h
 the second of those wipes takes two. Several wipes with no strokes between them add one pass at most,
 and none if they're the run's first or nothing follows them. The report counts each pass as a stroke.
 
-Sand may still creep over a long run, so that lines get thinner in places.
+Sand may still creep over a long run, so that lines get thinner in places. And any outward pass leaves
+little sand within about 6 mm of the center, so a stroke there is faint.
+
+A wiped stroke that ran along the spiral's turns can leave a ring, as `circle 0,0 150` does. That isn't
+a cut, and a second `wipe` takes it away.
 
 ## Fills
 Lines that run side by side **6 mm apart or less** make a solid fill, at any slant, straight or curved,
@@ -96,6 +100,7 @@ Only tested:
 - After six wipes, rings 15 to 190 mm from the center, a spoke and the example boat leave plain grooves
   in the sand, as the fifth flower does (src/fading.tests). Away from junctions, half of each is at
   least 0.4 mm deep, and nine tenths at least 0.25 mm.
+- Two wipes leave no more than 0.1 mm of the ring from `circle 0,0 150`.
 - Earlier wipes and drawings don't change the cuts after the last wipe, in a dozen cases.
 - Every stroke is drawn once and whole, in one unbroken journey. The arm keeps within 0.2 mm of the
   true line, circle or curve.

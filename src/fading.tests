@@ -2,7 +2,7 @@
 import ./arm { Arm }
 import ./bed { Bed, cells_per_mm, side }
 import ./drawing { parse }
-import ./geometry { Point, distance, subdivided }
+import ./geometry { Point, distance, polar, subdivided }
 import ./machine { Machine }
 import ./planner { plan }
 
@@ -87,4 +87,27 @@ test "after six wipes, rings all over the table leave plain grooves, wherever th
   (between, spoke) = (each("", "line 0,0", "line 200,0"), each("line 0,0 0,190", "line 0,15 0,200"))
   rings = [15, 30, 100, 175, 190].map(radius => "circle 0,0 {radius}\n").join("")
   expect faded_strokes("wipe\n{between}\n".repeat(5) + "wipe\n", rings + spoke) == []
+}
+
+// A spiral's ripples cancel out on the way round.
+fn mean_height(bed: Bed, radius: F64) -> Int {
+  List.filled_by(1000, i => height(bed, polar(radius, F64(i)))).sum() / 1000
+}
+
+// Returns the most levels that a wiped circle leaves the sand above or below where it would be.
+fn ring_left(wipes: Str) -> Int {
+  (wiped, blank) = (bed_after("circle 0,0 150\n{wipes}"), bed_after(wipes))
+  var most = 0
+  for radius in 130..=170 {
+    most = max(most, (mean_height(wiped, F64(radius)) - mean_height(blank, F64(radius))).abs())
+  }
+
+  most
+}
+
+test "a second wipe takes away the ring that one leaves" {
+  set_time_limit(200s)
+
+  // Four levels are a tenth of a millimeter, which is lost in the ripples.
+  expect ring_left("wipe\nwipe") <= 4 < ring_left("wipe")
 }

@@ -74,13 +74,22 @@ test "a fill buries a groove that runs across it, between its lines too" {
     == [6.0]
 }
 
-test "the way back into a fill of zigzags is one cut" {
-  corners = List.filled_by(12 * 21, i => {
+// Rows of 5 mm zigzags in one stroke, 4 mm apart.
+fn zigzags(row_count: Size) -> Text {
+  corners = List.filled_by(row_count * 21, i => {
     (row, column) = (i / 21, if i / 21 % 2 == 0 { i % 21 } else { 20 - i % 21 })
     "{5 * column},{4 * row + 5 * (column % 2)}"
   })
 
-  [cut] = cuts_in(plan_of(["line " + corners.join(" "), "line 50,12"])) else panic("one cut")
+  "line " + corners.join(" ")
+}
+
+test "a strip of zigzags under 18 mm across isn't a fill" {
+  expect cuts_in(plan_of([zigzags(4), "line 50,4"])).is_empty()
+}
+
+test "the way back into a fill of zigzags is one cut" {
+  [cut] = cuts_in(plan_of([zigzags(12), "line 50,12"])) else panic("one cut")
   expect distance(cut.from, point(50.0, 44.0)) < 1.0 and cut.to == point(50.0, 12.0)
 }
 
@@ -106,6 +115,13 @@ test "the ball can go back through the middle of an asterisk" {
   asterisk = "line -40,0 40,0\nline 0,-40 0,40\nline -30,-30 30,30\nline -30,30 30,-30"
   tips = "line 40,0\nline 0,40\nline 30,30\nline 30,-30"
   expect cuts_in(plan_of([asterisk, tips])).is_empty()
+}
+
+test "the hub of a dozen spokes is a fill, and takes short cuts" {
+  tips = List.filled_by(12, i => polar(50.0, F64(30 * i).to_radians())).map(at => "{at.x},{at.y}")
+  (spokes, dots) = (tips.map(tip => "line 0,0 {tip}"), tips.map(tip => "line {tip}"))
+  cuts = cuts_in(plan_of([spokes.join("\n"), dots.join("\n")]))
+  expect not cuts.is_empty() and cuts.all(cut => distance(cut.from, cut.to) < 3.0)
 }
 
 test "the ball can go on along a comb's back while its teeth make a fill" {
