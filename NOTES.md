@@ -1,10 +1,9 @@
 # Notes
 
 ## Open questions
-- Does rule 10 cover a stroke within about 6 mm of the center, when the last pass runs outward? For now
-  it's faint, about 0.3 mm deep or less, and nothing is reported. To see one, draw `circle 0,0 5` and
-  `circle 0,0 200` after a wipe. It's much the same after six wipes as after one, and mending it would
-  change a run with one.
+- Is an SVG shape hidden if only its color or width makes it invisible, as with `transparent`, a
+  `fill-opacity` or `stroke-width` of 0, or a `line` that has a fill and no stroke? For now it's drawn,
+  and counts in the fit, since colors and widths are ignored. Some icons have such a square behind them.
 
 ## Rules that must always hold
 1. The total amount of sand never changes.
@@ -17,7 +16,11 @@
 8. A design that's all in one piece, and has no solid fill, isn't cut.
 9. Two passes in a row never run the same way, whatever I draw between them.
 10. After six wipes, every stroke of my last drawing still leaves a plain groove, near the center and
-    near the edge.
+    near the edge. But a stroke within about 6 mm of the center may be faint after an outward pass.
+11. Every shape that shows in my SVG is drawn whole, never mirrored or stretched, or else I'm told why
+    the file is refused.
+12. Nothing that's hidden in my SVG is drawn, or changes the size or place of the rest.
+13. No output ever replaces my artwork.
 
 ## Other rules
 - Bare sand is part of the finished design. A route that leaves any new line in the last picture is
@@ -65,4 +68,23 @@
   along an inner one. Where several will cover a place, the last one's lines count. That may change
   which stroke is next, but not within a fill that's been begun and that nothing will cover.
 - With neither `--picture` nor `--steps`, only the report is printed. An output may replace an old
-  file, but never one of the drawings or the other output.
+  file, but never one of the drawings, a placed SVG or the other output.
+- The NAME on an `svg` line may go up with `..`, follow links or start at `/`. It's read as SVG whatever
+  it ends in. The limit of 10,000 strokes is for each SVG, and counts copies.
+- An SVG may be in UTF-8, UTF-16 or a one-byte encoding that it declares. The entities in its doctype
+  are filled in, but one that holds tags, other entities or another file is refused where it's used.
+  It needn't declare its namespaces.
+- As in a browser, a shape with no width, height or radius, a `polyline` of one point, and anything that
+  a transform squashes flat don't show. A line or a subpath of no length is a dot.
+- Broken path data or a broken transform is passed over if nothing of it would show. So are blank text,
+  and a clipped group, a symbol or an inner `svg` with nothing showing inside. A bad `use` is passed
+  over only if it's unused, or hidden by `display` or `opacity`.
+- An image isn't hidden by a `stroke` and `fill` of `none`, and nor are a path's markers.
+- A link is a group. So is a `switch` with only one choice that a browser could make, as Illustrator
+  writes. Filters and patterns are ignored, like colors, and so are tags that a browser doesn't know.
+- These are refused too, since they can change which lines show: any other `switch`, `systemLanguage`,
+  `foreignObject`, Inkscape's flowed text, animation, scripts, a style sheet in another file, a transform
+  or a shape's geometry that's set by a style, `transform-origin`, and a `var()` that could hide a shape.
+- A style rule that isn't a plain class rule is refused for what it sets, even if it matches nothing.
+- A refusal names the tag or the style rule at fault, and then any `use` or `style` tag that led to it.
+  For artwork with nothing to draw or only one point, that's the `svg` tag.
