@@ -1,8 +1,7 @@
 // Reads a maker's drawing, which has one stroke on each line. README.md describes the format.
 import math { tau }
-import ./geometry {
-  Point, center, distance, drawing_radius, path_length, piece_count, point, polar,
-}
+import ./chords
+import ./geometry { Point, center, distance, drawing_radius, point, polar }
 
 pub type Points = List<Point> where it.size > 0
 
@@ -23,16 +22,6 @@ pub table Problem | message: Str {
 }
 
 pub data Mistake { source: Text, problem: Problem }
-
-// Curves become chords of about this many millimeters.
-const chord_length = 1.0
-
-// Where a curve is tight, its points are closer, so that it's within this many millimeters of the
-// chords between them. Leaving out some of those points may add as much again.
-const chord_error = 0.01
-
-// A circle with this many sides, none longer than a chord, is within 0.02 mm of them.
-const fewest_sides = 40
 
 // Keeps rounding from refusing a stroke that runs along the very edge.
 const edge_allowance = 0.01
@@ -101,7 +90,7 @@ fn circle_points(numbers: [F64]) -> List<Point> fails Problem {
   if radius > drawing_radius + edge_allowance { fail Problem.off_the_table }
 
   // The last point is exactly the first, which is what marks a stroke as a loop.
-  sides = max(piece_count(tau * radius, chord_length), fewest_sides)
+  sides = chords.circle_sides(radius)
   List.filled_by(sides + 1, i => point(x, y) + polar(radius, tau * F64(i % sides) / F64(sides)))
 }
 
@@ -114,58 +103,12 @@ fn curve_points(numbers: [F64]) -> List<Point> fails Problem {
     bend = controls[start..start + 4]
 
     // Four points fix a cubic, so this bounds its length before any memory is spent on it.
-    if not [0.0, 0.3, 0.7, 1.0].all(t => is_on_table(bezier(bend, t))) {
+    if not [0.0, 0.3, 0.7, 1.0].all(t => is_on_table(chords.bezier(bend, t))) {
       fail Problem.off_the_table
     }
 
-    points.extend(thinned(points_along(bend))[1..])
+    points.extend(chords.along_cubic(bend)[1..])
   }
 
   points
-}
-
-// Returns points at equal steps along a cubic, with both of its ends.
-fn points_along(bend: [Point]) -> List<Point> {
-  // No part of it is traced faster than three times its control polygon's length, or speeds up or
-  // turns by more than six times that. A chord then misses by an eighth of that, over steps
-  // squared.
-  length = path_length(bend)
-  steps = max(
-    piece_count(3.0 * length, chord_length),
-    piece_count((0.75 * length).sqrt(), chord_error.sqrt()),
-  )
-
-  var points: List<Point> = [bend[0]]
-  for i in 1..steps { points.push(bezier(bend, F64(i) / F64(steps))) }
-  points + [bend[3]]
-}
-
-// Leaves out the points that would make short chords, except where the path needs them to turn.
-fn thinned(path: [Point]) -> List<Point> {
-  var kept: List<Point> = [path[0]], last = 0
-  for i in 1..path.size - 1 {
-    is_needed = distance(path[last], path[i]) >= chord_length / 2.0
-      or path[last + 1..=i].any(at => distance_to_chord(at, path[last], path[i + 1]) > chord_error)
-    if is_needed {
-      kept.push(path[i])
-      last = i
-    }
-  }
-
-  kept + path.last_items(1)
-}
-
-fn distance_to_chord(at: Point, from: Point, to: Point) -> F64 {
-  heading = (to - from).normalize_or_zero()
-  distance(at, from + heading.scale((at - from).dot(heading).clamp(0.0, distance(from, to))))
-}
-
-fn bezier(controls: [Point], t: F64) -> Point {
-  require controls.size == 4
-
-  middle = controls[1].mix(controls[2], t)
-  controls[0]
-    .mix(controls[1], t)
-    .mix(middle, t)
-    .mix(middle.mix(controls[2].mix(controls[3], t), t), t)
 }

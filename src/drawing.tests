@@ -1,5 +1,5 @@
 import ./arm { Arm }
-import ./geometry { subdivided }
+import ./geometry { path_length, subdivided }
 import ./measuring { Place, passes_in_order }
 
 fn strokes_of(text: Str) -> List<Stroke> {
@@ -92,13 +92,13 @@ test "whatever the numbers, a stroke is refused or is on the table" (numbers: Li
 // The shape is the true one, as points that are much closer together than any chord's ends. The arm
 // may stray by 0.17 mm on its own, which leaves the chords little of the 0.2 mm that's promised.
 fn expect_faithful(text: Str, shape: [Point]) {
-  chords = only_stroke(text)
-  expect passes_in_order(chords, shape, 0.025)
-  expect passes_in_order(shape, subdivided(chords, 0.1), 0.025)
+  ends = only_stroke(text)
+  expect passes_in_order(ends, shape, 0.025)
+  expect passes_in_order(shape, subdivided(ends, 0.1), 0.025)
 
   var arm = Arm(50, 90, 120), trail: List<Point> = [center]
-  arm.move_to(chords[0], (_, tip) => trail[0] = tip)
-  for goal in chords { arm.move_to(goal, (_, tip) => trail.push(tip)) }
+  arm.move_to(ends[0], (_, tip) => trail[0] = tip)
+  for goal in ends { arm.move_to(goal, (_, tip) => trail.push(tip)) }
   expect passes_in_order(trail, shape, 0.2) and passes_in_order(shape, trail, 0.2)
 }
 
