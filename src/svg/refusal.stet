@@ -1,0 +1,13 @@
+// Why an SVG is refused.
+pub table Cause  | message: Str {
+  bad_character  | "broken XML: a character that's not allowed, or not in the file's encoding"
+  bad_markup     | "broken XML: a tag, a comment or a doctype is malformed"
+  bad_attribute  | "broken XML: an attribute needs a name of its own and a quoted value"
+  bad_entity     | "broken XML: an & doesn't start a known entity"
+  unclosed_tag   | "broken XML: this tag is never closed"
+  wrong_end_tag  | "broken XML: this isn't the end of the tag that's open"
+  not_one_root   | "broken XML: expected one tag, with everything else inside it"
+  complex_entity | "an entity can only hold plain text"
+}
+
+pub data Refusal { line: Int, cause: Cause }
