@@ -8,6 +8,7 @@ pub table Cause  | message: Str {
   wrong_end_tag  | "broken XML: this isn't the end of the tag that's open"
   not_one_root   | "broken XML: expected one tag, with everything else inside it"
   complex_entity | "an entity can only hold plain text"
+  bad_transform  | "broken transform"
 }
 
 pub data Refusal { line: Int, cause: Cause }
