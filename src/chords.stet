@@ -10,10 +10,15 @@ const chord_length = 1.0
 const chord_error = 0.01
 
 // A circle with this many sides, none longer than a chord, is within 0.02 mm of them.
-const fewest_sides = 40
+const fewest_sides = 40.0
 
-pub fn circle_sides(radius: F64) -> Int {
-  max(piece_count(tau * radius, chord_length), fewest_sides)
+// A wider arc is so nearly straight that its chords can be longer, and still be as close to it.
+const widest_radius = 400.0
+
+// Returns how many chords an arc needs. For an ellipse, give its longer radius.
+pub fn arc_sides(radius: F64, angle: F64) -> Int {
+  length = angle * (radius * min(radius, widest_radius)).sqrt()
+  max(piece_count(length, chord_length), piece_count(angle, tau / fewest_sides))
 }
 
 // Returns the ends of a cubic Bézier curve's chords, from its first point to its last.

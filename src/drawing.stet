@@ -90,7 +90,7 @@ fn circle_points(numbers: [F64]) -> List<Point> fails Problem {
   if radius > drawing_radius + edge_allowance { fail Problem.off_the_table }
 
   // The last point is exactly the first, which is what marks a stroke as a loop.
-  sides = chords.circle_sides(radius)
+  sides = chords.arc_sides(radius, tau)
   List.filled_by(sides + 1, i => point(x, y) + polar(radius, tau * F64(i % sides) / F64(sides)))
 }
 

@@ -9,6 +9,7 @@ pub table Cause  | message: Str {
   not_one_root   | "broken XML: expected one tag, with everything else inside it"
   complex_entity | "an entity can only hold plain text"
   bad_transform  | "broken transform"
+  bad_path       | "broken path data"
 }
 
 pub data Refusal { line: Int, cause: Cause }
