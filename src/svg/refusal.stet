@@ -10,6 +10,8 @@ pub table Cause  | message: Str {
   complex_entity | "an entity can only hold plain text"
   bad_transform  | "broken transform"
   bad_path       | "broken path data"
+  bad_points     | "broken list of points"
+  bad_length     | "a length has to be a plain number, or in px"
 }
 
 pub data Refusal { line: Int, cause: Cause }
