@@ -46,6 +46,28 @@ pub fn Piece.transformed(self, by: Transform) -> Piece {
   Piece { from: by.apply(@from), bend, to: by.apply(@to) }
 }
 
+// Returns the furthest that a part of it can be from its chord, where `t` changes by `span`.
+pub fn Piece.bulge(self, span: F64) -> F64 {
+  acceleration = match @bend {
+    :straight => 0.0
+    :cubic(a, b) => 12.0 * max(distance(a, @from.mix(b, 0.5)), distance(b, a.mix(@to, 0.5)))
+    :arc(arc) => arc.longer_radius() * arc.angle * arc.angle
+  }
+
+  acceleration * span * span / 8.0
+}
+
+// Whether its numbers can be squared and added up. Not-a-number isn't in range.
+pub fn Piece.is_in_range(self) -> Bool {
+  (a, b) = match @bend {
+    :straight => (@from, @to)
+    :cubic(first, second) => (first, second)
+    :arc(arc) => (arc.radius, arc.ahead)
+  }
+
+  [@from, a, b, @to].all(at => at.x.abs() < 1e150 and at.y.abs() < 1e150)
+}
+
 fn Arc.longer_radius(self) -> F64 {
   (a, b) = (@radius, @ahead)
   ((a.x + b.y).hypot(a.y - b.x) + (a.x - b.y).hypot(a.y + b.x)) / 2.0
@@ -78,8 +100,13 @@ pub fn arc_between(
   })
 }
 
-// Returns the ends of its chords. The outline has to be in millimeters, and fit on the table.
+// In millimeters. No piece that's fitted to the table comes near this.
+const longest_piece = 10_000.0
+
+// Returns the ends of its chords. The outline has to be in millimeters.
 pub fn points_of(outline: Outline) -> List<Point> {
+  require outline.all(piece => distance(piece.from, piece.to) + piece.bulge(1.0) < longest_piece)
+
   var points: List<Point> = [outline[0].from]
   for piece in outline {
     for at in piece.points_after_start() {

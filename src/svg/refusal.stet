@@ -12,6 +12,8 @@ pub table Cause  | message: Str {
   bad_path       | "broken path data"
   bad_points     | "broken list of points"
   bad_length     | "a length has to be a plain number, or in px"
+  one_point      | "all of the artwork is at one point"
+  out_of_range   | "the artwork's numbers are too large or too small to work with"
 }
 
 pub data Refusal { line: Int, cause: Cause }
