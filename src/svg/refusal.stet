@@ -14,6 +14,9 @@ pub table Cause  | message: Str {
   bad_length     | "a length has to be a plain number, or in px"
   one_point      | "all of the artwork is at one point"
   out_of_range   | "the artwork's numbers are too large or too small to work with"
+  style_rule     | "only a plain class rule can set what shows, or where"
+  other_sheet    | "a style sheet in another file can't be read"
 }
 
-pub data Refusal { line: Int, cause: Cause }
+// `by_way_of` is the line of a `use` or a `style` tag that led to the fault.
+pub data Refusal { line: Int, cause: Cause, by_way_of: Int? = none }

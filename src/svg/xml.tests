@@ -48,7 +48,11 @@ test "other encodings are read" {
   ]
 
   for file in files { expect parse(file).elements[0].text == "é" }
-  expect parse(concat(["<a>\r", [0xe9], "</a>"])) fails Refusal { line: 2, cause: :bad_character }
+  expect parse(concat(["<a>\r", [0xe9], "</a>"])) fails Refusal {
+    line: 2,
+    cause: :bad_character,
+    ..,
+  }
 }
 
 test "broken XML is refused at its line" {
@@ -79,8 +83,8 @@ test "broken XML is refused at its line" {
     ("<!DOCTYPE a [<!ENTITY e SYSTEM 'b.xml'>]><a>\n&e;</a>", :complex_entity),
   ]
 
-  for (text, cause) in cases { expect parse(text) fails Refusal { line: 2, cause } }
-  expect parse("") fails Refusal { line: 1, cause: :not_one_root }
+  for (text, cause) in cases { expect parse(text) fails Refusal { line: 2, cause, .. } }
+  expect parse("") fails Refusal { line: 1, cause: :not_one_root, .. }
 }
 
 test "a file that's cut short is always refused" {

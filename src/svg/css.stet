@@ -1,0 +1,175 @@
+// Works out which value each property has on an element, from its attributes, its `style` and the
+// file's class rules. Only the properties that can change which lines show are kept.
+import html/css_syntax { cut_outside, find_outside, name_size, skip_token, split_outside }
+import ./refusal { Cause, Refusal }
+import ./xml { Document, Element, svg_namespace }
+
+// The values are trimmed, and in lower case.
+pub type Style = Map<Text, Text>
+
+// These can be attributes too.
+const presentation = [
+  "display", "visibility", "opacity", "fill", "stroke", "clip-path", "mask", "marker",
+  "marker-start", "marker-mid", "marker-end", "transform-origin",
+]
+
+pub const markers = ["marker-start", "marker-mid", "marker-end"]
+pub const moves = ["transform", "translate", "rotate", "scale", "offset", "offset-path", "all"]
+const geometry = ["x", "y", "width", "height", "cx", "cy", "r", "rx", "ry", "d", "transform-box"]
+
+// `order` counts up through the attributes, the rules and then `style`.
+data Declaration { property: Text, value: Text, is_important: Bool, order: Int }
+
+pub type Sheet { by_class: Map<Text, List<Declaration>> = Map(), rule_count: Int = 0 }
+
+// A `style` tag applies to the whole file, wherever it is.
+pub fn Sheet.new(document: Document) -> Sheet fails Refusal {
+  if document.instructions.first_where(found => found.name == "xml-stylesheet") is some(link) {
+    fail Refusal { line: link.line, cause: :other_sheet }
+  }
+
+  var sheet = Sheet {}
+  for element in document.elements {
+    if element.name != "style" or element.namespace != svg_namespace { continue }
+    if word(element, "type") is "" | "text/css" { sheet.add_rules(element) }
+  }
+
+  sheet
+}
+
+fn word(element: Element, name: Str) -> Text {
+  (element.attributes.get(name) else "").trim().lower_ascii()
+}
+
+const at_rule_stops = ascii_set("\{;")
+
+fn Sheet.add_rules(edit self, style: Element) fails Refusal {
+  text = without_comments(style.text).replace("<!--", " ").replace("-->", " ")
+  is_always_used = word(style, "media") is "" | "all" | "screen"
+  var rest = text.trim_start()
+  while not rest.is_empty() {
+    start = text.size - rest.size
+    end = if rest.starts_with("@") {
+      find_outside(rest, at_rule_stops)
+    } else {
+      find_outside(rest, "\{")
+    }
+
+    (prelude, after) = (rest[..end].trim(), rest[end..])
+    (body, later) = if after.strip_prefix("\{") is some(inside) {
+      cut_outside(inside, "}")
+    } else {
+      ("", after.strip_prefix(";"))
+    }
+
+    @add_rule(prelude, body, is_always_used) catch cause {
+      line = style.text_line + text[..start].count("\n")
+      fail Refusal { line, cause, by_way_of: style.line }
+    }
+
+    rest = (later else "").trim_start()
+  }
+}
+
+fn Sheet.add_rule(edit self, prelude: Str, body: Str, is_always_used: Bool) fails Cause {
+  if prelude.lower_ascii().starts_with("@import") { fail Cause.other_sheet }
+
+  @rule_count += 1
+  selectors = split_outside(prelude, ",")
+  is_flat = not body.has('{')
+  if is_always_used and is_flat and selectors.all(is_class) {
+    found = declarations(body, @rule_count)
+    for selector in selectors { @by_class.get_or_insert(selector[1..], []).extend(found) }
+    return
+  }
+
+  // The rule may have others inside it. The page's size is ignored, however it's set.
+  for found in declarations(body.replace("\{", ";").replace("}", ";"), @rule_count) {
+    is_page_size = is_flat and prelude is "svg" | ":root" and found.property is "width" | "height"
+    if not is_page_size { fail Cause.style_rule }
+  }
+}
+
+fn is_class(selector: Str) -> Bool {
+  name = selector.strip_prefix(".") else return false
+  not name.is_empty() and not name[0].is_digit() and name_size(name) == name.size
+}
+
+// Keeps the comments' line breaks, so that each rule stays on its line.
+fn without_comments(css: Str) -> Text {
+  var kept = "", start = 0, at = 0
+  while at < css.size {
+    if css.bytes[at..].starts_with("/*") {
+      (comment, after) = css[at + 2..].cut_text("*/")
+      kept.add("{css[start..at]} {"\n".repeat(comment.count("\n"))}")
+      at = css.size - (after?.size else 0)
+      start = at
+    } else {
+      at = skip_token(css, at)
+    }
+  }
+
+  kept + css[start..]
+}
+
+fn declarations(block: Str, order: Int) -> List<Declaration> {
+  var found = List<Declaration>()
+  for text in split_outside(block.lower_ascii(), ";") {
+    (written, some(setting)) = text.cut(':') else continue
+    name = written.trim().trim_prefix("-webkit-")
+    property = if name == "mask-image" { "mask" } else { name }
+    (value, priority) = setting.cut('!')
+    is_important = priority?.trim() == "important"
+    is_kept = presentation.has(property) or moves.has(property) or geometry.has(property)
+    if is_kept and (is_important or priority is none) {
+      found.push(Declaration { property, value: value.trim(), is_important, order })
+    }
+  }
+
+  found
+}
+
+// What's important wins, and otherwise what comes last. The order of an element's classes doesn't
+// matter.
+pub fn Sheet.style_of(self, element: Element) -> Style {
+  var found = List<Declaration>()
+  for property in presentation {
+    if not element.attributes.has(property) { continue }
+    value: Text = without_comments(word(element, property)).trim()
+    found.push(Declaration { property, value, is_important: false, order: 0 })
+  }
+
+  for class in (element.attributes.get("class") else "").words() {
+    if @by_class.get(class) is some(declared) { found.extend(declared) }
+  }
+
+  own = without_comments(element.attributes.get("style") else "")
+  found.append(declarations(own, @rule_count + 1))
+  found.sort_by(declared => (declared.is_important, declared.order))
+
+  var style = Style()
+  for declared in found {
+    if not is_valid(declared.property, declared.value) { continue }
+    style[declared.property] = declared.value
+    if declared.property == "marker" {
+      for marker in markers { style[marker] = declared.value }
+    }
+  }
+
+  style
+}
+
+const displays = [
+  "none", "contents", "inline", "block", "flex", "grid", "table", "flow", "list-item", "ruby",
+]
+
+// A browser passes over a value that it doesn't know. Colors aren't looked into.
+fn is_valid(property: Str, value: Str) -> Bool {
+  if value is "inherit" | "initial" | "unset" | "revert" or value.has('(') { return true }
+  match property {
+    "display" => displays.any(display => value.starts_with(display))
+    "visibility" => value is "visible" | "hidden" | "collapse"
+    "opacity" => value.trim_suffix("%").to_float() is not none
+    else => not value.is_empty()
+  }
+}

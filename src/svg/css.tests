@@ -1,0 +1,73 @@
+fn style_with(rules: Str, attributes: Str) -> Style {
+  document = xml.parse("<svg><g {attributes}/>\n<style>\n<![CDATA[{rules}]]></style></svg>")
+  Sheet(document).style_of(document.elements[1])
+}
+
+test "a class beats an attribute, `style` beats a class, and what's important beats them all" {
+  cases = [
+    ("", "fill=' WON '"),
+    (`.a { fill: won }`, "class='a' fill='lost'"),
+    (`.a { fill: lost }`, "class='a' style='fill:won'"),
+    (`.a { fill: won !important }`, "class='a' style='fill:lost'"),
+    (`.a { fill: lost !important }`, "class='a' style='fill:won ! IMPORTANT; fill:lost'"),
+    (`.a { fill: lost } .b { fill: won }`, "class='b a'"),
+    (`.b { fill: lost } .x, .a { fill: lost; FILL: won; } .A { fill: lost }`, "class=' a\tb '"),
+    (`.a { fill: won /* ; fill: lost } */ } /* .a { fill: lost }`, "class='a'"),
+    (`.é { font: "}/*;fill:lost"; fill: won }`, "class='é'"),
+    (`<!-- .a { fill: won --> `, "class='a'"),
+    ("", "fill='won' style='fill: ; fill-opacity: 0; fill: lost !maybe; fill'"),
+  ]
+
+  for (rules, attributes) in cases { expect style_with(rules, attributes)["fill"] == "won" }
+}
+
+test "a value that a browser doesn't know overrides nothing" {
+  hidden = "display='none' visibility='hidden' opacity='0'"
+  expect style_with("", "{hidden} style='display:yes; visibility:yes; opacity:yes'")
+    == style_with("", hidden)
+}
+
+test "`marker` sets all three markers" {
+  style = style_with("", "marker-end='url(#a)' style='marker:none; marker-mid:url(#b)'")
+  expect markers.map(marker => copy style[marker]) == ["none", "url(#b)", "none"]
+}
+
+test "any other rule that sets what shows is refused at its line" {
+  rule = each(
+    `path { fill: none }`,
+    `#a { display: none }`,
+    `.a, g { stroke: red }`,
+    `.a .b { opacity: 0 }`,
+    `.a.b { visibility: hidden }`,
+    `.a:hover { marker: url(#m) }`,
+    `* { transform: scale(2) }`,
+    `rect { width: 5px }`,
+    `.a { .b { fill: none } }`,
+    `; .a { fill: none }`,
+    `@media print { .a { display: none } }`,
+    `@keyframes fade { to { opacity: 0 } }`,
+  )
+  expect style_with("/*\n*/ .a \{ fill: red }\n{rule}", "") fails Refusal {
+    line: 5,
+    cause: :style_rule,
+    by_way_of: 2,
+  }
+}
+
+test "other rules are passed over if they set nothing that matters" {
+  rules = `@charset "utf-8"; @font-face { src: url(a;b) } svg { width: 9em } g { stroke-width: 2 }`
+  expect style_with(rules + ` .a { fill: none }`, "class='a'") == Map.of_pairs([("fill", "none")])
+}
+
+test "rules that are elsewhere, or only for some media, are refused" {
+  expect style_with("@import url(a.css);", "") fails Refusal { line: 3, cause: :other_sheet, .. }
+  expect Sheet(xml.parse("\n<?xml-stylesheet href='a.css'?><svg/>")) fails Refusal {
+    line: 2,
+    cause: :other_sheet,
+    ..,
+  }
+
+  expect Sheet(
+    xml.parse(`<svg><style media='print'>.a { fill: none }</style></svg>`)
+  ) fails Refusal { cause: :style_rule, .. }
+}
