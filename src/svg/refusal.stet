@@ -1,21 +1,27 @@
 // Why an SVG is refused.
-pub table Cause  | message: Str {
-  bad_character  | "broken XML: a character that's not allowed, or not in the file's encoding"
-  bad_markup     | "broken XML: a tag, a comment or a doctype is malformed"
-  bad_attribute  | "broken XML: an attribute needs a name of its own and a quoted value"
-  bad_entity     | "broken XML: an & doesn't start a known entity"
-  unclosed_tag   | "broken XML: this tag is never closed"
-  wrong_end_tag  | "broken XML: this isn't the end of the tag that's open"
-  not_one_root   | "broken XML: expected one tag, with everything else inside it"
-  complex_entity | "an entity can only hold plain text"
-  bad_transform  | "broken transform"
-  bad_path       | "broken path data"
-  bad_points     | "broken list of points"
-  bad_length     | "a length has to be a plain number, or in px"
-  one_point      | "all of the artwork is at one point"
-  out_of_range   | "the artwork's numbers are too large or too small to work with"
-  style_rule     | "only a plain class rule can set what shows, or where"
-  other_sheet    | "a style sheet in another file can't be read"
+pub table Cause    | message: Str {
+  bad_character    | "broken XML: a character that's not allowed, or not in the file's encoding"
+  bad_markup       | "broken XML: a tag, a comment or a doctype is malformed"
+  bad_attribute    | "broken XML: an attribute needs a name of its own and a quoted value"
+  bad_entity       | "broken XML: an & doesn't start a known entity"
+  unclosed_tag     | "broken XML: this tag is never closed"
+  wrong_end_tag    | "broken XML: this isn't the end of the tag that's open"
+  not_one_root     | "broken XML: expected one tag, with everything else inside it"
+  complex_entity   | "an entity can only hold plain text"
+  bad_transform    | "broken transform"
+  bad_path         | "broken path data"
+  bad_points       | "broken list of points"
+  bad_length       | "a length has to be a plain number, or in px"
+  one_point        | "all of the artwork is at one point"
+  out_of_range     | "the artwork's numbers are too large or too small to work with"
+  style_rule       | "only a plain class rule can set what shows, or where"
+  other_sheet      | "a style sheet in another file can't be read"
+  not_svg          | "expected an svg tag"
+  nothing_to_draw  | "the artwork has nothing to draw"
+  too_many_strokes | "the artwork has over 10,000 strokes"
+  use_nowhere      | "this use leads nowhere"
+  use_other_file   | "this use leads to another file"
+  use_loop         | "this use leads back to itself"
 }
 
 // `by_way_of` is the line of a `use` or a `style` tag that led to the fault.

@@ -1,0 +1,163 @@
+// Finds the strokes that show in an SVG. README.md says what's drawn, and what's refused.
+import ../geometry { Point }
+import ./css { Sheet }
+import ./fit
+import ./look { Look, hides_all }
+import ./outline { Outline }
+import ./refusal { Cause, Refusal }
+import ./shapes { Shape }
+import ./transform { Transform, translation }
+import ./xml { Element, svg_namespace, xlink_namespace }
+
+const most_strokes = 10_000
+
+// The outlines are in the file's order, and in a circle of radius 1. Each has its shape's line.
+pub type Artwork { outlines: List<Outline>, lines: List<Int> }
+
+pub data PlacedStroke { points: List<Point>, line: Int }
+
+pub fn read(bytes: [u8]) -> Artwork fails Refusal {
+  document = xml.parse(bytes)
+  root = document.elements[0]
+  if root.name != "svg" or root.namespace != svg_namespace {
+    fail Refusal { line: root.line, cause: :not_svg }
+  }
+
+  var walk = Walk {
+    elements: document.elements,
+    sheet: Sheet(document),
+    ids: ids_of(document.elements),
+  }
+
+  walk.run()
+  if walk.outlines.is_empty() { fail Refusal { line: root.line, cause: :nothing_to_draw } }
+  outlines = fit.in_unit_circle(walk.outlines) catch cause {
+    fail Refusal { line: root.line, cause }
+  }
+
+  Artwork { outlines, lines: walk.lines }
+}
+
+// The circle can't be larger than the table.
+pub fn Artwork.placed(self, middle: Point, radius: F64) -> List<PlacedStroke> {
+  List.filled_by(@outlines.size, i => {
+    PlacedStroke { points: fit.placed(@outlines[i], middle, radius), line: @lines[i] }
+  })
+}
+
+// Where two elements have one id, the first counts.
+fn ids_of(elements: [Element]) -> Map<Text, Int> {
+  var ids = Map<Text, Int>()
+  for index, element in reverse elements {
+    if element.attributes.get("id") is some(id) { ids[id] = index }
+  }
+
+  ids
+}
+
+type Kind = group | reference | shape(Shape) | passed_over
+
+// Whatever is only a definition is passed over, with all that's in it.
+fn kind_of(element: Element) -> Kind {
+  if element.namespace != svg_namespace { return :passed_over }
+  if Shape.from_name(element.name) is some(shape) { return :shape(shape) }
+  match element.name {
+    "svg" | "g" | "a" => :group
+    "use" => :reference
+    else => :passed_over
+  }
+}
+
+// An element, with what it inherits. A `use` is the parent of what it copies.
+data Visit { index: Int, look: Look, transform: Transform, use_line: Int? }
+
+type Step = enter(Visit) | leave(Visit, strokes_before: Int)
+
+// It keeps its own stack, so that groups can nest to any depth.
+type Walk {
+  elements: [Element],
+  sheet: Sheet,
+  ids: Map<Text, Int>,
+  steps: List<Step> = [],
+  open: Set<Int> = Set(),
+
+  // These drew nothing, and aren't tried again, or copies of copies of them could take for ever.
+  blanks: Set<(Int, Look)> = Set(),
+  outlines: List<Outline> = [],
+  lines: List<Int> = [],
+}
+
+fn Walk.run(edit self) fails Refusal {
+  @steps.push(:enter(Visit { index: 0, look: Look {}, transform: Transform {}, use_line: none }))
+  while @steps.pop() is some(step) {
+    match step {
+      :enter(visit) => @enter(visit) catch cause { fail @refusal(visit, cause) }
+      :leave(visit, strokes_before) => {
+        _ = @open.swap_remove(visit.index)
+        if @outlines.size == strokes_before { @blanks.add((visit.index, visit.look)) }
+      }
+    }
+  }
+}
+
+fn Walk.refusal(self, visit: Visit, cause: Cause) -> Refusal {
+  Refusal { line: @elements[visit.index].line, cause, by_way_of: visit.use_line }
+}
+
+fn Walk.enter(edit self, visit: Visit) fails Cause {
+  element = @elements[visit.index]
+  kind = kind_of(element)
+  if kind is :passed_over or @blanks.has((visit.index, visit.look)) { return }
+  style = @sheet.style_of(element)
+  if hides_all(style) { return }
+  own = transform.parse(element.attributes.get("transform") else "")
+  if own.is_flat() { return }
+
+  @open.add(visit.index)
+  @steps.push(:leave(visit, @outlines.size))
+  inner = Visit {
+    ..visit,
+    look: visit.look.with_style(style),
+    transform: visit.transform.after(own),
+  }
+
+  match kind {
+    :group => for child in reverse element.children {
+      @steps.push(:enter(Visit { ..inner, index: child }))
+    }
+    :reference => {
+      moved = inner.transform.after(translation(shapes.place(element, "x", "y")))
+      index = @target_of(element)
+      @steps.push(:enter(Visit {
+        index,
+        look: inner.look,
+        transform: moved,
+        use_line: element.line,
+      }))
+    }
+    :shape(shape) => if inner.look.has_ink() { @add_shape(shape, element, inner.transform) }
+    :passed_over => {}
+  }
+}
+
+fn link_of(element: Element) -> Text? {
+  element.attributes.get("href") else element.attributes.get("{xlink_namespace} href")
+}
+
+fn Walk.target_of(self, element: Element) -> Int fails Cause {
+  link = link_of(element) else fail Cause.use_nowhere
+  (file, fragment) = link.trim().cut('#')
+  if not file.is_empty() { fail Cause.use_other_file }
+  id = fragment else fail Cause.use_nowhere
+  index = @ids.get(id.percent_decode() else id) else fail Cause.use_nowhere
+  if @open.has(index) { fail Cause.use_loop }
+  index
+}
+
+fn Walk.add_shape(edit self, shape: Shape, element: Element, placing: Transform) fails Cause {
+  for found in shape.outlines(element) {
+    if @outlines.size == most_strokes { fail Cause.too_many_strokes }
+    @outlines.push(found.map(piece => piece.transformed(placing)))
+    @lines.push(element.line)
+  }
+}
