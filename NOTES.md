@@ -76,9 +76,9 @@
   It needn't declare its namespaces.
 - As in a browser, a shape with no width, height or radius, a `polyline` of one point, and anything that
   a transform squashes flat don't show. A line or a subpath of no length is a dot.
-- Broken path data or a broken transform is passed over if nothing of it would show. So are blank text,
-  and a clipped group, a symbol or an inner `svg` with nothing showing inside. A bad `use` is passed
-  over only if it's unused, or hidden by `display` or `opacity`.
+- A hidden shape's broken path data is passed over. So are blank text, and a clipped group, a symbol or
+  an inner `svg` with nothing showing inside. A broken transform or a bad `use` is passed over only if
+  it's unused, or hidden by `display` or `opacity`.
 - An image isn't hidden by a `stroke` and `fill` of `none`, and nor are a path's markers.
 - A link is a group. So is a `switch` with only one choice that a browser could make, as Illustrator
   writes. Filters and patterns are ignored, like colors, and so are tags that a browser doesn't know.

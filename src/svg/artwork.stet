@@ -1,13 +1,16 @@
 // Finds the strokes that show in an SVG. README.md says what's drawn, and what's refused.
 import ../geometry { Point }
-import ./css { Sheet }
+import ./css { Sheet, Style }
 import ./fit
 import ./look { Look, hides_all }
 import ./outline { Outline }
 import ./refusal { Cause, Refusal }
 import ./shapes { Shape }
 import ./transform { Transform, translation }
-import ./xml { Element, svg_namespace, xlink_namespace }
+import ./unsupported {
+  acts_from_afar, can_reveal, is_animation, is_sized_by_style, shows_markers, shows_text,
+}
+import ./xml { Element, svg_namespace }
 
 const most_strokes = 10_000
 
@@ -21,6 +24,10 @@ pub fn read(bytes: [u8]) -> Artwork fails Refusal {
   root = document.elements[0]
   if root.name != "svg" or root.namespace != svg_namespace {
     fail Refusal { line: root.line, cause: :not_svg }
+  }
+
+  if document.elements.first_where(acts_from_afar) is some(found) {
+    fail Refusal { line: found.line, cause: :animation }
   }
 
   var walk = Walk {
@@ -55,23 +62,31 @@ fn ids_of(elements: [Element]) -> Map<Text, Int> {
   ids
 }
 
-type Kind = group | reference | shape(Shape) | passed_over
+type Kind = group | reference | shape(Shape) | text | image | passed_over
 
 // Whatever is only a definition is passed over, with all that's in it.
 fn kind_of(element: Element) -> Kind {
-  if element.namespace != svg_namespace { return :passed_over }
+  if element.namespace != svg_namespace or needs_extension(element) { return :passed_over }
   if Shape.from_name(element.name) is some(shape) { return :shape(shape) }
   match element.name {
-    "svg" | "g" | "a" => :group
+    "svg" | "g" | "a" | "switch" | "symbol" => :group
     "use" => :reference
+    "text" | "flowRoot" => :text
+    "image" | "foreignObject" => :image
     else => :passed_over
   }
+}
+
+// Illustrator marks its private data in this way. Browsers know only the W3C's extensions.
+fn needs_extension(element: Element) -> Bool {
+  needed = element.attributes.get("requiredExtensions") else return false
+  not needed.contains("www.w3.org")
 }
 
 // An element, with what it inherits. A `use` is the parent of what it copies.
 data Visit { index: Int, look: Look, transform: Transform, use_line: Int? }
 
-type Step = enter(Visit) | leave(Visit, strokes_before: Int)
+type Step = enter(Visit) | leave(Visit, strokes_before: Int, obstacle: Cause?)
 
 // It keeps its own stack, so that groups can nest to any depth.
 type Walk {
@@ -92,9 +107,13 @@ fn Walk.run(edit self) fails Refusal {
   while @steps.pop() is some(step) {
     match step {
       :enter(visit) => @enter(visit) catch cause { fail @refusal(visit, cause) }
-      :leave(visit, strokes_before) => {
+      :leave(visit, strokes_before, obstacle) => {
         _ = @open.swap_remove(visit.index)
-        if @outlines.size == strokes_before { @blanks.add((visit.index, visit.look)) }
+        if @outlines.size == strokes_before {
+          @blanks.add((visit.index, visit.look))
+        } else if obstacle is some(cause) {
+          fail @refusal(visit, cause)
+        }
       }
     }
   }
@@ -109,12 +128,14 @@ fn Walk.enter(edit self, visit: Visit) fails Cause {
   kind = kind_of(element)
   if kind is :passed_over or @blanks.has((visit.index, visit.look)) { return }
   style = @sheet.style_of(element)
-  if hides_all(style) { return }
+  animations = element.children.filter(child => is_animation(@elements[child]))
+  if hides_all(style) and not animations.any(child => can_reveal(@elements[child])) { return }
+  if not animations.is_empty() { fail Cause.animation }
   own = transform.parse(element.attributes.get("transform") else "")
-  if own.is_flat() { return }
+  if own.is_flat() and not style.has("transform") { return }
 
   @open.add(visit.index)
-  @steps.push(:leave(visit, @outlines.size))
+  @steps.push(:leave(visit, @outlines.size, @obstacle(visit.index, style)))
   inner = Visit {
     ..visit,
     look: visit.look.with_style(style),
@@ -122,7 +143,7 @@ fn Walk.enter(edit self, visit: Visit) fails Cause {
   }
 
   match kind {
-    :group => for child in reverse element.children {
+    :group => for child in reverse @members_of(element) {
       @steps.push(:enter(Visit { ..inner, index: child }))
     }
     :reference => {
@@ -135,17 +156,29 @@ fn Walk.enter(edit self, visit: Visit) fails Cause {
         use_line: element.line,
       }))
     }
-    :shape(shape) => if inner.look.has_ink() { @add_shape(shape, element, inner.transform) }
+    :shape(shape) => @add_shape(shape, element, style, inner)
+    :text => if shows_text(element, inner.look, @elements, @sheet) { fail Cause.text }
+    :image => if inner.look.is_visible { fail Cause.image }
     :passed_over => {}
   }
 }
 
-fn link_of(element: Element) -> Text? {
-  element.attributes.get("href") else element.attributes.get("{xlink_namespace} href")
+// A symbol only shows where it's used.
+fn Walk.members_of(self, group: Element) -> List<Int> {
+  group.children.filter(child => {
+    kind_of(@elements[child]) is not :passed_over and @elements[child].name != "symbol"
+  })
+}
+
+fn Walk.obstacle(self, index: Int, style: Style) -> Cause? {
+  element = @elements[index]
+  if element.name == "svg" and index > 0 { return :inner_svg }
+  if element.name == "switch" and @members_of(element).size > 1 { return :choice }
+  unsupported.obstacle(element, style)
 }
 
 fn Walk.target_of(self, element: Element) -> Int fails Cause {
-  link = link_of(element) else fail Cause.use_nowhere
+  link = element.link() else fail Cause.use_nowhere
   (file, fragment) = link.trim().cut('#')
   if not file.is_empty() { fail Cause.use_other_file }
   id = fragment else fail Cause.use_nowhere
@@ -154,10 +187,16 @@ fn Walk.target_of(self, element: Element) -> Int fails Cause {
   index
 }
 
-fn Walk.add_shape(edit self, shape: Shape, element: Element, placing: Transform) fails Cause {
+fn Walk.add_shape(edit self, shape: Shape, element: Element, style: Style, visit: Visit)
+    fails Cause {
+  if shows_markers(shape, visit.look) { fail Cause.marker }
+  if not visit.look.has_ink() { return }
+  if visit.look.fill is not :painted and visit.look.stroke is not :painted { fail Cause.variable }
+  if is_sized_by_style(shape, style) { fail Cause.styled_place }
+
   for found in shape.outlines(element) {
     if @outlines.size == most_strokes { fail Cause.too_many_strokes }
-    @outlines.push(found.map(piece => piece.transformed(placing)))
+    @outlines.push(found.map(piece => piece.transformed(visit.transform)))
     @lines.push(element.line)
   }
 }

@@ -22,6 +22,17 @@ pub table Cause    | message: Str {
   use_nowhere      | "this use leads nowhere"
   use_other_file   | "this use leads to another file"
   use_loop         | "this use leads back to itself"
+  text             | "text can't be drawn; turn it into paths"
+  image            | "an image or a foreign object can't be drawn"
+  clipping         | "clipping can't be drawn"
+  mask             | "a mask can't be drawn"
+  marker           | "markers can't be drawn"
+  symbol           | "a symbol can't be drawn"
+  inner_svg        | "an svg inside another can't be drawn"
+  choice           | "what a switch or a language chooses can't be drawn"
+  animation        | "an animation or a script can't be drawn"
+  styled_place     | "a style or a transform-origin can't move or size a shape"
+  variable         | "whether this shows depends on a value that isn't written out"
 }
 
 // `by_way_of` is the line of a `use` or a `style` tag that led to the fault.

@@ -3,7 +3,7 @@ import scan { LineIndex, Scanner }
 import ./refusal { Cause, Refusal }
 
 pub const svg_namespace = "http://www.w3.org/2000/svg"
-pub const xlink_namespace = "http://www.w3.org/1999/xlink"
+const xlink_namespace = "http://www.w3.org/1999/xlink"
 
 pub data Element {
   namespace: Text,
@@ -13,6 +13,10 @@ pub data Element {
   text_line: Int,               // where its tag ends
   text: Text = "",              // its own, with the line breaks of any comments in it
   children: List<Int> = [],
+}
+
+pub fn Element.link(self) -> Text? {
+  @attributes.get("href") else @attributes.get("{xlink_namespace} href")
 }
 
 // The elements are in the file's order, so the first is the root. An instruction is `<?name …?>`.

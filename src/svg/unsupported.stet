@@ -1,0 +1,89 @@
+// Finds the parts of SVG that change which lines show, in ways that the table can't follow.
+import ./css { Sheet, Style, moves }
+import ./look { Look, hides_all }
+import ./refusal { Cause }
+import ./shapes { Shape }
+import ./xml { Element, svg_namespace }
+
+// Returns why the strokes in an element can't be drawn as they are. If none of them shows, that
+// doesn't matter.
+pub fn obstacle(element: Element, style: Style) -> Cause? {
+  if is_set(style, "clip-path") { return :clipping }
+  if is_set(style, "mask") { return :mask }
+  if element.name == "symbol" { return :symbol }
+  if element.attributes.has("systemLanguage") { return :choice }
+  if is_moved_by_style(element, style) { return :styled_place }
+  if style.get("display") == "contents" { return :styled_place }
+  if ["display", "visibility", "opacity"].any(property => style.get(property)?.has('(') == true) {
+    return :variable
+  }
+
+  none
+}
+
+fn is_set(style: Style, property: Str) -> Bool {
+  (style.get(property) else "none") is not "none" | "initial" | "unset" | "revert"
+}
+
+fn is_moved_by_style(element: Element, style: Style) -> Bool {
+  if moves.any(property => is_set(style, property)) or style.has("all") { return true }
+  if element.name == "use" and (style.has("x") or style.has("y")) { return true }
+  if not element.attributes.has("transform") { return false }
+
+  origin = (style.get("transform-origin") else "0 0").words().list()
+  is_about_origin =
+    origin.size >= 2 and origin.all(word => word is "0" | "0px" | "0%" | "left" | "top")
+  style.has("transform") or is_set(style, "transform-box") or not is_about_origin
+}
+
+// Such a shape may show though its attributes give it no size.
+pub fn is_sized_by_style(shape: Shape, style: Style) -> Bool {
+  geometry_of(shape).words().any(property => style.has(property))
+}
+
+table geometry_of(shape: Shape) -> Str {
+  :rect                          => "x y width height rx ry"
+  :circle                        => "cx cy r"
+  :ellipse                       => "cx cy rx ry"
+  :path                          => "d"
+  :line or :polyline or :polygon => ""
+}
+
+// Markers show even if their shape has no stroke or fill, but only on shapes that have corners.
+pub fn shows_markers(shape: Shape, look: Look) -> Bool {
+  look.is_visible and look.has_marker.has(true) and shape is :path | :line | :polyline | :polygon
+}
+
+// Whether any letters show in a text that has this look.
+pub fn shows_text(text: Element, look: Look, elements: [Element], sheet: Sheet) -> Bool {
+  if look.has_ink() and not text.text.is_blank() { return true }
+
+  var spans = text.children.map(child => (child, look))
+  while spans.pop() is some((index, inherited)) {
+    span = elements[index]
+    style = sheet.style_of(span)
+    if span.name is "title" | "desc" | "metadata" or hides_all(style) { continue }
+    own = inherited.with_style(style)
+    if own.has_ink() and not span.text.is_blank() { return true }
+    for child in span.children { spans.push((child, own)) }
+  }
+
+  false
+}
+
+pub fn is_animation(element: Element) -> Bool {
+  element.namespace == svg_namespace
+    and element.name is "set" | "animate" | "animateMotion" | "animateTransform" | "discard"
+}
+
+// Whether an animation could show what `hides_all` hides.
+pub fn can_reveal(animation: Element) -> Bool {
+  (animation.attributes.get("attributeName") else "") is "display" | "opacity" | "class"
+}
+
+// Whether an element could change any part of the file, even from where it's hidden itself.
+pub fn acts_from_afar(element: Element) -> Bool {
+  is_script = element.namespace == svg_namespace and element.name == "script"
+  if element.link() is not none { return is_script or is_animation(element) }
+  is_script and not element.text.is_blank()
+}

@@ -1,0 +1,86 @@
+import ../geometry { center }
+import ./artwork { PlacedStroke }
+import ./refusal { Refusal }
+
+// The body starts on line 2.
+fn strokes_with(body: Str) -> List<PlacedStroke> {
+  artwork.read("<svg><path d='M-5 0H5'/>\n{body}</svg>").placed(center, 5.0)
+}
+
+const refused: List<(Str, Cause)> = [
+  ("<text>a</text>", :text),
+  ("<text fill='none'>\n<a><tspan stroke='red'>a</tspan></a></text>", :text),
+  (
+    "<flowRoot><flowRegion><rect width='9' height='9'/></flowRegion><flowPara>a</flowPara></flowRoot>",
+    :text,
+  ),
+  ("<image href='a.png' fill='none'/>", :image),
+  ("<foreignObject/>", :image),
+  ("<g clip-path='url(#a)'>\n<line/></g>", :clipping),
+  ("<line style='clip-path: circle(5px)'/>", :clipping),
+  ("<line mask='url(#a)'/>", :mask),
+  ("<line style='-webkit-mask-image: url(a.png)'/>", :mask),
+  ("<g style='marker: url(#a)'><line marker-end='none'/></g>", :marker),
+  ("<line fill='none' marker-end='url(#a)'/>", :marker),
+  ("<symbol id='a'>\n<line/></symbol><use href='#a'/>", :symbol),
+  ("<svg>\n<line/></svg>", :inner_svg),
+  ("<rect width='5mm' height='5'/>", :bad_length),
+  ("<switch>\n<line/><line/></switch>", :choice),
+  ("<line systemLanguage='fr'/>", :choice),
+  ("<line><animateTransform/></line>", :animation),
+  ("<line opacity='0'><set attributeName='opacity' to='1'/></line>", :animation),
+  ("<line style='transform: rotate(9deg)'/>", :styled_place),
+  ("<line style='transform: none' transform='scale(0)'/>", :styled_place),
+  ("<line transform-origin='center' transform='scale(2)'/>", :styled_place),
+  ("<circle style='r: 5px'/>", :styled_place),
+  ("<line fill='var(--a)'/>", :variable),
+  ("<line style='opacity: calc(1 - 1)'/>", :variable),
+]
+
+test "whatever else changes which lines show is refused at its line" {
+  for (body, cause) in refused {
+    expect strokes_with(body) fails Refusal { line: 2, cause, .. }
+  }
+}
+
+test "it's passed over if it's hidden or unused" {
+  (before, after) = each(
+    ("<g display='none'>", "</g>"),
+    ("<g opacity='0'>", "</g>"),
+    ("<g visibility='hidden'>", "</g>"),
+    ("<defs>", "</defs>"),
+  )
+  for (body, cause) in refused {
+    if cause is :animation and before.contains("visibility") { continue }  // It might show it.
+    expect strokes_with(before + body + after) == strokes_with("")
+  }
+}
+
+test "it's passed over if it changes no line" {
+  cases = [
+    "<text> <title>a</title><tspan/><tspan display='none'>a</tspan></text>",
+    "<text fill='none'>a</text>",
+    "<g clip-path='url(#a)'/>",
+    "<svg><defs><line/></defs></svg>",
+    "<script/>",
+  ]
+
+  for body in cases { expect strokes_with(body) == strokes_with("") }
+}
+
+test "a shape is drawn if none of that applies to it" {
+  cases = [
+    "<circle r='1' style='marker:none; clip-path:none; mask:none; transform:none; width:9em'/>",
+    "<circle r='1' marker-end='url(#a)' filter='url(#b)' transform-origin='center'/>",
+    "<circle r='1' fill='url(#a)' stroke='var(--b)' transform='scale(1)' transform-origin='0 0'/>",
+    "<symbol><circle id='a' r='1'/></symbol><use href='#a'/>",
+    "<switch><foreignObject requiredExtensions='urn:illustrator'/><g><circle r='1'/></g></switch>",
+  ]
+
+  for body in cases { expect strokes_with(body) == strokes_with("<circle r='1'/>") }
+}
+
+test "a script, or an animation of something else, is refused wherever it is" {
+  body = each("<script>go()</script>", "<script href='a.js'/>", "<set href='#a'/>")
+  expect strokes_with("<defs>{body}</defs>") fails Refusal { line: 2, cause: :animation, .. }
+}
