@@ -2,6 +2,7 @@
 import math { tau }
 import ./chords
 import ./geometry { Point, center, distance, drawing_radius, point, polar }
+import ./svg/artwork { Artwork }
 
 pub type Points = List<Point> where it.size > 0
 
@@ -25,6 +26,19 @@ pub data Mistake { source: Text, problem: Problem }
 
 // Keeps rounding from refusing a stroke that runs along the very edge.
 const edge_allowance = 0.01
+
+// An SVG that's a drawing by itself is fitted to a circle of this many millimeters.
+const artwork_radius = 190.0
+
+pub fn from_artwork(file_name: Str, art: Artwork) -> Drawing {
+  :strokes(placed(file_name, art, center, artwork_radius))
+}
+
+fn placed(file_name: Str, art: Artwork, middle: Point, radius: F64) -> List<Stroke> {
+  art.placed(middle, radius).map(stroke => {
+    Stroke { points: stroke.points, source: "{file_name}:{stroke.line}" }
+  })
+}
 
 // A wipe ends one drawing, and the strokes after it are the next.
 pub fn parse(file_name: Str, text: Str) -> List<Drawing> fails Mistake {

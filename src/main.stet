@@ -11,6 +11,7 @@ import ./picture
 import ./planner
 import ./report
 import ./step_file
+import ./svg/artwork { Artwork }
 
 type Files = List<cli.File> where it.size > 0
 
@@ -38,6 +39,11 @@ data Failure { trouble: Trouble, message: Text }
 fn read_drawings(files: [cli.File]) -> List<Drawing> fails Failure {
   var drawings = List<Drawing>()
   for file in files {
+    if file.text().lower_ascii().ends_with(".svg") {
+      drawings.push(drawing.from_artwork(file.text(), read_artwork(file.path(), file.text())))
+      continue
+    }
+
     text = io.read_text(file.path()) catch e {
       fail Failure { trouble: :unreadable, message: "{e}" }
     }
@@ -48,6 +54,17 @@ fn read_drawings(files: [cli.File]) -> List<Drawing> fails Failure {
   }
 
   drawings
+}
+
+// `name` is as the maker typed it.
+fn read_artwork(path: Path, name: Str) -> Artwork fails Failure {
+  bytes = io.read(path) catch e {
+    fail Failure { trouble: :unreadable, message: "{io.Error { ..e, path: name }}" }
+  }
+
+  artwork.read(bytes) catch refusal {
+    fail Failure { trouble: :bad_drawing, message: refusal.message(name) }
+  }
 }
 
 fn refuse_to_overwrite(output: cli.File, others: [cli.File]) fails Failure {

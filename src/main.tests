@@ -136,3 +136,116 @@ test "a bad or missing drawing is refused" with scenarios {
     expect run_command("").exit_code == 2
   })
 }
+
+test "an SVG is fitted to the table, and the report names its lines" with scenarios {
+  with_tool(() => {
+    write_file(
+      "sail.SVG",
+      """
+        <svg xmlns="http://www.w3.org/2000/svg" width="24" height="24" viewBox="0 0 24 24" fill="none" stroke="currentColor">
+          <title>A sail &amp; a flag</title>
+          <path stroke="none" d="M0 0h24v24H0z"/>
+          <path d="M10 12v9.5m0,0L5,12l5-9.5 3 2"/>
+          <polyline
+            points="15,4.5 17,8 16,11"/>
+        </svg>
+
+        """,
+    )
+    expect run_command("sail.SVG") == CommandResult {
+      stdout: """
+        Strokes: 3, 835 mm
+        Routes along grooves: 0 mm
+        Routes that are covered later: 0 mm
+        Time: 0:00:20
+        Cuts across the design: 1, 40 mm
+          40.0 mm from 60,150 to 100,150, on the way to sail.SVG:5
+
+        """,
+    }
+  })
+}
+
+// The report of a run that needs no routes.
+fn unbroken(strokes: Int, length: Int, seconds: Int) -> CommandResult {
+  CommandResult {
+    stdout: """
+      Strokes: {strokes}, {length} mm
+      Routes along grooves: 0 mm
+      Routes that are covered later: 0 mm
+      Time: 0:00:{seconds.zero_pad(2)}
+      Cuts across the design: 0, 0 mm
+
+      """,
+  }
+}
+
+test "an SVG's groups, copies and styles are followed" with scenarios {
+  with_tool(() => {
+    write_file(
+      "hook.svg",
+      """
+        <?xml version="1.0" encoding="UTF-8"?>
+        <!-- A hook. <line x2="900"/> -->
+        <svg xmlns="http://www.w3.org/2000/svg" xmlns:xlink="http://www.w3.org/1999/xlink" xmlns:ed="urn:editor" width="210mm" height="297mm" viewBox="0 0 210 297">
+          <ed:view zoom="2"/>
+          <defs>
+            <style>.ink, .pen \{ fill: none; stroke: #000 } .off \{ display: none }</style>
+            <line id="side" y1="-19" x2="19"/>
+          </defs>
+          <g class="off"><text>Sketch</text><rect width="500" height="500"/></g>
+          <g class="ink" transform="translate(105,150) scale(3)">
+            <path d="m0 0 0-19"/>
+            <use xlink:href="#side"/>
+            <use href="#side" transform="rotate(90)"/>
+            <use href="#side" y="-19" transform="matrix(-.5 0 0 -.5 0 0)"/>
+            <circle r="40" class="pen" style="stroke:none"/>
+            <g visibility="hidden"><line x2="70"/></g>
+          </g>
+        </svg>
+
+        """,
+    )
+    expect run_command("hook.svg") == unbroken(4, 862, 18)
+  })
+}
+
+fn svg_of(body: Str) -> Text {
+  "<svg xmlns=\"http://www.w3.org/2000/svg\">\n{body}\n</svg>\n"
+}
+
+test "a refused SVG names its line and the cause, and nothing is written" with scenarios {
+  (body, message) = each(
+    (
+      `<circle cx="50" cy="50" r="40"/>` + "\n" + `<text x="30" y="55">Open</text>`,
+      "a.svg:3: text can't be drawn; turn it into paths",
+    ),
+    (
+      `<circle r="9"/>` + "\n" + `<g id="a"><circle r="4"/><use href="#a" x="1"/></g>`,
+      "a.svg:3: this use leads back to itself",
+    ),
+    (
+      "<symbol id='a'><circle r='9'/></symbol>\n<use href='#a'/>",
+      "a.svg:2: a symbol can't be drawn (by way of a.svg:3)",
+    ),
+  )
+  with_tool(() => {
+    write_file("a.svg", svg_of(body))
+    expect run_command("dash a.svg --steps steps --picture picture")
+      == CommandResult { exit_code: 1, stderr: "sand: {message}\n" }
+    expect read_file("steps") is none and read_file_bytes("picture") is none
+  })
+}
+
+const box = `<rect x="5" y="5" width="6" height="8" fill="blue"/>`
+
+test "an SVG has to be readable, and is never replaced" with scenarios {
+  with_tool(() => {
+    expect run_command("box.svg")
+      == CommandResult { exit_code: 2, stderr: "sand: \"box.svg\": no such file or folder\n" }
+    write_file("box.svg", svg_of(box))
+    expect run_command("box.svg --picture ./box.svg")
+      == CommandResult { exit_code: 2, stderr: "sand: ./box.svg would overwrite box.svg\n" }
+    expect read_file("box.svg") == svg_of(box)
+  })
+}

@@ -37,3 +37,8 @@ pub table Cause    | message: Str {
 
 // `by_way_of` is the line of a `use` or a `style` tag that led to the fault.
 pub data Refusal { line: Int, cause: Cause, by_way_of: Int? = none }
+
+pub fn Refusal.message(self, file_name: Str) -> Text {
+  way = if @by_way_of is some(line) { " (by way of {file_name}:{line})" } else { "" }
+  "{file_name}:{@line}: {@cause.message}{way}"
+}
