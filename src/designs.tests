@@ -1,8 +1,9 @@
 // Makes designs of every kind, as the text that a maker would write, anywhere on the table.
 import math { tau }
 import random { Rng }
-import ./drawing { Drawing, parse }
+import ./drawing { Drawing }
 import ./geometry { Point, center, point, polar, subdivided }
+import ./typed { parse }
 
 pub type Figure = dot | line | loop_of_lines | circle | curve | hatching | rings | spiral
 

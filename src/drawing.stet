@@ -1,5 +1,6 @@
 // Reads a maker's drawing, which has one stroke on each line. README.md describes the format.
 import math { tau }
+import scan
 import ./chords
 import ./geometry { Point, center, distance, drawing_radius, point, polar }
 import ./svg/artwork { Artwork }
@@ -13,11 +14,12 @@ pub data Stroke { points: Points, source: Text }
 pub type Drawing = strokes(List<Stroke>) | wipe(source: Text)
 
 pub table Problem | message: Str {
-  unknown_shape   | "expected line, circle, curve or wipe"
+  unknown_shape   | "expected line, circle, curve, svg or wipe"
   not_a_number    | "expected a number"
   bad_line        | "a line takes an x and a y for each of its points"
   bad_circle      | "a circle takes an x, a y and a radius above 0"
   bad_curve       | "a curve takes a first point, and then three points for each bend"
+  bad_svg         | "an svg takes an x, a y, a radius above 0 and a file's name"
   bad_wipe        | "a wipe takes no numbers"
   off_the_table   | "this goes more than 200 mm from the center"
 }
@@ -40,8 +42,16 @@ fn placed(file_name: Str, art: Artwork, middle: Point, radius: F64) -> List<Stro
   })
 }
 
-// A wipe ends one drawing, and the strokes after it are the next.
-pub fn parse(file_name: Str, text: Str) -> List<Drawing> fails Mistake {
+// What an `svg` line asks for.
+data Placement { middle: Point, radius: F64, name: Text }
+
+// A wipe ends one drawing, and the strokes after it are the next. `load` is given the source of
+// each `svg` line, and the name on it.
+pub fn from_text<E>(
+  file_name: Str,
+  text: Str,
+  load: fn(Str, Str) -> Artwork fails E,
+) -> List<Drawing> fails Mistake | E {
   var drawings = List<Drawing>(), strokes = List<Stroke>()
   for index, line in text.replace("\r\n", "\n").replace("\r", "\n").lines() {
     (statement, _) = line.cut('#')
@@ -55,6 +65,14 @@ pub fn parse(file_name: Str, text: Str) -> List<Drawing> fails Mistake {
       continue
     }
 
+    if shape == "svg" {
+      placement = parse_placement(arguments) catch problem { fail Mistake { source, problem } }
+      art = load(source, placement.name)
+      strokes.append(placement.strokes_of(art)
+        else fail Mistake { source, problem: :off_the_table })
+      continue
+    }
+
     points = parse_shape(shape, arguments) catch problem { fail Mistake { source, problem } }
 
     strokes.push(Stroke { points, source })
@@ -62,6 +80,30 @@ pub fn parse(file_name: Str, text: Str) -> List<Drawing> fails Mistake {
 
   if not strokes.is_empty() { drawings.push(:strokes(strokes)) }
   drawings
+}
+
+const separators = ascii_set(" \t,")
+
+fn parse_placement(arguments: Str) -> Placement fails Problem {
+  var input = scan.new(arguments)
+  for _ in 0..3 {
+    input.skip_while(separators)
+    _ = input.eat_until_one_of(separators)
+  }
+
+  [x, y, radius] = parse_numbers(input.text_since(0)) else fail Problem.bad_svg
+  _ = input.eat(",")
+  name = input.rest.trim()
+  if radius <= 0.0 or name.is_empty() { fail Problem.bad_svg }
+  Placement { middle: point(x, y), radius, name }
+}
+
+// Returns none if a stroke would be off the table.
+fn Placement.strokes_of(self, art: Artwork) -> List<Stroke>? {
+  // Strokes on the table have a smallest circle that's no larger than it, with its middle on it.
+  if @radius > drawing_radius + edge_allowance or not is_on_table(@middle) { return none }
+  strokes = placed(@name, art, @middle, @radius)
+  if strokes.all(stroke => stroke.points.all(is_on_table)) { strokes } else { none }
 }
 
 fn parse_shape(shape: Str, arguments: Str) -> Points fails Problem {

@@ -1,6 +1,7 @@
 import ./arm { Arm }
 import ./geometry { path_length, subdivided }
 import ./measuring { Place, passes_in_order }
+import ./typed { parse }
 
 fn strokes_of(text: Str) -> List<Stroke> {
   [:strokes(strokes)] = parse("a", text) else panic("it's one drawing")
@@ -59,6 +60,21 @@ test "strokes may touch the edge, and control points may be beyond it" {
   expect strokes_of("circle 0 0 200\ncurve -90,0 -90,250 90,250 90,0").size == 2
 }
 
+test "an svg line's strokes join its drawing, in their place, under the name that's typed" {
+  (typed, name) = each(
+    ("svg 45,60 75 a.svg", "a.svg"),
+    ("  svg\t45 60 , 75  2 boats,  again.svg  # a comment", "2 boats,  again.svg"),
+    ("svg 45,60,75,../art/a", "../art/a"),
+  )
+  [before, box, after] = strokes_of("line 1,1\n{typed}\nline 2,2") else panic("there are three")
+  expect (before.source, box.source, after.source) == ("a:1", "{name}:2", "a:3")
+  expect box.points == only_stroke("line 0,120 90,120 90,0 0,0 0,120")
+}
+
+test "an svg's circle may reach the edge, or go past it where no stroke does" {
+  expect strokes_of("svg 0,0 200 a.svg\nsvg 140,0 75 a.svg").size == 2
+}
+
 test "a mistake names its line" {
   cases: List<(Str, Problem)> = [
     ("square 1 2", :unknown_shape),
@@ -71,6 +87,15 @@ test "a mistake names its line" {
     ("circle 1 2 0", :bad_circle),
     ("curve 0,0 1,1 2,2", :bad_curve),
     ("wipe 1", :bad_wipe),
+    ("svg", :bad_svg),
+    ("svg 0,0 5", :bad_svg),
+    ("svg 0,0 5 # a.svg", :bad_svg),
+    ("svg 0,0 0 a.svg", :bad_svg),
+    ("svg 0,0 -5 a.svg", :bad_svg),
+    ("svg 0,0 a.svg", :not_a_number),
+    ("svg 150,0 75 a.svg", :off_the_table),
+    ("svg 0,0 1e300 a.svg", :off_the_table),
+    ("svg 1e308,0 5 a.svg", :off_the_table),
     ("line 150 150", :off_the_table),
     ("circle 1 0 200", :off_the_table),
     ("circle 0 0 1e300", :off_the_table),
@@ -86,6 +111,11 @@ test "a mistake names its line" {
 test "whatever the numbers, a stroke is refused or is on the table" (numbers: List<F64>) {
   text = "{each("line", "circle", "curve")} {numbers.map(number => "{number}").join(" ")}"
   points = only_stroke(text) catch _ { return }
+  expect points.all(at => at.length() <= 200.01)
+}
+
+test "wherever an svg is placed, it's refused or is on the table" (x: F64, y: F64, radius: F64) {
+  points = only_stroke("svg {x},{y} {radius} a.svg") catch _ { return }
   expect points.all(at => at.length() <= 200.01)
 }
 

@@ -1,10 +1,10 @@
 // These look at the sand itself after several wipes.
 import ./arm { Arm }
 import ./bed { Bed, cells_per_mm, side }
-import ./drawing { parse }
 import ./geometry { Point, distance, polar, subdivided }
 import ./machine { Machine }
 import ./planner { plan }
+import ./typed { parse }
 
 const boat: Str = embed "../examples/boat.txt"
 const flower: Str = embed "../examples/flower.txt"

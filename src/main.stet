@@ -36,56 +36,74 @@ table Trouble | exit_code: u8 {
 
 data Failure { trouble: Trouble, message: Text }
 
-fn read_drawings(files: [cli.File]) -> List<Drawing> fails Failure {
+// A file that no output may replace, with its name as the maker typed it.
+data Input { path: Path, name: Text }
+
+fn Input.new(file: cli.File) -> Input { Input { path: file.path(), name: file.text() } }
+
+fn read_drawings(files: [cli.File], edit inputs: List<Input>) -> List<Drawing> fails Failure {
   var drawings = List<Drawing>()
   for file in files {
-    if file.text().lower_ascii().ends_with(".svg") {
-      drawings.push(drawing.from_artwork(file.text(), read_artwork(file.path(), file.text())))
+    input = Input(file)
+    inputs.push(input)
+    if input.name.lower_ascii().ends_with(".svg") {
+      drawings.push(drawing.from_artwork(input.name, read_artwork(input, "")))
       continue
     }
 
-    text = io.read_text(file.path()) catch e {
+    text = io.read_text(input.path) catch e {
       fail Failure { trouble: :unreadable, message: "{e}" }
     }
 
-    drawings.append(drawing.parse(file.text(), text) catch mistake {
-      fail Failure { trouble: :bad_drawing, message: "{mistake.source}: {mistake.problem.message}" }
-    })
+    drawings.append(
+      drawing.from_text(input.name, text, (source, name) => {
+        placed = Input { path: beside(file, name), name }
+        inputs.push(placed)
+        read_artwork(placed, "{source}: ")
+      }) catch drawing.Mistake(mistake) {
+        fail Failure {
+          trouble: :bad_drawing,
+          message: "{mistake.source}: {mistake.problem.message}",
+        }
+      }
+    )
   }
 
   drawings
 }
 
-// `name` is as the maker typed it.
-fn read_artwork(path: Path, name: Str) -> Artwork fails Failure {
-  bytes = io.read(path) catch e {
-    fail Failure { trouble: :unreadable, message: "{io.Error { ..e, path: name }}" }
+// The maker's artwork may be anywhere, so the name can lead out of the drawing's folder.
+fn beside(file: cli.File, name: Str) -> Path {
+  "{file.setting().parent_folder().join_path(system.any_setting(name))}"
+}
+
+// `asked_at` starts the message if the file can't be read.
+fn read_artwork(input: Input, asked_at: Str) -> Artwork fails Failure {
+  bytes = io.read(input.path) catch e {
+    fail Failure { trouble: :unreadable, message: "{asked_at}{io.Error { ..e, path: input.name }}" }
   }
 
   artwork.read(bytes) catch refusal {
-    fail Failure { trouble: :bad_drawing, message: refusal.message(name) }
+    fail Failure { trouble: :bad_drawing, message: refusal.message(input.name) }
   }
 }
 
-fn refuse_to_overwrite(output: cli.File, others: [cli.File]) fails Failure {
+fn refuse_to_overwrite(output: cli.File, others: [Input]) fails Failure {
   for other in others {
-    is_same = io.is_same_file(output.path(), other.path()) catch e { fail unwritable(e) }
-    if is_same or output.text() == other.text() {
-      fail Failure {
-        trouble: :same_file,
-        message: "{output.text()} would overwrite {other.text()}",
-      }
+    is_same = io.is_same_file(output.path(), other.path) catch e { fail unwritable(e) }
+    if is_same or output.path().display() == other.path.display() {
+      fail Failure { trouble: :same_file, message: "{output.text()} would overwrite {other.name}" }
     }
   }
 }
 
 fn unwritable(error: io.Error) -> Failure { Failure { trouble: :unwritable, message: "{error}" } }
 
-fn check_outputs(options: Options) fails Failure {
-  if options.steps is some(steps) { refuse_to_overwrite(steps, options.drawings) }
+fn check_outputs(options: Options, inputs: [Input]) fails Failure {
+  if options.steps is some(steps) { refuse_to_overwrite(steps, inputs) }
   if options.picture is some(file) {
-    refuse_to_overwrite(file, options.drawings)
-    if options.steps is some(steps) { refuse_to_overwrite(file, [steps]) }
+    refuse_to_overwrite(file, inputs)
+    if options.steps is some(steps) { refuse_to_overwrite(file, [Input(steps)]) }
   }
 }
 
@@ -138,8 +156,9 @@ fn run(options: Options) fails Failure {
   claim before Motors.pulse(_, _, _, _) { options.steps is none or is_every_pulse_recorded() }
   claim before Sand.drag_ball(_, _, _) { options.steps is none or is_every_pulse_recorded() }
 
-  drawings = read_drawings(options.drawings)
-  check_outputs(options)
+  var inputs = List<Input>()
+  drawings = read_drawings(options.drawings, edit inputs)
+  check_outputs(options, inputs)
 
   visits = planner.plan(drawings)
   path = visits.flat_map(visit => visit.path())
@@ -155,7 +174,7 @@ fn run(options: Options) fails Failure {
   }
 
   if options.picture is some(file) {
-    check_outputs(options)  // Two names for one new file can only be told once it exists.
+    check_outputs(options, inputs)  // Two names for one new file can only be told once it exists.
     png = picture.render(machine.sand.bed, machine.sand.ball)
     io.save_or_print(file.path(), add => add(png)) catch e { fail unwritable(e) }
   }

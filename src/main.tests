@@ -1,5 +1,6 @@
 // These tests run the real main on a simulated machine.
 import server/scenarios { CommandResult, read_file, read_file_bytes, run_command, write_file }
+import ./typed
 
 fn with_tool(scene: fn()) {
   files: List<(Str, [u8])> = [("dash", "line 0,0 20,0\n"), ("bad", "line 0,0\nline 300,0\n")]
@@ -87,7 +88,7 @@ test "the steps are saved" with scenarios {
 
 test "the picture is of the sand and the ball as the drawing leaves them" with scenarios {
   var machine = Machine(Arm(50, 90, 120))
-  machine.follow(planner.plan(drawing.parse("dash", "line 0,0 20,0"))[0].path(), _ => {})
+  machine.follow(planner.plan(typed.parse("dash", "line 0,0 20,0"))[0].path(), _ => {})
   with_tool(() => {
     expect run_command("dash --picture out").exit_code == 0
     expect read_file_bytes("out") == picture.render(machine.sand.bed, machine.sand.ball)
@@ -247,5 +248,52 @@ test "an SVG has to be readable, and is never replaced" with scenarios {
     expect run_command("box.svg --picture ./box.svg")
       == CommandResult { exit_code: 2, stderr: "sand: ./box.svg would overwrite box.svg\n" }
     expect read_file("box.svg") == svg_of(box)
+  })
+}
+
+test "a placed SVG is found from its drawing's folder" with scenarios {
+  wave = `<path fill="none" stroke="red" `
+    + `d="M0 0a.1.1 0 01.2 0q.1.2.2 0t.2 0c0 .1.1.1.2 0s.2-.1.2 0"/>`
+  with_tool(() => {
+    write_file("art/plan", "line 0,0 20,0\nsvg 90,0 70 my wave.svg  # to the right\n")
+    write_file("art/my wave.svg", svg_of(wave))
+    expect run_command("art/plan") == unbroken(2, 223, 6)
+
+    write_file("box.svg", svg_of(box))
+    write_file("plan", "svg 45,60 75 box.svg\n")
+    write_file("art/plan", "svg 45,60 75 ../box.svg\n")
+    expect run_command("plan") == unbroken(1, 420, 9)
+    expect run_command("art/plan") == unbroken(1, 420, 9)
+  })
+}
+
+test "a fault in a placed SVG is named as it was typed" with scenarios {
+  (plan, exit_code, message) = each(
+    (
+      "svg 140,0 75 box.svg\nsvg 150,0 75 box.svg\n",
+      1,
+      "art/plan:2: this goes more than 200 mm from the center",
+    ),
+    ("svg 0,0 9 bad.svg", 1, "bad.svg:2: broken path data"),
+    ("\nsvg 0,0 9 lost.svg", 2, `art/plan:2: "lost.svg": no such file or folder`),
+  )
+  with_tool(() => {
+    write_file("art/plan", plan)
+    write_file("art/box.svg", svg_of(box))
+    write_file("art/bad.svg", svg_of("<path d='M1'/>"))
+    expect run_command("art/plan")
+      == CommandResult { exit_code: u8(exit_code), stderr: "sand: {message}\n" }
+  })
+}
+
+test "an output never replaces a placed SVG, by any name" with scenarios {
+  (option, output) = (each("--steps", "--picture"), each("art/box.svg", "./art/../art/box.svg"))
+  with_tool(() => {
+    write_file("art/plan", "svg 45,60 75 box.svg\n")
+    write_file("art/box.svg", svg_of(box))
+    expect run_command("art/plan dash {option} {output}")
+      == CommandResult { exit_code: 2, stderr: "sand: {output} would overwrite box.svg\n" }
+    expect read_file("art/box.svg") == svg_of(box)
+    expect run_command("art/plan --steps box.svg").exit_code == 0
   })
 }

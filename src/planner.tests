@@ -1,7 +1,7 @@
 import random
-import ./drawing { parse }
 import ./geometry { distance, path_length, point, polar }
 import ./measuring { Place }
+import ./typed { parse }
 
 fn plan_of(texts: [Str]) -> List<Visit> {
   plan(List.filled_by(texts.size, i => parse("{i + 1}", texts[i])).join([]))

@@ -5,11 +5,12 @@ import random
 import ./arm { Arm }
 import ./bed { Bed, Spot, cell_center, side }
 import ./designs { Figure, design, drawings_in }
-import ./drawing { Drawing, Stroke, parse }
+import ./drawing { Drawing, Stroke }
 import ./geometry { center, point, polar, subdivided }
 import ./machine { Machine }
 import ./measuring { is_near }
 import ./planner { plan }
+import ./typed { parse }
 
 // There are few places, so that strokes often touch, cross and repeat.
 type Tick = Int where -6 <= it <= 6

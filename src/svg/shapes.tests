@@ -1,6 +1,6 @@
-import ../drawing
 import ../geometry { distance, subdivided }
 import ../measuring { passes_in_order }
+import ../typed { parse }
 import ./outline { points_of }
 
 fn strokes_of(tag: Str) -> List<List<Point>> {
@@ -38,7 +38,7 @@ test "each shape runs as the path that SVG gives for it" {
 
 test "a circle has the same chords as a typed one" {
   radius = each(0.3, 7.0, 200.0)
-  [:strokes([typed])] = drawing.parse("a", "circle 0,0 {radius}") else panic("it's one stroke")
+  [:strokes([typed])] = parse("a", "circle 0,0 {radius}") else panic("it's one stroke")
   [points] = strokes_of("circle r='{radius}'") else panic("it's one stroke")
   expect points.size == typed.points.size
   for i, at in points { expect distance(at, typed.points[i]) < 1e-9 }
