@@ -100,6 +100,12 @@ fn parse_placement(arguments: Str) -> Placement fails Problem {
 
 // Returns none if a stroke would be off the table.
 fn Placement.strokes_of(self, art: Artwork) -> List<Stroke>? {
+  claim if result is some(strokes) {
+    every stroke in strokes {
+      every at in stroke.points { is_on_table(at) }
+    }
+  }
+
   // Strokes on the table have a smallest circle that's no larger than it, with its middle on it.
   if @radius > drawing_radius + edge_allowance or not is_on_table(@middle) { return none }
   strokes = placed(@name, art, @middle, @radius)

@@ -41,9 +41,19 @@ data Input { path: Path, name: Text }
 
 fn Input.new(file: cli.File) -> Input { Input { path: file.path(), name: file.text() } }
 
+spec fn has_every_svg(inputs: [Input]) -> Bool {
+  every io.read(path, _) returned _ {
+    any input in inputs { input.path.bytes == path.bytes }
+  }
+}
+
 fn read_drawings(files: [cli.File], edit inputs: List<Input>) -> List<Drawing> fails Failure {
+  claim if succeeds { has_every_svg(inputs) }
+
   var drawings = List<Drawing>()
   for file in files {
+    invariant has_every_svg(inputs)
+
     input = Input(file)
     inputs.push(input)
     if input.name.lower_ascii().ends_with(".svg") {
@@ -88,8 +98,20 @@ fn read_artwork(input: Input, asked_at: Str) -> Artwork fails Failure {
   }
 }
 
+spec fn spares(output: cli.File, others: [Input]) -> Bool {
+  every other in others { is_told_apart(output.path().bytes, other.path.bytes) }
+}
+
 fn refuse_to_overwrite(output: cli.File, others: [Input]) fails Failure {
-  for other in others {
+  claim if succeeds {
+    every other in others { is_told_apart(output.path().bytes, other.path.bytes) }
+  }
+
+  for at, other in others {
+    invariant every earlier in others[..at] {
+      is_told_apart(output.path().bytes, earlier.path.bytes)
+    }
+
     is_same = io.is_same_file(output.path(), other.path) catch e { fail unwritable(e) }
     if is_same or output.path().display() == other.path.display() {
       fail Failure { trouble: :same_file, message: "{output.text()} would overwrite {other.name}" }
@@ -100,6 +122,9 @@ fn refuse_to_overwrite(output: cli.File, others: [Input]) fails Failure {
 fn unwritable(error: io.Error) -> Failure { Failure { trouble: :unwritable, message: "{error}" } }
 
 fn check_outputs(options: Options, inputs: [Input]) fails Failure {
+  claim if succeeds and options.steps is some(file) { spares(file, inputs) }
+  claim if succeeds and options.picture is some(file) { spares(file, inputs) }
+
   if options.steps is some(steps) { refuse_to_overwrite(steps, inputs) }
   if options.picture is some(file) {
     refuse_to_overwrite(file, inputs)
@@ -111,8 +136,25 @@ fn check_outputs(options: Options, inputs: [Input]) fails Failure {
 claim never uses Bed.press except [Machine.new, Sand.drag_ball]
 claim never uses Bed.flat except [Machine.new]
 
-// So the claims on `run` cover every pulse.
+// So the claims on `run` cover every pulse, and every file that's written.
 claim never uses Motors.pulse except [run]
+claim never uses files except [files.read, io.save_or_print]
+claim never uses io.save_or_print except [run]
+
+spec fn is_told_apart(output: [u8], input: [u8]) -> Bool {
+  any io.is_same_file(first, second) returned false {
+    first.bytes == output and second.bytes == input
+  }
+}
+
+// Nothing is saved until every drawing has been accepted, and never over an SVG that was read.
+claim before io.save_or_print(_, _) { read_drawings returned _ }
+
+claim before io.save_or_print(output, _) {
+  if output is some(path) {
+    every io.read(input, _) returned _ { is_told_apart(path.bytes, input.bytes) }
+  }
+}
 
 spec fn is_every_pulse_recorded() -> Bool {
   after Motors.pulse(_, _, _, _) returned _ { step_file.Listing.record called }

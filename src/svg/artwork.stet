@@ -16,6 +16,7 @@ const most_strokes = 10_000
 
 // The outlines are in the file's order, and in a circle of radius 1. Each has its shape's line.
 pub type Artwork { outlines: List<Outline>, lines: List<Int> }
+  claim 1 <= @outlines.size <= 10_000 and @lines.size == @outlines.size
 
 pub data PlacedStroke { points: List<Point>, line: Int }
 
@@ -101,6 +102,7 @@ type Walk {
   outlines: List<Outline> = [],
   lines: List<Int> = [],
 }
+  claim @outlines.size <= most_strokes and @lines.size == @outlines.size
 
 fn Walk.run(edit self) fails Refusal {
   @steps.push(:enter(Visit { index: 0, look: Look {}, transform: Transform {}, use_line: none }))
