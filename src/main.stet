@@ -103,15 +103,9 @@ spec fn spares(output: cli.File, others: [Input]) -> Bool {
 }
 
 fn refuse_to_overwrite(output: cli.File, others: [Input]) fails Failure {
-  claim if succeeds {
-    every other in others { is_told_apart(output.path().bytes, other.path.bytes) }
-  }
+  claim if succeeds { spares(output, others) }
 
-  for at, other in others {
-    invariant every earlier in others[..at] {
-      is_told_apart(output.path().bytes, earlier.path.bytes)
-    }
-
+  for other in others {
     is_same = io.is_same_file(output.path(), other.path) catch e { fail unwritable(e) }
     if is_same or output.path().display() == other.path.display() {
       fail Failure { trouble: :same_file, message: "{output.text()} would overwrite {other.name}" }
