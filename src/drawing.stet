@@ -82,7 +82,7 @@ pub fn from_text<E>(
   drawings
 }
 
-const separators = ascii_set(" \t,")
+const separators = ascii_set_where(byte => byte == ',' or byte.is_space())
 
 fn parse_placement(arguments: Str) -> Placement fails Problem {
   var input = scan.new(arguments)

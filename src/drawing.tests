@@ -64,7 +64,7 @@ test "an svg line's strokes join its drawing, in their place, under the name tha
   (typed, name) = each(
     ("svg 45,60 75 a.svg", "a.svg"),
     ("  svg\t45 60 , 75  2 boats,  again.svg  # a comment", "2 boats,  again.svg"),
-    ("svg 45,60,75,../art/a", "../art/a"),
+    ("svg 45,\u{c}60,75,../art/a", "../art/a"),
   )
   [before, box, after] = strokes_of("line 1,1\n{typed}\nline 2,2") else panic("there are three")
   expect (before.source, box.source, after.source) == ("a:1", "{name}:2", "a:3")
