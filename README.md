@@ -1,9 +1,9 @@
 # Sand Drawing Table
 
 A simulated table where a hidden two-jointed arm drags a ball through sand. You supply line
-drawings. It orders their strokes, and connects them along existing grooves or over ground that will
-be covered later. Then it runs the motors, the ball and the sand together, and gives you a shaded
-picture, the motor steps, and a list of the routes that had to cut across your design.
+drawings, as text or SVG. It orders their strokes, and connects them along existing grooves or over
+ground that will be covered later. Then it runs the motors, the ball and the sand together, and gives
+you a shaded picture, the motor steps, and a list of the routes that had to cut across your design.
 
     stet build -o tmp/sand
     tmp/sand examples/flower.txt --picture tmp/flower.png
@@ -21,20 +21,78 @@ The last of those takes about a second, and prints:
 
 `--speed` sets the ball's speed (50 mm a second), and `--shoulder-limit` and `--elbow-limit` set the
 joints' limits (90 and 120 degrees a second). The exit code is 0 even if there are cuts, 1 for a
-mistake in a drawing, 2 for a bad option or an unreadable drawing, and 3 if output couldn't be written.
+mistake in a drawing or a refused SVG, 2 for a bad option, an unreadable drawing or SVG, or an output
+that would replace one, and 3 if output couldn't be written.
 
 ## Drawings
-A drawing is a text file with one stroke on each line. Numbers are millimeters from the center, with
+A text drawing has one stroke, SVG or wipe on each line. Numbers are millimeters from the center, with
 y running up, and are separated by spaces or commas. Strokes stay within 200 mm of the center.
 
     line 0,0 40,0 40,30           # through any number of points; one point makes a dot
     circle 0,0 50                 # a center and a radius
     curve 0,0 10,30 30,30 40,0    # cubic Béziers: a first point, then three more for each bend
+    svg 90,0 70 my fish.svg       # an SVG, fitted to the circle with that center and radius
     wipe                          # erases the table; the strokes after it are a new drawing
 
 Drawings go on top of each other in the order given. Within one, the tool chooses each stroke's turn
 and direction, and where to start a loop. The ball starts at the center, and its groove is 6 mm wide.
 To get rid of a cut, add a line of your own that joins the two parts.
+
+## SVG artwork
+A drawing whose name ends in `.svg`, in any case, is read as SVG and fitted to a circle of radius 190 mm
+round the center. This is examples/fish.svg:
+
+    <svg xmlns="http://www.w3.org/2000/svg" viewBox="0 0 100 100">
+      <title>A fish in a bowl</title>
+      <style>.ink { fill: none; stroke: navy } .sketch { display: none }</style>
+      <defs>
+        <path id="fin" d="M0 0q6-14 20-12L16.7 4.5"/>
+      </defs>
+      <g class="sketch"><text x="5" y="8">Bigger fins?</text></g>
+      <g class="ink" transform="translate(50 50)">
+        <circle r="48"/>
+        <path d="M-48 0h12C-24-24 8-24 22 0l14 13a24 24 0 0 1 0-26L22 0C8 24-24 24-36 0"/>
+        <path d="M-20.8-15.1q12 15.1 0 30.2M-14.8 0H22"/>
+        <ellipse cx="-26" cy="-2" rx="2" ry="2.5"/>
+        <use href="#fin" x="-8" y="-18"/>
+        <use href="#fin" x="-8" y="-18" transform="scale(1 -1)"/>
+      </g>
+    </svg>
+
+`tmp/sand examples/fish.svg --picture tmp/fish.png` draws its seven strokes, with one cut, to the eye:
+
+      20.4 mm from -124.7,27.2 to -109.2,13.9, on the way to examples/fish.svg:12
+
+In a text drawing, `svg X,Y RADIUS NAME` fits an SVG to a circle of your own, whose radius is above 0.
+Its strokes join that drawing, so your own lines can connect them. NAME is the rest of the line before
+any comment. It may have spaces, and is found from the drawing's folder.
+
+To fit, the smallest circle that holds the strokes is moved and scaled onto the given one. The artwork
+stays the way up that a browser shows it. The page's size and `viewBox` are ignored, so shapes off the
+page count. The strokes are then treated as if you'd typed them, in the file's order and direction. The
+report and errors give the SVG's name as you typed it, and the line where the shape's own tag starts.
+
+What's drawn:
+- `path`, `line`, `polyline`, `polygon`, `rect` with any rounded corners, `circle` and `ellipse`. Each
+  subpath that's more than a move is a stroke, as is each other shape, and closed ones are loops.
+  Curves are as true as typed ones, however much they're enlarged.
+- A filled shape gives its outline. Colors, widths and dashes are ignored, so even a transparent shape
+  is drawn.
+- Groups nest, and every kind of `transform` applies. `use` draws a copy of a shape or a group, and
+  what's in `defs` is drawn only that way.
+- Nothing is drawn that's hidden by `display`, `visibility` or an `opacity` of 0, or whose `stroke` and
+  `fill` are both `none`. Those come from attributes, `style` and plain class rules (`.a, .b {…}`), and
+  are inherited and overridden as in a browser.
+- Titles, metadata, comments, a doctype and editors' own tags are passed over.
+
+What's refused, with exit code 1, no output, and the file, the line and the cause:
+- Anything else that changes which lines show, unless it's hidden or unused: text, images, clipping,
+  masks, markers, symbols, an inner `svg`, or a shape's length in units other than px. So is any other
+  style rule that sets the properties above. NOTES.md lists some rarer things, such as animation.
+- Broken XML, path data or transforms.
+- A `use` that leads nowhere, to another file or back to itself.
+- Artwork with nothing to draw, only one point, or over 10,000 strokes.
+- A placed stroke that lands over 200 mm from the center. That names the `svg` line.
 
 ## Wipes
 A wipe is a pass of a tight spiral over the whole table. A pass carries some sand the way that it runs,
@@ -95,8 +153,18 @@ Proved:
   or two at most if strokes come next, and the last before any strokes runs the way that was picked
   for them (src/wipe.stet). Picking that way, sparing the first wipes a second pass, and sending the
   ball along those passes are only tested.
+- No file is saved until every drawing has been accepted, and the system has said that it isn't the same
+  file as any SVG that was read (src/main.stet). That links and other spellings count as the same file
+  is only tested.
+- An SVG that's accepted has 1 to 10,000 strokes (src/svg/artwork.stet). That those of an `svg` line are
+  on the table is checked on every call (src/drawing.stet).
 
 Only tested:
+- Which of an SVG's shapes are drawn, and which files are refused. Generated nests of groups, copies and
+  styles are held to a plain model of what shows (src/svg/artwork.tests). No test asks a real browser.
+- An SVG's shapes, path commands and transforms come out as SVG defines them, neither mirrored nor
+  stretched. Generated paths are fitted to within 0.1 mm, and chords keep within 0.025 mm of generated
+  arcs. One SVG's steps file is replayed against the same strokes, typed (test/svg.sh).
 - After six wipes, rings 15 to 190 mm from the center, a spoke and the example boat leave plain grooves
   in the sand, as the fifth flower does (src/fading.tests). Away from junctions, half of each is at
   least 0.4 mm deep, and nine tenths at least 0.25 mm.
