@@ -1,9 +1,9 @@
 # Notes
 
 ## Open questions
-- Is an SVG shape hidden if only its color or width makes it invisible, as with `transparent`, a
-  `fill-opacity` or `stroke-width` of 0, or a `line` that has a fill and no stroke? For now it's drawn,
-  and counts in the fit, since colors and widths are ignored. Some icons have such a square behind them.
+- Is the design that a pause shows a finished design, for rules 4 and 6? For now it is, since the pause
+  is there to show it. So routes keep off it, and its cuts are reported, even if a wipe comes next.
+  That means that adding a pause can change the routes above it, and add cuts to the report.
 
 ## Rules that must always hold
 1. The total amount of sand never changes.
@@ -21,12 +21,17 @@
     the file is refused.
 12. Nothing that's hidden in my SVG is drawn, or changes the size or place of the rest.
 13. No output ever replaces my artwork.
+14. During a pause, neither motor steps and no sand moves.
+15. Every pause lasts its full time, after everything above it and before anything below it.
 
 ## Other rules
-- Bare sand is part of the finished design. A route that leaves any new line in the last picture is
-  reported, even if it crosses no stroke.
-- Drawings add up, in the order given, and the finished design is whatever shows at the end. A maker
-  who wants a clean bed asks for a `wipe`.
+- Bare sand is part of a finished design. A route that leaves any new line in one is reported, even if
+  it crosses no stroke. It's reported once, however many designs it shows in.
+- Drawings add up, in the order given, and a finished design is whatever shows during a pause or at the
+  end. A maker who wants a clean bed asks for a `wipe`.
+- A pause's seconds are plain digits, so `+5`, `5.0`, `1e3` and `1,000` are mistakes.
+- A pause stops the whole table. The ball doesn't creep up on the magnet, and no joint saves up time,
+  so every later step is put off by exactly the pause.
 - The cells that touch the ball are those under its outline, seen from above. The ball presses on the
   middle ones, and the sand that it pushes aside heaps up against its flanks.
 - A route must cut when no harmless way leads from the ball to any stroke that's left in the drawing.
@@ -40,7 +45,8 @@
   follow its groove, and aren't reported again.
 - Routes are planned on a 1 mm map. A route counts as on a line if it's within 1 mm of it, so a gap
   of under 2 mm between two lines may be crossed with no report.
-- Ground counts as covered later if later grooves take in the middle 4 mm of the ball's mark.
+- Ground counts as covered later if later grooves take in the middle 4 mm of the ball's mark before
+  the next pause.
 - Going back along a groove is harmless, even where it changes which of two crossing lines is on top.
   Where it has been rolled over beside a solid patch 8 mm across, any other harmless way is preferred.
 - A groove is buried, so that going that way is a cut, where later strokes of any shape have rolled over
@@ -56,7 +62,8 @@
   and any turn, corner or stroke of up to 28 mm that was drawn between two buried stretches.
 - A later drawing can add lines to a fill's edge. Lines that it draws on top aren't part of that fill.
 - A pass is a spiral with turns 2 mm apart, run once, inward or outward. It leaves fine ripples. A row
-  is one or more wipes with no strokes between them, in one file or several.
+  is one or more wipes with no strokes between them, in one file or several. Pauses don't break a row,
+  or count in choosing its passes. A wipe that takes two passes makes both before a pause below it.
 - A row ends at the center if the drawings from there to the next wipe come at least as near the center
   as the edge, and otherwise at the edge. That's judged to about half a millimeter. A row with no
   strokes after it just goes on taking turns, and starts outward if it's the only row.
@@ -65,8 +72,9 @@
 - One pass needn't erase everything. A wiped stroke's ring and a covered route's faint trace aren't
   cuts, and don't break rules 4 and 7.
 - A route under a later fill or wipe goes up to about 20 mm further across its lines, to save going 1 mm
-  along an inner one. Where several will cover a place, the last one's lines count. That may change
-  which stroke is next, but not within a fill that's been begun and that nothing will cover.
+  along an inner one. Where several will cover a place before the next pause, the last one's lines
+  count. That may change which stroke is next, but not within a fill that's been begun and that nothing
+  will cover.
 - With neither `--picture` nor `--steps`, only the report is printed. An output may replace an old
   file, but never one of the drawings, a placed SVG or the other output.
 - The NAME on an `svg` line may go up with `..`, follow links or start at `/`. It's read as SVG whatever
@@ -79,6 +87,8 @@
 - A hidden shape's broken path data is passed over. So are blank text, and a clipped group, a symbol or
   an inner `svg` with nothing showing inside. A broken transform or a bad `use` is passed over only if
   it's unused, or hidden by `display` or `opacity`.
+- A `fill-opacity` or `stroke-opacity` may be a percentage, and one below 0 counts as 0. No color but
+  the word `transparent` counts as `none`, so a shape in `rgba(0,0,0,0)` is drawn.
 - An image isn't hidden by a `stroke` and `fill` of `none`, and nor are a path's markers.
 - A link is a group. So is a `switch` with only one choice that a browser could make, as Illustrator
   writes. Filters and patterns are ignored, like colors, and so are tags that a browser doesn't know.
