@@ -76,13 +76,14 @@ What's drawn:
 - `path`, `line`, `polyline`, `polygon`, `rect` with any rounded corners, `circle` and `ellipse`. Each
   subpath that's more than a move is a stroke, as is each other shape, and closed ones are loops.
   Curves are as true as typed ones, however much they're enlarged.
-- A filled shape gives its outline. Colors, widths and dashes are ignored, so even a transparent shape
-  is drawn.
+- A filled shape gives its outline, and so does a `line` that has only a fill. Widths, dashes and all
+  colors but `transparent` are ignored.
 - Groups nest, and every kind of `transform` applies. `use` draws a copy of a shape or a group, and
   what's in `defs` is drawn only that way.
 - Nothing is drawn that's hidden by `display`, `visibility` or an `opacity` of 0, or whose `stroke` and
-  `fill` are both `none`. Those come from attributes, `style` and plain class rules (`.a, .b {…}`), and
-  are inherited and overridden as in a browser.
+  `fill` are both `none`. A fill or a stroke also counts as `none` if it's `transparent`, or if its
+  `fill-opacity` or `stroke-opacity` is 0. All of those come from attributes, `style` and plain class
+  rules (`.a, .b {…}`), and are inherited and overridden as in a browser.
 - Titles, metadata, comments, a doctype and editors' own tags are passed over.
 
 What's refused, with exit code 1, no output, and the file, the line and the cause:

@@ -215,6 +215,23 @@ fn svg_of(body: Str) -> Text {
   "<svg xmlns=\"http://www.w3.org/2000/svg\">\n{body}\n</svg>\n"
 }
 
+test "an invisible square behind an icon isn't drawn" with scenarios {
+  icon = svg_of("""
+    <style>.clear \{ fill-opacity: 0 }</style>
+    <rect width="90" height="90" fill="transparent"/>
+    <g class="clear">
+      <circle r="70"/>
+      <path d="M0 0H19L0 10" stroke="red"/>
+      <path d="M0 10L-19 0L0-5" fill-opacity="0.5"/>
+    </g>
+    <circle r="50" fill="none" stroke="red" style="stroke-opacity:0"/>
+    """)
+  with_tool(() => {
+    write_file("icon.svg", icon)
+    expect run_command("icon.svg") == unbroken(2, 816, 18)
+  })
+}
+
 test "a refused SVG names its line and the cause, and nothing is written" with scenarios {
   (body, message) = each(
     (

@@ -193,7 +193,7 @@ fn Walk.add_shape(edit self, shape: Shape, element: Element, style: Style, visit
     fails Cause {
   if shows_markers(shape, visit.look) { fail Cause.marker }
   if not visit.look.has_ink() { return }
-  if visit.look.fill is not :painted and visit.look.stroke is not :painted { fail Cause.variable }
+  if not visit.look.has_sure_ink() { fail Cause.variable }
   if is_sized_by_style(shape, style) { fail Cause.styled_place }
 
   for found in shape.outlines(element) {

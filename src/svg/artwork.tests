@@ -43,6 +43,10 @@ test "what's hidden, unused or an editor's own changes nothing" {
     "<g opacity='-1'>{far}</g>",
     "<g visibility='collapse'><g visibility='inherit'>{far}</g></g>",
     "<g fill='None'><g stroke='red'><g stroke='initial' fill='unset'>{far}</g></g></g>",
+    "<g fill=' Transparent ' stroke='transparent'><g fill-opacity='1'>{far}</g></g>",
+    "<g fill-opacity='0.0'><g fill='red' fill-opacity='inherit'>{far}</g></g>",
+    "<g fill-opacity='-1' style='stroke-opacity: 0%'><g stroke='red' opacity='1'>{far}</g></g>",
+    "<g fill='var(--a)' fill-opacity='0' stroke-opacity='var(--b)'>{far}</g>",
     "<g transform='scale(1 0)'>{far}</g>",
     "<rect width='100%' height='100%' fill='none'/><path d='broken' visibility='hidden'/>",
     "<defs>{far}</defs><clipPath>{far}</clipPath><pattern>{far}</pattern><symbol>{far}</symbol>",
@@ -60,12 +64,26 @@ test "what a child or a copy shows again is drawn" {
     "<g visibility='hidden'><line visibility='visible'/></g>",
     "<g fill='none'><line stroke='currentColor'/></g>",
     "<g fill='none' opacity='.01'><line fill='initial' stroke-width='0'/></g>",
+    "<g fill-opacity='0'><line fill-opacity='initial'/></g>",
+    "<g fill='none' stroke='red' stroke-opacity='0'><line stroke-opacity='.1%'/></g>",
+    "<g fill-opacity='0'><line id='a'/><use href='#a' fill-opacity='.5'/></g>",
     "<g display='none' fill='none'><line id='a'/></g><use href='#a'/>",
     "<g fill='none'><line id='a'/><use href='#a' stroke='red'/></g>",
     `<line class='a' display='none'/><defs><style>.a { display: inline }</style></defs>`,
   ]
 
   for body in cases { expect starts_of(body) == "0,0:2" }
+}
+
+test "any other color, any width, and a line with only a fill are drawn" {
+  paint = each(
+    "fill='rgba(0,0,0,0)'",
+    "fill='#0000'",
+    "fill='none' stroke='red' stroke-width='0'",
+    "stroke='transparent'",
+    "stroke='red' stroke-opacity='0'",
+  )
+  expect starts_of("<line {paint}/>") == "0,0:2"
 }
 
 test "a use that leads nowhere, to another file or back to itself is refused" {
@@ -119,7 +137,18 @@ test "copies of copies are soon dealt with, and groups nest deeply" {
   expect starts_of("{"<g>".repeat(20_000)}<line/>{"</g>".repeat(20_000)}") == "0,0:2"
 }
 
-type Property = display | opacity | visibility | fill | stroke
+table Property   | css: Str         | on: Str   | off: Str {
+  display        | "display"        | "inline"  | "none"
+  opacity        | "opacity"        | "1"       | "0"
+  visibility     | "visibility"     | "visible" | "hidden"
+  fill           | "fill"           | "red"     | "none"
+  stroke         | "stroke"         | "red"     | "none"
+  clear_fill     | "fill"           | "blue"    | "transparent"
+  clear_stroke   | "stroke"         | "blue"    | "transparent"
+  fill_opacity   | "fill-opacity"   | "0.5"     | "0"
+  stroke_opacity | "stroke-opacity" | "0.5"     | "0"
+}
+
 type Source = attribute | class | style
 data Setting { property: Property, is_on: Bool, source: Source }
 
@@ -127,21 +156,14 @@ data Setting { property: Property, is_on: Bool, source: Source }
 type Tag = open(Setting, Setting) | close | line(Setting) | copy_of_group(Setting)
 
 fn Setting.value(self) -> Text {
-  (on, off) = [
-    ("inline", "none"),
-    ("1", "0"),
-    ("visible", "hidden"),
-    ("red", "none"),
-    ("red", "none"),
-  ][Int(@property)]
-  if @is_on { on } else { off }
+  if @is_on { @property.on } else { @property.off }
 }
 
 fn Setting.attribute(self) -> Text {
   match @source {
-    :attribute => "{@property.name}='{@value()}'"
-    :class => "class='{@property.name}-{@value()}'"
-    :style => "style='{@property.name}:{@value()}'"
+    :attribute => "{@property.css}='{@value()}'"
+    :class => "class='{@property.name}-{@is_on}'"
+    :style => "style='{@property.css}:{@value()}'"
   }
 }
 
@@ -153,11 +175,14 @@ fn Lineage.shows(self) -> Bool {
     return false
   }
 
-  is_on = [(Property.visibility, true), (Property.fill, true), (Property.stroke, false)].map(
-    ((property, at_first)) => @settings.last_where(found => found.property == property)?.is_on
-      else at_first
-  )
-  is_on[0] and (is_on[1] or is_on[2])
+  is_filled = @is_on("fill") and @is_on("fill-opacity")
+  is_stroked = @is_on("stroke") and @is_on("stroke-opacity")
+  @is_on("visibility") and (is_filled or is_stroked)
+}
+
+// The nearest setting counts, and only the stroke is off to begin with.
+fn Lineage.is_on(self, name: Str) -> Bool {
+  @settings.last_where(found => found.property.css == name)?.is_on else (name != "stroke")
 }
 
 fn all_class_rules() -> Text {
@@ -165,7 +190,7 @@ fn all_class_rules() -> Text {
   for property in Property.all {
     for is_on in [true, false] {
       value = Setting { property, is_on, source: :class }.value()
-      rules.add(".{property.name}-{value} \{ {property.name}: {value} }")
+      rules.add(".{property.name}-{is_on} \{ {property.css}: {value} }")
     }
   }
 

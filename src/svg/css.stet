@@ -9,8 +9,8 @@ pub type Style = Map<Text, Text>
 
 // These can be attributes too.
 const presentation = [
-  "display", "visibility", "opacity", "fill", "stroke", "clip-path", "mask", "marker",
-  "marker-start", "marker-mid", "marker-end", "transform-origin",
+  "display", "visibility", "opacity", "fill", "stroke", "fill-opacity", "stroke-opacity",
+  "clip-path", "mask", "marker", "marker-start", "marker-mid", "marker-end", "transform-origin",
 ]
 
 pub const markers = ["marker-start", "marker-mid", "marker-end"]
@@ -169,7 +169,7 @@ fn is_valid(property: Str, value: Str) -> Bool {
   match property {
     "display" => displays.any(display => value.starts_with(display))
     "visibility" => value is "visible" | "hidden" | "collapse"
-    "opacity" => value.trim_suffix("%").to_float() is not none
+    "opacity" | "fill-opacity" | "stroke-opacity" => value.trim_suffix("%").to_float() is not none
     else => not value.is_empty()
   }
 }

@@ -22,9 +22,9 @@ test "a class beats an attribute, `style` beats a class, and what's important be
 }
 
 test "a value that a browser doesn't know overrides nothing" {
-  hidden = "display='none' visibility='hidden' opacity='0'"
-  expect style_with("", "{hidden} style='display:yes; visibility:yes; opacity:yes'")
-    == style_with("", hidden)
+  hidden = "display='none' visibility='hidden' opacity='0' fill-opacity='0' stroke-opacity='0'"
+  unknown = "display:yes; visibility:yes; opacity:yes; fill-opacity:yes; stroke-opacity:yes"
+  expect style_with("", "{hidden} style='{unknown}'") == style_with("", hidden)
 }
 
 test "`marker` sets all three markers" {
@@ -35,6 +35,8 @@ test "`marker` sets all three markers" {
 test "any other rule that sets what shows is refused at its line" {
   rule = each(
     `path { fill: none }`,
+    `rect { fill-opacity: 0 }`,
+    `#a { stroke-opacity: 1 }`,
     `#a { display: none }`,
     `.a, g { stroke: red }`,
     `.a .b { opacity: 0 }`,

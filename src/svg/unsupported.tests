@@ -34,6 +34,9 @@ const refused: List<(Str, Cause)> = [
   ("<line transform-origin='center' transform='scale(2)'/>", :styled_place),
   ("<circle style='r: 5px'/>", :styled_place),
   ("<line fill='var(--a)'/>", :variable),
+  ("<line fill-opacity='var(--a)'/>", :variable),
+  ("<line fill='transparent' stroke='red' stroke-opacity='calc(1 - 1)'/>", :variable),
+  ("<line fill-opacity='0'><set attributeName='fill-opacity' to='1'/></line>", :animation),
   ("<line style='opacity: calc(1 - 1)'/>", :variable),
 ]
 
@@ -60,6 +63,7 @@ test "it's passed over if it changes no line" {
   cases = [
     "<text> <title>a</title><tspan/><tspan display='none'>a</tspan></text>",
     "<text fill='none'>a</text>",
+    "<text fill='transparent'>a<tspan stroke='red' stroke-opacity='0'>b</tspan></text>",
     "<g clip-path='url(#a)'/>",
     "<svg><defs><line/></defs></svg>",
     "<script/>",
@@ -73,6 +77,7 @@ test "a shape is drawn if none of that applies to it" {
     "<circle r='1' style='marker:none; clip-path:none; mask:none; transform:none; width:9em'/>",
     "<circle r='1' marker-end='url(#a)' filter='url(#b)' transform-origin='center'/>",
     "<circle r='1' fill='url(#a)' stroke='var(--b)' transform='scale(1)' transform-origin='0 0'/>",
+    "<circle r='1' fill-opacity='var(--a)' stroke='red'/>",
     "<symbol><circle id='a' r='1'/></symbol><use href='#a'/>",
     "<switch><foreignObject requiredExtensions='urn:illustrator'/><g><circle r='1'/></g></switch>",
   ]
