@@ -39,6 +39,8 @@ pub fn Arm.move_to<E>(edit self, goal: Point, on_pulse: fn(Pulse, Point) fails E
   walk(start, goal, piece_length, next => @move_piece(next, on_pulse))
 }
 
+pub fn Arm.pause(edit self, seconds: Size) { @motors.pause(seconds) }
+
 fn Arm.move_piece<E>(edit self, goal: Point, on_pulse: fn(Pulse, Point) fails E) {
   @spare_time += distance(@goal, goal) / F64(@speed) * 1e6
   @goal = goal

@@ -3,7 +3,7 @@
 import ./arm { Arm }
 import ./bed { Bed, Spot, cell_count, touches }
 import ./geometry { Point, center, distance }
-import ./motors { Pulse }
+import ./motors { Motors, Pulse }
 
 // In millimeters. The magnet doesn't move a ball that's within the slack, and pulls too hard to let
 // it fall further behind than the longest lag.
@@ -19,7 +19,7 @@ const press_spacing = 2
 pub type Machine { pub readonly arm: Arm, pub readonly sand: Sand }
 
 // What's above the table top. `pressed` is where the ball last pressed the bed, and `time` is when
-// the magnet last moved.
+// the magnet last moved, plus any pauses since.
 pub type Sand { pub readonly bed: Bed, pub readonly ball: Point, pressed: Spot, time: Int }
 
 // The ball starts at the center of a flat bed.
@@ -37,6 +37,17 @@ pub fn Machine.follow<E>(edit self, path: [Point], on_pulse: fn(Pulse) fails E) 
       @sand.drag_ball(magnet, pulse.time)
     })
   }
+}
+
+// Stops the whole table. The ball doesn't catch up with the magnet, since that would move sand.
+pub fn Machine.pause(edit self, seconds: Size) {
+  claim @arm.motors.now == old @arm.motors.now + seconds * 1_000_000
+  claim Motors.pulse never called
+  claim identical(@sand.bed, old @sand.bed) and identical(@sand.ball, old @sand.ball)
+
+  start = @arm.motors.now
+  @arm.pause(seconds)
+  @sand.time += @arm.motors.now - start
 }
 
 fn Sand.drag_ball(edit self, magnet: Point, time: Int) {

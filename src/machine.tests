@@ -1,6 +1,6 @@
 import ./bed { cell_center, cell_count, flat_level, side }
 import ./geometry { point }
-import ./measuring { distance_to_segment }
+import ./measuring { Place, distance_to_segment }
 
 fn lag_at(speed: Int) -> F64 {
   var machine = Machine(Arm(speed, 100_000, 100_000))
@@ -29,4 +29,28 @@ test "a journey leaves an unbroken groove, and moves no other sand" {
         < 6.75
     }
   }
+}
+
+// The slow ball sets its own pace, and the fast one is held back by the joints.
+test "a pause puts off every later step by its length, and changes nothing else" (
+  a: Place,
+  b: Place,
+  seconds: u16,
+) {
+  speed = each(20, 100_000)
+  var plain = Machine(Arm(speed, 90, 120)), paused = Machine(Arm(speed, 90, 120))
+  var expected = List<Pulse>(), pulses = List<Pulse>()
+  for i, place in [a, b] {
+    delay = (i + 1) * Int(seconds) * 1_000_000
+    plain.follow([place.point()], pulse => expected.push(Pulse {
+      ..pulse,
+      time: pulse.time + delay,
+    }))
+
+    paused.pause(seconds)
+    paused.follow([place.point()], pulse => pulses.push(pulse))
+  }
+
+  expect pulses == expected
+  expect paused.sand.ball == plain.sand.ball and paused.sand.bed.cells == plain.sand.bed.cells
 }

@@ -12,6 +12,9 @@ pub type Step = Int where -1 <= it <= 1
 // One moment at which either motor or both take a step. The time is in microseconds from the start.
 pub data Pulse { time: Int, shoulder: Step, elbow: Step }
 
+// The times at which a pause began and ended.
+pub data Rest { start: Int, end: Int }
+
 // Whether one step in this many microseconds is within the limit.
 pub spec fn is_within_limit(microseconds: Int, limit: Int) -> Bool {
   360 * microseconds_per_second <= microseconds * limit * steps_per_turn
@@ -40,6 +43,7 @@ pub unique type Motors {
   pub readonly elbow: Motor,
   pub readonly now: Int = 0,
   pub readonly given: ProofOnly<List<Pulse>> = proof_only([]),
+  pub readonly rests: ProofOnly<List<Rest>> = proof_only([]),
 }
   // Neither joint exceeds its speed limit, between any two of all the pulses ever given.
   claim every later in 0..@given.size {
@@ -48,7 +52,14 @@ pub unique type Motors {
     }
   }
 
-  // These are why the next pulse will be safe too.
+  // No pulse ever comes during a pause.
+  claim every rest in @rests {
+    every pulse in @given { pulse.time <= rest.start or rest.end <= pulse.time }
+  }
+
+  // These are why the next pulse or pause will be safe too.
+  claim every pulse in @given { pulse.time <= @now }
+  claim every rest in @rests { rest.end <= @now }
   claim is_within_limit(@shoulder.gap, @shoulder.limit), is_within_limit(@elbow.gap, @elbow.limit)
   claim every pulse in @given {
     (pulse.shoulder == 0 or pulse.time + @shoulder.gap <= @shoulder.ready)
@@ -91,6 +102,21 @@ pub fn Motors.pulse(edit self, shoulder: Step, elbow: Step, wait: Size) -> Pulse
   pulse = Pulse { time: @now, shoulder, elbow }
   @given = proof_only(@given + [pulse])
   pulse
+}
+
+// Puts off all later steps by this long. The time doesn't count toward a joint's next step.
+pub fn Motors.pause(edit self, seconds: Size) {
+  claim @now == old @now + seconds * 1_000_000
+  claim @rests == old @rests + [Rest { start: old @now, end: @now }]
+  claim @given == old @given
+  claim @shoulder.position == old @shoulder.position and @elbow.position == old @elbow.position
+  claim @shoulder.limit == old @shoulder.limit and @elbow.limit == old @elbow.limit
+
+  length = seconds * microseconds_per_second
+  @rests = proof_only(@rests + [Rest { start: @now, end: @now + length }])
+  @now += length
+  @shoulder.ready += length
+  @elbow.ready += length
 }
 
 test "a step waits for its own joint, and no longer" {
