@@ -10,17 +10,20 @@ pub type Points = List<Point> where it.size > 0
 // `source` names the file and the line, for the report.
 pub data Stroke { points: Points, source: Text }
 
+pub type Seconds = Int where 1 <= it <= 86_400
+
 // The strokes of one drawing may be drawn in any order, and in either direction.
-pub type Drawing = strokes(List<Stroke>) | wipe(source: Text)
+pub type Drawing = strokes(List<Stroke>) | wipe(source: Text) | pause(Seconds)
 
 pub table Problem | message: Str {
-  unknown_shape   | "expected line, circle, curve, svg or wipe"
+  unknown_shape   | "expected line, circle, curve, svg, wipe or pause"
   not_a_number    | "expected a number"
   bad_line        | "a line takes an x and a y for each of its points"
   bad_circle      | "a circle takes an x, a y and a radius above 0"
   bad_curve       | "a curve takes a first point, and then three points for each bend"
   bad_svg         | "an svg takes an x, a y, a radius above 0 and a file's name"
   bad_wipe        | "a wipe takes no numbers"
+  bad_pause       | "a pause takes one whole number of seconds, from 1 to 86400"
   off_the_table   | "this goes more than 200 mm from the center"
 }
 
@@ -45,8 +48,8 @@ fn placed(file_name: Str, art: Artwork, middle: Point, radius: F64) -> List<Stro
 // What an `svg` line asks for.
 data Placement { middle: Point, radius: F64, name: Text }
 
-// A wipe ends one drawing, and the strokes after it are the next. `load` is given the source of
-// each `svg` line, and the name on it.
+// A wipe or a pause ends one drawing, and the strokes after it are the next. `load` is given the
+// source of each `svg` line, and the name on it.
 pub fn from_text<E>(
   file_name: Str,
   text: Str,
@@ -62,6 +65,13 @@ pub fn from_text<E>(
       if not arguments.is_empty() { fail Mistake { source, problem: :bad_wipe } }
       if not strokes.is_empty() { drawings.push(:strokes(replace(edit strokes, []))) }
       drawings.push(:wipe(source))
+      continue
+    }
+
+    if shape == "pause" {
+      seconds = parse_seconds(arguments) else fail Mistake { source, problem: :bad_pause }
+      if not strokes.is_empty() { drawings.push(:strokes(replace(edit strokes, []))) }
+      drawings.push(:pause(seconds))
       continue
     }
 
@@ -81,6 +91,8 @@ pub fn from_text<E>(
   if not strokes.is_empty() { drawings.push(:strokes(strokes)) }
   drawings
 }
+
+fn parse_seconds(arguments: Str) -> Seconds? { Seconds.of(try arguments.trim().parse_digits(10)) }
 
 const separators = ascii_set_where(byte => byte == ',' or byte.is_space())
 

@@ -41,6 +41,19 @@ test "a wipe splits a file into drawings" {
     is [:wipe("a:1"), :strokes([_, _]), :wipe("a:4"), :strokes([_])]
 }
 
+test "so does a pause" {
+  expect parse("a", "pause 1\nline 0,0\nline 1,1\n pause\t86400 # a day\npause 090\nline 2,2")
+    is [:pause(1), :strokes([_, _]), :pause(86_400), :pause(90), :strokes([_])]
+}
+
+test "a pause takes one whole number from 1 to 86400, and nothing else" {
+  seconds = each("", "0", "86401", "-5", "+5", "1.5", "5.0", "1e3", "1,000", "5 5", "5s", "# 5")
+  expect parse("a", "line 0 0\npause {seconds}") fails Mistake {
+    source: "a:2",
+    problem: :bad_pause,
+  }
+}
+
 test "a circle is a loop at its radius" {
   points = only_stroke("circle 10 20 30")
   expect points.first() == points.last()
@@ -87,6 +100,7 @@ test "a mistake names its line" {
     ("circle 1 2 0", :bad_circle),
     ("curve 0,0 1,1 2,2", :bad_curve),
     ("wipe 1", :bad_wipe),
+    ("pause 18446744073709551617", :bad_pause),
     ("svg", :bad_svg),
     ("svg 0,0 5", :bad_svg),
     ("svg 0,0 5 # a.svg", :bad_svg),

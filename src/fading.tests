@@ -20,7 +20,7 @@ const junction_radius = 5.0
 
 fn bed_after(text: Str) -> Bed {
   var machine = Machine(Arm(50, 90, 120))
-  for visit in plan(parse("run", text)) {
+  for visit in plan(parse("run", text)).visits() {
     machine.follow(visit.path(), _ => {})
   }
 

@@ -6,9 +6,9 @@ import ./arm { Arm, Speed }
 import ./bed { Bed }
 import ./drawing { Drawing }
 import ./machine { Machine, Sand }
-import ./motors { Motors, SpeedLimit }
+import ./motors { Motors, Pulse, SpeedLimit }
 import ./picture
-import ./planner
+import ./planner { Stage }
 import ./report
 import ./step_file
 import ./svg/artwork { Artwork }
@@ -154,24 +154,49 @@ spec fn is_every_pulse_recorded() -> Bool {
   after Motors.pulse(_, _, _, _) returned _ { step_file.Listing.record called }
 }
 
+// Nothing else sends the ball anywhere, or stops it.
+claim never uses Machine.follow except [perform]
+claim never uses Machine.pause except [perform]
+
+spec fn stages_begun() -> Int { Machine.follow.calls.size + Machine.pause.calls.size }
+
+fn perform<E>(edit machine: Machine, stages: [Stage], on_pulse: fn(Pulse) fails E) {
+  // Each stage is carried out once, in full and in its turn.
+  claim before Machine.follow(_, path, _) {
+    stages.get(stages_begun()) is some(:visits(visits))
+      and identical(path, visits.flat_map(visit => visit.path()))
+  }
+
+  claim before Machine.pause(_, seconds) {
+    stages.get(stages_begun()) is some(:pause(planned)) and seconds == planned
+  }
+
+  claim if succeeds { stages_begun() == stages.size }
+
+  for stage in stages {
+    match stage {
+      :visits(visits) => machine.follow(visits.flat_map(visit => visit.path()), on_pulse)
+      :pause(seconds) => machine.pause(seconds)
+    }
+  }
+}
+
 fn run(options: Options) fails Failure {
   // There's one plan. The ball follows it, and the report that's printed is about it.
   claim planner.plan.calls.size <= 1
-  claim before Machine.follow(_, path, _) {
-    any planner.plan(_) returned visits { identical(path, visits.flat_map(visit => visit.path())) }
+  claim before perform(_, stages, _) {
+    any planner.plan(_) returned plan { identical(stages, plan.stages) }
   }
 
   claim before report.text(reported, _) {
-    any planner.plan(_) returned visits { identical(reported, visits) }
+    any planner.plan(_) returned plan { identical(reported, plan.visits()) }
   }
 
   claim before io.write_stdout(printed) {
     last report.text(_, _) returned text and printed == text.bytes
   }
 
-  claim if succeeds {
-    Machine.follow.calls.size == 1 and io.write_stdout returned _
-  }
+  claim if succeeds { perform.calls.size == 1 and io.write_stdout returned _ }
 
   // There's one bed.
   claim Machine.new.calls.size <= 1
@@ -196,17 +221,16 @@ fn run(options: Options) fails Failure {
   drawings = read_drawings(options.drawings, edit inputs)
   check_outputs(options, inputs)
 
-  visits = planner.plan(drawings)
-  path = visits.flat_map(visit => visit.path())
+  plan = planner.plan(drawings)
   var machine = Machine(Arm(options.speed, options.shoulder_limit, options.elbow_limit))
   if options.steps is some(file) {
     io.save_or_print(file.path(), add => {
-      step_file.write(add, record => machine.follow(path, record))
+      step_file.write(add, record => perform(edit machine, plan.stages, record))
     }) catch e {
       fail unwritable(e)
     }
   } else {
-    machine.follow(path, _ => {})
+    perform(edit machine, plan.stages, _ => {})
   }
 
   if options.picture is some(file) {
@@ -215,7 +239,7 @@ fn run(options: Options) fails Failure {
     io.save_or_print(file.path(), add => add(png)) catch e { fail unwritable(e) }
   }
 
-  io.write_stdout(report.text(visits, machine.arm.motors.now)) catch e { fail unwritable(e) }
+  io.write_stdout(report.text(plan.visits(), machine.arm.motors.now)) catch e { fail unwritable(e) }
 }
 
 fn main() -> u8 {

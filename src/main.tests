@@ -88,7 +88,7 @@ test "the steps are saved" with scenarios {
 
 test "the picture is of the sand and the ball as the drawing leaves them" with scenarios {
   var machine = Machine(Arm(50, 90, 120))
-  machine.follow(planner.plan(typed.parse("dash", "line 0,0 20,0"))[0].path(), _ => {})
+  machine.follow(planner.plan(typed.parse("dash", "line 0,0 20,0")).visits()[0].path(), _ => {})
   with_tool(() => {
     expect run_command("dash --picture out").exit_code == 0
     expect read_file_bytes("out") == picture.render(machine.sand.bed, machine.sand.ball)
@@ -174,7 +174,7 @@ fn unbroken(strokes: Int, length: Int, seconds: Int) -> CommandResult {
       Strokes: {strokes}, {length} mm
       Routes along grooves: 0 mm
       Routes that are covered later: 0 mm
-      Time: 0:00:{seconds.zero_pad(2)}
+      Time: {seconds / 3600}:{(seconds / 60 % 60).zero_pad(2)}:{(seconds % 60).zero_pad(2)}
       Cuts across the design: 0, 0 mm
 
       """,
@@ -312,5 +312,68 @@ test "an output never replaces a placed SVG, by any name" with scenarios {
       == CommandResult { exit_code: 2, stderr: "sand: {output} would overwrite box.svg\n" }
     expect read_file("art/box.svg") == svg_of(box)
     expect run_command("art/plan --steps box.svg").exit_code == 0
+  })
+}
+
+test "the report's time has every pause in it, at any speed" with scenarios {
+  with_tool(() => {
+    write_file("plan", "line 0,0 100,0\npause 90  # a look\nline 100,0 100,75\n")
+    expect run_command("plan") == unbroken(2, 175, 95)
+
+    write_file("plan", "pause 86400\npause 3600\nline 0,0 100,0\npause 44\n")
+    expect run_command("plan --speed 7") == unbroken(1, 100, 25 * 3600 + 60)
+
+    write_file("plan", "pause 7\n")
+    expect run_command("plan --steps out") == unbroken(0, 0, 7)
+    expect read_file("out") == "microseconds shoulder elbow\n"
+  })
+}
+
+test "a pause may be a file of its own" with scenarios {
+  with_tool(() => {
+    write_file("first", "line 0,0 100,0\n")
+    write_file("rest", "pause 1\n")
+    write_file("second", "line 0,0 0,30\n")
+    expect run_command("first rest second") == CommandResult {
+      stdout: """
+        Strokes: 2, 130 mm
+        Routes along grooves: 100 mm
+        Routes that are covered later: 0 mm
+        Time: 0:00:08
+        Cuts across the design: 0, 0 mm
+
+        """,
+    }
+  })
+}
+
+test "the ball waits where its stroke ended, and the route onward comes later" with scenarios {
+  with_tool(() => {
+    write_file("rest", "pause 2\npause 3\n")
+    write_file("up", "line 0,0 0,9\n")
+    [first, plain, paused] = ["dash", "dash up", "dash rest up rest"].map(drawings => {
+      expect run_command("{drawings} --steps out").exit_code == 0
+      read_file("out") else panic("it was saved")
+    }) else panic("there are three")
+
+    var expected = copy first
+    for line in plain[first.size..].lines() {
+      (time, some(steps)) = line.cut(' ') else panic("it has steps")
+      expected.add("{(time.to_int() else panic("it has a time")) + 5_000_000} {steps}\n")
+    }
+
+    expect paused == expected
+  })
+}
+
+test "a bad pause names its line" with scenarios {
+  (plan, line) =
+    each(("pause 5\nline 0,0 100,0\npause 1.5\n", 3), ("pause 86400\npause 86401\n", 2))
+  with_tool(() => {
+    write_file("plan", plan)
+    expect run_command("plan") == CommandResult {
+      exit_code: 1,
+      stderr: "sand: plan:{line}: a pause takes one whole number of seconds, from 1 to 86400\n",
+    }
   })
 }

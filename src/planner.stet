@@ -1,6 +1,6 @@
 // Orders the strokes and connects them. The ball always goes next to the stroke that it can reach
 // with the least cutting, and among those to the nearest.
-import ./drawing { Drawing, Stroke }
+import ./drawing { Drawing, Seconds, Stroke }
 import ./geometry { Point, center, subdivided }
 import ./ground { nearest_site }
 import ./network { Footing, Network, is_site, knot_spacing }
@@ -15,42 +15,73 @@ pub data Visit { route: List<Move>, stroke: Stroke }
 
 pub fn Visit.path(self) -> List<Point> { @route.map(move => move.to) + @stroke.points }
 
+// What the ball does for one drawing, wipe or pause.
+pub type Stage = visits(List<Visit>) | pause(Seconds)
+
+pub data Plan { stages: List<Stage> }
+
+pub fn Plan.visits(self) -> List<Visit> {
+  @stages.flat_map(stage => if stage is :visits(visits) { copy visits } else { [] })
+}
+
 // `ball` is a vertex of the network.
 type Planner { network: Network, search: Search, ball: Int }
 
 // A stroke, as the vertices of its first and last knots.
 data Span { first: Int, last: Int, is_loop: Bool }
 
-pub fn plan(drawings: [Drawing]) -> List<Visit> {
-  var planner = Planner { network: Network(), search: Search(), ball: nearest_site(center) }
-  layers = layers_of(drawings)
-  for layer in layers {
-    for stroke in layer.strokes {
-      for at in stroke.points { planner.network.ground.promise(at) }
-      planner.network.ground.lay_grain(stroke.points, layer.number)
+pub fn plan(drawings: [Drawing]) -> Plan {
+  // Each pause keeps its length, and its place among the drawings and wipes.
+  claim result.stages.size == drawings.size
+  claim every i, stage in result.stages {
+    match stage {
+      :pause(seconds) => drawings[i] is :pause(asked) and seconds == asked
+      :visits(_) => drawings[i] is not :pause(_)
     }
   }
 
-  var visits = List<Visit>()
-  for layer in layers { planner.draw(layer, edit visits) }
-  visits
+  var planner = Planner { network: Network(), search: Search(), ball: nearest_site(center) }
+  layers = layers_of(drawings)
+  for own in layers { planner.promise(own) }
+
+  var stages = List<Stage>()
+  for i, drawing in drawings {
+    if drawing is :pause(seconds) {
+      stages.push(:pause(seconds))
+      continue
+    }
+
+    var visits = List<Visit>()
+    for layer in layers[i] { planner.draw(layer, edit visits) }
+    stages.push(:visits(visits))
+  }
+
+  Plan { stages }
 }
 
-// A drawing, or one pass of a wipe, whose points are close enough together to be knots.
+// A drawing, or one pass of a wipe, whose points are close enough together to be knots. `number` is
+// that drawing's or wipe's place in the run.
 data Layer { number: Int, strokes: List<Stroke>, is_wipe: Bool }
 
-fn layers_of(drawings: [Drawing]) -> List<Layer> {
-  var layers = List<Layer>()
-  for i, directions in wipe.passes(drawings) {
-    match drawings[i] {
-      :strokes(strokes) => layers.push(Layer {
-        number: layers.size,
-        strokes: strokes.map(stroke => knotted(stroke.points, stroke.source)),
-        is_wipe: false,
-      })
-      :wipe(source) => for direction in directions {
-        pass = knotted(wipe.spiral(direction), source)
-        layers.push(Layer { number: layers.size, strokes: [pass], is_wipe: true })
+// Returns the layers of each drawing. Wipes make the passes that they would without the pauses.
+fn layers_of(drawings: [Drawing]) -> List<List<Layer>> {
+  passes = wipe.passes(drawings.filter(drawing => drawing is not :pause(_)))
+  var layers = List<List<Layer>>(), pause_count = 0
+  for number, drawing in drawings {
+    match drawing {
+      :strokes(strokes) => layers.push([
+        Layer {
+          number,
+          strokes: strokes.map(stroke => knotted(stroke.points, stroke.source)),
+          is_wipe: false,
+        },
+      ])
+      :wipe(source) => layers.push(passes[number - pause_count].map(direction => {
+        Layer { number, strokes: [knotted(wipe.spiral(direction), source)], is_wipe: true }
+      }))
+      :pause(_) => {
+        layers.push([])
+        pause_count += 1
       }
     }
   }
@@ -60,6 +91,16 @@ fn layers_of(drawings: [Drawing]) -> List<Layer> {
 
 fn knotted(path: [Point], source: Str) -> Stroke {
   Stroke { points: subdivided(path, knot_spacing), source }
+}
+
+// Lets routes go over the ground that these layers will cover.
+fn Planner.promise(edit self, layers: [Layer]) {
+  for layer in layers {
+    for stroke in layer.strokes {
+      for at in stroke.points { @network.ground.promise(at) }
+      @network.ground.lay_grain(stroke.points, layer.number)
+    }
+  }
 }
 
 fn Planner.draw(edit self, layer: Layer, edit visits: List<Visit>) {

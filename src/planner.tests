@@ -4,7 +4,7 @@ import ./measuring { Place }
 import ./typed { parse }
 
 fn plan_of(texts: [Str]) -> List<Visit> {
-  plan(List.filled_by(texts.size, i => parse("{i + 1}", texts[i])).join([]))
+  plan(List.filled_by(texts.size, i => parse("{i + 1}", texts[i])).join([])).visits()
 }
 
 fn order(visits: [Visit]) -> Text { visits.map(visit => visit.stroke.source).join(" ") }

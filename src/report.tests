@@ -46,7 +46,7 @@ fn drawing_number(stroke: Stroke) -> Int {
 }
 
 fn expect_whole_journey(drawings: [Drawing]) {
-  (strokes, visits) = (strokes_in(drawings), plan(drawings))
+  (strokes, visits) = (strokes_in(drawings), plan(drawings).visits())
   expect visits.size == strokes.size + drawings.count(drawing => drawing is :wipe(_))
   expect visits.map(visit => drawing_number(visit.stroke)).is_sorted()
   for stroke in strokes {
@@ -79,7 +79,7 @@ test "so is every stroke of any design" (seed: u64) {
 
 test "the ball is always on a line, a reported cut, or ground covered later" (sketches: Sketches) {
   drawings = drawings_of(sketches)
-  visits = plan(drawings)
+  visits = plan(drawings).visits()
   lines = cut_paths(visits) + strokes_in(drawings).map(stroke => copy stroke.points[..])
   for i, visit in visits {
     for at in subdivided(visit.route.map(move => move.from) + [visit.stroke.points[0]], 0.5) {
@@ -114,7 +114,7 @@ test "a design that's all in one piece is never cut" (branches: Branches, slant:
     })
   }
 
-  expect cuts(plan([:strokes(strokes)])).is_empty()
+  expect cuts(plan([:strokes(strokes)]).visits()).is_empty()
 }
 
 // Only here can the ball be lifted.
@@ -132,7 +132,7 @@ test "in the sand, no groove shows but the last drawing's lines and the reported
   erased = "line 0,0 -22,-12\nline 14,-15 22,12\ncircle -12,12 6"
   fill = "line " + List.filled_by(21, i => "{3 * i - 31},-25 {3 * i - 30},25").join(" ")
   on_top = parse("c", "line -22,-12 -22,5\nline 22,12 8,12\ncircle 5,-8 6")
-  visits = plan(parse("a", erased) + parse("b", fill) + on_top)
+  visits = plan(parse("a", erased) + parse("b", fill) + on_top).visits()
   var machine = Machine(Arm(50, 90, 120))
   for visit in visits {
     machine.follow(visit.path(), _ => {})
@@ -214,7 +214,7 @@ fn plan_with_dot(lines: [List<Point>], division: Division, dot: Point) -> List<V
   }
 
   drawings.push(drawing_of([[dot]]))
-  plan(drawings)
+  plan(drawings).visits()
 }
 
 fn expect_route_keeps_to_last_line(lines: [List<Point>], visits: [Visit], dot: Point) {
@@ -308,7 +308,7 @@ fn Wiggles.dot(self, lines: [List<Point>]) -> Point {
 test "a fill's own strokes are drawn in turn, though the way to the next runs along others" {
   (seed, slant, gap) = each((0, 214, 33), (67, 67, 38), (542, 60, 42))
   lines = Wiggles { seed: u64(seed), slant: u8(slant) }.lines(gap)
-  for i, visit in plan([drawing_of(lines)]) {
+  for i, visit in plan([drawing_of(lines)]).visits() {
     expect is_near(visit.stroke.points[0], lines[i], 1e-6)
   }
 }
@@ -348,7 +348,7 @@ test "lines that merely meet are never cut" (count: SpokeCount, degrees: SpokeAn
   tips = List.filled_by(count, i => polar(50.0, F64(slant) + F64(i * degrees).to_radians()))
   spokes = drawing_of(tips.map(tip => segment(center, tip)))
   dots = drawing_of(tips.map(tip => List.filled(1, tip)))
-  expect cuts(plan([spokes, dots])).is_empty()
+  expect cuts(plan([spokes, dots]).visits()).is_empty()
 }
 
 fn expect_crossings_harmless(pattern: Pattern, gap: FillGap, degrees: CrossingAngle) {
@@ -364,7 +364,7 @@ fn expect_crossings_harmless(pattern: Pattern, gap: FillGap, degrees: CrossingAn
   })
 
   drawings = [drawing_of([lines.join([])]), drawing_of(crossings), drawing_of([[last[0]]])]
-  expect cuts(plan(drawings)).is_empty()
+  expect cuts(plan(drawings).visits()).is_empty()
 }
 
 test "lines that cross a fill's last line don't block it" (

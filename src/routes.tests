@@ -87,7 +87,7 @@ fn Journey.unreported(self) -> List<Text> {
   })
 }
 
-fn journey_of(texts: [Text]) -> Journey { Journey(texts, plan(drawings_in(texts))) }
+fn journey_of(texts: [Text]) -> Journey { Journey(texts, plan(drawings_in(texts)).visits()) }
 
 fn expect_routes_reported(texts: [Text]) {
   Log.line("the design is {texts}")
@@ -111,7 +111,7 @@ test "so is a route after a wipe" (seed: u64) {
 test "the judge sees a cut that's left out of the report" {
   under = each("line 0,0 60,0", "line 0,0 60,0 60,4 0,4 0,8 60,8 60,12 0,12", "wipe")
   texts: List<Text> = [under, "line 30,4"]
-  var visits = plan(drawings_in(texts))
+  var visits = plan(drawings_in(texts)).visits()
   for edit move in visits[1].route { move.footing = :groove }
   expect Journey(texts, visits).unreported().size == 1
 }
@@ -231,7 +231,7 @@ test "the judge finds the way that a planner missed" {
     (["line 0,0 40,0", "line 0,20", "line 20,-5 20,30 0,30 0,20"], "a harmless way leads to 1:1"),
     (["line 0,0 40,0", "line 0,20"], "a shorter cut leads to 1:1"),
   )
-  var visits = plan(drawings_in(texts))
+  var visits = plan(drawings_in(texts)).visits()
   (from, to) = (visits[1].route[0].from, visits[1].stroke.points[0])
   visits[1].route = [Move { from, to, footing: :cut }]
   expect Journey(texts, visits).needless_cuts() == [complaint]
@@ -304,7 +304,7 @@ fn grooves_left(texts: [Text], visits: [Visit]) -> List<Text> {
 
 fn expect_no_groove_left(texts: [Text]) {
   Log.line("the design is {texts}")
-  expect grooves_left(texts, plan(drawings_in(texts))) == []
+  expect grooves_left(texts, plan(drawings_in(texts)).visits()) == []
 }
 
 test "in the sand, a route that isn't reported leaves no groove of its own" (seed: u64) {
@@ -319,7 +319,7 @@ test "nor does one before a wipe or after it" {
 test "the sand shows a cut that's left out of the report" {
   under = each("line 0,0 60,0", "line 0,0 60,0 60,4 0,4 0,8 60,8 60,12 0,12 0,16 60,16 60,20 0,20")
   texts: List<Text> = [under, "line 30,-20"]
-  var visits = plan(drawings_in(texts))
+  var visits = plan(drawings_in(texts)).visits()
   for edit move in visits[1].route { move.footing = :groove }
   expect grooves_left(texts, visits).size == 1
 }

@@ -21,6 +21,8 @@ spec fn take_turns(run: [Direction]) -> Bool {
 // Returns the passes that each drawing makes. Strokes make none, and a wipe makes a second if its
 // first would end at the wrong place for the strokes after it.
 pub fn passes(drawings: [Drawing]) -> List<List<Direction>> {
+  require drawings.all(drawing => drawing is not :pause(_))
+
   // Two passes in a row never run the same way, whatever is drawn between them.
   claim take_turns(result.flat_map(own => own))
 
