@@ -42,13 +42,17 @@ pub fn plan(drawings: [Drawing]) -> Plan {
 
   var planner = Planner { network: Network(), search: Search(), ball: nearest_site(center) }
   layers = layers_of(drawings)
-  for own in layers { planner.promise(own) }
-
   var stages = List<Stage>()
   for i, drawing in drawings {
     if drawing is :pause(seconds) {
       stages.push(:pause(seconds))
       continue
+    }
+
+    // A pause shows the table as it is, so only what comes before the next one can cover a route.
+    if i == 0 or drawings[i - 1] is :pause(_) {
+      count = drawings[i..].find_where(later => later is :pause(_)) else (drawings.size - i)
+      for own in layers[i..i + count] { planner.promise(own) }
     }
 
     var visits = List<Visit>()

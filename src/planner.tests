@@ -215,3 +215,22 @@ test "the way to a wipe crosses its turns, and follows only the edge" (
 test "it crosses them straight where they turn from one of the map's directions to the next" {
   expect_way_across_turns(Place { x: -1287, y: -12624 }, false)
 }
+
+test "a pause ends a drawing, so no stroke is moved across it" {
+  expect order(plan_of(["line 30,0 60,0\npause 1\nline 0,0 30,0"])) == "1:1 1:3"
+}
+
+test "a route that would show during a pause is a cut, whatever covers it afterward" {
+  cover = each("wipe", "line 0,0 50,0")
+  expect cuts_in(plan_of(["line 50,0", cover, "pause 1"])).is_empty()
+  expect cuts_in(plan_of(["line 50,0", "pause 1", cover]))
+    == [Move { from: center, to: point(50.0, 0.0), footing: :cut }]
+}
+
+test "the ball goes round a design that a pause will show, and under a wipe only after it" {
+  horseshoe = "line 0,0 0,150 10,150 150,0 10,0"
+  visits = plan_of([horseshoe, "line 0,0", "pause 1", "wipe"])
+  expect visits[1].route.all(move => move.footing is :groove)
+  expect visits[2].route.is_empty() and cuts_in(visits).is_empty()
+  expect cuts_in(plan_of([horseshoe, "pause 1", "line -90,0", "wipe"])).is_empty()
+}

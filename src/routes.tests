@@ -108,6 +108,19 @@ test "so is a route after a wipe" (seed: u64) {
   expect_routes_reported(design(seed, Figure.all, 4, has_wipe: true))
 }
 
+// So all that's found here about the last design holds for the others too.
+test "a design that a pause shows has the routes that it would as the last of a run" (seed: u64) {
+  shown = design(seed, Figure.all, 4)
+  later = design(seed +% 1, Figure.all, 3, has_wipe: seed % 4 == 0)
+  alone = plan(drawings_in(shown)).stages
+  expect plan(drawings_in(shown + ["pause 1"] + later)).stages[..alone.size] == alone
+}
+
+test "a route after a pause is reported, unless it's in an open groove or covered" (seed: u64) {
+  (shown, later) = (design(seed, Figure.all, 3), design(seed +% 1, Figure.all, 3))
+  expect_routes_reported(shown + ["pause 1"] + later)
+}
+
 test "the judge sees a cut that's left out of the report" {
   under = each("line 0,0 60,0", "line 0,0 60,0 60,4 0,4 0,8 60,8 60,12 0,12", "wipe")
   texts: List<Text> = [under, "line 30,4"]
