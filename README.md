@@ -25,14 +25,16 @@ mistake in a drawing or a refused SVG, 2 for a bad option, an unreadable drawing
 that would replace one, and 3 if output couldn't be written.
 
 ## Drawings
-A text drawing has one stroke, SVG or wipe on each line. Numbers are millimeters from the center, with
-y running up, and are separated by spaces or commas. Strokes stay within 200 mm of the center.
+A text drawing has one stroke, SVG, wipe or pause on each line. Places are in millimeters from the
+center, with y running up, and numbers are separated by spaces or commas. Strokes stay within 200 mm
+of the center.
 
     line 0,0 40,0 40,30           # through any number of points; one point makes a dot
     circle 0,0 50                 # a center and a radius
     curve 0,0 10,30 30,30 40,0    # cubic Béziers: a first point, then three more for each bend
     svg 90,0 70 my fish.svg       # an SVG, fitted to the circle with that center and radius
     wipe                          # erases the table; the strokes after it are a new drawing
+    pause 600                     # shows the table for so many seconds, and also ends a drawing
 
 Drawings go on top of each other in the order given. Within one, the tool chooses each stroke's turn
 and direction, and where to start a loop. The ball starts at the center, and its groove is 6 mm wide.
@@ -111,6 +113,35 @@ little sand within about 6 mm of the center, so a stroke there is faint.
 A wiped stroke that ran along the spiral's turns can leave a ring, as `circle 0,0 150` does. That isn't
 a cut, and a second `wipe` takes it away.
 
+## Pauses
+`pause SECONDS` stops the table, to show a design. It takes one whole number from 1 to 86400. This
+playlist is examples/playlist.txt:
+
+    svg 0,0 190 fish.svg
+    pause 600
+    wipe
+    line 0,0 0,120
+    circle 0,0 120
+    pause 300
+
+`tmp/sand examples/playlist.txt` prints:
+
+    Strokes: 10, 67700 mm
+    Routes along grooves: 705 mm
+    Routes that are covered later: 534 mm
+    Time: 0:38:35
+    Cuts across the design: 1, 20 mm
+      20.4 mm from -124.7,27.2 to -109.2,13.9, on the way to fish.svg:12
+
+The ball waits where the last stroke or pass ended, or at the center if there's been none. Neither
+motor steps, and no sand moves. Pauses in a row add up, and `--speed` doesn't change them. The report's
+time includes them all, even one at the very end, and its hours may go past 24. A pause isn't a stroke.
+Wipes make the same passes as they would without the pauses, and the one picture is of the end.
+
+**What a pause shows is a finished design.** A wipe or a drawing below the pause comes too late to hide
+a route, so the routes above it are planned as if the run ended there, and their cuts are reported.
+That's why the cut to the fish's eye is listed, though it's wiped afterward.
+
 ## Fills
 Lines that run side by side **6 mm apart or less** make a solid fill, at any slant, straight or curved,
 in one stroke or many. Each line pushes sand into the one before, so going back along one is a cut.
@@ -134,6 +165,7 @@ After a heading, each line has a time in microseconds, and then the shoulder's s
 as 1, 0 or -1. A turn is 12,800 steps, and both links are 102.5 mm long. The arm starts with its
 upper link along the x axis and its elbow folded shut. A shoulder step of 1 turns it
 counterclockwise, and an elbow step of 1 opens it, by turning the forearm clockwise.
+A pause has no line. The steps after it just come that much later.
 
 ## What's proved, and what's tested
 Proved:

@@ -19,14 +19,15 @@ WIPE_PITCH = 2
 
 
 def read_steps(path):
-    """Returns each place that the tip visits, and the time of the last."""
-    trail, shoulder, elbow, now = [0j], 0, 0, 0
+    """Returns each place that the tip visits, and the time of each."""
+    trail, times, shoulder, elbow = [0j], [0], 0, 0
     for line in open(path).readlines()[1:]:
         time, shoulder_step, elbow_step = map(int, line.split())
-        assert time >= now, f"time runs backward at {line}"
-        now, shoulder, elbow = time, shoulder + shoulder_step, elbow + elbow_step
+        assert time >= times[-1], f"time runs backward at {line}"
+        shoulder, elbow = shoulder + shoulder_step, elbow + elbow_step
+        times.append(time)
         trail.append(cmath.rect(LINK, shoulder * STEP) - cmath.rect(LINK, (shoulder - elbow) * STEP))
-    return trail, now
+    return trail, times
 
 
 class Shape:
@@ -100,18 +101,22 @@ def stroke_points(word, numbers):
 
 
 def read_drawings(paths):
-    """Returns a list of shapes for each drawing. A wipe is a drawing of its own."""
-    drawings = []
+    """Returns a list of shapes for each drawing, and the seconds of pause after each count of drawings.
+    A wipe is a drawing of its own."""
+    drawings, pauses = [], defaultdict(int)
     for path in paths:
         drawings.append([])
         for number, line in enumerate(open(path), 1):
             match line.partition("#")[0].replace(",", " ").split():
                 case ["wipe"]:
                     drawings += [[Wipe(f"{path}:{number}")], []]
+                case ["pause", seconds]:
+                    pauses[sum(1 for shapes in drawings if shapes)] += int(seconds)
+                    drawings.append([])
                 case [word, *numbers]:
                     points = stroke_points(word, [float(text) for text in numbers])
                     drawings[-1].append(Shape(f"{path}:{number}", points))
-    return [shapes for shapes in drawings if shapes]
+    return [shapes for shapes in drawings if shapes], pauses
 
 
 def is_nearer_center(later):
@@ -138,16 +143,28 @@ def check_routes(trail, strokes, cuts):
         assert is_hidden, f"the route at {at:.1f} isn't reported"
 
 
+def wait_out(trail, times, finished, seconds):
+    """Returns the moment at which the arm stands still for so long, before it has left its place."""
+    moment = finished
+    while times[moment + 1] - times[moment] < seconds * 1_000_000:
+        moment += 1
+        assert abs(trail[moment] - trail[finished]) < 1, f"the arm doesn't wait for {seconds} s"
+    return moment
+
+
 def main(steps_path, report_path, *drawing_paths):
-    trail, microseconds = read_steps(steps_path)
+    trail, times = read_steps(steps_path)
+    drawings, pauses = read_drawings(drawing_paths)
     report = open(report_path).read()
-    seconds = math.ceil(microseconds / 1e6)
+    seconds = math.ceil(times[-1] / 1e6) + pauses[len(drawings)]
     assert f"Time: {seconds // 3600}:{seconds // 60 % 60:02}:{seconds % 60:02}\n" in report
 
-    # What shows at the end is what comes after the last wipe.
-    finished, wiped, showing, ran_inward = 0, 0, [], []
-    drawings = read_drawings(drawing_paths)
+    # What shows, in a pause or at the end, is what has come since the last wipe.
+    finished, wiped, showing, ran_inward, designs = 0, 0, [], [], []
     for number, shapes in enumerate(drawings):
+        if pauses[number]:
+            finished = wait_out(trail, times, finished, pauses[number])
+            designs.append((wiped, finished, list(showing)))
         finished = max(shape.finish(trail, finished) for shape in shapes)
         showing += shapes
         if isinstance(shapes[0], Wipe):
@@ -160,11 +177,13 @@ def main(steps_path, report_path, *drawing_paths):
     assert all(a != b for a, b in zip(ran_inward, ran_inward[1:])), "two passes in a row run the same way"
     assert all(abs(at - trail[finished]) < 1 for at in trail[finished:]), "the arm goes on after the last stroke"
 
-    cuts, made = read_cuts(report), wiped
+    designs.append((wiped, len(trail), showing))
+    cuts, made = read_cuts(report), designs[0][0]
     assert f"Cuts across the design: {len(cuts)}," in report
     for cut in cuts:
         made = cut.finish(trail, made)
-    check_routes(trail[wiped:], showing, cuts)
+    for start, end, strokes in designs:
+        check_routes(trail[start:end], strokes, cuts)
 
 
 main(*sys.argv[1:])
