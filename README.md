@@ -180,12 +180,18 @@ Proved:
   src/step_file.stet). Handing it to the file, a batch at a time, is only tested.
 - After its totals, the printed report has just a line for each move that the planner marked as a cut:
   each once, in the order of the plan, and with the stroke that it leads to. The ball is sent along
-  that same plan (src/report.stet, src/main.stet). Marking the right moves, turning the plan into one
-  path, a line's wording and the totals are only tested.
+  that same plan (src/report.stet, src/main.stet). Marking the right moves, turning each drawing's
+  part of the plan into a path, a line's wording and the totals are only tested.
 - In the list of passes that's chosen for a run, no two in a row run the same way. Each wipe has one,
   or two at most if strokes come next, and the last before any strokes runs the way that was picked
   for them (src/wipe.stet). Picking that way, sparing the first wipes a second pass, and sending the
   ball along those passes are only tested.
+- During a pause, neither motor steps, and neither the ball nor any sand moves (src/motors.stet,
+  src/machine.stet).
+- The plan has a stage for each drawing, wipe and pause that was read, in their order. Each stage is
+  carried out once and in its turn, a pause moves the clock on by all of its seconds, and the time that's
+  given to the report is at least their sum (src/planner.stet, src/main.stet, src/machine.stet). Reading
+  a `pause` line, and putting the right strokes, passes and routes in each other stage, are only tested.
 - No file is saved until every drawing has been accepted, and the system has said that it isn't the same
   file as any SVG that was read (src/main.stet). That links and other spellings count as the same file
   is only tested.
@@ -201,6 +207,9 @@ Only tested:
 - After six wipes, rings 15 to 190 mm from the center, a spoke and the example boat leave plain grooves
   in the sand, as the fifth flower does (src/fading.tests). Away from junctions, half of each is at
   least 0.4 mm deep, and nine tenths at least 0.25 mm.
+- A pause puts off every later step by exactly its length, and changes no pass. By itself it changes
+  nothing in the sand. The routes above it are those of a run that ends there (src/routes.tests), and
+  one playlist's steps are replayed, to see where they wait and what each pause shows (test/pauses.sh).
 - Two wipes leave no more than 0.1 mm of the ring from `circle 0,0 150`.
 - Earlier wipes and drawings don't change the cuts after the last wipe, in a dozen cases.
 - Every stroke is drawn once and whole, in one unbroken journey. The arm keeps within 0.2 mm of the

@@ -28,6 +28,7 @@ pub type Arm {
 
 pub fn Arm.new(speed: Speed, shoulder_limit: SpeedLimit, elbow_limit: SpeedLimit) -> Arm {
   claim result.motors.has_limits(shoulder_limit, elbow_limit) and result.motors.given.is_empty()
+  claim result.motors.now == 0
 
   Arm { motors: Motors(shoulder_limit, elbow_limit), speed }
 }

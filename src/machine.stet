@@ -31,6 +31,8 @@ pub fn Machine.new(take arm: Arm) -> Machine {
 
 // Drags the ball from where it is through each point of the path.
 pub fn Machine.follow<E>(edit self, path: [Point], on_pulse: fn(Pulse) fails E) {
+  claim @arm.motors.now >= old @arm.motors.now
+
   for goal in path {
     @arm.move_to(goal, (pulse, magnet) => {
       on_pulse(pulse)

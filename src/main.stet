@@ -160,6 +160,10 @@ claim never uses Machine.pause except [perform]
 
 spec fn stages_begun() -> Int { Machine.follow.calls.size + Machine.pause.calls.size }
 
+spec fn seconds_paused(stages: [Stage]) -> Int {
+  stages.sum(stage => if stage is :pause(seconds) { seconds } else { 0 })
+}
+
 fn perform<E>(edit machine: Machine, stages: [Stage], on_pulse: fn(Pulse) fails E) {
   // Each stage is carried out once, in full and in its turn.
   claim before Machine.follow(_, path, _) {
@@ -173,7 +177,20 @@ fn perform<E>(edit machine: Machine, stages: [Stage], on_pulse: fn(Pulse) fails 
 
   claim if succeeds { stages_begun() == stages.size }
 
-  for stage in stages {
+  // The motors keep their limits, and their clock gains at least the time of all the pauses.
+  claim machine.arm.motors.has_limits(
+    old machine.arm.motors.shoulder.limit,
+    old machine.arm.motors.elbow.limit,
+  )
+
+  claim if succeeds {
+    machine.arm.motors.now >= old machine.arm.motors.now + 1_000_000 * seconds_paused(stages)
+  }
+
+  for i, stage in stages {
+    invariant machine.arm.motors.now
+      >= old machine.arm.motors.now + 1_000_000 * seconds_paused(stages[..i])
+
     match stage {
       :visits(visits) => machine.follow(visits.flat_map(visit => visit.path()), on_pulse)
       :pause(seconds) => machine.pause(seconds)
@@ -190,6 +207,10 @@ fn run(options: Options) fails Failure {
 
   claim before report.text(reported, _) {
     any planner.plan(_) returned plan { identical(reported, plan.visits()) }
+  }
+
+  claim before report.text(_, microseconds) {
+    any planner.plan(_) returned plan { microseconds >= 1_000_000 * seconds_paused(plan.stages) }
   }
 
   claim before io.write_stdout(printed) {

@@ -83,6 +83,7 @@ pub spec fn Motors.has_limits(self, shoulder_limit: Int, elbow_limit: Int) -> Bo
 
 pub fn Motors.new(shoulder_limit: SpeedLimit, elbow_limit: SpeedLimit) -> Motors {
   claim result.has_limits(shoulder_limit, elbow_limit) and result.given.is_empty()
+  claim result.now == 0
 
   Motors { shoulder: Motor(shoulder_limit), elbow: Motor(elbow_limit) }
 }
@@ -113,10 +114,10 @@ pub fn Motors.pause(edit self, seconds: Size) {
   claim @shoulder.limit == old @shoulder.limit and @elbow.limit == old @elbow.limit
 
   length = seconds * microseconds_per_second
-  @rests = proof_only(@rests + [Rest { start: @now, end: @now + length }])
   @now += length
   @shoulder.ready += length
   @elbow.ready += length
+  @rests = proof_only(@rests + [Rest { start: @now - length, end: @now }])
 }
 
 test "a step waits for its own joint, and no longer" {
