@@ -187,10 +187,7 @@ fn perform<E>(edit machine: Machine, stages: [Stage], on_pulse: fn(Pulse) fails 
     machine.arm.motors.now >= old machine.arm.motors.now + 1_000_000 * seconds_paused(stages)
   }
 
-  for i, stage in stages {
-    invariant machine.arm.motors.now
-      >= old machine.arm.motors.now + 1_000_000 * seconds_paused(stages[..i])
-
+  for stage in stages {
     match stage {
       :visits(visits) => machine.follow(visits.flat_map(visit => visit.path()), on_pulse)
       :pause(seconds) => machine.pause(seconds)
