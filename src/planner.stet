@@ -20,7 +20,17 @@ pub type Stage = visits(List<Visit>) | pause(Seconds)
 
 pub data Plan { stages: List<Stage> }
 
+spec fn visits_in(stage: Stage) -> [Visit] {
+  match stage {
+    :visits(visits) => visits
+    :pause(_) => []
+  }
+}
+
 pub fn Plan.visits(self) -> List<Visit> {
+  // The report is made from these, so none is lost, added or out of order.
+  claim identical(result, @stages.flat_map(stage => visits_in(stage)))
+
   @stages.flat_map(stage => if stage is :visits(visits) { copy visits } else { [] })
 }
 
