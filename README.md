@@ -140,7 +140,8 @@ Wipes make the same passes as they would without the pauses, and the one picture
 
 **What a pause shows is a finished design.** A wipe or a drawing below the pause comes too late to hide
 a route, so the routes above it are planned as if the run ended there, and their cuts are reported.
-That's why the cut to the fish's eye is listed, though it's wiped afterward.
+That's why the cut to the fish's eye is listed, though it's wiped afterward. But the drawings below a
+pause still help to decide where a wipe above it ends, which can lengthen the cut from there.
 
 ## Fills
 Lines that run side by side **6 mm apart or less** make a solid fill, at any slant, straight or curved,
@@ -208,8 +209,9 @@ Only tested:
   in the sand, as the fifth flower does (src/fading.tests). Away from junctions, half of each is at
   least 0.4 mm deep, and nine tenths at least 0.25 mm.
 - A pause puts off every later step by exactly its length, and changes no pass. By itself it changes
-  nothing in the sand. The routes above it are those of a run that ends there (src/routes.tests), and
-  one playlist's steps are replayed, to see where they wait and what each pause shows (test/pauses.sh).
+  nothing in the sand. With no wipe above it, the routes above it are those of a run that ends there
+  (src/routes.tests). One playlist's steps are replayed, to see where they wait and what each pause
+  shows (test/pauses.sh).
 - Two wipes leave no more than 0.1 mm of the ring from `circle 0,0 150`.
 - Earlier wipes and drawings don't change the cuts after the last wipe, in a dozen cases.
 - Every stroke is drawn once and whole, in one unbroken journey. The arm keeps within 0.2 mm of the
