@@ -169,35 +169,35 @@ counterclockwise, and an elbow step of 1 opens it, by turning the forearm clockw
 A pause has no line. The steps after it just come that much later.
 
 ## What's proved, and what's tested
+The tool reads your drawings, makes a plan of strokes, routes, passes and pauses, and sends the arm along
+it. **Three jobs are only tested, and the rules below rely on them:** reading your options and drawings
+and handing them to the planner, choosing the plan's strokes and routes, and steering the arm along them.
+
 Proved:
 - The total amount of sand never changes (src/bed.stet).
-- As the ball rolls, sand only moves in the cells under it (src/bed.stet, src/machine.stet). There's
-  one bed, which is never leveled (src/main.stet). Where the ball is, rounding that to an eighth of
-  a millimeter, and what the picture shows are only tested.
-- No two steps of a joint are closer in time than the limit that you gave for it allows, wherever the
-  arm is (src/motors.stet, src/main.stet). Reading the options is only tested.
-- Each of the motors' pulses goes into the text of the steps file before the ball or a motor moves
-  on. That text is the heading and then those pulses, each once and in order (src/main.stet,
-  src/step_file.stet). Handing it to the file, a batch at a time, is only tested.
-- After its totals, the printed report has just a line for each move that the planner marked as a cut:
-  each once, in the order of the plan, and with the stroke that it leads to. The ball is sent along
-  that same plan (src/report.stet, src/main.stet). Marking the right moves, turning each drawing's
-  part of the plan into a path, a line's wording and the totals are only tested.
-- In the list of passes that's chosen for a run, no two in a row run the same way. Each wipe has one,
-  or two at most if strokes come next, and the last before any strokes runs the way that was picked
-  for them (src/wipe.stet). Picking that way, sparing the first wipes a second pass, and sending the
-  ball along those passes are only tested.
+- Only the sand under the ball moves, and the bed is never leveled or replaced during a run (src/bed.stet,
+  src/machine.stet, src/main.stet). Working out where the ball is, and the picture, are only tested.
+- Neither joint ever steps faster than its limit, even near the center (src/motors.stet, src/main.stet).
+- The steps file's text is a heading and then the motors' steps, each once and in order (src/main.stet,
+  src/step_file.stet). Getting that text into the file is only tested.
+- The report lists each move that the plan marks as a cut, once and in order, and no other (src/report.stet,
+  src/main.stet). **That every route which shows is marked as a cut is only tested.** So are the totals,
+  and the words and numbers on each line.
+- The passes that are chosen for wipes take turns, inward and outward. A wipe gets one, or at most two
+  if strokes come next, not counting pauses. The last pass before any strokes runs the way that was
+  picked for them (src/wipe.stet). Picking that way, sparing the first wipes a second pass, and putting
+  the passes into the plan are only tested.
 - During a pause, neither motor steps, and neither the ball nor any sand moves (src/motors.stet,
   src/machine.stet).
-- The plan has a stage for each drawing, wipe and pause that was read, in their order. Each stage is
-  carried out once and in its turn, a pause moves the clock on by all of its seconds, and the time that's
-  given to the report is at least their sum (src/planner.stet, src/main.stet, src/machine.stet). Reading
-  a `pause` line, and putting the right strokes, passes and routes in each other stage, are only tested.
-- No file is saved until every drawing has been accepted, and the system has said that it isn't the same
-  file as any SVG that was read (src/main.stet). That links and other spellings count as the same file
-  is only tested.
-- An SVG that's accepted has 1 to 10,000 strokes (src/svg/artwork.stet). That those of an `svg` line are
-  on the table is checked on every call (src/drawing.stet).
+- Each pause lasts its full time, once, and keeps its place among the drawings and wipes
+  (src/planner.stet, src/main.stet, src/machine.stet). The run's time is at least the sum of its pauses.
+  That the report prints the exact time is only tested.
+- No file is saved until reading the drawings has ended with no error, and none is saved over an SVG
+  that was read (src/main.stet). That relies on the system to say which names are the same file, which is
+  only tested. So is sparing your text drawings and the other output.
+- An SVG that's accepted has 1 to 10,000 strokes (src/svg/artwork.stet).
+
+That the strokes of an `svg` line are on the table is checked on every call (src/drawing.stet).
 
 Only tested:
 - Which of an SVG's shapes are drawn, and which files are refused. Generated nests of groups, copies and
