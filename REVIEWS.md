@@ -69,3 +69,75 @@ These are as README.md and NOTES.md say, but could hurt a maker.
   sixth turn. The report lists no cut, and the picture has a plain ring there, more than a faint one.
 - **Should a rule that hides nothing be refused?** `path { fill-opacity: .5 }` was accepted before the
   last ticket, and now exits 1.
+
+## 2027-01-08, of c6e099f
+The code is the same as in the review above, so its bugs stand. This one looked elsewhere. Tried:
+- 5,000 generated designs (nested polygons, fans, grids, coils, scribbles, dots), and 400 playlists that
+  crowd the center or the edge. A copy that I didn't commit rolled each plan through the sand with and without
+  its unreported routes. I looked into about 25 of the worst, and they were limits that NOTES.md gives.
+- 300 designs with and without a wipe and other drawings before them. What came before the wipe never changed
+  the number or total length of the cuts.
+- About 130 designs in one piece, for needless cuts: fractals, trees, stars, beads, stairs and shaky lines.
+- The depth of grooves 7 to 200 mm from the center after six wipes, with spirals, rings and hatching between.
+- String art, stipples and halftones of up to 10,000 strokes, alone and in layers. The slowest took 19 s.
+- Text with a byte order mark, odd spaces and other encodings, and about 55 more SVGs by hand, with no browser.
+- Pipes as input and output, six runs saving one file at once, and a save that was killed or ran out of room.
+  No old file was damaged, though the killed run left its hidden `.saving~` file behind.
+
+### Bugs, worst first
+**1. After a solid fill and a wipe, the next drawing can vanish (rule 10).** This playlist has a solid disc and a
+wipe, six times, and then three rings on a spoke:
+
+    for _ in range(6):
+        for radius in range(1, 61): print(f'circle 0,0 {radius}')
+        print('wipe')
+    print('line 15,0 200,0')
+    for radius in 15, 30, 50: print(f'circle 0,0 {radius}')
+
+Every stroke of the last drawing should leave a plain groove, since none is within 6 mm of the center. README.md
+allows that lines get thinner, and its measure of plain is that half of a groove is at least 0.4 mm deep.
+
+The program reports no cuts and gives no warning. Its picture has a bare disc, 120 mm across, in which the two
+inner rings and the spoke can hardly be found. These are the rings' median depths in mm, from a copy that prints
+the bed, measured as in src/fading.tests:
+
+| Before the last drawing | Ring 15 | Ring 30 | Ring 50 |
+|-|-|-|-|
+| Six wipes alone | 0.75 | 1.38 | 1.70 |
+| As above | 0.10 | 0.15 | 0.30 |
+| As above, with circles 2 mm apart | 0.30 | 0.38 | 0.45 |
+| Just one disc and one wipe | 0.15 | 0.40 | 0.60 |
+
+So it doesn't take a long run. A disc of radius 100 fades all three rings to about 0.1 mm. It happens at the
+edge too: after six spirals from radius 200 in to 20, with turns 2 mm apart and a wipe after each, rings at 175
+and 190 on `line 0,0 190,0` are 0.35 and 0.33 mm deep.
+
+**2. A linked style sheet is neither followed nor refused, so hidden shapes are drawn (rule 12).** With
+`.h { display: none }` in a.css:
+
+    <svg xmlns="http://www.w3.org/2000/svg">
+    <link xmlns="http://www.w3.org/1999/xhtml" rel="stylesheet" href="a.css" type="text/css"/>
+    <circle r="10"/><rect class="h" width="90" height="90"/></svg>
+
+It should exit 1. NOTES.md says that a style sheet in another file is refused, as `<?xml-stylesheet …?>` is.
+The program exits 0 with `Strokes: 2, 1170 mm`, so the square is drawn and the circle shrinks. It does the same if
+the rule is in a `style` tag of that namespace, or if the `svg` tag has an `onload` script that removes the
+square, though NOTES.md says that scripts are refused.
+
+**More inputs like the last review's first bug (rule 8), with no zigzag or wave in them.** Follow each with a
+second drawing, `line 0,0 -30,0`. The design is in one piece, so there should be no cut.
+- One row of touching beads, 4 mm across, gets a 136 mm cut: `for i in range(35): print(f'circle {2+4*i},0 2')`.
+  Beads 1 to 6 mm across get much the same, and those of 7 mm get none.
+- A Koch curve from 0,0 to 180,0 gets 163 mm of cuts at level 4, and 173 mm at level 5. Level 3 gets none.
+
+### For the owner to decide
+- **Should `preserveAspectRatio="none"` be followed, or refused?** With `viewBox="0 0 100 100" width="400"
+  height="100"`, a browser shows a circle as an ellipse four times as wide as it's high. The table draws a circle,
+  with no warning. README.md says that the page's size is ignored, but rule 11 says that nothing is stretched.
+- **Should a route go the long way round between lines just over 6 mm apart?** Draw these pentagons, 6.3 mm
+  apart, and then a second drawing, `line 0,-30`. The ball gets in by 115 mm of routes. It comes out by 803 mm,
+  nearly all round four of them, which turns their ridges over. That's plain in the picture, and isn't reported.
+
+      from math import cos, sin, tau
+      for r in range(7):
+          print('line', *[f'{8+(51-7.8*r)*cos(i*tau/5):.2f},{42.8+(51-7.8*r)*sin(i*tau/5):.2f}' for i in range(6)])
