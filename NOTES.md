@@ -76,7 +76,8 @@
   count. That may change which stroke is next, but not within a fill that's been begun and that nothing
   will cover.
 - With neither `--picture` nor `--steps`, only the report is printed. An output may replace an old
-  file, but never one of the drawings, a placed SVG or the other output.
+  file, but never one of the drawings, a placed SVG, the other output or the file that the report is
+  sent to. A symbolic link to that last file counts as naming standard output, so it gets both.
 - The NAME on an `svg` line may go up with `..`, follow links or start at `/`. It's read as SVG whatever
   it ends in. The limit of 10,000 strokes is for each SVG, and counts copies.
 - An SVG may be in UTF-8, UTF-16 or a one-byte encoding that it declares. The entities in its doctype

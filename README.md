@@ -22,7 +22,7 @@ The last of those takes about a second, and prints:
 `--speed` sets the ball's speed (50 mm a second), and `--shoulder-limit` and `--elbow-limit` set the
 joints' limits (90 and 120 degrees a second). The exit code is 0 even if there are cuts, 1 for a
 mistake in a drawing or a refused SVG, 2 for a bad option, an unreadable drawing or SVG, or an output
-that would replace one, and 3 if output couldn't be written.
+that would replace one or the report's file, as in `--steps x > x`, and 3 if output couldn't be written.
 
 ## Drawings
 A text drawing has one stroke, SVG, wipe or pause on each line. Places are in millimeters from the
@@ -194,7 +194,7 @@ Proved:
   That the report prints the exact time is only tested.
 - No file is saved until reading the drawings has ended with no error, and none is saved over an SVG
   that was read (src/main.stet). That relies on the system to say which names are the same file, which is
-  only tested. So is sparing your text drawings and the other output.
+  only tested. So is sparing your text drawings, the other output and the report (test/report.sh).
 - An SVG that's accepted has 1 to 10,000 strokes (src/svg/artwork.stet).
 
 That the strokes of an `svg` line are on the table is checked on every call (src/drawing.stet).

@@ -1,5 +1,6 @@
 // The command: reads the drawings, runs the table, and writes what came of it.
 import cli
+import file_details
 import io
 import system
 import ./arm { Arm, Speed }
@@ -113,15 +114,32 @@ fn refuse_to_overwrite(output: cli.File, others: [Input]) fails Failure {
   }
 }
 
+// A save puts a new file in a plain file's place, so a report that's sent to the old one is lost.
+// A pipe, a device or a link to standard output is written in order instead.
+fn refuse_to_lose_report(output: cli.File) fails Failure {
+  found = file_details.metadata(output.path(), follow: false) catch e { fail unwritable(e) }
+  if found?.kind != :file { return }
+
+  is_report = io.is_same_file(output.path(), "/dev/stdout") catch e { fail unwritable(e) }
+  if is_report {
+    fail Failure { trouble: :same_file, message: "{output.text()} would overwrite the report" }
+  }
+}
+
 fn unwritable(error: io.Error) -> Failure { Failure { trouble: :unwritable, message: "{error}" } }
 
 fn check_outputs(options: Options, inputs: [Input]) fails Failure {
   claim if succeeds and options.steps is some(file) { spares(file, inputs) }
   claim if succeeds and options.picture is some(file) { spares(file, inputs) }
 
-  if options.steps is some(steps) { refuse_to_overwrite(steps, inputs) }
+  if options.steps is some(steps) {
+    refuse_to_overwrite(steps, inputs)
+    refuse_to_lose_report(steps)
+  }
+
   if options.picture is some(file) {
     refuse_to_overwrite(file, inputs)
+    refuse_to_lose_report(file)
     if options.steps is some(steps) { refuse_to_overwrite(file, [Input(steps)]) }
   }
 }
