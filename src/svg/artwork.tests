@@ -238,3 +238,61 @@ test "any nest of groups and copies is drawn just as its lines that show would b
   plain = lines.filter(line => line.shows()).map(line => numbered_line(line.number)).join("")
   expect strokes_of(ruler + body) == strokes_of(ruler + plain)
 }
+
+const paints = [
+  "red",
+  "RebeccaPurple",
+  "#abc",
+  "#12345678",
+  "rgb(1, 2, 3)",
+  "hsl(9deg 50% 50% / .5)",
+  "rgb(1 2 3",
+  "currentColor",
+  "CanvasText",
+  "ButtonFace",
+  "rgb(calc(1 + 2) 0 0)",
+  "rgb(from red r g b)",
+  "color-mix(in srgb, red, blue)",
+  "light-dark(red, blue)",
+  "rgb(var(--a))",
+  "url(#a)",
+  "url(#a) none",
+  "url(&quot;#a)&quot;) red",
+  "#f00 icc-color(ink, 0, 1)",
+]
+
+const not_paints = [
+  "null", "undefined", "NaN", "0", "ff0000", "#", "#12345", "#ggg", "reddish", "red blue", "'red'",
+  "rgb()", "rgb(1, 2)", "rgb(NaN, NaN, NaN)", "rgb(1, 2, 3) 4", "paint(a)", "url(#a) null",
+  "none none", "context-null", "[object Object]",
+]
+
+// Whether a line shows if it's given this paint, over one that it inherits or has as an attribute.
+fn shows_with(property: Str, value: Str, under: Str) -> Bool {
+  other = if property == "fill" { "stroke='none'" } else { "fill='none'" }
+  (below, set) = ("{other} {property}='{under}'", "{property}: {value}")
+  body = each(
+    "<g {below}><line {property}=\"{value}\"/></g>",
+    "<g {below}><line style=\"{set}\"/></g>",
+    "<line {below} style=\"{set}\"/>",
+    "<line {below} class='a'/><style>.a \{ {set}</style>",
+    "<defs><line id='a' {property}=\"{value}\"/></defs><use href='#a' {below}/>",
+  )
+  starts_of(body) != ""
+}
+
+test "any kind of paint shows a shape" {
+  expect shows_with(each("fill", "stroke"), each(paints), "none")
+}
+
+test "what's no valid paint neither shows a shape nor hides it" {
+  under = each("none", "red")
+  expect shows_with(each("fill", "stroke"), each(not_paints), under) == (under == "red")
+}
+
+test "nor does a `display` that only starts like a real one" {
+  expect starts_of("<line display='none' style='display:{each("blocky", "nonesuch", "flex 1")}'/>")
+    == ""
+  shown = each("block", "inline flow-root", "inline-block", "table-row")
+  expect starts_of("<line display='none' style='display:{shown}'/>") == "0,0:2"
+}
