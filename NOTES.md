@@ -90,6 +90,8 @@
   it's unused, or hidden by `display` or `opacity`.
 - A `fill-opacity` or `stroke-opacity` may be a percentage, and one below 0 counts as 0. No color but
   the word `transparent` counts as `none`, so a shape in `rgba(0,0,0,0)` is drawn.
+- Any CSS color or `url(…)` is a valid paint, even a `url` that leads nowhere. So is a color that a browser
+  has to work out, such as `color-mix(…)`, whatever its arguments.
 - An image isn't hidden by a `stroke` and `fill` of `none`, and nor are a path's markers.
 - A link is a group. So is a `switch` with only one choice that a browser could make, as Illustrator
   writes. Filters and patterns are ignored, like colors, and so are tags that a browser doesn't know.

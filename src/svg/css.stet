@@ -1,6 +1,7 @@
 // Works out which value each property has on an element, from its attributes, its `style` and the
 // file's class rules. Only the properties that can change which lines show are kept.
 import html/css_syntax { cut_outside, find_outside, name_size, skip_token, split_outside }
+import ./paint { is_paint }
 import ./refusal { Cause, Refusal }
 import ./xml { Document, Element, svg_namespace }
 
@@ -163,11 +164,16 @@ const displays = [
   "none", "contents", "inline", "block", "flex", "grid", "table", "flow", "list-item", "ruby",
 ]
 
-// A browser passes over a value that it doesn't know. Colors aren't looked into.
+// Others are made from those, as `inline-block` and `table-row` are.
+fn is_display(word: Str) -> Bool { displays.has(word) or displays.has(word.cut('-').0) }
+
+// A browser passes over a value that it doesn't know.
 fn is_valid(property: Str, value: Str) -> Bool {
-  if value is "inherit" | "initial" | "unset" | "revert" or value.has('(') { return true }
+  if value is "inherit" | "initial" | "unset" | "revert" or value.contains("var(") { return true }
+  if property is "fill" | "stroke" { return is_paint(value) }
+  if value.has('(') { return true }
   match property {
-    "display" => displays.any(display => value.starts_with(display))
+    "display" => not value.is_empty() and value.words().all(is_display)
     "visibility" => value is "visible" | "hidden" | "collapse"
     "opacity" | "fill-opacity" | "stroke-opacity" => value.trim_suffix("%").to_float() is not none
     else => not value.is_empty()

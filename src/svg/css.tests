@@ -3,22 +3,23 @@ fn style_with(rules: Str, attributes: Str) -> Style {
   Sheet(document).style_of(document.elements[1])
 }
 
+// Gold wins, and gray loses.
 test "a class beats an attribute, `style` beats a class, and what's important beats them all" {
   cases = [
-    ("", "fill=' WON '"),
-    (`.a { fill: won }`, "class='a' fill='lost'"),
-    (`.a { fill: lost }`, "class='a' style='fill:won'"),
-    (`.a { fill: won !important }`, "class='a' style='fill:lost'"),
-    (`.a { fill: lost !important }`, "class='a' style='fill:won ! IMPORTANT; fill:lost'"),
-    (`.a { fill: lost } .b { fill: won }`, "class='b a'"),
-    (`.b { fill: lost } .x, .a { fill: lost; FILL: won; } .A { fill: lost }`, "class=' a\tb '"),
-    (`.a { fill: won /* ; fill: lost } */ } /* .a { fill: lost }`, "class='a'"),
-    (`.é { font: "}/*;fill:lost"; fill: won }`, "class='é'"),
-    (`<!-- .a { fill: won --> `, "class='a'"),
-    ("", "fill='won' style='fill: ; fill-opacity: 0; fill: lost !maybe; fill'"),
+    ("", "fill=' GOLD '"),
+    (`.a { fill: gold }`, "class='a' fill='gray'"),
+    (`.a { fill: gray }`, "class='a' style='fill:gold'"),
+    (`.a { fill: gold !important }`, "class='a' style='fill:gray'"),
+    (`.a { fill: gray !important }`, "class='a' style='fill:gold ! IMPORTANT; fill:gray'"),
+    (`.a { fill: gray } .b { fill: gold }`, "class='b a'"),
+    (`.b { fill: gray } .x, .a { fill: gray; FILL: gold; } .A { fill: gray }`, "class=' a\tb '"),
+    (`.a { fill: gold /* ; fill: gray } */ } /* .a { fill: gray }`, "class='a'"),
+    (`.é { font: "}/*;fill:gray"; fill: gold }`, "class='é'"),
+    (`<!-- .a { fill: gold --> `, "class='a'"),
+    ("", "fill='gold' style='fill: ; fill-opacity: 0; fill: gray !maybe; fill'"),
   ]
 
-  for (rules, attributes) in cases { expect style_with(rules, attributes)["fill"] == "won" }
+  for (rules, attributes) in cases { expect style_with(rules, attributes)["fill"] == "gold" }
 }
 
 test "a value that a browser doesn't know overrides nothing" {
