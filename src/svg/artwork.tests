@@ -48,6 +48,7 @@ test "what's hidden, unused or an editor's own changes nothing" {
     "<g fill-opacity='-1' style='stroke-opacity: 0%'><g stroke='red' opacity='1'>{far}</g></g>",
     "<g fill='var(--a)' fill-opacity='0' stroke-opacity='var(--b)'>{far}</g>",
     "<rect width='90' height='90' fill='none' stroke='null'/>",
+    `<style>.md\:hide { display: none }</style><circle class='md:hide' r='99'/>`,
     "<g transform='scale(1 0)'>{far}</g>",
     "<rect width='100%' height='100%' fill='none'/><path d='broken' visibility='hidden'/>",
     "<defs>{far}</defs><clipPath>{far}</clipPath><pattern>{far}</pattern><symbol>{far}</symbol>",
