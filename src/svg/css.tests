@@ -74,3 +74,39 @@ test "rules that are elsewhere, or only for some media, are refused" {
     xml.parse(`<svg><style media='print'>.a { fill: none }</style></svg>`)
   ) fails Refusal { cause: :style_rule, .. }
 }
+
+type Escape = plain | backslash | short_hex | long_hex
+type Spelling = List<Escape> where it.size > 0
+
+// Writes a name as CSS may, with each character in one of its ways.
+fn spelled(name: Str, spelling: Spelling) -> Text {
+  var text = ""
+  for i, character in name.char_list() {
+    code = Int(character)
+    text.add(match spelling[i % spelling.size] {
+      :plain if character is 'a'..='z' or code > 127 => "{character}"
+      :plain | :backslash if character.to_digit(16) is none => "\\{character}"
+      :long_hex => "\\{code.hex(6).upper_ascii()}"
+      else => "\\{code.hex(1)} "
+    })
+  }
+
+  text
+}
+
+type Letter = Int where 0 <= it < 20
+type Letters = List<Letter> where it.size > 0
+
+test "a rule means the same, however its names are escaped" (letters: Letters, spelling: Spelling) {
+  alphabet = `afgZ07-:/.,{}()\@#é😀`.char_list()
+  class = letters.map(letter => "{alphabet[letter]}").join("")
+  [selector, property, value] = [class[..], "display", "none"].map(name => spelled(name, spelling))
+    else panic("there are three")
+  rules = ".other, .{selector} \{ {property}: {value} }"
+  expect style_with(rules, "class='{class}'") == Map.of_pairs([("display", "none")])
+  expect style_with(rules, "class='{class}x'").is_empty()
+  expect style_with("@{spelled("import", spelling)} 'a.css';", "") fails Refusal {
+    cause: :other_sheet,
+    ..,
+  }
+}
