@@ -85,7 +85,7 @@ What's drawn:
 - Nothing is drawn that's hidden by `display`, `visibility` or an `opacity` of 0, or whose `stroke` and
   `fill` are both `none`. A fill or a stroke also counts as `none` if it's `transparent`, or if its
   `fill-opacity` or `stroke-opacity` is 0. All of those come from attributes, `style` and plain class
-  rules (`.a, .b {…}`), and are inherited and overridden as in a browser. A fill or a stroke that's no
+  rules (`.a, .md\:b {…}`), and are inherited and overridden as in a browser. A fill or a stroke that's no
   valid paint, such as `null`, is passed over, so the one that it would have overridden counts.
 - Titles, metadata, comments, a doctype and editors' own tags are passed over.
 

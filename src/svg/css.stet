@@ -1,6 +1,6 @@
 // Works out which value each property has on an element, from its attributes, its `style` and the
 // file's class rules. Only the properties that can change which lines show are kept.
-import html/css_syntax { cut_outside, find_outside, name_size, skip_token, split_outside }
+import html/css_syntax { cut_outside, find_outside, is_ident_byte, skip_token, split_outside }
 import ./paint { is_paint }
 import ./refusal { Cause, Refusal }
 import ./xml { Document, Element, svg_namespace }
@@ -73,14 +73,17 @@ fn Sheet.add_rules(edit self, style: Element) fails Refusal {
 }
 
 fn Sheet.add_rule(edit self, prelude: Str, body: Str, is_always_used: Bool) fails Cause {
-  if prelude.lower_ascii().starts_with("@import") { fail Cause.other_sheet }
+  if prelude.strip_prefix("@") is some(rule) and cut_name(rule).0.lower_ascii() == "import" {
+    fail Cause.other_sheet
+  }
 
   @rule_count += 1
   selectors = split_outside(prelude, ",")
+  classes = selectors.filter_map(class_of)
   is_flat = not body.has('{')
-  if is_always_used and is_flat and selectors.all(is_class) {
+  if is_always_used and is_flat and classes.size == selectors.size {
     found = declarations(body, @rule_count)
-    for selector in selectors { @by_class.get_or_insert(selector[1..], []).extend(found) }
+    for class in classes { @by_class.get_or_insert(class, []).extend(found) }
     return
   }
 
@@ -91,9 +94,39 @@ fn Sheet.add_rule(edit self, prelude: Str, body: Str, is_always_used: Bool) fail
   }
 }
 
-fn is_class(selector: Str) -> Bool {
-  name = selector.strip_prefix(".") else return false
-  not name.is_empty() and not name[0].is_digit() and name_size(name) == name.size
+fn class_of(selector: Str) -> Text? {
+  written = try selector.strip_prefix(".")
+  (name, rest) = cut_name(written)
+  if name.is_empty() or written[0].is_digit() or not rest.is_empty() { none } else { name }
+}
+
+const hex_digits = ascii_set("0123456789abcdefABCDEF")
+
+// Returns the name that some CSS starts with, and what follows it. An escape in a name is a
+// backslash and then a character, or its number in hex.
+fn cut_name(css: Str) -> (Text, Str) {
+  var name = "", rest = css
+  loop {
+    size = rest.bytes.find_where(byte => not is_ident_byte(byte)) else rest.size
+    name.add(rest[..size])
+    escape = rest[size..].strip_prefix("\\") else return (name, rest[size..])
+    digits = escape.first_bytes(min(escape.skip(0, hex_digits), 6))
+    if digits.parse_digits(16) is some(code) {
+      name.push_char(Char.of(u32(code)) else '\u{fffd}')
+      rest = escape[digits.size..]
+      if rest.get(0)?.is_space() == true { rest = rest[1..] }
+    } else {
+      (character, width) = escape.decode_char(0) else return (name, rest[size..])
+      name.push_char(character)
+      rest = escape[width..]
+    }
+  }
+}
+
+// Trims a property or a value, and puts it in lower case, with no escapes if it's one word.
+fn plain(written: Str) -> Text {
+  (name, rest) = cut_name(written.trim())
+  if rest.is_empty() { name.lower_ascii() } else { written.trim().lower_ascii() }
 }
 
 // Keeps the comments' line breaks, so that each rule stays on its line.
@@ -115,15 +148,15 @@ fn without_comments(css: Str) -> Text {
 
 fn declarations(block: Str, order: Int) -> List<Declaration> {
   var found = List<Declaration>()
-  for text in split_outside(block.lower_ascii(), ";") {
+  for text in split_outside(block, ";") {
     (written, some(setting)) = text.cut(':') else continue
-    name = written.trim().trim_prefix("-webkit-")
+    name: Text = plain(written).trim_prefix("-webkit-")
     property = if name == "mask-image" { "mask" } else { name }
     (value, priority) = setting.cut('!')
-    is_important = priority?.trim() == "important"
+    is_important = priority.map(plain) == "important"
     is_kept = presentation.has(property) or moves.has(property) or geometry.has(property)
     if is_kept and (is_important or priority is none) {
-      found.push(Declaration { property, value: value.trim(), is_important, order })
+      found.push(Declaration { property, value: plain(value), is_important, order })
     }
   }
 
@@ -136,7 +169,7 @@ pub fn Sheet.style_of(self, element: Element) -> Style {
   var found = List<Declaration>()
   for property in presentation {
     if not element.attributes.has(property) { continue }
-    value: Text = without_comments(word(element, property)).trim()
+    value = plain(without_comments(word(element, property)))
     found.push(Declaration { property, value, is_important: false, order: 0 })
   }
 
