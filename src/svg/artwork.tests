@@ -50,6 +50,7 @@ test "what's hidden, unused or an editor's own changes nothing" {
     "<rect width='90' height='90' fill='none' stroke='null'/>",
     `<style>.md\:hide { display: none }</style><circle class='md:hide' r='99'/>`,
     "<g transform='scale(1 0)'>{far}</g>",
+    "<g transform='rotate(30) scale(1 0) rotate(17)'>{far}</g>",
     "<rect width='100%' height='100%' fill='none'/><path d='broken' visibility='hidden'/>",
     "<defs>{far}</defs><clipPath>{far}</clipPath><pattern>{far}</pattern><symbol>{far}</symbol>",
     "<title>{far}</title><metadata>{far}</metadata><unknown>{far}</unknown><!-- {far} -->",
