@@ -28,3 +28,46 @@ test "a broken transform is refused" {
   expect parse(text) fails :bad_transform
   expect parse(each("rotate(1 2)", "rotate(9deg)", "matrix(1 0 0 1 0)")) fails :bad_transform
 }
+
+type Tenths = Int where -99 <= it <= 99
+type Degrees = Int where -80 <= it <= 80
+
+type Part =
+  | rotate(Degrees)
+  | skew(Degrees)
+  | scale(Tenths, Tenths)
+  | matrix([Tenths; 4])
+  | squash([Tenths; 4])
+
+type Parts = List<Part> where it.size <= 4
+
+// A squash is a matrix whose columns point the same way.
+fn Part.text(self) -> Text {
+  match self {
+    :rotate(degrees) => "rotate({degrees} 3 4)"
+    :skew(degrees) => "skewX({degrees})"
+    :scale(x, y) => "scale({x}e-1 {y}e-1)"
+    :matrix([a, b, c, d]) => "matrix({a}e-1 {b}e-1 {c}e-1 {d}e-1 5 6)"
+    :squash([x, y, m, n]) => "matrix({x * m}e-2 {y * m}e-2 {x * n}e-2 {y * n}e-2 5 6)"
+  }
+}
+
+// This is worked out in whole numbers, so nothing is rounded.
+fn Part.leaves_no_area(self) -> Bool {
+  match self {
+    :rotate(_) | :skew(_) => false
+    :scale(x, y) => x * y == 0
+    :matrix([a, b, c, d]) => a * d == b * c
+    :squash(_) => true
+  }
+}
+
+test "a list of transforms is flat just if one of them leaves no area" (parts: Parts) {
+  text = parts.map(part => part.text()).join(" ")
+  expect parse(text).is_flat() == parts.any(part => part.leaves_no_area())
+}
+
+test "one that's only very thin isn't flat" {
+  expect not parse(each("rotate(30) scale(1 1e-9) rotate(17)", "matrix(1 1 1 1.000001 0 0)"))
+    .is_flat()
+}
