@@ -25,8 +25,11 @@ pub fn Transform.after(self, inner: Transform) -> Transform {
   }
 }
 
-// Whether it squashes everything into a line or a point.
-pub fn Transform.is_flat(self) -> Bool { @x_axis.cross(@y_axis) == 0.0 }
+// Whether it squashes everything into a line or a point, but for the rounding of its own numbers.
+pub fn Transform.is_flat(self) -> Bool {
+  area = @x_axis.cross(@y_axis).abs()
+  area == 0.0 or area < 4.0 * F64.epsilon() * (@x_axis.x * @y_axis.y).abs()
+}
 
 pub fn translation(by: Point) -> Transform { Transform { origin: by } }
 
@@ -47,7 +50,10 @@ pub fn parse(text: Str) -> Transform fails Cause {
   while not rest.is_empty() {
     (call, some(later)) = rest.cut(')') else fail Cause.bad_transform
     (name, some(arguments)) = call.cut('(') else fail Cause.bad_transform
-    whole = whole.after(named(name.trim(), numbers.list(arguments) else fail Cause.bad_transform))
+    next = named(name.trim(), numbers.list(arguments) else fail Cause.bad_transform)
+
+    // What's flat doesn't show, so it's shrunk to a point, which no rounding can give an area.
+    whole = if next.is_flat() { scaling(0.0, 0.0) } else { whole.after(next) }
     rest = later.trim()
     if rest.size > 1 { rest = rest.trim_prefix(",") }
   }
