@@ -89,3 +89,14 @@ test "a script, or an animation of something else, is refused wherever it is" {
   body = each("<script>go()</script>", "<script href='a.js'/>", "<set href='#a'/>")
   expect strokes_with("<defs>{body}</defs>") fails Refusal { line: 2, cause: :animation, .. }
 }
+
+const xhtml = "xmlns='http://www.w3.org/1999/xhtml'"
+
+test "so is a style sheet in an XHTML tag, and an `onload` script" {
+  body = each(
+    "<link {xhtml} rel='stylesheet' href='a.css' type='text/css'/>",
+    "<style {xhtml}>.h \{ display: none }</style>",
+    "<g onload='hide()'/>",
+  )
+  expect strokes_with(body) fails Refusal { line: 2, .. }
+}
