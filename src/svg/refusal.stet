@@ -16,6 +16,7 @@ pub table Cause    | message: Str {
   out_of_range     | "the artwork's numbers are too large or too small to work with"
   style_rule       | "only a plain class rule can set what shows, or where"
   other_sheet      | "a style sheet in another file can't be read"
+  xhtml_sheet      | "a style sheet in an XHTML tag can't be read"
   not_svg          | "expected an svg tag"
   nothing_to_draw  | "the artwork has nothing to draw"
   too_many_strokes | "the artwork has over 10,000 strokes"

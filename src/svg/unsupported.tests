@@ -100,3 +100,51 @@ test "so is a style sheet in an XHTML tag, and an `onload` script" {
   )
   expect strokes_with(body) fails Refusal { line: 2, .. }
 }
+
+// Each sits in one place that shows, or in one of several that don't.
+fn strokes_around(tag: Str) -> List<PlacedStroke> {
+  (before, after) = each(
+    ("", ""),
+    ("<defs>", "</defs>"),
+    ("<g display='none'>", "</g>"),
+    ("<metadata>", "</metadata>"),
+    ("<foreignObject visibility='hidden'><div {xhtml}>", "</div></foreignObject>"),
+    ("<ed:layer xmlns:ed='urn:editor'>", "</ed:layer>"),
+  )
+  strokes_with(before + tag + after)
+}
+
+const svg = "xmlns='http://www.w3.org/2000/svg'"
+
+test "whatever a browser would load or run by itself is refused, wherever it is" {
+  (tag, cause): (Text, Cause) = each(
+    ("<link {xhtml} rel='stylesheet' href='a.css'/>", :xhtml_sheet),
+    ("<link {xhtml} rel=' preload StyleSheet ' href='a.css'/>", :xhtml_sheet),
+    (
+      "<h:link xmlns:h='http://www.w3.org/1999/xhtml' rel='stylesheet' href='a.css'/>",
+      :xhtml_sheet,
+    ),
+    ("<style {xhtml}>@import 'a.css';</style>", :xhtml_sheet),
+    ("<style {xhtml}><![CDATA[.a \{ opacity: 0 }]]></style>", :xhtml_sheet),
+    ("<script {xhtml}>hide()</script>", :animation),
+    ("<script {xhtml} src='a.js'/>", :animation),
+    ("<script {svg}>hide()</script>", :animation),
+    ("<circle {svg} onload='hide()'/>", :animation),
+    ("<image {svg} href='lost.png' onerror='hide()'/>", :animation),
+    ("<img {xhtml} src='a.png' onload='hide()'/>", :animation),
+    ("<set {svg} onbegin='hide()'/>", :animation),
+  )
+  expect strokes_around(tag) fails Refusal { line: 2, cause, .. }
+}
+
+test "what it wouldn't is passed over" {
+  tag = each(
+    "<link {xhtml} rel='license' href='a.html'/>",
+    "<link {xhtml} rel='stylesheet'/>",
+    "<style {xhtml}> </style>",
+    "<script {xhtml}/>",
+    "<link xmlns='urn:editor' rel='stylesheet' href='a.css' onload='hide()'/>",
+    "<g {svg} onload=' ' onclick='hide()' only='1'/>",
+  )
+  expect strokes_around(tag) == strokes_with("")
+}
