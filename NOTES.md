@@ -96,8 +96,11 @@
 - A link is a group. So is a `switch` with only one choice that a browser could make, as Illustrator
   writes. Filters and patterns are ignored, like colors, and so are tags that a browser doesn't know.
 - These are refused too, since they can change which lines show: any other `switch`, `systemLanguage`,
-  `foreignObject`, Inkscape's flowed text, animation, scripts, a style sheet in another file, a transform
-  or a shape's geometry that's set by a style, `transform-origin`, and a `var()` that could hide a shape.
+  `foreignObject`, Inkscape's flowed text, animation, scripts, a style sheet in another file or in an
+  XHTML tag, a transform or a shape's geometry that's set by a style, `transform-origin`, and a `var()`
+  that could hide a shape.
+- A handler that runs by itself, such as `onload` or `onerror`, is a script. One that waits for the
+  viewer, such as `onclick`, is passed over.
 - A style rule that isn't a plain class rule is refused for what it sets, even if it matches nothing.
 - A refusal names the tag or the style rule at fault, and then any `use` or `style` tag that led to it.
   For artwork with nothing to draw or only one point, that's the `svg` tag.

@@ -8,7 +8,7 @@ import ./refusal { Cause, Refusal }
 import ./shapes { Shape }
 import ./transform { Transform, translation }
 import ./unsupported {
-  acts_from_afar, can_reveal, is_animation, is_sized_by_style, shows_markers, shows_text,
+  act_from_afar, can_reveal, is_animation, is_sized_by_style, shows_markers, shows_text,
 }
 import ./xml { Element, svg_namespace }
 
@@ -27,8 +27,8 @@ pub fn read(bytes: [u8]) -> Artwork fails Refusal {
     fail Refusal { line: root.line, cause: :not_svg }
   }
 
-  if document.elements.first_where(acts_from_afar) is some(found) {
-    fail Refusal { line: found.line, cause: :animation }
+  for element in document.elements {
+    if act_from_afar(element) is some(cause) { fail Refusal { line: element.line, cause } }
   }
 
   var walk = Walk {

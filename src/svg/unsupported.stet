@@ -3,7 +3,7 @@ import ./css { Sheet, Style, moves }
 import ./look { Look, hides_all }
 import ./refusal { Cause }
 import ./shapes { Shape }
-import ./xml { Element, svg_namespace }
+import ./xml { Element, svg_namespace, xhtml_namespace }
 
 // Returns why the strokes in an element can't be drawn as they are. If none of them shows, that
 // doesn't matter.
@@ -81,9 +81,35 @@ pub fn can_reveal(animation: Element) -> Bool {
   (animation.attributes.get("attributeName") else "") is "display" | "opacity" | "class"
 }
 
-// Whether an element could change any part of the file, even from where it's hidden itself.
-pub fn acts_from_afar(element: Element) -> Bool {
-  is_script = element.namespace == svg_namespace and element.name == "script"
-  if element.link() is not none { return is_script or is_animation(element) }
-  is_script and not element.text.is_blank()
+// Returns how an element could change any part of the file, even from where it's hidden itself.
+pub fn act_from_afar(element: Element) -> Cause? {
+  is_xhtml = element.namespace == xhtml_namespace
+  if not is_xhtml and element.namespace != svg_namespace { return none }
+  if is_xhtml and has_sheet(element) { return :xhtml_sheet }
+  if has_script(element) or (is_animation(element) and element.link() is not none) {
+    return :animation
+  }
+
+  none
+}
+
+fn has_sheet(element: Element) -> Bool {
+  if element.name == "style" { return not element.text.is_blank() }
+  relations = (element.attributes.get("rel") else "").lower_ascii()
+  element.name == "link" and relations.words().has("stylesheet") and element.link() is not none
+}
+
+// These come about with nobody touching the picture.
+const events = [
+  "onload", "onerror", "onbegin", "onrepeat", "onend", "onanimationstart", "onanimationiteration",
+  "onanimationend",
+]
+
+fn has_script(element: Element) -> Bool {
+  if element.attributes.any((name, script) => events.has(name) and not script.is_blank()) {
+    return true
+  }
+
+  is_linked = element.link() is not none or element.attributes.has("src")
+  element.name == "script" and (is_linked or not element.text.is_blank())
 }

@@ -3,6 +3,7 @@ import scan { LineIndex, Scanner }
 import ./refusal { Cause, Refusal }
 
 pub const svg_namespace = "http://www.w3.org/2000/svg"
+pub const xhtml_namespace = "http://www.w3.org/1999/xhtml"
 const xlink_namespace = "http://www.w3.org/1999/xlink"
 
 pub data Element {
