@@ -377,3 +377,42 @@ test "a bad pause names its line" with scenarios {
     }
   })
 }
+
+// A square spiral with turns 1 mm apart, which pushes the sand out from the center.
+fn solid_square() -> Text {
+  "line 0,0 "
+    + List
+      .filled_by(30, i => {
+        n = i + 1
+        "{n},{-i} {n},{n} {-n},{n} {-n},{-n}"
+      })
+      .join(" ")
+}
+
+test "a stroke on too little sand is listed, unless it's wiped before it's shown" with scenarios {
+  set_time_limit(200s)
+  listed = "Faint strokes, on too little sand: 1\n  plan:3\n"
+  (ending, strokes, along, time, faint) = each(
+    ("", "5, 68097", 0, "0:24:09", listed),
+    ("pause 60\nwipe\n", "6, 132186", 185, "0:47:06", listed),
+    ("wipe\n", "6, 132186", 185, "0:46:06", ""),
+  )
+  with_tool(() => {
+    write_file("fill", solid_square())
+    write_file("back", "line -30,-30 0,0\n")
+    write_file(
+      "plan",
+      "wipe\nline 200,0 15,0\nline 15,0 15,15 -15,15 -15,-15 15,-15 15,0\n{ending}",
+    )
+    expect run_command("fill back plan") == CommandResult {
+      stdout: """
+        Strokes: {strokes} mm
+        Routes along grooves: {along} mm
+        Routes that are covered later: 0 mm
+        Time: {time}
+        Cuts across the design: 0, 0 mm
+        {faint}
+        """,
+    }
+  })
+}
