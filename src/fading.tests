@@ -45,27 +45,33 @@ fn depth(bed: Bed, at: Point, heading: Point) -> Int {
   min(left, right) - height(bed, at)
 }
 
-// `others` are points along the drawing's other strokes.
-fn has_plain_groove(bed: Bed, path: [Point], others: [Point]) -> Bool {
-  var depths = List<Int>()
-  for i in 1..path.size {
-    if others.any(other => distance(other, path[i]) < junction_radius) { continue }
-    depths.push(depth(bed, path[i], path[i] - path[i - 1]))
-  }
-
-  depths.sort()
-  depths[depths.size / 2] >= usual_depth and depths[depths.size / 10] >= least_depth
-}
-
-// Plays one text and then a drawing, and returns the lines of that drawing which have faded.
-fn faded_strokes(before: Str, last: Str) -> List<Text> {
+// Plays one text and then a drawing, and returns the depths along each of that drawing's strokes,
+// least first.
+pub fn groove_depths(before: Str, last: Str) -> List<List<Int>> {
   [:strokes(strokes)] = parse("last", last) else panic("it's one drawing")
   paths = strokes.map(stroke => subdivided(stroke.points, 1.0))
   bed = bed_after(before + last)
-  var faded = List<Text>()
-  for i, stroke in strokes {
-    others = (paths[..i] + paths[i + 1..]).join([])
-    if not has_plain_groove(bed, paths[i], others) { faded.push(stroke.source) }
+  List.filled_by(paths.size, own => {
+    (path, others) = (paths[own], (paths[..own] + paths[own + 1..]).join([]))
+    var depths = List<Int>()
+    for i in 1..path.size {
+      if others.any(other => distance(other, path[i]) < junction_radius) { continue }
+      depths.push(depth(bed, path[i], path[i] - path[i - 1]))
+    }
+
+    depths.sorted()
+  })
+}
+
+fn is_plain(depths: [Int]) -> Bool {
+  depths[depths.size / 2] >= usual_depth and depths[depths.size / 10] >= least_depth
+}
+
+// Returns the numbers of the last drawing's strokes that have faded.
+fn faded_strokes(before: Str, last: Str) -> List<Int> {
+  var faded = List<Int>()
+  for i, depths in groove_depths(before, last) {
+    if not is_plain(depths) { faded.push(i + 1) }
   }
 
   faded

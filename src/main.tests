@@ -1,5 +1,9 @@
 // These tests run the real main on a simulated machine.
+import math { tau }
+import random
 import server/scenarios { CommandResult, read_file, read_file_bytes, run_command, write_file }
+import ./fading { groove_depths }
+import ./geometry { polar }
 import ./typed
 
 fn with_tool(scene: fn()) {
@@ -413,6 +417,45 @@ test "a stroke on too little sand is listed, unless it's wiped before it's shown
         Cuts across the design: 0, 0 mm
         {faint}
         """,
+    }
+  })
+}
+
+// Rings or short lines, spread over the place where a solid disc was wiped. They're too far apart
+// to take each other's sand.
+fn over_wiped_disc(seed: u64) -> (Text, Text) {
+  var rng = random.new(seed)
+  (middle, radius) = (polar(40.0 * rng.float().powi(2), tau * rng.float()), rng.between(40, 60))
+  disc = List.filled_by(radius, i => "circle {middle.x},{middle.y} {i + 1}\n").join("")
+  (hub, are_rings) = (middle + polar(15.0 * rng.float(), tau * rng.float()), rng.chance(0.5))
+  strokes = List.filled_by(5, i => {
+    out = 2.0 + 16.0 * F64(i) + 3.0 * rng.float()
+    if are_rings { return "circle {hub.x},{hub.y} {out}\n" }
+    (at, half) = (hub + polar(out, 2.4 * F64(i)), polar(6.0, tau * rng.float()))
+    "line {at.x - half.x},{at.y - half.y} {at.x + half.x},{at.y + half.y}\n"
+  })
+
+  // A dot on the edge makes the pass run outward.
+  steering = if rng.chance(0.7) { "line 200,0\npause 1\n" } else { "" }
+  ("{disc}wipe\n{steering}", strokes.join(""))
+}
+
+// In levels of sand. Between these two depths, a stroke is near the limit.
+const faded_depth = 12
+const clear_depth = 32
+
+test "a stroke that the sand shows to be faint is listed, and a clear one isn't" with scenarios {
+  set_time_limit(200s)
+  (before, last) = over_wiped_disc(u64(each(0..5)))
+  Log.line("{last} is drawn after {before.lines().last_items(4)}")
+  with_tool(() => {
+    write_file("before", before)
+    write_file("last", last)
+    report = run_command("before last").stdout
+    for i, depths in groove_depths(before, last) {
+      is_listed = report.lines().has("  last:{i + 1}")
+      if depths[depths.size * 2 / 3] <= faded_depth { expect is_listed }
+      if depths[depths.size / 3] >= clear_depth { expect not is_listed }
     }
   })
 }
