@@ -15,14 +15,16 @@
 7. When the report lists no cuts, no route has left a ring or a band in my solid fill.
 8. A design that's all in one piece, and has no solid fill, isn't cut.
 9. Two passes in a row never run the same way, whatever I draw between them.
-10. After six wipes, every stroke of my last drawing still leaves a plain groove, near the center and
-    near the edge. But a stroke within about 6 mm of the center may be faint after an outward pass.
+10. After six wipes in a run with no solid fill, every stroke of my last drawing still leaves a plain
+    groove, near the center and near the edge. But a stroke within about 6 mm of the center may be faint
+    after an outward pass.
 11. Every shape that shows in my SVG is drawn whole, never mirrored or stretched, or else I'm told why
     the file is refused.
 12. Nothing that's hidden in my SVG is drawn, or changes the size or place of the rest.
 13. No output ever replaces my artwork.
 14. During a pause, neither motor steps and no sand moves.
 15. Every pause lasts its full time, after everything above it and before anything below it.
+16. I'm told about every faint stroke in a finished design.
 
 ## Other rules
 - Bare sand is part of a finished design. A route that leaves any new line in one is reported, even if
@@ -71,6 +73,9 @@
   The run's first pass may go either way, so the first row never needs one more.
 - One pass needn't erase everything. A wiped stroke's ring and a covered route's faint trace aren't
   cuts, and don't break rules 4 and 7.
+- A faint stroke is listed once, however many designs it shows in, and even if later strokes cover it.
+  Only the sand that the wipe left counts, and not what's been drawn since. A dot is faint if it would be
+  as a line along each axis.
 - A route under a later fill or wipe goes up to about 20 mm further across its lines, to save going 1 mm
   along an inner one. Where several will cover a place before the next pause, the last one's lines
   count. That may change which stroke is next, but not within a fill that's been begun and that nothing

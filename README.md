@@ -20,9 +20,10 @@ The last of those takes about a second, and prints:
       21.0 mm from -131,137.7 to -116.5,122.4, on the way to examples/boat.txt:10
 
 `--speed` sets the ball's speed (50 mm a second), and `--shoulder-limit` and `--elbow-limit` set the
-joints' limits (90 and 120 degrees a second). The exit code is 0 even if there are cuts, 1 for a
-mistake in a drawing or a refused SVG, 2 for a bad option, an unreadable drawing or SVG, or an output
-that would replace one or the report's file, as in `--steps x > x`, and 3 if output couldn't be written.
+joints' limits (90 and 120 degrees a second). The exit code is 0 even if there are cuts or faint
+strokes, 1 for a mistake in a drawing or a refused SVG, and 3 if output couldn't be written. It's 2 for
+a bad option, an unreadable drawing or SVG, or an output that would replace one of those, or replace
+the report, as in `--steps x > x`.
 
 ## Drawings
 A text drawing has one stroke, SVG, wipe or pause on each line. Places are in millimeters from the
@@ -108,11 +109,24 @@ if two drawings both come nearer the center, or both nearer the edge, and each h
 the second of those wipes takes two. Several wipes with no strokes between them add one pass at most,
 and none if they're the run's first or nothing follows them. The report counts each pass as a stroke.
 
-Sand may still creep over a long run, so that lines get thinner in places. And any outward pass leaves
-little sand within about 6 mm of the center, so a stroke there is faint.
-
 A wiped stroke that ran along the spiral's turns can leave a ring, as `circle 0,0 150` does. That isn't
 a cut, and a second `wipe` takes it away.
+
+## Faint strokes
+A solid fill pushes sand aside, and one wipe doesn't bring it all back. Sand may also creep over a long
+run, and any outward pass leaves little within 6 to 10 mm of the center.
+
+A stroke is faint if the last wipe before it left too little sand along more than half of it. **Too little
+is under 0.975 mm**, on average from the line to 6 mm out, on either side. That much makes a groove about
+0.4 mm deep, and a flat bed has 1.6 mm. If a finished design has faint strokes, the report ends with a
+line for each, in the order drawn:
+
+    Faint strokes, on too little sand: 1
+      plan:3
+
+**More wipes help.** After six solid discs with a wipe after each, five more bring the sand back. They
+don't help right at the center. A pass is never listed, and nor is a stroke with no wipe before it, or
+one that's wiped before it's shown.
 
 ## Pauses
 `pause SECONDS` stops the table, to show a design. It takes one whole number from 1 to 86400. This
@@ -184,6 +198,10 @@ Proved:
 - The report lists each move that the plan marks as a cut, once and in order, and no other (src/report.stet,
   src/main.stet). **That every route which shows is marked as a cut is only tested.** So are the totals,
   and the words and numbers on each line.
+- The sand is looked at straight after each wipe, for just the strokes that are then shown before the
+  next one. Each that's judged faint gets a line in the report (src/faint.stet, src/main.stet,
+  src/report.stet). **Judging a stroke by that sand is only tested.** So is that the lines of one wipe
+  follow those of the last, with no others added.
 - The passes that are chosen for wipes take turns, inward and outward. A wipe gets one, or at most two
   if strokes come next, not counting pauses. The last pass before any strokes runs the way that was
   picked for them (src/wipe.stet). Picking that way, sparing the first wipes a second pass, and putting
@@ -206,9 +224,12 @@ Only tested:
 - An SVG's shapes, path commands and transforms come out as SVG defines them, neither mirrored nor
   stretched. Generated paths are fitted to within 0.1 mm, and chords keep within 0.025 mm of generated
   arcs. One SVG's steps file is replayed against the same strokes, typed (test/svg.sh).
-- After six wipes, rings 15 to 190 mm from the center, a spoke and the example boat leave plain grooves
+- After six wipes with no solid fill, rings 15 to 190 mm from the center, a spoke and the example boat leave plain grooves
   in the sand, as the fifth flower does (src/fading.tests). Away from junctions, half of each is at
   least 0.4 mm deep, and nine tenths at least 0.25 mm.
+- A stroke whose groove comes out 0.3 mm deep or less for two thirds of its length is listed as faint, and
+  one that's 0.8 mm deep for as much isn't, in five generated runs (src/main.tests). The seventh boat and
+  the fifth flower have no faint strokes (test/run.sh).
 - A pause puts off every later step by exactly its length, and changes no pass. By itself it changes
   nothing in the sand. With no wipe above it, the routes above it are those of a run that ends there
   (src/routes.tests). One playlist's steps are replayed, to see where they wait and what each pause

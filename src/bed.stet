@@ -57,6 +57,12 @@ pub type Bed { pub readonly cells: List<u8> } where cells.size == cell_count
 
 pub fn Bed.flat() -> Bed { Bed { cells: List.filled(cell_count, u8(flat_level)) } }
 
+// Returns the height of the cell that's nearest to a place within the ball's reach.
+pub fn Bed.height_at(self, at: Point) -> Int {
+  half_cell = 0.5 / F64(cells_per_mm)
+  @cells[Spot.nearest(at + point(half_cell, half_cell)).cell()]
+}
+
 // Sets the ball down at a spot. The sand in its way is pushed outward, and what's too steep slides.
 pub simd fn Bed.press(edit self, spot: Spot) {
   // Only cells that touch the ball change.

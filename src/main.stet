@@ -6,6 +6,7 @@ import system
 import ./arm { Arm, Speed }
 import ./bed { Bed }
 import ./drawing { Drawing }
+import ./faint
 import ./machine { Machine, Sand }
 import ./motors { Motors, Pulse, SpeedLimit }
 import ./picture
@@ -182,10 +183,11 @@ spec fn seconds_paused(stages: [Stage]) -> Int {
   stages.sum(stage => if stage is :pause(seconds) { seconds } else { 0 })
 }
 
-fn perform<E>(edit machine: Machine, stages: [Stage], on_pulse: fn(Pulse) fails E) {
+// Returns the source of each faint stroke in a finished design.
+fn perform<E>(edit machine: Machine, stages: [Stage], on_pulse: fn(Pulse) fails E) -> List<Text> {
   // Each stage is carried out once, in full and in its turn.
   claim before Machine.follow(_, path, _) {
-    stages.get(stages_begun()) is some(:visits(visits))
+    stages.get(stages_begun()) is some(:visits(visits) | :wipe(visits))
       and identical(path, visits.flat_map(visit => visit.path()))
   }
 
@@ -194,6 +196,22 @@ fn perform<E>(edit machine: Machine, stages: [Stage], on_pulse: fn(Pulse) fails 
   }
 
   claim if succeeds { stages_begun() == stages.size }
+
+  // The sand is looked at once after each wipe, before anything else moves it, and nothing that's
+  // found is lost.
+  claim before faint.strokes(_, later) {
+    stages.get(stages_begun() - 1) is some(:wipe(_)) and identical(later, stages[stages_begun()..])
+  }
+
+  claim if succeeds {
+    faint.strokes.calls.size == stages.count(stage => stage is :wipe(_))
+  }
+
+  claim if succeeds {
+    every faint.strokes(_, _) returned found {
+      every source in found { result.has(source) }
+    }
+  }
 
   // The motors keep their limits, and their clock gains at least the time of all the pauses.
   claim machine.arm.motors.has_limits(
@@ -205,12 +223,20 @@ fn perform<E>(edit machine: Machine, stages: [Stage], on_pulse: fn(Pulse) fails 
     machine.arm.motors.now >= old machine.arm.motors.now + 1_000_000 * seconds_paused(stages)
   }
 
-  for stage in stages {
+  var faint_strokes = List<Text>()
+  for i, stage in stages {
     match stage {
-      :visits(visits) => machine.follow(visits.flat_map(visit => visit.path()), on_pulse)
+      :visits(visits) | :wipe(visits) =>
+        machine.follow(visits.flat_map(visit => visit.path()), on_pulse)
       :pause(seconds) => machine.pause(seconds)
     }
+
+    if stage is :wipe(_) {
+      faint_strokes.append(faint.strokes(machine.sand.bed, stages[i + 1..]))
+    }
   }
+
+  faint_strokes
 }
 
 fn run(options: Options) fails Failure {
@@ -220,16 +246,20 @@ fn run(options: Options) fails Failure {
     any planner.plan(_) returned plan { identical(stages, plan.stages) }
   }
 
-  claim before report.text(reported, _) {
+  claim before report.text(reported, _, _) {
     any planner.plan(_) returned plan { identical(reported, plan.visits()) }
   }
 
-  claim before report.text(_, microseconds) {
+  claim before report.text(_, microseconds, _) {
     any planner.plan(_) returned plan { microseconds >= 1_000_000 * seconds_paused(plan.stages) }
   }
 
+  claim before report.text(_, _, listed) {
+    any perform(_, _, _) returned found { identical(listed, found) }
+  }
+
   claim before io.write_stdout(printed) {
-    last report.text(_, _) returned text and printed == text.bytes
+    last report.text(_, _, _) returned text and printed == text.bytes
   }
 
   claim if succeeds { perform.calls.size == 1 and io.write_stdout returned _ }
@@ -259,14 +289,15 @@ fn run(options: Options) fails Failure {
 
   plan = planner.plan(drawings)
   var machine = Machine(Arm(options.speed, options.shoulder_limit, options.elbow_limit))
+  var faint_strokes = List<Text>()
   if options.steps is some(file) {
     io.save_or_print(file.path(), add => {
-      step_file.write(add, record => perform(edit machine, plan.stages, record))
+      step_file.write(add, record => faint_strokes = perform(edit machine, plan.stages, record))
     }) catch e {
       fail unwritable(e)
     }
   } else {
-    perform(edit machine, plan.stages, _ => {})
+    faint_strokes = perform(edit machine, plan.stages, _ => {})
   }
 
   if options.picture is some(file) {
@@ -275,7 +306,8 @@ fn run(options: Options) fails Failure {
     io.save_or_print(file.path(), add => add(png)) catch e { fail unwritable(e) }
   }
 
-  io.write_stdout(report.text(plan.visits(), machine.arm.motors.now)) catch e { fail unwritable(e) }
+  text = report.text(plan.visits(), machine.arm.motors.now, faint_strokes)
+  io.write_stdout(text) catch e { fail unwritable(e) }
 }
 
 fn main() -> u8 {

@@ -16,22 +16,24 @@ pub data Visit { route: List<Move>, stroke: Stroke }
 pub fn Visit.path(self) -> List<Point> { @route.map(move => move.to) + @stroke.points }
 
 // What the ball does for one drawing, wipe or pause.
-pub type Stage = visits(List<Visit>) | pause(Seconds)
+pub type Stage = visits(List<Visit>) | wipe(passes: List<Visit>) | pause(Seconds)
 
 pub data Plan { stages: List<Stage> }
 
-spec fn visits_in(stage: Stage) -> [Visit] {
+pub spec fn visits_in(stage: Stage) -> [Visit] {
   match stage {
-    :visits(visits) => visits
+    :visits(visits) | :wipe(visits) => visits
     :pause(_) => []
   }
 }
 
-pub fn Plan.visits(self) -> List<Visit> {
-  // The report is made from these, so none is lost, added or out of order.
-  claim identical(result, @stages.flat_map(stage => visits_in(stage)))
+pub fn Plan.visits(self) -> List<Visit> { visits_of(@stages) }
 
-  @stages.flat_map(stage => if stage is :visits(visits) { copy visits } else { [] })
+pub fn visits_of(stages: [Stage]) -> List<Visit> {
+  // The report is made from these, so none is lost, added or out of order.
+  claim identical(result, stages.flat_map(stage => visits_in(stage)))
+
+  stages.flat_map(stage => if stage is :visits(visits) | :wipe(visits) { copy visits } else { [] })
 }
 
 // `ball` is a vertex of the network.
@@ -41,12 +43,13 @@ type Planner { network: Network, search: Search, ball: Int }
 data Span { first: Int, last: Int, is_loop: Bool }
 
 pub fn plan(drawings: [Drawing]) -> Plan {
-  // Each pause keeps its length, and its place among the drawings and wipes.
+  // Each drawing, wipe and pause keeps its place, and each pause its length.
   claim result.stages.size == drawings.size
   claim every i, stage in result.stages {
     match stage {
       :pause(seconds) => drawings[i] is :pause(asked) and seconds == asked
-      :visits(_) => drawings[i] is not :pause(_)
+      :visits(_) => drawings[i] is :strokes(_)
+      :wipe(_) => drawings[i] is :wipe(_)
     }
   }
 
@@ -67,7 +70,7 @@ pub fn plan(drawings: [Drawing]) -> Plan {
 
     var visits = List<Visit>()
     for layer in layers[i] { planner.draw(layer, edit visits) }
-    stages.push(:visits(visits))
+    stages.push(if drawing is :wipe(_) { :wipe(visits) } else { :visits(visits) })
   }
 
   Plan { stages }

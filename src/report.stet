@@ -37,7 +37,14 @@ pub fn cuts(visits: [Visit]) -> List<Cut> {
   found
 }
 
-pub fn text(visits: [Visit], microseconds: Int) -> Text {
+// `faint` has the source of each faint stroke.
+pub fn text(visits: [Visit], microseconds: Int, faint: [Text]) -> Text {
+  claim result.bytes == about_routes(visits, microseconds).bytes + about_sand(faint).bytes
+
+  about_routes(visits, microseconds) + about_sand(faint)
+}
+
+fn about_routes(visits: [Visit], microseconds: Int) -> Text {
   // After the totals there's a line for each cut, and nothing else.
   claim result.bytes
     == totals(visits, microseconds).bytes + cuts(visits).flat_map(cut => line_for(cut).bytes)
@@ -46,6 +53,22 @@ pub fn text(visits: [Visit], microseconds: Int) -> Text {
   for cut in cuts(visits) { report.add(line_for(cut)) }
   report
 }
+
+fn about_sand(faint: [Text]) -> Text {
+  // After any heading there's a line for each faint stroke, and nothing else.
+  claim result.bytes
+    == faint_heading(faint.size).bytes + faint.flat_map(source => faint_line(source).bytes)
+
+  var report = faint_heading(faint.size)
+  for source in faint { report.add(faint_line(source)) }
+  report
+}
+
+fn faint_heading(count: Int) -> Text {
+  if count == 0 { "" } else { "Faint strokes, on too little sand: {count}\n" }
+}
+
+fn faint_line(source: Str) -> Text { "  {source}\n" }
 
 fn totals(visits: [Visit], microseconds: Int) -> Text {
   var drawn = 0.0

@@ -123,7 +123,7 @@ test "pauses change no pass, and each comes just after the strokes and passes ab
 // Gives where each stroke or pass starts, and leaves out the routes.
 fn summary(stage: Stage) -> Text {
   match stage {
-    :visits(visits) => "{visits.map(visit => visit.stroke.points[0].length())}"
+    :visits(visits) | :wipe(visits) => "{visits.map(visit => visit.stroke.points[0].length())}"
     :pause(seconds) => "pause {seconds}"
   }
 }
