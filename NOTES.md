@@ -1,9 +1,7 @@
 # Notes
 
 ## Open questions
-- Is the design that a pause shows a finished design, for rules 4 and 6? For now it is, since the pause
-  is there to show it. So routes keep off it, and its cuts are reported, even if a wipe comes next.
-  That means that adding a pause can change the routes above it, and add cuts to the report.
+None.
 
 ## Rules that must always hold
 1. The total amount of sand never changes.
@@ -25,12 +23,14 @@
 14. During a pause, neither motor steps and no sand moves.
 15. Every pause lasts its full time, after everything above it and before anything below it.
 16. I'm told about every faint stroke in a finished design.
+17. What a pause shows is a finished design, even if a wipe comes next.
 
 ## Other rules
 - Bare sand is part of a finished design. A route that leaves any new line in one is reported, even if
   it crosses no stroke. It's reported once, however many designs it shows in.
 - Drawings add up, in the order given, and a finished design is whatever shows during a pause or at the
   end. A maker who wants a clean bed asks for a `wipe`.
+- Adding a pause can change the routes above it, and add cuts and faint strokes to the report.
 - A pause's seconds are plain digits, so `+5`, `5.0`, `1e3` and `1,000` are mistakes.
 - A pause stops the whole table. The ball doesn't creep up on the magnet, and no joint saves up time,
   so every later step is put off by exactly the pause.
