@@ -1,5 +1,6 @@
+import math { tau }
 import random
-import ./geometry { distance, path_length, point, polar }
+import ./geometry { Point, distance, path_length, point, polar }
 import ./measuring { Place }
 import ./typed { parse }
 
@@ -86,6 +87,39 @@ fn zigzags(row_count: Size) -> Text {
 
 test "a strip of zigzags under 18 mm across isn't a fill" {
   expect cuts_in(plan_of([zigzags(4), "line 50,4"])).is_empty()
+}
+
+fn line_through(points: [Point]) -> Text { "line " + points.map(at => "{at.x},{at.y}").join(" ") }
+
+// Returns the corners of a Koch curve, without its last.
+fn koch(from: Point, to: Point, level: Int) -> List<Point> {
+  if level == 0 { return [from] }
+  third = (to - from).scale(1.0 / 3.0)
+  corners = [from, from + third, from + third + third.rotate(polar(1.0, tau / 6.0)), to - third, to]
+  List.filled_by(4, i => koch(corners[i], corners[i + 1], level - 1)).join([])
+}
+
+test "the ball goes back along a narrow zigzag, a row of beads or a Koch curve" {
+  end = point(180.0, 0.0)
+  wiggle = each(
+    line_through(List.filled_by(21, i => point(F64(2 * i), F64(5 * (i % 2))))),
+    line_through(List.filled_by(18, i => point(F64(i / 2 * 5), F64((i + 1) / 2 % 2 * 10)))),
+    List.filled_by(35, i => "circle {2 + 4 * i},0 2").join("\n"),
+    line_through(koch(center, end, 4) + [end]),
+    line_through(koch(center, end, 5) + [end]),
+  )
+  expect cuts_in(plan_of([wiggle, "line 0,0 -30,0"])).is_empty()
+}
+
+test "a ring with small teeth isn't cut" {
+  ring = List.filled_by(301, i => polar(F64(100 + 4 * (i % 2)), F64(i % 300) * tau / 300.0))
+  expect cuts_in(plan_of(["line 0,0 100,0\n{line_through(ring)}\nline -100,0 -150,0"])).is_empty()
+}
+
+test "a narrow band of long lines is still a fill" {
+  band = "line 0,0 100,0 100,4 0,4 0,8 100,8 100,12 0,12"
+  expect cuts_in(plan_of([band, "line 50,0 50,-30"]))
+    == [Move { from: point(50.0, 12.0), to: point(50.0, 0.0), footing: :cut }]
 }
 
 test "the way back into a fill of zigzags is one cut" {
