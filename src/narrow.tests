@@ -1,0 +1,108 @@
+// These judge designs that are too narrow to be a solid patch. One line that wiggles isn't a fill,
+// and long lines side by side are.
+import math { tau }
+import random
+import ./drawing { Drawing, Stroke }
+import ./geometry { Point, center, point, polar }
+import ./planner { plan }
+import ./report { cuts }
+
+fn drawing_of(paths: [List<Point>]) -> Drawing {
+  :strokes(paths.map(points => Stroke { points, source: "test" }))
+}
+
+// Whether the way from the end of some drawings to a dot is cut.
+fn is_cut(drawings: [Drawing], dot: Point) -> Bool {
+  not cuts(plan(drawings + [drawing_of([[dot]])]).visits().last_items(1)).is_empty()
+}
+
+// A strip starts at the center, and runs straight or bends by so much for each millimeter.
+data Strip { slant: F64, bend: F64 }
+
+fn Strip.place(self, along: F64, aside: F64) -> Point {
+  upright = if @bend == 0.0 {
+    point(along, aside)
+  } else {
+    point(0.0, 1.0 / @bend) + polar(1.0 / @bend - aside, along * @bend - tau / 4.0)
+  }
+
+  upright.rotate(polar(1.0, @slant))
+}
+
+type Wiggle = zigzag | sawtooth | square | sine | coil | beads
+
+// Returns one period, which is 1 long and 1 high, without its last point.
+fn Wiggle.period(self, height_in_periods: F64) -> List<Point> {
+  turns = List.filled_by(40, i => F64(i) / 40.0)
+  match self {
+    :zigzag => [point(0.0, 0.0), point(0.5, 1.0)]
+    :sawtooth => [point(0.0, 0.0), point(0.0, 1.0)]
+    :square => [point(0.0, 0.0), point(0.0, 1.0), point(0.5, 1.0), point(0.5, 0.0)]
+    :sine => turns.map(t => point(t, (1.0 - (tau * t).cos()) / 2.0))
+    :coil => turns.map(t => {
+      point(t + (tau * t).sin() * height_in_periods / 2.0, (1.0 - (tau * t).cos()) / 2.0)
+    })
+    :beads => turns.map(t => point(0.5, 0.0) - polar(0.5, tau * t))
+  }
+}
+
+test "one line that wiggles within 10 mm is never cut, whatever its shape" (
+  wiggle: Wiggle,
+  seed: u64,
+) {
+  var rng = random.new(seed)
+  strip = Strip { slant: tau * rng.float(), bend: if rng.chance(0.5) { 0.0 } else { 0.02 } }
+  height = 1.0 + 9.0 * rng.float()
+  period = if wiggle is :beads { height } else { 1.0 + 9.0 * rng.float().powi(2) }
+  periods = List.filled_by((80.0 / period).to_int() else panic("it's small"), i => {
+    wiggle.period(height / period).map(at => strip.place((F64(i) + at.x) * period, at.y * height))
+  })
+
+  Log.line("{wiggle} is {height} high, and repeats every {period}")
+  line = drawing_of(
+    if wiggle is :beads { periods.map(bead => bead + [bead[0]]) } else { [periods.join([])] }
+  )
+
+  var drawings = List.filled(rng.between(1, 2), line)
+  if rng.chance(0.1) { drawings.insert(0, :wipe("test")) }
+  expect not is_cut(drawings, center)
+}
+
+test "nor is a pair of long lines, with a row of beads between them or beside them" (seed: u64) {
+  var rng = random.new(seed)
+  strip = Strip { slant: tau * rng.float(), bend: 0.0 }
+  (radius, gap) = (1.0 + rng.float(), 3.0 + 3.0 * rng.float())
+  aside = if rng.chance(0.5) { gap + radius } else { radius }
+  beads = List.filled_by(20, i => List.filled_by(41, j => {
+    strip.place(F64(2 * i) * radius, aside) + polar(radius, tau * F64(j % 40) / 40.0)
+  }))
+
+  pair = [(0.0, 0.0), (80.0, 0.0), (80.0, gap), (0.0, gap)].map(((x, y)) => strip.place(x, y))
+  var drawings = [drawing_of([pair]), drawing_of(beads)]
+  if rng.chance(0.5) { drawings.reverse() }
+  expect not is_cut(drawings, strip.place(20.0, 0.0))
+}
+
+test "three lines side by side for 22 mm or more are a fill, however narrow the band" (seed: u64) {
+  var rng = random.new(seed)
+  strip = Strip { slant: tau * rng.float(), bend: if rng.chance(0.5) { 0.0 } else { 0.05 } }
+  (length, gap) = (rng.between(22, 90), 3.2 + 2.8 * rng.float())
+  sway = if rng.chance(0.5) { 0.0 } else { rng.float() }
+  rows = List.filled_by(3, row => {
+    points = List.filled_by(
+      length + 1,
+      x => strip.place(F64(x), sway * (F64(x) / 4.0).sin() - F64(row) * gap),
+    )
+    if row == 1 { points.reversed() } else { points }
+  })
+
+  // The rows are one stroke, or a stroke for each millimeter.
+  whole = rows.join([])
+  pieces = if rng.chance(0.5) {
+    [whole]
+  } else {
+    List.filled_by(whole.size - 1, i => copy whole[i..=i + 1])
+  }
+
+  expect is_cut([drawing_of(pieces)], rows[0][length / 2])
+}
