@@ -57,9 +57,12 @@ None.
 - Lines are side by side if they part by less than 1 mm in 3. They make a fill if the outer ones are
   over 6 mm apart, so two lines never do. Both of those 6 mm limits allow 0.1 mm for rounding.
   Lines that are 1 mm apart or less share one groove.
-- Lines that wiggle or fan out, so that no three are abreast, make a fill where they run the same way
-  within 6 mm of each other, in a solid patch 18 mm across. So a strip of zigzags or waves that's under
-  18 mm across isn't a solid fill, and the ball may go back along it with no report.
+- A line's 18 mm side by side are measured as it's drawn, through any strokes that follow on, and for a
+  loop from where it's started. It may leave the others for up to 28 mm. It turns back at a corner that's
+  sharper than a right angle, or where it keeps bending more tightly than a circle 7 mm across.
+- Lines that are shorter, or that wiggle or fan out so that no three are abreast, make a fill where they
+  run the same way within 6 mm of each other, in a solid patch 18 mm across. That counts their grooves'
+  width. The ball may go back along a narrower strip with no report.
 - A line of a fill is buried once a later line runs beside it. So is any older groove under the fill,
   and any turn, corner or stroke of up to 28 mm that was drawn between two buried stretches.
 - A later drawing can add lines to a fill's edge. Lines that it draws on top aren't part of that fill.

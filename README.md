@@ -164,8 +164,11 @@ in one stroke or many. Each line pushes sand into the one before, so going back 
 The ball takes the least cutting instead, and the report lists it. A fill's last line is still a
 harmless groove. So are a mere pair of lines, and lines that cross or meet without making a solid patch.
 
-Tight waves and zigzags make a fill only where they're solid for 18 mm across. If they're more than
-5.5 mm apart, a stretch of a row may now and then be taken for an open groove.
+**The lines have to run side by side for 18 mm**, without turning back, and then the band may be as narrow
+as three lines. Anything shorter or more wiggly makes a fill only where its grooves are solid for 18 mm
+across. So one zigzag, wave or row of beads that's up to 12 mm high isn't a fill, and the ball goes back
+along it. If rows of tight waves are more than 5.5 mm apart, a stretch of one may now and then be taken
+for an open groove.
 
 Lines that are further apart count as separate grooves, and the ball goes back along them with no
 report. That may still show. The ball is 12 mm across, and pushes the ridges between close lines the
@@ -247,6 +250,8 @@ Only tested:
   counts as solid.
 - A route into a fill is reported from where it leaves the last line. Plain geometry and the sand
   both judge this on generated fills, whose rows are straight, curved or wiggle.
+- One generated zigzag, wave, coil or row of beads up to 10 mm high is never cut, and three lines that run
+  side by side for 22 mm always are (src/narrow.tests).
 - A route under a later wipe, spiral, rings or hatching doesn't follow their inner lines for 30 mm
   (src/bands.tests).
 - The vector code that moves sand agrees with a plain version, and the picture is a valid PNG.
@@ -254,6 +259,7 @@ Only tested:
 Routes and cuts are judged on generated designs of dots, lines, circles, curves, hatching, rings,
 spirals and wipes, anywhere on the table (src/routes.tests), though the sand judges only three that
 have a wipe. A plain model of the rules in NOTES.md says which grooves are buried
-(src/grooves.tests). It accepts either answer near a rule's limit, such as for gaps of 6.05 to 6.6 mm.
+(src/grooves.tests). It accepts either answer near a rule's limit, such as for gaps of 6.05 to 6.6 mm,
+or lines that are side by side for 15 to 22 mm.
 
 Indexes and arithmetic that the compiler couldn't prove safe are checked at run time.

@@ -16,6 +16,24 @@ const same_groove = 1.0
 // Lines are side by side if they part by less than this for each millimeter along them.
 const steepest_parting = 1.0 / 3.0
 
+// Lines only make a fill once each has gone on abreast of the others for this many millimeters,
+// without turning back. The legs of a narrow zigzag are abreast too, but not for so long.
+const shortest_line = 18.0
+
+// A line that's made of tiny strokes may have some drawn backward. So the ball hasn't turned back
+// if it loses no more than this many millimeters of its way, and stays this near its line.
+const longest_backstep = 4.0
+const widest_backstep = 0.3
+
+// These are cosines. A line leads on to a place that's within 37° of its heading, or that's round a
+// square corner.
+const widest_lead = 0.8
+const sharpest_corner = -0.1
+
+// In millimeters. A line that bends more tightly than this on average, as a string of beads does,
+// keeps turning back too. Changes of heading under 37° are only its shake.
+const tightest_radius = 3.5
+
 // A line is recorded at the sites this near it, so a look across it in 1 mm steps can't miss it.
 const record_radius = 0.9
 
@@ -48,13 +66,16 @@ const flanked_radius = 2.0
 
 // One moment of a line's drawing. `across` is a unit vector, or zero for a dot. Times are readings
 // of the ground's odometer, and lines from before `fill_began` are only a background to this one.
-// `retraces` is the earlier track in the same groove, which this one hides from a look.
+// `retraces` is the earlier track in the same groove, which this one hides from a look. A long
+// track is on a line that's been abreast of others for long enough to be part of a fill.
 data Track {
   at: Point,
   across: Point,
   time: F64,
   fill_began: F64,
   retraces: u32?,
+  is_abreast: Bool = false,
+  is_long: Bool = false,
   is_buried: Bool = false,
 }
 
@@ -82,6 +103,12 @@ fn Track.is_alongside(self, earlier: Track) -> Bool {
 // A track that a look across a line has found, and how far along the look it is.
 data Neighbor { track: Int, offset: F64 }
 
+// A track that a later line has flanked, and how near it older grooves would be buried with it.
+data Flank { track: u32, radius: F64 = flanked_radius }
+
+// A part of a line, as far as the track `end`. `bend` is in radians, and counts both ways.
+data Stretch { end: Int, length: F64 = 0.0, bend: F64 = 0.0 }
+
 pub type Fills {
   // In order of time.
   tracks: List<Track> = [],
@@ -91,7 +118,7 @@ pub type Fills {
   buried: List<F64> = List.filled(site_count, -1.0),
 
   // For each site, a track there that a later line has flanked, until a solid patch buries it.
-  flanked: List<u32?> = List.filled(site_count, none),
+  flanked: List<Flank?> = List.filled(site_count, none),
 
   // When the ball came alongside an open groove, and when it last was.
   alongside_since: F64 = 0.0,
@@ -121,13 +148,82 @@ pub fn Fills.add(
 
   lines = @side_by_side(at, across)
   for line in lines {
-    unburied = @unburied_at(line.track) else continue
+    if @unburied_at(line.track) is none { continue }
     gap = gap_to_later_line(line, lines) else continue
+    band = @band_round(line, lines)
+    if band.is_empty() { continue }
 
-    // Older grooves under the fill go too, a little beyond halfway to the next line.
-    if @fill_width(line, lines) > widest_gap { @bury_groove(unburied, (gap + same_groove) / 2.0) }
+    // Lines that are too short for a fill of their own still make one in a solid patch.
+    @flanked[nearest_site(@tracks[line.track].at)] = Flank { track: u32(line.track), radius: radius_for(gap) }
+    for member in band { @come_abreast(member.track) }
+  }
+
+  @bury_among(lines)
+}
+
+// Notes that a track is in a band of lines. If that makes its line long enough, each earlier part
+// of it may now have a fill beside it.
+fn Fills.come_abreast(edit self, index: Int) {
+  if @tracks[index].is_long or replace(edit @tracks[index].is_abreast, true) { return }
+
+  // A track doesn't say which way along its line the ball went.
+  heading = @tracks[index].across.perpendicular()
+  for onward in [heading, -heading] {
+    (behind, ahead) = (@stretch_from(index, -1, -onward), @stretch_from(index, 1, onward))
+    length = behind.length + ahead.length
+    if length < max(shortest_line, (behind.bend + ahead.bend) * tightest_radius) { continue }
+    for i in behind.end..=ahead.end {
+      if replace(edit @tracks[i].is_long, true) or i == @tracks.size - 1 { continue }
+      @bury_among(@side_by_side(@tracks[i].at, @tracks[i].across))
+    }
   }
 }
+
+// Follows a line back or on in time, while it's abreast of others and doesn't turn back. It may
+// leave them for the length of a turn. This goes far enough to take in a short part beyond one.
+fn Fills.stretch_from(self, start: Int, direction: Int, heading: Point) -> Stretch {
+  var stretch = Stretch { end: start }, index = start, way = heading, course = heading
+  while stretch.length < 2.0 * shortest_line {
+    index += direction
+    track = @tracks.get(index) else break
+    if (track.time - @tracks[stretch.end].time).abs() > longest_turn { break }
+
+    step = track.at - @tracks[stretch.end].at
+    move = (track.at - @tracks[index - direction].at).normalize_or_zero()
+    is_backstep = step.dot(way) >= -longest_backstep and step.cross(way).abs() <= widest_backstep
+    if move.dot(way) < sharpest_corner and not is_backstep { break }
+    if not track.is_abreast { continue }
+
+    (lead, own) = (step.normalize_or_zero(), track.across.perpendicular())
+    if lead.dot(own).abs() > widest_lead and lead.dot(way) > sharpest_corner {
+      way = if lead.dot(own) > 0.0 { own } else { -own }
+    } else if lead.dot(way) <= widest_lead {
+      continue
+    }
+
+    stretch.end = index
+    stretch.length += step.length()
+    if way.dot(course) < widest_lead {
+      stretch.bend += way.cross(course).abs().atan2(way.dot(course))
+      course = way
+    }
+  }
+
+  stretch
+}
+
+// Buries those of some lines side by side that are inside a fill of long ones.
+fn Fills.bury_among(edit self, take lines: List<Neighbor>) {
+  lines.retain(line => @tracks[line.track].is_long)
+  for line in lines {
+    unburied = @unburied_at(line.track) else continue
+    gap = gap_to_later_line(line, lines) else continue
+    if not @band_round(line, lines).is_empty() { @bury_groove(unburied, radius_for(gap)) }
+  }
+}
+
+// Older grooves under a fill are buried too, a little beyond halfway to its next line.
+fn radius_for(gap: F64) -> F64 { (gap + same_groove) / 2.0 }
 
 // Returns when the fill that's being drawn was begun, which may be in an earlier drawing.
 pub fn Fills.began(self) -> F64 { @tracks[@tracks.size - 1].fill_began }
@@ -135,8 +231,8 @@ pub fn Fills.began(self) -> F64 { @tracks[@tracks.size - 1].fill_began }
 // Where lines wiggle or fan out, no look straight across finds a fill's whole width. So any that
 // are flanked are buried too, at each site of a patch that's solid.
 pub fn Fills.bury_flanked(edit self, site: Int) {
-  index = @flanked[site].take() else return
-  if @unburied_at(index) is some(unburied) { @bury_groove(unburied, flanked_radius) }
+  flank = @flanked[site].take() else return
+  if @unburied_at(flank.track) is some(unburied) { @bury_groove(unburied, flank.radius) }
 }
 
 // Marks the grooves that a new track flanks, and returns when its fill began. It carries on the
@@ -154,7 +250,7 @@ fn Fills.flank(edit self, newest: Track, oldest_ground: F64) -> F64 {
     if track.is_buried or not newest.is_alongside(track) { continue }
     if newest.time - @last_alongside > longest_break { @alongside_since = newest.time }
     @last_alongside = newest.time
-    if newest.time - @alongside_since > shortest_flank { @flanked[middle + offset] = index }
+    if newest.time - @alongside_since > shortest_flank { @flanked[middle + offset] = Flank { track: index } }
   }
 
   began
@@ -203,8 +299,8 @@ fn gap_to_later_line(line: Neighbor, lines: [Neighbor]) -> F64? {
 
 fn is_fill_gap(gap: F64) -> Bool { same_groove < gap <= widest_gap }
 
-// Returns the distance between the outermost lines that no wide gap parts from this one.
-fn Fills.fill_width(self, line: Neighbor, lines: [Neighbor]) -> F64 {
+// Returns the lines that no wide gap parts from this one, or none if they're too narrow for a fill.
+fn Fills.band_round(self, line: Neighbor, lines: [Neighbor]) -> List<Neighbor> {
   began = @tracks[line.track].fill_began
   members = lines.filter(other => @tracks[other.track].time >= began)
   var low = line.offset, high = line.offset
@@ -216,7 +312,8 @@ fn Fills.fill_width(self, line: Neighbor, lines: [Neighbor]) -> F64 {
     if is_fill_gap(low - other.offset) { low = other.offset }
   }
 
-  high - low
+  if high - low <= widest_gap { return [] }
+  members.filter(other => low - same_groove <= other.offset <= high + same_groove)
 }
 
 // Returns a track, or else the one that it retraces, if that isn't buried yet.

@@ -99,14 +99,79 @@ const never_buried = Int.max_value()
 
 pub fn Burials.new(marks: Marks, reading: Reading) -> Burials {
   beside = List.filled_by(marks.all.size, i => lines_beside(marks, i, reading))
-  in_fills = List.filled_by(marks.all.size, i => time_in_fill(i, beside[i], reading))
+  in_bands = List.filled_by(marks.all.size, i => time_in_band(i, beside[i], reading))
+  abreast = times_abreast(beside, in_bands, reading)
+  long = if reading is :surely { surely_long(marks, abreast) } else { maybe_long(marks, abreast) }
+
+  // A fill is a band of long lines.
+  in_fills = List.filled_by(marks.all.size, i => {
+    lines = beside[i].map(other => Beside { ..other, since: max(other.mark, long[other.mark]) })
+    max(long[i], time_in_band(i, lines.sorted_by(other => other.since), reading))
+  })
+
   times = match reading {
     :surely =>
       with_grooves_between(marks, beside, with_turns(marks, sustained(marks, in_fills), reading))
-    :maybe => with_grooves_near(marks, with_turns(marks, with_patches(marks, in_fills), reading))
+    :maybe =>
+      with_grooves_near(marks, with_turns(marks, with_patches(marks, in_bands, in_fills), reading))
   }
 
   Burials { reading, times }
+}
+
+// Returns when each mark is first inside a band, or next to a mark that is.
+fn times_abreast(beside: [List<Beside>], in_bands: [Int], reading: Reading) -> List<Int> {
+  reach = if reading is :surely { reading.most } else { 2.0 * reading.most }
+  var times = copy in_bands
+  for i, time in in_bands {
+    for other in beside[i] {
+      if other.offset.abs() > reach { continue }
+      times[other.mark] = min(times[other.mark], max(time, other.mark))
+    }
+  }
+
+  times
+}
+
+// A line is surely long once 22 mm of one stroke are all abreast, with no corner or tight curve.
+fn surely_long(marks: Marks, abreast: [Int]) -> List<Int> {
+  var times = List.filled(abreast.size, never_buried)
+  for start, first in marks.all {
+    var end = start, time = abreast[start]
+    while time < never_buried and marks.all[end].odometer - first.odometer < 22.0 {
+      next = marks.next(end)
+      heading = marks.all[next].heading
+      goes_on = next > end
+        and heading.dot(marks.all[end].heading) > 0.9
+        and heading.dot(first.heading) > -0.9
+      time = if goes_on { max(time, abreast[next]) } else { never_buried }
+      end = next
+    }
+
+    for edit known in times[start..=end] { known = min(known, time) }
+  }
+
+  times
+}
+
+// It may be if it's abreast now and then for 15 mm, and doesn't turn back in between.
+fn maybe_long(marks: Marks, abreast: [Int]) -> List<Int> {
+  var times = List.filled(abreast.size, never_buried), first = 0, last = 0
+  for i, mark in marks.all {
+    has_ended = mark.odometer - marks.all[last].odometer > Reading.maybe.turn
+      or mark.heading.dot(marks.all[last].heading) < -0.5
+    if has_ended { (first, last) = (i, i) }
+    if abreast[i] == never_buried { continue }
+    if abreast[first] == never_buried { first = i }
+    last = i
+    if mark.odometer - marks.all[first].odometer < 15.0 { continue }
+    for j in reverse first..=i {
+      if times[j] < never_buried { break }
+      times[j] = abreast[j]
+    }
+  }
+
+  times
 }
 
 // Lines that are side by side only for a moment, as tight curves can be, needn't count.
@@ -117,15 +182,16 @@ fn sustained(marks: Marks, times: [Int]) -> List<Int> {
   })
 }
 
-// A line may also be buried once a later one flanks it, level with it or not, in a solid patch.
-fn with_patches(marks: Marks, times: [Int]) -> List<Int> {
+// In a solid patch, a line may also be buried once it's in a band of any length, or once a later
+// one flanks it, level with it or not.
+fn with_patches(marks: Marks, in_bands: [Int], times: [Int]) -> List<Int> {
   solid = times_in_patches(marks)
   List.filled_by(times.size, i => {
     mark = marks.all[i]
     in_patch = solid.get(peg_of(mark.at)) else return times[i]
     flanked =
       marks.near(mark.at, Reading.maybe.most).filter(j => j > i and flanks(marks.all[j], mark))
-    min(times[i], max(in_patch, flanked.min() else never_buried))
+    min(times[i], max(in_patch, min(in_bands[i], flanked.min() else never_buried)))
   })
 }
 
@@ -223,7 +289,8 @@ fn with_grooves_near(marks: Marks, times: [Int]) -> List<Int> {
   sooner
 }
 
-data Beside { mark: Int, offset: F64 }
+// The mark counts from the time `since`.
+data Beside { mark: Int, offset: F64, since: Int }
 
 // Returns the marks that are straight across from one, on lines that run the same way, oldest
 // first.
@@ -237,17 +304,17 @@ fn lines_beside(marks: Marks, i: Int, reading: Reading) -> List<Beside> {
     is_beside = mark.heading.dot(apart).abs() <= level
       and reading.are_parallel(mark, other)
       and (reading is :maybe or other.drawing >= mark.drawing)
-    if is_beside { Beside { mark: j, offset } } else { none }
+    if is_beside { Beside { mark: j, offset, since: j } } else { none }
   })
 }
 
-// A line is buried once a later one runs beside it, and they're part of a wide enough fill.
-fn time_in_fill(i: Int, beside: [Beside], reading: Reading) -> Int {
+// Returns when a later line first runs beside this one, in a band that's wide enough for a fill.
+fn time_in_band(i: Int, beside: [Beside], reading: Reading) -> Int {
   var offsets = List<F64>(), has_later = false
   for other in beside {
     offsets.insert(offsets.partition_point(offset => offset < other.offset), other.offset)
     has_later = has_later or (other.mark > i and reading.is_fill_gap(other.offset.abs()))
-    if has_later and width_around_zero(offsets, reading) > reading.width { return other.mark }
+    if has_later and width_around_zero(offsets, reading) > reading.width { return other.since }
   }
 
   never_buried

@@ -11,9 +11,9 @@ fn drawing_of(paths: [List<Point>]) -> Drawing {
   :strokes(paths.map(points => Stroke { points, source: "test" }))
 }
 
-// Whether the way from the end of some drawings to a dot is cut.
+// Whether there's any cut in some drawings and then a dot.
 fn is_cut(drawings: [Drawing], dot: Point) -> Bool {
-  not cuts(plan(drawings + [drawing_of([[dot]])]).visits().last_items(1)).is_empty()
+  not cuts(plan(drawings + [drawing_of([[dot]])]).visits()).is_empty()
 }
 
 // A strip starts at the center, and runs straight or bends by so much for each millimeter.
@@ -104,5 +104,8 @@ test "three lines side by side for 22 mm or more are a fill, however narrow the 
     List.filled_by(whole.size - 1, i => copy whole[i..=i + 1])
   }
 
+  Log.line(
+    "the rows are {length} long, {gap} apart, bend by {strip.bend}, sway by {sway}, and are in {pieces.size} pieces"
+  )
   expect is_cut([drawing_of(pieces)], rows[0][length / 2])
 }
