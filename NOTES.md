@@ -82,7 +82,9 @@ None.
 - A route under a later fill or wipe goes up to about 20 mm further across its lines, to save going 1 mm
   along an inner one. Where several will cover a place before the next pause, the last one's lines
   count. That may change which stroke is next, but not within a fill that's been begun and that nothing
-  will cover.
+  will cover. Once a drawing has taken long to plan, routes that go under 6 mm along such lines are kept.
+- Where more than 100 points of strokes crowd within a millimeter, the next stroke may be any that's there,
+  and not the very nearest.
 - With neither `--picture` nor `--steps`, only the report is printed. An output may replace an old
   file, but never one of the drawings, a placed SVG, the other output or the file that the report is
   sent to. A symbolic link to that last file counts as naming standard output, so it gets both.

@@ -254,6 +254,8 @@ Only tested:
   side by side for 22 mm always are (src/narrow.tests).
 - A route under a later wipe, spiral, rings or hatching doesn't follow their inner lines for 30 mm
   (src/bands.tests).
+- Artwork of 10,000 small circles, dashes, dots or boxes takes under ten seconds, at radii from 0.01 to
+  80 mm (test/small.sh).
 - The vector code that moves sand agrees with a plain version, and the picture is a valid PNG.
 
 Routes and cuts are judged on generated designs of dots, lines, circles, curves, hatching, rings,

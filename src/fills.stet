@@ -154,7 +154,11 @@ pub fn Fills.add(
     if band.is_empty() { continue }
 
     // Lines that are too short for a fill of their own still make one in a solid patch.
-    @flanked[nearest_site(@tracks[line.track].at)] = Flank { track: u32(line.track), radius: radius_for(gap) }
+    @flanked[nearest_site(@tracks[line.track].at)] = Flank {
+      track: u32(line.track),
+      radius: radius_for(gap),
+    }
+
     for member in band { @come_abreast(member.track) }
   }
 
@@ -250,7 +254,9 @@ fn Fills.flank(edit self, newest: Track, oldest_ground: F64) -> F64 {
     if track.is_buried or not newest.is_alongside(track) { continue }
     if newest.time - @last_alongside > longest_break { @alongside_since = newest.time }
     @last_alongside = newest.time
-    if newest.time - @alongside_since > shortest_flank { @flanked[middle + offset] = Flank { track: index } }
+    if newest.time - @alongside_since > shortest_flank {
+      @flanked[middle + offset] = Flank { track: index }
+    }
   }
 
   began

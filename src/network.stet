@@ -15,6 +15,10 @@ const join_radius = 0.9
 // A line has a corner where it turns aside by more than this for each millimeter, which is 27°.
 const sharpest_bend = 0.5
 
+// A site that has more knots than this beside it is crowded. Detailed artwork can put thousands
+// there, and most of them lead to the same places.
+const crowd_size = 100
+
 // What a part of a route runs on. Only a cut shows in the finished design.
 pub type Footing = groove | covered | cut
 
@@ -27,6 +31,9 @@ pub type Network {
   pub ground: Ground = Ground(),
   knots: List<Knot> = [],
   knots_beside: List<List<u32>> = List.filled(site_count, List<u32>()),
+
+  // For each site that's been crowded, the entrances that were taken from beside it.
+  waiting: List<List<u32>?> = List.filled(site_count, none),
 }
 
 pub fn Network.new() -> Network { Network {} }
@@ -62,14 +69,18 @@ pub fn Network.is_entrance(self, vertex: Int) -> Bool {
 // Rolls the ball over a knot, which makes it part of a groove.
 pub fn Network.draw(edit self, vertex: Int) {
   index = vertex - site_count
-  before = if @has_previous(index) { index - 1 } else { index }
-  after = if @knots[index].continues { index + 1 } else { index }
+  (before, after) = (@index_before(index), @index_after(index))
   heading = heading_through(@knots[before].at, @knots[index].at, @knots[after].at)
 
   edit knot = @knots[index]
   if knot.state is :undrawn { @ground.release(knot.at) }
   knot.state = :drawn(@ground.roll(knot.at, heading))
   knot.is_entrance = false
+
+  // A crowded site may have let this knot go, and needs it now that it's the latest groove.
+  for_sites_near(knot.at, join_radius, site => {
+    if @waiting[site] is not none { @knots_beside[site].push(u32(vertex)) }
+  })
 }
 
 // At a corner, neither side runs the way that's halfway between them, and a line that does mustn't
@@ -81,6 +92,15 @@ fn heading_through(before: Point, at: Point, after: Point) -> Point {
 }
 
 fn Network.has_previous(self, index: Int) -> Bool { index > 0 and @knots[index - 1].continues }
+
+// At a line's end, these return the knot itself.
+fn Network.index_before(self, index: Int) -> Int {
+  if @has_previous(index) { index - 1 } else { index }
+}
+
+fn Network.index_after(self, index: Int) -> Int {
+  if @knots[index].continues { index + 1 } else { index }
+}
 
 // Returns the footing of the edge between two vertices.
 pub fn Network.footing(self, from: Int, to: Int) -> Footing {
@@ -137,6 +157,8 @@ pub fn Network.for_edges(edit self, vertex: Int, visit: fn(Int, Int)) {
   if is_site(vertex) {
     for step in straight_steps { @cross_ground(vertex, vertex + step, straight_length, visit) }
     for step in diagonal_steps { @cross_ground(vertex, vertex + step, diagonal_length, visit) }
+    if @knots_beside[vertex].size > crowd_size { @thin_crowd(vertex) }
+    if @next_waiting(vertex) is some(knot) { visit(knot, @cost_to_knot(at, knot, join_weight)) }
     if @knots_beside[vertex].is_empty() { return }
 
     @knots_beside[vertex].retain(knot => is_open(edit @knots[knot - site_count], @ground))
@@ -159,7 +181,40 @@ pub fn Network.for_edges(edit self, vertex: Int, visit: fn(Int, Int)) {
   }
 }
 
-// Does the same, with the cost of the grain added.
+// Leaves beside a site just enough knots to lead everywhere that they all did, and prefers the
+// latest. Its entrances wait, to be offered one at a time.
+fn Network.thin_crowd(edit self, site: Int) {
+  var entrances = @waiting[site].take() else List<u32>(), kept = List<u32>(), reached = List<Int>()
+  for vertex in reverse replace(edit @knots_beside[site], []) {
+    index = Int(vertex) - site_count
+    if @knots[index].is_entrance {
+      entrances.push(vertex)
+    } else if is_open(edit @knots[index], @ground) {
+      known = reached.size
+      for near in @index_before(index)..=@index_after(index) {
+        if not is_open(edit @knots[near], @ground) { continue }
+        for_sites_near(@knots[near].at, join_radius, other => _ = reached.push_unique(other))
+      }
+
+      if reached.size > known { kept.push(vertex) }
+    }
+  }
+
+  @knots_beside[site] = kept.reversed()
+  @waiting[site] = entrances
+}
+
+// Returns an entrance that's waiting at a site, and forgets those before it that have been drawn.
+fn Network.next_waiting(edit self, site: Int) -> u32? {
+  edit entrances = try @waiting[site]
+  while entrances.last() is some(vertex) and not @knots[vertex - site_count].is_entrance {
+    _ = entrances.pop()
+  }
+
+  entrances.last()
+}
+
+// Does the same as `for_edges`, with the cost of the grain added.
 pub fn Network.for_edges_with_grain(edit self, vertex: Int, visit: fn(Int, Int)) {
   var edges = List<(Int, Int)>()
   @for_edges(vertex, (next, cost) => edges.push((next, cost)))

@@ -36,8 +36,14 @@ pub fn visits_of(stages: [Stage]) -> List<Visit> {
   stages.flat_map(stage => if stage is :visits(visits) | :wipe(visits) { copy visits } else { [] })
 }
 
+// A way that runs along the grain for less than this many millimeters, which is a groove's width,
+// leaves no band. A better one is only looked for until a drawing's searches for those have gone
+// through this many vertices, since in detailed artwork each may take in all of it.
+const shortest_band = 6.0
+const most_effort_on_hops = 1_000_000
+
 // `ball` is a vertex of the network.
-type Planner { network: Network, search: Search, ball: Int }
+type Planner { network: Network, search: Search, ball: Int, effort_on_hops: Int = 0 }
 
 // A stroke, as the vertices of its first and last knots.
 data Span { first: Int, last: Int, is_loop: Bool }
@@ -122,6 +128,7 @@ fn Planner.promise(edit self, layers: [Layer]) {
 
 fn Planner.draw(edit self, layer: Layer, edit visits: List<Visit>) {
   @network.ground.begin_drawing()
+  @effort_on_hops = 0
   var spans = List<Span>()
   for stroke in layer.strokes { spans.push(@add_stroke(stroke.points, layer.is_wipe)) }
 
@@ -145,13 +152,16 @@ fn Planner.way_to_next_stroke(edit self, layer: Layer, is_first: Bool) -> List<I
   way = @search.way_from(@ball, edit @network)
   var along = 0.0
   for i in 1..way.size { along += @network.length_along_grain(way[i - 1], way[i]) }
-  if along == 0.0 { return way }
+  is_hop = along < shortest_band
+  if along == 0.0 or (is_hop and @effort_on_hops > most_effort_on_hops) { return way }
 
   // A fill that's been begun has to be drawn in turn, unless a later drawing will cover it.
   entrance = way[way.size - 1]
   is_any_turn =
     is_first or @network.ground.last_drawing_over(@network.point(entrance)) > layer.number
-  @search.way_across_grain(@ball, if is_any_turn { none } else { entrance }, edit @network)
+  across = @search.way_across_grain(@ball, if is_any_turn { none } else { entrance }, edit @network)
+  if is_hop { @effort_on_hops += @search.effort }
+  across
 }
 
 // A loop may be started anywhere, and any other stroke at either end, unless it's a wipe.

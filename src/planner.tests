@@ -151,6 +151,24 @@ test "the ball can go back through the middle of an asterisk" {
   expect cuts_in(plan_of([asterisk, tips])).is_empty()
 }
 
+test "the ball can go through a crowd of tiny strokes, from any line to any other" (seed: u64) {
+  var rng = random.new(seed)
+  (hub, slant) = (polar(20.0 + rng.float(), tau * rng.float()), tau * rng.float())
+  tips = [center]
+    + List.filled_by(3, i => hub + hub.rotate(polar(1.0, F64(i - 1) * (1.2 + slant / 9.0))))
+  specks = List.filled_by(30, _ => {
+    (radius, angle) = (0.05 + rng.float(), tau * rng.float())
+    middle = hub + polar(radius, angle)
+    "circle {middle.x},{middle.y} {radius}"
+  })
+
+  var strokes = specks + tips.map(tip => line_through([hub, tip]))
+  rng.shuffle(edit strokes)
+  dots = tips.map(tip => line_through([tip]))
+  visits = plan_of([strokes.join("\n"), dots.join("\n")])
+  expect Set.of(visits.map(visit => visit.stroke.source)).size == 38 and cuts_in(visits).is_empty()
+}
+
 test "the hub of a dozen spokes is a fill, and takes short cuts" {
   tips = List.filled_by(12, i => polar(50.0, F64(30 * i).to_radians())).map(at => "{at.x},{at.y}")
   (spokes, dots) = (tips.map(tip => "line 0,0 {tip}"), tips.map(tip => "line {tip}"))

@@ -5,7 +5,13 @@ import ./network { Network, diagonal_cut_cost, straight_cut_cost }
 // the network is.
 data Mark { cost: Int = 0, previous: u32 = 0, round: u32 = 0 }
 
-pub type Search { marks: List<Mark> = [], round: u32 = 0, frontier: Frontier = Frontier {} }
+// `effort` counts the vertices that the latest search went through.
+pub type Search {
+  pub readonly effort: Int = 0,
+  marks: List<Mark> = [],
+  round: u32 = 0,
+  frontier: Frontier = Frontier {},
+}
 
 pub fn Search.new() -> Search { Search {} }
 
@@ -40,12 +46,14 @@ pub fn Search.way_across_grain(
 
 fn Search.begin(edit self, start: Int, network: Network) {
   @round += 1
+  @effort = 0
   @marks.grow_to(network.vertex_count(), Mark {})
   @frontier.clear()
   @reach(start, Entry { cost: 0, vertex: start }, 0)
 }
 
 inline fn Search.next(edit self) -> Entry {
+  @effort += 1
   loop {
     entry = @frontier.pop() else panic("a cut can reach any entrance")
     if entry.cost <= @marks[entry.vertex].cost { return entry }
