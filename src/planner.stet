@@ -27,12 +27,14 @@ pub spec fn visits_in(stage: Stage) -> [Visit] {
   }
 }
 
-pub fn Plan.visits(self) -> List<Visit> { visits_of(@stages) }
+pub fn Plan.visits(self) -> List<Visit> {
+  // The report is made from these, so none is lost, added or out of order.
+  claim identical(result, @stages.flat_map(stage => visits_in(stage)))
+
+  visits_of(@stages)
+}
 
 pub fn visits_of(stages: [Stage]) -> List<Visit> {
-  // The report is made from these, so none is lost, added or out of order.
-  claim identical(result, stages.flat_map(stage => visits_in(stage)))
-
   stages.flat_map(stage => if stage is :visits(visits) | :wipe(visits) { copy visits } else { [] })
 }
 
