@@ -83,6 +83,7 @@ What's drawn:
   colors but `transparent` are ignored.
 - Groups nest, and every kind of `transform` applies. `use` draws a copy of a shape or a group, and
   what's in `defs` is drawn only that way.
+- Nothing is drawn that a transform squashes flat.
 - Nothing is drawn that's hidden by `display`, `visibility` or an `opacity` of 0, or whose `stroke` and
   `fill` are both `none`. A fill or a stroke also counts as `none` if it's `transparent`, or if its
   `fill-opacity` or `stroke-opacity` is 0. All of those come from attributes, `style` and plain class
@@ -93,7 +94,8 @@ What's drawn:
 What's refused, with exit code 1, no output, and the file, the line and the cause:
 - Anything else that changes which lines show, unless it's hidden or unused: text, images, clipping,
   masks, markers, symbols, an inner `svg`, or a shape's length in units other than px. So is any other
-  style rule that sets the properties above. NOTES.md lists some rarer things, such as animation.
+  style rule that sets the properties above. NOTES.md lists some rarer things, such as animation,
+  scripts and style sheets in XHTML tags.
 - Broken XML, path data or transforms.
 - A `use` that leads nowhere, to another file or back to itself.
 - Artwork with nothing to draw, only one point, or over 10,000 strokes.
@@ -117,9 +119,9 @@ A solid fill pushes sand aside, and one wipe doesn't bring it all back. Sand may
 run, and any outward pass leaves little within 6 to 10 mm of the center.
 
 A stroke is faint if the last wipe before it left too little sand along more than half of it. **Too little
-is under 0.975 mm**, on average from the line to 6 mm out, on either side. That much makes a groove about
-0.4 mm deep, and a flat bed has 1.6 mm. If a finished design has faint strokes, the report ends with a
-line for each, in the order drawn:
+is under 0.975 mm**, on average from the line to 6 mm out, on whichever side has less. That much makes a
+groove about 0.4 mm deep, and a flat bed has 1.6 mm. If a finished design has faint strokes, the report
+ends with a line for each, in the order drawn:
 
     Faint strokes, on too little sand: 1
       plan:3
@@ -166,7 +168,7 @@ harmless groove. So are a mere pair of lines, and lines that cross or meet witho
 
 **The lines have to run side by side for 18 mm**, without turning back, and then the band may be as narrow
 as three lines. Anything shorter or more wiggly makes a fill only where its grooves are solid for 18 mm
-across. So one zigzag, wave or row of beads that's up to 12 mm high isn't a fill, and the ball goes back
+across. So one zigzag, wave or row of beads that's under 12 mm high isn't a fill, and the ball goes back
 along it. If rows of tight waves are more than 5.5 mm apart, a stretch of one may now and then be taken
 for an open groove.
 
@@ -201,10 +203,10 @@ Proved:
 - The report lists each move that the plan marks as a cut, once and in order, and no other (src/report.stet,
   src/main.stet). **That every route which shows is marked as a cut is only tested.** So are the totals,
   and the words and numbers on each line.
-- The sand is looked at straight after each wipe, for just the strokes that are then shown before the
-  next one. Each that's judged faint gets a line in the report (src/faint.stet, src/main.stet,
-  src/report.stet). **Judging a stroke by that sand is only tested.** So is that the lines of one wipe
-  follow those of the last, with no others added.
+- Faint strokes are looked for as many times as there are wipes, each time straight after one, and among
+  just the strokes that are then shown before the next. Each that's judged faint gets a line in the
+  report (src/faint.stet, src/main.stet, src/report.stet). **Judging a stroke by the table's sand is only
+  tested.** So is that the lines for each wipe come in turn, with no others added.
 - The passes that are chosen for wipes take turns, inward and outward. A wipe gets one, or at most two
   if strokes come next, not counting pauses. The last pass before any strokes runs the way that was
   picked for them (src/wipe.stet). Picking that way, sparing the first wipes a second pass, and putting
@@ -227,9 +229,9 @@ Only tested:
 - An SVG's shapes, path commands and transforms come out as SVG defines them, neither mirrored nor
   stretched. Generated paths are fitted to within 0.1 mm, and chords keep within 0.025 mm of generated
   arcs. One SVG's steps file is replayed against the same strokes, typed (test/svg.sh).
-- After six wipes with no solid fill, rings 15 to 190 mm from the center, a spoke and the example boat leave plain grooves
-  in the sand, as the fifth flower does (src/fading.tests). Away from junctions, half of each is at
-  least 0.4 mm deep, and nine tenths at least 0.25 mm.
+- After six wipes with no solid fill, rings 15 to 190 mm from the center, a spoke and the example boat
+  leave plain grooves in the sand, as the fifth flower does (src/fading.tests). Away from junctions, half
+  of each is at least 0.4 mm deep, and nine tenths at least 0.25 mm.
 - A stroke whose groove comes out 0.3 mm deep or less for two thirds of its length is listed as faint, and
   one that's 0.8 mm deep for as much isn't, in five generated runs (src/main.tests). The seventh boat and
   the fifth flower have no faint strokes (test/run.sh).
