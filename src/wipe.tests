@@ -103,6 +103,7 @@ test "pauses change no pass, and each comes just after the strokes and passes ab
   parts: Parts,
   pause_bits: u8,
 ) {
+  set_time_limit(120s)
   plain = plan(drawings_in(parts.map(part => part.text()))).stages
   var texts = List<Text>(), expected = List<Stage>()
   for i in 0..=parts.size {
