@@ -4,7 +4,7 @@
 // The map's sites only serve to find lines. Gaps are measured between the lines themselves, or a
 // fill near the limit would be buried in some places and not in others.
 import ./geometry { Point, point }
-import ./ground { disc, for_sites_near, nearest_site, site_count }
+import ./sites { disc, for_sites_near, nearest_site, site_count }
 
 // In millimeters, the widest gap between the lines of a fill. It's a groove's width, and a little
 // for rounding. A fill is wider than one such gap, so two lines never make one.
@@ -41,7 +41,7 @@ const record_radius = 0.9
 const look_steps = 13
 
 // Any line within the widest gap of a point is recorded at one of these sites round it.
-const within_gap: List<Int> = disc(41)
+const within_gap: List<Int> = disc(6.5)
 
 // At a fill's turns and corners, a line has no neighbor straight across from it. Up to this many
 // millimeters between two buried stretches are buried with them. That's enough to go round a square

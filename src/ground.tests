@@ -1,36 +1,10 @@
 import ./geometry { polar }
-import ./measuring { Place }
-
-fn row_of_points(y: Int) -> List<Point> { List.filled_by(41, i => point(F64(i - 20), F64(y))) }
+import ./measuring { row_of_points }
 
 fn Ground.roll_row(edit self, y: Int) -> Pass {
   var passes = List<Pass>()
   for at in row_of_points(y) { passes.push(@roll(at, point(1.0, 0.0))) }
   passes[20]
-}
-
-fn Ground.covers(self, y: Int) -> Bool { @is_covered_later(nearest_site(point(0.0, F64(y)))) }
-
-test "the nearest site is the nearest" (place: Place) {
-  offset = site_point(nearest_site(place.point())) - place.point()
-  expect offset.x.abs() <= 0.5 and offset.y.abs() <= 0.5
-}
-
-test "a promised stroke covers its own line, until each promise is released" {
-  var ground = Ground()
-  for at in row_of_points(0) + row_of_points(0) { ground.promise(at) }
-  expect ground.covers(0) and ground.covers(-1) and not ground.covers(2)
-  for at in row_of_points(0) { ground.release(at) }
-  expect ground.covers(0)
-  for at in row_of_points(0) { ground.release(at) }
-  expect ground.covered_under_ball.all(count => count == 0)
-}
-
-test "strokes cover the ground between them only if their grooves meet" {
-  gap = each(6, 8)
-  var ground = Ground()
-  for at in row_of_points(0) + row_of_points(gap) { ground.promise(at) }
-  expect ground.covers(gap / 2) == (gap == 6)
 }
 
 test "a crossing doesn't bury a groove, at any angle" {

@@ -8,6 +8,9 @@ pub data Place { x: Hundredths, y: Hundredths }
 
 pub fn Place.point(self) -> Point { point(F64(@x) / 100.0, F64(@y) / 100.0) }
 
+// Returns points a millimeter apart, from x = -20 to 20.
+pub fn row_of_points(y: Int) -> List<Point> { List.filled_by(41, i => point(F64(i - 20), F64(y))) }
+
 pub fn distance_to_segment(at: Point, from: Point, to: Point) -> F64 {
   along = to - from
   if along.length_squared() == 0.0 { return (at - from).length() }

@@ -1,12 +1,13 @@
 // The ways that the ball can go between strokes, as a graph.
 //
-// Its vertices are the sites of the ground, and after those the knots, which are points along
+// Its vertices are the sites of the map, and after those the knots, which are points along
 // lines. A knot is joined to the next one on its line, and to the sites beside it. So lines that
 // touch or cross meet at a site.
+import ./cover { Cover }
 import ./geometry { Point, distance }
-import ./ground {
-  Ground, Pass, for_sites_near, is_in_reach, map_side, nearest_site, site_count, site_point,
-}
+import ./grain { Grain }
+import ./ground { Ground, Pass }
+import ./sites { for_sites_near, is_in_reach, map_side, nearest_site, site_count, site_point }
 
 // In millimeters. Where two lines cross, some site is within 0.87 of a knot of each.
 pub const knot_spacing = 1.0
@@ -28,6 +29,8 @@ type State = undrawn | drawn(Pass) | buried
 data Knot { at: Point, continues: Bool, is_entrance: Bool = false, state: State = :undrawn }
 
 pub type Network {
+  pub cover: Cover = Cover(),
+  pub grain: Grain = Grain(),
   pub ground: Ground = Ground(),
   knots: List<Knot> = [],
   knots_beside: List<List<u32>> = List.filled(site_count, List<u32>()),
@@ -46,7 +49,7 @@ pub fn Network.point(self, vertex: Int) -> Point {
   if is_site(vertex) { site_point(vertex) } else { @knots[vertex - site_count].at }
 }
 
-// Adds an undrawn line whose points have been promised to the ground, and are at most
+// Adds an undrawn line whose points have been promised to the cover, and are at most
 // `knot_spacing` apart. Returns the vertex of the first, which the others follow.
 pub fn Network.add_line(edit self, points: [Point]) -> Int {
   first = @vertex_count()
@@ -73,7 +76,7 @@ pub fn Network.draw(edit self, vertex: Int) {
   heading = heading_through(@knots[before].at, @knots[index].at, @knots[after].at)
 
   edit knot = @knots[index]
-  if knot.state is :undrawn { @ground.release(knot.at) }
+  if knot.state is :undrawn { @cover.release(knot.at) }
   knot.state = :drawn(@ground.roll(knot.at, heading))
   knot.is_entrance = false
 
@@ -113,7 +116,7 @@ pub fn Network.footing(self, from: Int, to: Int) -> Footing {
 }
 
 fn Network.is_covered(self, from: Int, to: Int) -> Bool {
-  @ground.is_covered_later(from) and @ground.is_covered_later(to)
+  @cover.is_covered_later(from) and @cover.is_covered_later(to)
 }
 
 // Returns how far an edge runs along the inner lines of a fill or a wipe that will cover it.
@@ -123,8 +126,8 @@ pub fn Network.length_along_grain(self, from: Int, to: Int) -> F64 {
   // Where the grain turns, a step is across it if that's so at either end.
   (a, b) = (@point(from), @point(to))
   min(
-    @ground.length_along_grain(nearest_site(a), b - a),
-    @ground.length_along_grain(nearest_site(b), b - a),
+    @grain.length_along(nearest_site(a), b - a, @cover),
+    @grain.length_along(nearest_site(b), b - a, @cover),
   )
 }
 

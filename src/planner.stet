@@ -2,9 +2,9 @@
 // with the least cutting, and among those to the nearest.
 import ./drawing { Drawing, Seconds, Stroke }
 import ./geometry { Point, center, subdivided }
-import ./ground { nearest_site }
 import ./network { Footing, Network, is_site, knot_spacing }
 import ./search { Search }
+import ./sites { nearest_site }
 import ./wipe
 
 // A straight part of a route.
@@ -122,8 +122,8 @@ fn knotted(path: [Point], source: Str) -> Stroke {
 fn Planner.promise(edit self, layers: [Layer]) {
   for layer in layers {
     for stroke in layer.strokes {
-      for at in stroke.points { @network.ground.promise(at) }
-      @network.ground.lay_grain(stroke.points, layer.number)
+      for at in stroke.points { @network.cover.promise(at) }
+      @network.grain.lay(stroke.points, layer.number)
     }
   }
 }
@@ -160,7 +160,7 @@ fn Planner.way_to_next_stroke(edit self, layer: Layer, is_first: Bool) -> List<I
   // A fill that's been begun has to be drawn in turn, unless a later drawing will cover it.
   entrance = way[way.size - 1]
   is_any_turn =
-    is_first or @network.ground.last_drawing_over(@network.point(entrance)) > layer.number
+    is_first or @network.grain.last_drawing_over(@network.point(entrance)) > layer.number
   across = @search.way_across_grain(@ball, if is_any_turn { none } else { entrance }, edit @network)
   if is_hop { @effort_on_hops += @search.effort }
   across
@@ -181,7 +181,7 @@ fn Planner.add_stroke(edit self, knots: [Point], is_wipe: Bool) -> Span {
 // Once a cut has been made, later routes can use its groove and do no more harm.
 fn Planner.add_cut(edit self, cut: Move) {
   knots = subdivided([cut.from, cut.to], knot_spacing)
-  for at in knots { @network.ground.promise(at) }
+  for at in knots { @network.cover.promise(at) }
   first = @network.add_line(knots)
   for vertex in first..first + knots.size { @network.draw(vertex) }
 }

@@ -1,12 +1,12 @@
 import ./geometry { Point, center, distance, point, polar, subdivided }
-import ./ground { nearest_site }
 import ./measuring { Place }
 import ./network { Footing, knot_spacing }
+import ./sites { nearest_site }
 
 // Adds a line, and returns its first and last vertices.
 fn add(edit network: Network, path: [Point], is_drawn: Bool) -> (Int, Int) {
   points = subdivided(path, knot_spacing)
-  for at in points { network.ground.promise(at) }
+  for at in points { network.cover.promise(at) }
   first = network.add_line(points)
   if is_drawn {
     for i in 0..points.size { network.draw(first + i) }
@@ -62,7 +62,7 @@ test "a worn groove is only taken if there's no way round" {
 test "ground under a later stroke is free" (angle: u8) {
   var network = Network()
   end = polar(30.0, F64(angle))
-  for at in subdivided([center, end], knot_spacing) { network.ground.promise(at) }
+  for at in subdivided([center, end], knot_spacing) { network.cover.promise(at) }
   (goal, _) = add(edit network, [end, end.scale(1.2)], false)
   expect lengths(edit network, nearest_site(center), goal).get(:cut) == 0.0
 }
