@@ -3,10 +3,10 @@
 // Its vertices are the sites of the map, and after those the knots, which are points along
 // lines. A knot is joined to the next one on its line, and to the sites beside it. So lines that
 // touch or cross meet at a site.
+import ./burial/grooves { Grooves, Imprint }
 import ./cover { Cover }
 import ./geometry { Point, distance }
 import ./grain { Grain }
-import ./ground { Ground, Pass }
 import ./sites { for_sites_near, is_in_reach, map_side, nearest_site, site_count, site_point }
 
 // In millimeters. Where two lines cross, some site is within 0.87 of a knot of each.
@@ -23,7 +23,7 @@ const crowd_size = 100
 // What a part of a route runs on. Only a cut shows in the finished design.
 pub type Footing = groove | covered | cut
 
-type State = undrawn | drawn(Pass) | buried
+type State = undrawn | drawn(Imprint) | buried
 
 // A search ends at an entrance, which is a knot where an undrawn stroke may be started.
 data Knot { at: Point, continues: Bool, is_entrance: Bool = false, state: State = :undrawn }
@@ -31,7 +31,7 @@ data Knot { at: Point, continues: Bool, is_entrance: Bool = false, state: State 
 pub type Network {
   pub cover: Cover = Cover(),
   pub grain: Grain = Grain(),
-  pub ground: Ground = Ground(),
+  pub grooves: Grooves = Grooves(),
   knots: List<Knot> = [],
   knots_beside: List<List<u32>> = List.filled(site_count, List<u32>()),
 
@@ -77,7 +77,7 @@ pub fn Network.draw(edit self, vertex: Int) {
 
   edit knot = @knots[index]
   if knot.state is :undrawn { @cover.release(knot.at) }
-  knot.state = :drawn(@ground.roll(knot.at, heading))
+  knot.state = :drawn(@grooves.roll(knot.at, heading))
   knot.is_entrance = false
 
   // A crowded site may have let this knot go, and needs it now that it's the latest groove.
@@ -164,7 +164,7 @@ pub fn Network.for_edges(edit self, vertex: Int, visit: fn(Int, Int)) {
     if @next_waiting(vertex) is some(knot) { visit(knot, @cost_to_knot(at, knot, join_weight)) }
     if @knots_beside[vertex].is_empty() { return }
 
-    @knots_beside[vertex].retain(knot => is_open(edit @knots[knot - site_count], @ground))
+    @knots_beside[vertex].retain(knot => is_open(edit @knots[knot - site_count], @grooves))
     for knot in @knots_beside[vertex] { visit(knot, @cost_to_knot(at, knot, join_weight)) }
     return
   }
@@ -175,11 +175,11 @@ pub fn Network.for_edges(edit self, vertex: Int, visit: fn(Int, Int)) {
     site => visit(site, hundredths(at, site_point(site)) * join_weight),
   )
   index = vertex - site_count
-  if @knots[index].continues and is_open(edit @knots[index + 1], @ground) {
+  if @knots[index].continues and is_open(edit @knots[index + 1], @grooves) {
     visit(vertex + 1, @cost_to_knot(at, vertex + 1, line_weight))
   }
 
-  if @has_previous(index) and is_open(edit @knots[index - 1], @ground) {
+  if @has_previous(index) and is_open(edit @knots[index - 1], @grooves) {
     visit(vertex - 1, @cost_to_knot(at, vertex - 1, line_weight))
   }
 }
@@ -192,10 +192,10 @@ fn Network.thin_crowd(edit self, site: Int) {
     index = Int(vertex) - site_count
     if @knots[index].is_entrance {
       entrances.push(vertex)
-    } else if is_open(edit @knots[index], @ground) {
+    } else if is_open(edit @knots[index], @grooves) {
       known = reached.size
       for near in @index_before(index)..=@index_after(index) {
-        if not is_open(edit @knots[near], @ground) { continue }
+        if not is_open(edit @knots[near], @grooves) { continue }
         for_sites_near(@knots[near].at, join_radius, other => _ = reached.push_unique(other))
       }
 
@@ -234,13 +234,13 @@ inline fn Network.cross_ground(self, from: Int, to: Int, length: Int, visit: fn(
 
 fn Network.cost_to_knot(self, from: Point, vertex: Int, weight: Int) -> Int {
   knot = @knots[vertex - site_count]
-  is_worn = knot.state is :drawn(pass) and @ground.is_worn(pass)
+  is_worn = knot.state is :drawn(imprint) and @grooves.is_worn(imprint)
   hundredths(from, knot.at) * weight + if is_worn { worn_cost } else { 0 }
 }
 
 // A buried groove never opens again, so that's remembered.
-fn is_open(edit knot: Knot, ground: Ground) -> Bool {
-  if knot.state is :drawn(pass) and ground.is_buried(pass) { knot.state = :buried }
+fn is_open(edit knot: Knot, grooves: Grooves) -> Bool {
+  if knot.state is :drawn(imprint) and grooves.is_buried(imprint) { knot.state = :buried }
   knot.state is not :buried
 }
 

@@ -129,7 +129,7 @@ fn Planner.promise(edit self, layers: [Layer]) {
 }
 
 fn Planner.draw(edit self, layer: Layer, edit visits: List<Visit>) {
-  @network.ground.begin_drawing()
+  @network.grooves.begin_drawing()
   @effort_on_hops = 0
   var spans = List<Span>()
   for stroke in layer.strokes { spans.push(@add_stroke(stroke.points, layer.is_wipe)) }
