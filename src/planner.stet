@@ -2,7 +2,8 @@
 // with the least cutting, and among those to the nearest.
 import ./drawing { Drawing, Seconds, Stroke }
 import ./geometry { Point, center, subdivided }
-import ./network { Footing, Network, is_site, knot_spacing }
+import ./knots { knot_spacing }
+import ./network { Footing, Network, is_site }
 import ./search { Search }
 import ./sites { nearest_site }
 import ./wipe
@@ -129,7 +130,7 @@ fn Planner.promise(edit self, layers: [Layer]) {
 }
 
 fn Planner.draw(edit self, layer: Layer, edit visits: List<Visit>) {
-  @network.grooves.begin_drawing()
+  @network.begin_drawing()
   @effort_on_hops = 0
   var spans = List<Span>()
   for stroke in layer.strokes { spans.push(@add_stroke(stroke.points, layer.is_wipe)) }

@@ -1,6 +1,7 @@
 import ./geometry { Point, center, distance, point, polar, subdivided }
+import ./knots { knot_spacing }
 import ./measuring { Place }
-import ./network { Footing, knot_spacing }
+import ./network { Footing }
 import ./sites { nearest_site }
 
 // Adds a line, and returns its first and last vertices.
