@@ -77,8 +77,14 @@ fn Network.is_covered(self, from: Int, to: Int) -> Bool {
   @cover.is_covered_later(from) and @cover.is_covered_later(to)
 }
 
-// Returns how far an edge runs along the inner lines of a fill or a wipe that will cover it.
-pub fn Network.length_along_grain(self, from: Int, to: Int) -> F64 {
+// Returns how far a way runs along the inner lines of a fill or a wipe that will cover it.
+pub fn Network.length_along_grain(self, way: [Int]) -> F64 {
+  var length = 0.0
+  for i in 1..way.size { length += @edge_along_grain(way[i - 1], way[i]) }
+  length
+}
+
+fn Network.edge_along_grain(self, from: Int, to: Int) -> F64 {
   if @footing(from, to) is not :covered { return 0.0 }
 
   // Where the grain turns, a step is across it if that's so at either end.
@@ -113,7 +119,7 @@ pub const straight_cut_cost = straight_length * cut_weight
 pub const diagonal_cut_cost = diagonal_length * cut_weight
 
 // Visits each neighbor of a vertex, with the cost of going there.
-pub fn Network.for_edges(edit self, vertex: Int, visit: fn(Int, Int)) {
+pub inline fn Network.for_edges(edit self, vertex: Int, visit: fn(Int, Int)) {
   at = @point(vertex)
   if is_site(vertex) {
     for step in straight_steps { @cross_ground(vertex, vertex + step, straight_length, visit) }
@@ -137,7 +143,7 @@ pub fn Network.for_edges_with_grain(edit self, vertex: Int, visit: fn(Int, Int))
   var edges = List<(Int, Int)>()
   @for_edges(vertex, (next, cost) => edges.push((next, cost)))
   for (next, cost) in edges {
-    extra = (@length_along_grain(vertex, next) * grain_cost).to_int() else panic("edges are short")
+    extra = (@edge_along_grain(vertex, next) * grain_cost).to_int() else panic("edges are short")
     visit(next, cost + extra)
   }
 }

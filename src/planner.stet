@@ -4,7 +4,8 @@ import ./drawing { Drawing, Seconds, Stroke }
 import ./geometry { Point, center, subdivided }
 import ./knots { knot_spacing }
 import ./network { Footing, Network, is_site }
-import ./search { Search }
+import ./rerouting { Budget }
+import ./search { Search, Way }
 import ./sites { nearest_site }
 import ./wipe
 
@@ -39,14 +40,8 @@ pub fn visits_of(stages: [Stage]) -> List<Visit> {
   stages.flat_map(stage => if stage is :visits(visits) | :wipe(visits) { copy visits } else { [] })
 }
 
-// A way that runs along the grain for less than this many millimeters, which is a groove's width,
-// leaves no band. A better one is only looked for until a drawing's searches for those have gone
-// through this many vertices, since in detailed artwork each may take in all of it.
-const shortest_band = 6.0
-const most_effort_on_hops = 1_000_000
-
 // `ball` is a vertex of the network.
-type Planner { network: Network, search: Search, ball: Int, effort_on_hops: Int = 0 }
+type Planner { network: Network, search: Search, ball: Int }
 
 // A stroke, as the vertices of its first and last knots.
 data Span { first: Int, last: Int, is_loop: Bool }
@@ -131,39 +126,34 @@ fn Planner.promise(edit self, layers: [Layer]) {
 
 fn Planner.draw(edit self, layer: Layer, edit visits: List<Visit>) {
   @network.begin_drawing()
-  @effort_on_hops = 0
   var spans = List<Span>()
   for stroke in layer.strokes { spans.push(@add_stroke(stroke.points, layer.is_wipe)) }
 
+  var budget = Budget()
   for turn in 0..spans.size {
-    way = @way_to_next_stroke(layer, turn == 0)
-    route = route_along(way, @network)
+    way = @way_to_next_stroke(layer, turn == 0, edit budget)
+    route = route_along(way.vertices, @network)
     for move in route {
       if move.footing is :cut { @add_cut(move) }
     }
 
-    entrance = way[way.size - 1]
-    index = spans.partition_point(span => span.last < entrance)
-    points = @trace(spans[index], entrance)
+    index = spans.partition_point(span => span.last < way.entrance())
+    points = @trace(spans[index], way.entrance())
     visits.push(Visit { route, stroke: Stroke { points, source: layer.strokes[index].source } })
   }
 }
 
-// A fill or a wipe levels a groove that crosses its lines, but one that ran along them leaves a
-// band in its ripples. So the way is found again if it runs along any.
-fn Planner.way_to_next_stroke(edit self, layer: Layer, is_first: Bool) -> List<Int> {
-  way = @search.way_from(@ball, edit @network)
-  var along = 0.0
-  for i in 1..way.size { along += @network.length_along_grain(way[i - 1], way[i]) }
-  is_hop = along < shortest_band
-  if along == 0.0 or (is_hop and @effort_on_hops > most_effort_on_hops) { return way }
+// Takes the cheapest way, unless that runs along the grain, where it would leave a band.
+fn Planner.way_to_next_stroke(edit self, layer: Layer, is_first: Bool, edit budget: Budget) -> Way {
+  cheapest = @search.way_from(@ball, edit @network)
+  along = @network.length_along_grain(cheapest.vertices)
+  if not budget.allows(along) { return cheapest }
 
   // A fill that's been begun has to be drawn in turn, unless a later drawing will cover it.
-  entrance = way[way.size - 1]
-  is_any_turn =
-    is_first or @network.grain.last_drawing_over(@network.point(entrance)) > layer.number
-  across = @search.way_across_grain(@ball, if is_any_turn { none } else { entrance }, edit @network)
-  if is_hop { @effort_on_hops += @search.effort }
+  last_drawing = @network.grain.last_drawing_over(@network.point(cheapest.entrance()))
+  goal: Int? = if is_first or last_drawing > layer.number { none } else { cheapest.entrance() }
+  across = @search.way_from(@ball, edit @network, goal, minds_grain: true)
+  budget.charge(along, across.effort)
   across
 }
 

@@ -5,55 +5,49 @@ import ./network { Network, diagonal_cut_cost, straight_cut_cost }
 // the network is.
 data Mark { cost: Int = 0, previous: u32 = 0, round: u32 = 0 }
 
-// `effort` counts the vertices that the latest search went through.
-pub type Search {
-  pub readonly effort: Int = 0,
-  marks: List<Mark> = [],
-  round: u32 = 0,
-  frontier: Frontier = Frontier {},
-}
+pub type Search { marks: List<Mark> = [], round: u32 = 0, frontier: Frontier = Frontier {} }
 
 pub fn Search.new() -> Search { Search {} }
 
-// Returns the vertices along the way, with both ends. The network must have an entrance.
-pub fn Search.way_from(edit self, start: Int, edit network: Network) -> List<Int> {
-  @begin(start, network)
-  loop {
-    entry = @next()
-    if network.is_entrance(entry.vertex) { return @way_to(entry.vertex) }
-    network.for_edges(entry.vertex, (next, edge_cost) => @reach(next, entry, edge_cost))
-  }
-}
+// The vertices have both ends. `effort` counts those that the search went through to find them.
+pub data Way { vertices: List<Int>, effort: Int }
 
-// Does the same, but keeps off the grain as far as it can without cutting more. If there's a goal,
-// no other entrance will do.
-pub fn Search.way_across_grain(
+pub fn Way.entrance(self) -> Int { @vertices[@vertices.size - 1] }
+
+// The network must have an entrance. If there's a goal, no other entrance will do. A way that minds
+// the grain keeps off it as far as it can without cutting more.
+pub fn Search.way_from(
   edit self,
   start: Int,
-  goal: Int?,
   edit network: Network,
-) -> List<Int> {
+  goal: Int? = none,
+  minds_grain: Bool = false,
+) -> Way {
   @begin(start, network)
+  var effort = 0
   loop {
     entry = @next()
+    effort += 1
     if network.is_entrance(entry.vertex) and (goal is none or goal == entry.vertex) {
-      return @way_to(entry.vertex)
+      return Way { vertices: @vertices_to(entry.vertex), effort }
     }
 
-    network.for_edges_with_grain(entry.vertex, (next, edge_cost) => @reach(next, entry, edge_cost))
+    if minds_grain {
+      network.for_edges_with_grain(entry.vertex, (next, cost) => @reach(next, entry, cost))
+    } else {
+      network.for_edges(entry.vertex, (next, cost) => @reach(next, entry, cost))
+    }
   }
 }
 
 fn Search.begin(edit self, start: Int, network: Network) {
   @round += 1
-  @effort = 0
   @marks.grow_to(network.vertex_count(), Mark {})
   @frontier.clear()
   @reach(start, Entry { cost: 0, vertex: start }, 0)
 }
 
 inline fn Search.next(edit self) -> Entry {
-  @effort += 1
   loop {
     entry = @frontier.pop() else panic("a cut can reach any entrance")
     if entry.cost <= @marks[entry.vertex].cost { return entry }
@@ -68,7 +62,7 @@ inline fn Search.reach(edit self, vertex: Int, from: Entry, edge_cost: Int) {
   @frontier.push(Entry { cost, vertex }, edge_cost)
 }
 
-fn Search.way_to(self, end: Int) -> List<Int> {
+fn Search.vertices_to(self, end: Int) -> List<Int> {
   var way: List<Int> = [end], vertex = end
   while Int(@marks[vertex].previous) != vertex {
     vertex = @marks[vertex].previous

@@ -20,7 +20,7 @@ fn add(edit network: Network, path: [Point], is_drawn: Bool) -> (Int, Int) {
 fn lengths(edit network: Network, start: Int, goal: Int) -> Map<Footing, F64> {
   network.set_entrance(goal, true)
   var search = Search()
-  way = search.way_from(start, edit network)
+  way = search.way_from(start, edit network).vertices
   expect way.first() == start and way.last() == goal
   var totals = Map.of(Footing.all, footing => (footing, 0.0))
   for i in 1..way.size {
