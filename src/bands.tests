@@ -3,7 +3,7 @@
 import math { tau }
 import random
 import ./bed { Bed, Spot, cell_center, side }
-import ./designs { drawings_in }
+import ./designs { items_in }
 import ./geometry { Point, center, distance, point, polar, subdivided }
 import ./planner { Visit, plan }
 import ./report { cuts }
@@ -19,7 +19,7 @@ fn press_along(edit bed: Bed, path: [Point]) {
 }
 
 test "in the sand, a route under a later fill leaves no band in it" {
-  visits = plan(drawings_in(["line 13,-75\nline 70,-10", line_text(spiral(2.0, 48))])).visits()
+  visits = plan(items_in(["line 13,-75\nline 70,-10", line_text(spiral(2.0, 48))])).visits()
   expect cuts(visits).is_empty()
   var real = Bed.flat(), lifted = Bed.flat()
   for visit in visits {
@@ -98,7 +98,7 @@ fn Cover.longest_band(self, visits: [Visit]) -> F64 {
 // A route that crosses the middle of a spiral or of rings can seem to follow them for 25 mm.
 fn expect_no_band(under: Str, cover: Cover, on_top: Str) {
   Log.line("{cover} is drawn over {under}")
-  visits = plan(drawings_in([under, cover.text(), on_top])).visits()
+  visits = plan(items_in([under, cover.text(), on_top])).visits()
   expect cover.longest_band(visits[..visits.size - on_top.lines().size]) < 30.0
 }
 

@@ -1,7 +1,7 @@
 // Makes designs of every kind, as the text that a maker would write, anywhere on the table.
 import math { tau }
 import random { Rng }
-import ./drawing { Drawing }
+import ./drawing { Item }
 import ./geometry { Point, center, point, polar, subdivided }
 import ./typed { parse }
 
@@ -11,7 +11,7 @@ pub const outlines: List<Figure> = [:dot, :line, :loop_of_lines, :circle, :curve
 pub const fills: List<Figure> = [:hatching, :rings, :spiral]
 
 // Each text is a file, and is named by its position.
-pub fn drawings_in(texts: [Text]) -> List<Drawing> {
+pub fn items_in(texts: [Text]) -> List<Item> {
   List.filled_by(texts.size, i => parse("{i}", texts[i])).join([])
 }
 

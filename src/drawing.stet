@@ -12,8 +12,9 @@ pub data Stroke { points: Points, source: Text }
 
 pub type Seconds = Int where 1 <= it <= 86_400
 
-// The strokes of one drawing may be drawn in any order, and in either direction.
-pub type Drawing = strokes(List<Stroke>) | wipe(source: Text) | pause(Seconds)
+// One item of a playlist: a drawing, a wipe or a pause. Items keep their order, but the strokes of
+// one drawing may be drawn in any order, and in either direction.
+pub type Item = strokes(List<Stroke>) | wipe(source: Text) | pause(Seconds)
 
 pub table Problem | message: Str {
   unknown_shape   | "expected line, circle, curve, svg, wipe or pause"
@@ -35,7 +36,7 @@ const edge_allowance = 0.01
 // An SVG that's a drawing by itself is fitted to a circle of this many millimeters.
 const artwork_radius = 190.0
 
-pub fn from_artwork(file_name: Str, art: Artwork) -> Drawing {
+pub fn from_artwork(file_name: Str, art: Artwork) -> Item {
   :strokes(placed(file_name, art, center, artwork_radius))
 }
 
@@ -50,12 +51,9 @@ data Placement { middle: Point, radius: F64, name: Text }
 
 // A wipe or a pause ends one drawing, and the strokes after it are the next. `load` is given the
 // source of each `svg` line, and the name on it.
-pub fn from_text<E>(
-  file_name: Str,
-  text: Str,
-  load: fn(Str, Str) -> Artwork fails E,
-) -> List<Drawing> fails Mistake | E {
-  var drawings = List<Drawing>(), strokes = List<Stroke>()
+pub fn from_text<E>(file_name: Str, text: Str, load: fn(Str, Str) -> Artwork fails E) -> List<Item>
+    fails Mistake | E {
+  var items = List<Item>(), strokes = List<Stroke>()
   for index, line in text.replace("\r\n", "\n").replace("\r", "\n").lines() {
     (statement, _) = line.cut('#')
     [shape, ..] = statement.words().list() else continue
@@ -63,15 +61,15 @@ pub fn from_text<E>(
     arguments = statement.trim()[shape.size..]
     if shape == "wipe" {
       if not arguments.is_empty() { fail Mistake { source, problem: :bad_wipe } }
-      if not strokes.is_empty() { drawings.push(:strokes(replace(edit strokes, []))) }
-      drawings.push(:wipe(source))
+      if not strokes.is_empty() { items.push(:strokes(replace(edit strokes, []))) }
+      items.push(:wipe(source))
       continue
     }
 
     if shape == "pause" {
       seconds = parse_seconds(arguments) else fail Mistake { source, problem: :bad_pause }
-      if not strokes.is_empty() { drawings.push(:strokes(replace(edit strokes, []))) }
-      drawings.push(:pause(seconds))
+      if not strokes.is_empty() { items.push(:strokes(replace(edit strokes, []))) }
+      items.push(:pause(seconds))
       continue
     }
 
@@ -88,8 +86,8 @@ pub fn from_text<E>(
     strokes.push(Stroke { points, source })
   }
 
-  if not strokes.is_empty() { drawings.push(:strokes(strokes)) }
-  drawings
+  if not strokes.is_empty() { items.push(:strokes(strokes)) }
+  items
 }
 
 fn parse_seconds(arguments: Str) -> Seconds? { Seconds.of(try arguments.trim().parse_digits(10)) }

@@ -29,9 +29,9 @@ test "a stroke is faint if more than half of its length lacks sand, however its 
     visit_to(along_axis([5.0, -5.0]), "all inside"),
   ]
 
-  expect strokes(hollowed_bed(), [:visits(visits)])
+  expect strokes(hollowed_bed(), [:strokes(visits)])
     == ["dot in the hollow", "mostly inside", "all inside"]
-  expect strokes(Bed.flat(), [:visits(visits)]).is_empty()
+  expect strokes(Bed.flat(), [:strokes(visits)]).is_empty()
 }
 
 type Kind = drawing | wipe | pause
@@ -44,7 +44,7 @@ test "just the strokes that are seen before the next wipe are listed, in order" 
       dot = visit_to([point(0.0, 0.0)], "{i}")
       match Kind.all[number / 3.pow(i) % 3] {
         :drawing => {
-          stages.push(:visits([dot]))
+          stages.push(:strokes([dot]))
           unseen.push("{i}")
         }
         :wipe => {

@@ -5,7 +5,7 @@ import io
 import system
 import ./arm { Arm, Speed }
 import ./bed { Bed }
-import ./drawing { Drawing }
+import ./drawing { Item }
 import ./faint
 import ./machine { Machine, Sand }
 import ./motors { Motors, Pulse, SpeedLimit }
@@ -49,17 +49,17 @@ spec fn has_every_svg(inputs: [Input]) -> Bool {
   }
 }
 
-fn read_drawings(files: [cli.File], edit inputs: List<Input>) -> List<Drawing> fails Failure {
+fn read_drawings(files: [cli.File], edit inputs: List<Input>) -> List<Item> fails Failure {
   claim if succeeds { has_every_svg(inputs) }
 
-  var drawings = List<Drawing>()
+  var items = List<Item>()
   for file in files {
     invariant has_every_svg(inputs)
 
     input = Input(file)
     inputs.push(input)
     if input.name.lower_ascii().ends_with(".svg") {
-      drawings.push(drawing.from_artwork(input.name, read_artwork(input, "")))
+      items.push(drawing.from_artwork(input.name, read_artwork(input, "")))
       continue
     }
 
@@ -67,7 +67,7 @@ fn read_drawings(files: [cli.File], edit inputs: List<Input>) -> List<Drawing> f
       fail Failure { trouble: :unreadable, message: "{e}" }
     }
 
-    drawings.append(
+    items.append(
       drawing.from_text(input.name, text, (source, name) => {
         placed = Input { path: beside(file, name), name }
         inputs.push(placed)
@@ -81,7 +81,7 @@ fn read_drawings(files: [cli.File], edit inputs: List<Input>) -> List<Drawing> f
     )
   }
 
-  drawings
+  items
 }
 
 // The maker's artwork may be anywhere, so the name can lead out of the drawing's folder.
@@ -187,7 +187,7 @@ spec fn seconds_paused(stages: [Stage]) -> Int {
 fn perform<E>(edit machine: Machine, stages: [Stage], on_pulse: fn(Pulse) fails E) -> List<Text> {
   // Each stage is carried out once, in full and in its turn.
   claim before Machine.follow(_, path, _) {
-    stages.get(stages_begun()) is some(:visits(visits) | :wipe(visits))
+    stages.get(stages_begun()) is some(:strokes(visits) | :wipe(visits))
       and identical(path, visits.flat_map(visit => visit.path()))
   }
 
@@ -226,7 +226,7 @@ fn perform<E>(edit machine: Machine, stages: [Stage], on_pulse: fn(Pulse) fails 
   var faint_strokes = List<Text>()
   for i, stage in stages {
     match stage {
-      :visits(visits) | :wipe(visits) =>
+      :strokes(visits) | :wipe(visits) =>
         machine.follow(visits.flat_map(visit => visit.path()), on_pulse)
       :pause(seconds) => machine.pause(seconds)
     }
@@ -284,10 +284,10 @@ fn run(options: Options) fails Failure {
   claim before Sand.drag_ball(_, _, _) { options.steps is none or is_every_pulse_recorded() }
 
   var inputs = List<Input>()
-  drawings = read_drawings(options.drawings, edit inputs)
+  items = read_drawings(options.drawings, edit inputs)
   check_outputs(options, inputs)
 
-  plan = planner.plan(drawings)
+  plan = planner.plan(items)
   var machine = Machine(Arm(options.speed, options.shoulder_limit, options.elbow_limit))
   var faint_strokes = List<Text>()
   if options.steps is some(file) {

@@ -2,17 +2,17 @@
 // and long lines side by side are.
 import math { tau }
 import random
-import ./drawing { Drawing, Stroke }
+import ./drawing { Item, Stroke }
 import ./geometry { Point, center, point, polar }
 import ./planner { plan }
 import ./report { cuts }
 
-fn drawing_of(paths: [List<Point>]) -> Drawing {
+fn drawing_of(paths: [List<Point>]) -> Item {
   :strokes(paths.map(points => Stroke { points, source: "test" }))
 }
 
 // Whether there's any cut in some drawings and then a dot.
-fn is_cut(drawings: [Drawing], dot: Point) -> Bool {
+fn is_cut(drawings: [Item], dot: Point) -> Bool {
   not cuts(plan(drawings + [drawing_of([[dot]])]).visits()).is_empty()
 }
 

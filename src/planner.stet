@@ -1,6 +1,6 @@
 // Orders the strokes and connects them. The ball always goes next to the stroke that it can reach
 // with the least cutting, and among those to the nearest.
-import ./drawing { Drawing, Seconds, Stroke }
+import ./drawing { Item, Seconds, Stroke }
 import ./geometry { Point, center, subdivided }
 import ./knots { knot_spacing }
 import ./network { Footing, Network, is_site }
@@ -17,14 +17,14 @@ pub data Visit { route: List<Move>, stroke: Stroke }
 
 pub fn Visit.path(self) -> List<Point> { @route.map(move => move.to) + @stroke.points }
 
-// What the ball does for one drawing, wipe or pause.
-pub type Stage = visits(List<Visit>) | wipe(passes: List<Visit>) | pause(Seconds)
+// What the ball does for one item.
+pub type Stage = strokes(List<Visit>) | wipe(passes: List<Visit>) | pause(Seconds)
 
 pub data Plan { stages: List<Stage> }
 
 pub spec fn visits_in(stage: Stage) -> [Visit] {
   match stage {
-    :visits(visits) | :wipe(visits) => visits
+    :strokes(visits) | :wipe(visits) => visits
     :pause(_) => []
   }
 }
@@ -37,7 +37,7 @@ pub fn Plan.visits(self) -> List<Visit> {
 }
 
 pub fn visits_of(stages: [Stage]) -> List<Visit> {
-  stages.flat_map(stage => if stage is :visits(visits) | :wipe(visits) { copy visits } else { [] })
+  stages.flat_map(stage => if stage is :strokes(visits) | :wipe(visits) { copy visits } else { [] })
 }
 
 // `ball` is a vertex of the network.
@@ -46,35 +46,35 @@ type Planner { network: Network, search: Search, ball: Int }
 // A stroke, as the vertices of its first and last knots.
 data Span { first: Int, last: Int, is_loop: Bool }
 
-pub fn plan(drawings: [Drawing]) -> Plan {
+pub fn plan(items: [Item]) -> Plan {
   // Each drawing, wipe and pause keeps its place, and each pause its length.
-  claim result.stages.size == drawings.size
+  claim result.stages.size == items.size
   claim every i, stage in result.stages {
     match stage {
-      :pause(seconds) => drawings[i] is :pause(asked) and seconds == asked
-      :visits(_) => drawings[i] is :strokes(_)
-      :wipe(_) => drawings[i] is :wipe(_)
+      :pause(seconds) => items[i] is :pause(asked) and seconds == asked
+      :strokes(_) => items[i] is :strokes(_)
+      :wipe(_) => items[i] is :wipe(_)
     }
   }
 
   var planner = Planner { network: Network(), search: Search(), ball: nearest_site(center) }
-  layers = layers_of(drawings)
+  layers = layers_of(items)
   var stages = List<Stage>()
-  for i, drawing in drawings {
-    if drawing is :pause(seconds) {
+  for i, item in items {
+    if item is :pause(seconds) {
       stages.push(:pause(seconds))
       continue
     }
 
     // A pause shows the table as it is, so only what comes before the next one can cover a route.
-    if i == 0 or drawings[i - 1] is :pause(_) {
-      count = drawings[i..].find_where(later => later is :pause(_)) else (drawings.size - i)
+    if i == 0 or items[i - 1] is :pause(_) {
+      count = items[i..].find_where(later => later is :pause(_)) else (items.size - i)
       for own in layers[i..i + count] { planner.promise(own) }
     }
 
     var visits = List<Visit>()
     for layer in layers[i] { planner.draw(layer, edit visits) }
-    stages.push(if drawing is :wipe(_) { :wipe(visits) } else { :visits(visits) })
+    stages.push(if item is :wipe(_) { :wipe(visits) } else { :strokes(visits) })
   }
 
   Plan { stages }
@@ -84,12 +84,12 @@ pub fn plan(drawings: [Drawing]) -> Plan {
 // that drawing's or wipe's place in the run.
 data Layer { number: Int, strokes: List<Stroke>, is_wipe: Bool }
 
-// Returns the layers of each drawing. Wipes make the passes that they would without the pauses.
-fn layers_of(drawings: [Drawing]) -> List<List<Layer>> {
-  passes = wipe.passes(drawings.filter(drawing => drawing is not :pause(_)))
+// Returns the layers of each item. Wipes make the passes that they would without the pauses.
+fn layers_of(items: [Item]) -> List<List<Layer>> {
+  passes = wipe.passes(items.filter(item => item is not :pause(_)))
   var layers = List<List<Layer>>(), pause_count = 0
-  for number, drawing in drawings {
-    match drawing {
+  for number, item in items {
+    match item {
       :strokes(strokes) => layers.push([
         Layer {
           number,

@@ -4,8 +4,8 @@ import math { tau }
 import random
 import ./arm { Arm }
 import ./bed { Bed, Spot, cell_center, side }
-import ./designs { Figure, design, drawings_in }
-import ./drawing { Drawing, Stroke }
+import ./designs { Figure, design, items_in }
+import ./drawing { Item, Stroke }
 import ./geometry { center, point, polar, subdivided }
 import ./machine { Machine }
 import ./measuring { is_near }
@@ -19,7 +19,7 @@ type Corners = List<Corner> where 1 <= it.size <= 4
 data Sketch { corners: Corners, is_loop: Bool, starts_drawing: Bool }
 type Sketches = List<Sketch> where it.size <= 8
 
-fn drawings_of(sketches: [Sketch]) -> List<Drawing> {
+fn drawings_of(sketches: [Sketch]) -> List<Item> {
   var groups: List<List<Stroke>> = [[]]
   for i, sketch in sketches {
     if sketch.starts_drawing { groups.push([]) }
@@ -28,11 +28,11 @@ fn drawings_of(sketches: [Sketch]) -> List<Drawing> {
     groups[groups.size - 1].push(Stroke { points, source: "{groups.size}:{i}" })
   }
 
-  groups.map(group => Drawing.strokes(group))
+  groups.map(group => Item.strokes(group))
 }
 
-fn strokes_in(drawings: [Drawing]) -> List<Stroke> {
-  drawings.flat_map(drawing => if drawing is :strokes(strokes) { copy strokes } else { [] })
+fn strokes_in(items: [Item]) -> List<Stroke> {
+  items.flat_map(item => if item is :strokes(strokes) { copy strokes } else { [] })
 }
 
 fn segment(from: Point, to: Point) -> List<Point> { [from, to] }
@@ -45,9 +45,9 @@ fn drawing_number(stroke: Stroke) -> Int {
   stroke.source.cut(':').0.to_int() else panic("drawings are named by number")
 }
 
-fn expect_whole_journey(drawings: [Drawing]) {
-  (strokes, visits) = (strokes_in(drawings), plan(drawings).visits())
-  expect visits.size == strokes.size + drawings.count(drawing => drawing is :wipe(_))
+fn expect_whole_journey(items: [Item]) {
+  (strokes, visits) = (strokes_in(items), plan(items).visits())
+  expect visits.size == strokes.size + items.count(item => item is :wipe(_))
   expect visits.map(visit => drawing_number(visit.stroke)).is_sorted()
   for stroke in strokes {
     visit = visits.first_where(visit => visit.stroke.source == stroke.source) else panic("missing")
@@ -74,7 +74,7 @@ test "every stroke is drawn once and whole, in one unbroken journey" (sketches: 
 }
 
 test "so is every stroke of any design" (seed: u64) {
-  expect_whole_journey(drawings_in(design(seed, Figure.all, 5, has_wipe: seed % 4 == 0)))
+  expect_whole_journey(items_in(design(seed, Figure.all, 5, has_wipe: seed % 4 == 0)))
 }
 
 test "the ball is always on a line, a reported cut, or ground covered later" (sketches: Sketches) {
@@ -202,12 +202,12 @@ fn last_line(lines: [List<Point>]) -> List<Point> {
   lines[lines.size - 2].last_items(4) + lines[lines.size - 1]
 }
 
-fn drawing_of(paths: [List<Point>]) -> Drawing {
+fn drawing_of(paths: [List<Point>]) -> Item {
   :strokes(paths.map(points => Stroke { points, source: "test" }))
 }
 
 fn plan_with_dot(lines: [List<Point>], division: Division, dot: Point) -> List<Visit> {
-  var drawings: List<Drawing> = match division {
+  var drawings: List<Item> = match division {
     :one_stroke => [drawing_of([lines.join([])])]
     :many_strokes => [drawing_of(lines)]
     :many_drawings => lines.map(line => drawing_of([line]))

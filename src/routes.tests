@@ -2,7 +2,7 @@
 import math { tau }
 import ./arm { Arm }
 import ./bed { Bed, Spot, cell_center, side }
-import ./designs { Figure, design, drawings_in, fills, outlines }
+import ./designs { Figure, design, items_in, fills, outlines }
 import ./geometry { Point, center, distance, polar, subdivided }
 import ./grooves { Burials, Marks }
 import ./machine { Machine }
@@ -87,7 +87,7 @@ fn Journey.unreported(self) -> List<Text> {
   })
 }
 
-fn journey_of(texts: [Text]) -> Journey { Journey(texts, plan(drawings_in(texts)).visits()) }
+fn journey_of(texts: [Text]) -> Journey { Journey(texts, plan(items_in(texts)).visits()) }
 
 fn expect_routes_reported(texts: [Text]) {
   Log.line("the design is {texts}")
@@ -112,8 +112,8 @@ test "so is a route after a wipe" (seed: u64) {
 test "a design that a pause shows has the routes that it would as the last of a run" (seed: u64) {
   shown = design(seed, Figure.all, 4)
   later = design(seed +% 1, Figure.all, 3, has_wipe: seed % 4 == 0)
-  alone = plan(drawings_in(shown)).stages
-  expect plan(drawings_in(shown + ["pause 1"] + later)).stages[..alone.size] == alone
+  alone = plan(items_in(shown)).stages
+  expect plan(items_in(shown + ["pause 1"] + later)).stages[..alone.size] == alone
 }
 
 test "a route after a pause is reported, unless it's in an open groove or covered" (seed: u64) {
@@ -124,7 +124,7 @@ test "a route after a pause is reported, unless it's in an open groove or covere
 test "the judge sees a cut that's left out of the report" {
   under = each("line 0,0 60,0", "line 0,0 60,0 60,4 0,4 0,8 60,8 60,12 0,12", "wipe")
   texts: List<Text> = [under, "line 30,4"]
-  var visits = plan(drawings_in(texts)).visits()
+  var visits = plan(items_in(texts)).visits()
   for edit move in visits[1].route { move.footing = :groove }
   expect Journey(texts, visits).unreported().size == 1
 }
@@ -244,7 +244,7 @@ test "the judge finds the way that a planner missed" {
     (["line 0,0 40,0", "line 0,20", "line 20,-5 20,30 0,30 0,20"], "a harmless way leads to 1:1"),
     (["line 0,0 40,0", "line 0,20"], "a shorter cut leads to 1:1"),
   )
-  var visits = plan(drawings_in(texts)).visits()
+  var visits = plan(items_in(texts)).visits()
   (from, to) = (visits[1].route[0].from, visits[1].stroke.points[0])
   visits[1].route = [Move { from, to, footing: :cut }]
   expect Journey(texts, visits).needless_cuts() == [complaint]
@@ -317,7 +317,7 @@ fn grooves_left(texts: [Text], visits: [Visit]) -> List<Text> {
 
 fn expect_no_groove_left(texts: [Text]) {
   Log.line("the design is {texts}")
-  expect grooves_left(texts, plan(drawings_in(texts)).visits()) == []
+  expect grooves_left(texts, plan(items_in(texts)).visits()) == []
 }
 
 test "in the sand, a route that isn't reported leaves no groove of its own" (seed: u64) {
@@ -332,7 +332,7 @@ test "nor does one before a wipe or after it" {
 test "the sand shows a cut that's left out of the report" {
   under = each("line 0,0 60,0", "line 0,0 60,0 60,4 0,4 0,8 60,8 60,12 0,12 0,16 60,16 60,20 0,20")
   texts: List<Text> = [under, "line 30,-20"]
-  var visits = plan(drawings_in(texts)).visits()
+  var visits = plan(items_in(texts)).visits()
   for edit move in visits[1].route { move.footing = :groove }
   expect grooves_left(texts, visits).size == 1
 }

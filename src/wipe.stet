@@ -1,7 +1,7 @@
 // A wipe erases the table with a pass, which is a tight spiral over all of it. A pass carries sand
 // the way that it runs, so the next one has to run the other way, and carry it back.
 import math { tau }
-import ./drawing { Drawing }
+import ./drawing { Item }
 import ./geometry { Point, drawing_radius, polar, subdivided }
 
 // In millimeters. The turns are a third of a groove apart.
@@ -18,37 +18,36 @@ spec fn take_turns(run: [Direction]) -> Bool {
   every i in 1..run.size { run[i] != run[i - 1] }
 }
 
-// Returns the passes that each drawing makes. Strokes make none, and a wipe makes a second if its
+// Returns the passes that each item makes. Strokes make none, and a wipe makes a second if its
 // first would end at the wrong place for the strokes after it.
-pub fn passes(drawings: [Drawing]) -> List<List<Direction>> {
-  require drawings.all(drawing => drawing is not :pause(_))
+pub fn passes(items: [Item]) -> List<List<Direction>> {
+  require items.all(item => item is not :pause(_))
 
   // Two passes in a row never run the same way, whatever is drawn between them.
   claim take_turns(result.flat_map(own => own))
 
   // Every wipe makes a pass, and only one that has strokes next can make two.
-  claim result.size == drawings.size
+  claim result.size == items.size
   claim every i, own in result {
-    if drawings[i] is :strokes(_) {
+    if items[i] is :strokes(_) {
       own.size == 0
     } else {
-      own.size == 1 or (own.size == 2 and drawings.get(i + 1) is some(:strokes(_)))
+      own.size == 1 or (own.size == 2 and items.get(i + 1) is some(:strokes(_)))
     }
   }
 
   // The last pass before any strokes runs the way that they decide.
-  claim every i in 1..drawings.size {
-    if drawings[i - 1] is :wipe(_) and drawings[i] is :strokes(_) {
-      result[i - 1].last() == direction_before(drawings[i..])
+  claim every i in 1..items.size {
+    if items[i - 1] is :wipe(_) and items[i] is :strokes(_) {
+      result[i - 1].last() == direction_before(items[i..])
     }
   }
 
-  var made = List<List<Direction>>(), next = first_direction(drawings)
-  for i, drawing in drawings {
-    if drawing is :strokes(_) {
+  var made = List<List<Direction>>(), next = first_direction(items)
+  for i, item in items {
+    if item is :strokes(_) {
       made.push([])
-    } else if drawings.get(i + 1) is some(:strokes(_))
-        and next != direction_before(drawings[i + 1..]) {
+    } else if items.get(i + 1) is some(:strokes(_)) and next != direction_before(items[i + 1..]) {
       made.push([next, next.opposite()])
     } else {
       made.push([next])
@@ -60,19 +59,19 @@ pub fn passes(drawings: [Drawing]) -> List<List<Direction>> {
 }
 
 // The first row of wipes starts whichever way saves it a second pass.
-fn first_direction(drawings: [Drawing]) -> Direction {
-  start = drawings.find_where(drawing => drawing is :wipe(_)) else return :outward
-  count = drawings[start..].find_where(drawing => drawing is :strokes(_)) else return :outward
-  last = direction_before(drawings[start + count..])
+fn first_direction(items: [Item]) -> Direction {
+  start = items.find_where(item => item is :wipe(_)) else return :outward
+  count = items[start..].find_where(item => item is :strokes(_)) else return :outward
+  last = direction_before(items[start + count..])
   if count % 2 == 1 { last } else { last.opposite() }
 }
 
 // Returns the direction that leaves the ball as near as it can to the drawings before the next
 // wipe. They all count, since a route may go under the later ones.
-fn direction_before(later: [Drawing]) -> Direction {
+fn direction_before(later: [Item]) -> Direction {
   var nearest = drawing_radius, furthest = 0.0
-  for drawing in later {
-    :strokes(strokes) = drawing else break
+  for item in later {
+    :strokes(strokes) = item else break
     for stroke in strokes {
       for at in subdivided(stroke.points, chord_length) {
         nearest = min(nearest, at.length())

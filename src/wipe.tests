@@ -1,5 +1,5 @@
 // These judge a run's wipes by where the plan takes the ball, and by the rules in NOTES.md.
-import ./designs { Figure, design, drawings_in }
+import ./designs { Figure, design, items_in }
 import ./geometry { path_length }
 import ./planner { Stage, Visit, plan }
 import ./report { cuts }
@@ -15,7 +15,7 @@ fn Part.text(self) -> Text {
 // Each part is a file of its own, or they're all in one.
 fn plan_of(parts: [Part], is_one_file: Bool) -> List<Visit> {
   texts = parts.map(part => part.text())
-  plan(drawings_in(if is_one_file { [texts.join("\n")] } else { texts })).visits()
+  plan(items_in(if is_one_file { [texts.join("\n")] } else { texts })).visits()
 }
 
 // A pass is 64 meters long, and no other stroke here is near that.
@@ -88,14 +88,14 @@ test "the runs of test/passes.sh make their passes in these orders" {
     (["wipe", middle, "wipe", "wipe", edge], "in out in out"),
     (["circle 0,0 150", "wipe", "wipe"], "out in"),
   )
-  made = plan(drawings_in(texts)).visits().filter(is_pass)
+  made = plan(items_in(texts)).visits().filter(is_pass)
   expect made.map(pass => if is_inward(pass) { "in" } else { "out" }).join(" ") == order
 }
 
 test "earlier wipes and drawings don't change the cuts after the last wipe" {
   before = each("wipe", "wipe\nline 0,0 0,75", "wipe\ncircle 0,0 200")
   last = ["wipe"] + design(u64(each(0..4)), Figure.all, 3)
-  (alone, later) = (plan(drawings_in(last)).visits(), plan(drawings_in([before] + last)).visits())
+  (alone, later) = (plan(items_in(last)).visits(), plan(items_in([before] + last)).visits())
   expect cuts(later).map(cut => cut.move) == cuts(alone).map(cut => cut.move)
 }
 
@@ -104,7 +104,7 @@ test "pauses change no pass, and each comes just after the strokes and passes ab
   pause_bits: u8,
 ) {
   set_time_limit(120s)
-  plain = plan(drawings_in(parts.map(part => part.text()))).stages
+  plain = plan(items_in(parts.map(part => part.text()))).stages
   var texts = List<Text>(), expected = List<Stage>()
   for i in 0..=parts.size {
     if (pause_bits >> i) % 2 == 1 {
@@ -118,13 +118,13 @@ test "pauses change no pass, and each comes just after the strokes and passes ab
     }
   }
 
-  expect plan(drawings_in(texts)).stages.map(summary) == expected.map(summary)
+  expect plan(items_in(texts)).stages.map(summary) == expected.map(summary)
 }
 
 // Gives where each stroke or pass starts, and leaves out the routes.
 fn summary(stage: Stage) -> Text {
   match stage {
-    :visits(visits) | :wipe(visits) => "{visits.map(visit => visit.stroke.points[0].length())}"
+    :strokes(visits) | :wipe(visits) => "{visits.map(visit => visit.stroke.points[0].length())}"
     :pause(seconds) => "pause {seconds}"
   }
 }
@@ -135,5 +135,5 @@ test "a pause neither breaks a row of wipes, nor hides the strokes that it leads
     ("wipe\nline 0,0\nwipe\npause 1\nline 0,0", "[200] [0] [0, 200] pause 1 [0]"),
     ("wipe\nline 150,0\npause 1\nline 9,0", "[200] [150] pause 1 [9]"),
   )
-  expect plan(drawings_in([text])).stages.map(summary).join(" ") == stages
+  expect plan(items_in([text])).stages.map(summary).join(" ") == stages
 }
