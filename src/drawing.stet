@@ -49,45 +49,47 @@ fn placed(file_name: Str, art: Artwork, middle: Point, radius: F64) -> List<Stro
 // What an `svg` line asks for.
 data Placement { middle: Point, radius: F64, name: Text }
 
-// A wipe or a pause ends one drawing, and the strokes after it are the next. `load` is given the
-// source of each `svg` line, and the name on it.
+// `load` is given the source of each `svg` line, and the name on it.
 pub fn from_text<E>(file_name: Str, text: Str, load: fn(Str, Str) -> Artwork fails E) -> List<Item>
     fails Mistake | E {
-  var items = List<Item>(), strokes = List<Stroke>()
+  var items = List<Item>()
   for index, line in text.replace("\r\n", "\n").replace("\r", "\n").lines() {
     (statement, _) = line.cut('#')
     [shape, ..] = statement.words().list() else continue
     source = "{file_name}:{index + 1}"
     arguments = statement.trim()[shape.size..]
-    if shape == "wipe" {
-      if not arguments.is_empty() { fail Mistake { source, problem: :bad_wipe } }
-      if not strokes.is_empty() { items.push(:strokes(replace(edit strokes, []))) }
-      items.push(:wipe(source))
-      continue
+    match shape {
+      "wipe" => {
+        if not arguments.is_empty() { fail Mistake { source, problem: :bad_wipe } }
+        items.push(:wipe(source))
+      }
+      "pause" => {
+        seconds = parse_seconds(arguments) else fail Mistake { source, problem: :bad_pause }
+        items.push(:pause(seconds))
+      }
+      "svg" => {
+        placement = parse_placement(arguments) catch problem { fail Mistake { source, problem } }
+        art = load(source, placement.name)
+        strokes = placement.strokes_of(art) else fail Mistake { source, problem: :off_the_table }
+        add_strokes(edit items, strokes)
+      }
+      else => {
+        points = parse_shape(shape, arguments) catch problem { fail Mistake { source, problem } }
+        add_strokes(edit items, [Stroke { points, source }])
+      }
     }
-
-    if shape == "pause" {
-      seconds = parse_seconds(arguments) else fail Mistake { source, problem: :bad_pause }
-      if not strokes.is_empty() { items.push(:strokes(replace(edit strokes, []))) }
-      items.push(:pause(seconds))
-      continue
-    }
-
-    if shape == "svg" {
-      placement = parse_placement(arguments) catch problem { fail Mistake { source, problem } }
-      art = load(source, placement.name)
-      strokes.append(placement.strokes_of(art)
-        else fail Mistake { source, problem: :off_the_table })
-      continue
-    }
-
-    points = parse_shape(shape, arguments) catch problem { fail Mistake { source, problem } }
-
-    strokes.push(Stroke { points, source })
   }
 
-  if not strokes.is_empty() { items.push(:strokes(strokes)) }
   items
+}
+
+// Strokes join the drawing that's just before them. After a wipe or a pause, they begin a new one.
+fn add_strokes(edit items: List<Item>, take strokes: List<Stroke>) {
+  if edit items.last() is some(:strokes(drawing)) {
+    drawing.append(strokes)
+  } else {
+    items.push(:strokes(strokes))
+  }
 }
 
 fn parse_seconds(arguments: Str) -> Seconds? { Seconds.of(try arguments.trim().parse_digits(10)) }
