@@ -57,71 +57,68 @@ pub fn plan(items: [Item]) -> Plan {
     }
   }
 
+  passes = wipe.passes(items)
+  layers = List.filled_by(items.size, i => layers_of(items[i], i, passes[i]))
   var planner = Planner { network: Network(), search: Search(), ball: nearest_site(center) }
-  layers = layers_of(items)
   var stages = List<Stage>()
   for i, item in items {
-    if item is :pause(seconds) {
-      stages.push(:pause(seconds))
-      continue
-    }
-
-    // A pause shows the table as it is, so only what comes before the next one can cover a route.
-    if i == 0 or items[i - 1] is :pause(_) {
-      count = items[i..].find_where(later => later is :pause(_)) else (items.size - i)
-      for own in layers[i..i + count] { planner.promise(own) }
-    }
-
-    var visits = List<Visit>()
-    for layer in layers[i] { planner.draw(layer, edit visits) }
-    stages.push(if item is :wipe(_) { :wipe(visits) } else { :strokes(visits) })
+    if begins_design(items, i) { planner.promise(layers[i..design_end(items, i)]) }
+    stages.push(match item {
+      :strokes(_) => :strokes(planner.visits_for(layers[i]))
+      :wipe(_) => :wipe(planner.visits_for(layers[i]))
+      :pause(seconds) => :pause(seconds)
+    })
   }
 
   Plan { stages }
 }
 
+// A design is finished by a pause, or by the end of the run. A pause shows the table as it is, so
+// only the rest of its own design can cover a route.
+fn begins_design(items: [Item], i: Int) -> Bool { i == 0 or items[i - 1] is :pause(_) }
+
+fn design_end(items: [Item], start: Int) -> Int {
+  size = items[start..].find_where(item => item is :pause(_)) else return items.size
+  start + size
+}
+
 // A drawing, or one pass of a wipe, whose points are close enough together to be knots. `number` is
-// that drawing's or wipe's place in the run.
+// its item's place in the run.
 data Layer { number: Int, strokes: List<Stroke>, is_wipe: Bool }
 
-// Returns the layers of each item. Wipes make the passes that they would without the pauses.
-fn layers_of(items: [Item]) -> List<List<Layer>> {
-  passes = wipe.passes(items.filter(item => item is not :pause(_)))
-  var layers = List<List<Layer>>(), pause_count = 0
-  for number, item in items {
-    match item {
-      :strokes(strokes) => layers.push([
-        Layer {
-          number,
-          strokes: strokes.map(stroke => knotted(stroke.points, stroke.source)),
-          is_wipe: false,
-        },
-      ])
-      :wipe(source) => layers.push(passes[number - pause_count].map(direction => {
-        Layer { number, strokes: [knotted(wipe.spiral(direction), source)], is_wipe: true }
-      }))
-      :pause(_) => {
-        layers.push([])
-        pause_count += 1
-      }
+fn layers_of(item: Item, number: Int, passes: [wipe.Direction]) -> List<Layer> {
+  match item {
+    :strokes(strokes) => {
+      knotted_strokes = strokes.map(stroke => knotted(stroke.points, stroke.source))
+      [Layer { number, strokes: knotted_strokes, is_wipe: false }]
     }
+    :wipe(source) => passes.map(direction => {
+      Layer { number, strokes: [knotted(wipe.spiral(direction), source)], is_wipe: true }
+    })
+    :pause(_) => []
   }
-
-  layers
 }
 
 fn knotted(path: [Point], source: Str) -> Stroke {
   Stroke { points: subdivided(path, knot_spacing), source }
 }
 
-// Lets routes go over the ground that these layers will cover.
-fn Planner.promise(edit self, layers: [Layer]) {
-  for layer in layers {
-    for stroke in layer.strokes {
-      for at in stroke.points { @network.cover.promise(at) }
-      @network.grain.lay(stroke.points, layer.number)
+// Lets routes go over the ground that a design's items will cover.
+fn Planner.promise(edit self, design: [List<Layer>]) {
+  for layers in design {
+    for layer in layers {
+      for stroke in layer.strokes {
+        for at in stroke.points { @network.cover.promise(at) }
+        @network.grain.lay(stroke.points, layer.number)
+      }
     }
   }
+}
+
+fn Planner.visits_for(edit self, layers: [Layer]) -> List<Visit> {
+  var visits = List<Visit>()
+  for layer in layers { @draw(layer, edit visits) }
+  visits
 }
 
 fn Planner.draw(edit self, layer: Layer, edit visits: List<Visit>) {

@@ -18,36 +18,40 @@ spec fn take_turns(run: [Direction]) -> Bool {
   every i in 1..run.size { run[i] != run[i - 1] }
 }
 
-// Returns the passes that each item makes. Strokes make none, and a wipe makes a second if its
-// first would end at the wrong place for the strokes after it.
-pub fn passes(items: [Item]) -> List<List<Direction>> {
-  require items.all(item => item is not :pause(_))
+spec fn has_only_pauses_before_strokes(later: [Item]) -> Bool {
+  any i in 0..later.size {
+    later[i] is :strokes(_) and every before in 0..i { later[before] is :pause(_) }
+  }
+}
 
+// Returns the passes that each item makes. Only a wipe makes any, and it makes a second if its
+// first would end at the wrong place for the strokes after it. Pauses change no pass.
+pub fn passes(items: [Item]) -> List<List<Direction>> {
   // Two passes in a row never run the same way, whatever is drawn between them.
   claim take_turns(result.flat_map(own => own))
 
   // Every wipe makes a pass, and only one that has strokes next can make two.
   claim result.size == items.size
   claim every i, own in result {
-    if items[i] is :strokes(_) {
-      own.size == 0
+    if items[i] is :wipe(_) {
+      own.size == 1 or (own.size == 2 and has_only_pauses_before_strokes(items[i + 1..]))
     } else {
-      own.size == 1 or (own.size == 2 and items.get(i + 1) is some(:strokes(_)))
+      own.size == 0
     }
   }
 
   // The last pass before any strokes runs the way that they decide.
-  claim every i in 1..items.size {
-    if items[i - 1] is :wipe(_) and items[i] is :strokes(_) {
-      result[i - 1].last() == direction_before(items[i..])
+  claim every i, own in result {
+    if items[i] is :wipe(_) and has_only_pauses_before_strokes(items[i + 1..]) {
+      own.last() == direction_before(items[i + 1..])
     }
   }
 
   var made = List<List<Direction>>(), next = first_direction(items)
   for i, item in items {
-    if item is :strokes(_) {
+    if item is not :wipe(_) {
       made.push([])
-    } else if items.get(i + 1) is some(:strokes(_)) and next != direction_before(items[i + 1..]) {
+    } else if are_strokes_next(items[i + 1..]) and next != direction_before(items[i + 1..]) {
       made.push([next, next.opposite()])
     } else {
       made.push([next])
@@ -58,12 +62,19 @@ pub fn passes(items: [Item]) -> List<List<Direction>> {
   made
 }
 
+fn are_strokes_next(later: [Item]) -> Bool {
+  claim result == has_only_pauses_before_strokes(later)
+
+  next = later.find_where(item => item is not :pause(_)) else return false
+  later[next] is :strokes(_)
+}
+
 // The first row of wipes starts whichever way saves it a second pass.
 fn first_direction(items: [Item]) -> Direction {
   start = items.find_where(item => item is :wipe(_)) else return :outward
-  count = items[start..].find_where(item => item is :strokes(_)) else return :outward
-  last = direction_before(items[start + count..])
-  if count % 2 == 1 { last } else { last.opposite() }
+  end = start + (items[start..].find_where(item => item is :strokes(_)) else return :outward)
+  last = direction_before(items[end..])
+  if items[start..end].count(item => item is :wipe(_)) % 2 == 1 { last } else { last.opposite() }
 }
 
 // Returns the direction that leaves the ball as near as it can to the drawings before the next
@@ -71,7 +82,8 @@ fn first_direction(items: [Item]) -> Direction {
 fn direction_before(later: [Item]) -> Direction {
   var nearest = drawing_radius, furthest = 0.0
   for item in later {
-    :strokes(strokes) = item else break
+    if item is :wipe(_) { break }
+    :strokes(strokes) = item else continue
     for stroke in strokes {
       for at in subdivided(stroke.points, chord_length) {
         nearest = min(nearest, at.length())
