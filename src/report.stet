@@ -13,18 +13,8 @@ spec fn cuts_on_way_to(visit: Visit) -> [Cut] {
 }
 
 pub fn cuts(visits: [Visit]) -> List<Cut> {
-  // Every move that's marked as a cut is listed, and nothing else is.
-  claim every visit in visits {
-    every move in visit.route {
-      if move.footing is :cut {
-        any cut in result { identical(cut.move, move) }
-      }
-    }
-  }
-
-  claim every cut in result { cut.move.footing is :cut }
-
-  // Each is listed once, in the order that the ball makes them, with the stroke that it leads to.
+  // Every move that's marked as a cut is listed once, and nothing else is. They're in the order
+  // that the ball makes them, each with the stroke that it leads to.
   claim identical(result, visits.flat_map(visit => cuts_on_way_to(visit)))
 
   var found = List<Cut>()
