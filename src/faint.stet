@@ -1,12 +1,16 @@
 // Finds the strokes that a wipe has left too little sand for.
-import ./bed { Bed, ball_radius, cells_per_mm }
+import ./bed { Bed, ball_radius, cells_per_mm, levels_per_mm }
 import ./drawing { Stroke }
 import ./geometry { Point, distance, path_length, point }
 import ./planner { Stage, visits_in }
 
 // A groove has a bank on each side, made of the sand that's under that side of the ball. With fewer
-// levels than this, of a flat bed's 64, the groove is under about 0.4 mm deep.
-const least_sand = 39
+// millimeters than this, of a flat bed's 1.6, the groove is under about 0.4 mm deep.
+const least_sand = 0.975
+
+const least_levels = (least_sand * F64(levels_per_mm)).round().to_int() else panic("it's small")
+
+expect least_levels == 39
 
 // Whether no other wipe comes before a stage, and it's then seen, in a pause or at the end.
 spec fn is_shown(stages: [Stage], i: Int) -> Bool {
@@ -65,6 +69,6 @@ fn lacks_sand(bed: Bed, at: Point, heading: Point) -> Bool {
   [-1, 1].any(side => {
     var sand = 0
     for i in 0..=ball_radius { sand += bed.height_at(at + step.scale(F64(side * i))) }
-    sand < least_sand * (ball_radius + 1)
+    sand < least_levels * (ball_radius + 1)
   })
 }
