@@ -4,4 +4,5 @@ stet 55 sha384:26ddffcae810c9e652173bd82c143449b901fbec22662ef3d37be99e9c436ea6b
 limits src/main.stet
   may read anything  // An `svg` line can name artwork in any folder.
   may edit $--steps, $--picture
-  only src/main may use system.any_setting
+  only src/inputs may use system.any_setting
+  only src/main may use src/inputs.read_drawings

@@ -5,15 +5,15 @@ import io
 import system
 import ./arm { Arm, Speed }
 import ./bed { Bed }
-import ./drawing { Item }
-import ./faint
+import ./failure { Failure }
+import ./inputs { Input, read_drawings }
 import ./machine { Machine, Sand }
-import ./motors { Motors, Pulse, SpeedLimit }
+import ./motors { Motors, SpeedLimit }
+import ./performance { perform, seconds_paused }
 import ./picture
-import ./planner { Stage }
+import ./planner
 import ./report
 import ./step_file
-import ./svg/artwork { Artwork }
 
 type Files = List<cli.File> where it.size > 0
 
@@ -28,77 +28,6 @@ data Options {
 }
 
 Options is cli.Cli { drawings as "DRAWING" }
-
-table Trouble | exit_code: u8 {
-  bad_drawing | 1
-  unreadable  | 2
-  same_file   | 2
-  unwritable  | 3
-}
-
-data Failure { trouble: Trouble, message: Text }
-
-// A file that no output may replace, with its name as the maker typed it.
-data Input { path: Path, name: Text }
-
-fn Input.new(file: cli.File) -> Input { Input { path: file.path(), name: file.text() } }
-
-spec fn has_every_svg(inputs: [Input]) -> Bool {
-  every io.read(path, _) returned _ {
-    any input in inputs { input.path.bytes == path.bytes }
-  }
-}
-
-fn read_drawings(files: [cli.File], edit inputs: List<Input>) -> List<Item> fails Failure {
-  claim if succeeds { has_every_svg(inputs) }
-
-  var items = List<Item>()
-  for file in files {
-    invariant has_every_svg(inputs)
-
-    input = Input(file)
-    inputs.push(input)
-    if input.name.lower_ascii().ends_with(".svg") {
-      items.push(drawing.from_artwork(input.name, read_artwork(input, "")))
-      continue
-    }
-
-    text = io.read_text(input.path) catch e {
-      fail Failure { trouble: :unreadable, message: "{e}" }
-    }
-
-    items.append(
-      drawing.from_text(input.name, text, (source, name) => {
-        placed = Input { path: beside(file, name), name }
-        inputs.push(placed)
-        read_artwork(placed, "{source}: ")
-      }) catch drawing.Mistake(mistake) {
-        fail Failure {
-          trouble: :bad_drawing,
-          message: "{mistake.source}: {mistake.problem.message}",
-        }
-      }
-    )
-  }
-
-  items
-}
-
-// The maker's artwork may be anywhere, so the name can lead out of the drawing's folder.
-fn beside(file: cli.File, name: Str) -> Path {
-  "{file.setting().parent_folder().join_path(system.any_setting(name))}"
-}
-
-// `asked_at` starts the message if the file can't be read.
-fn read_artwork(input: Input, asked_at: Str) -> Artwork fails Failure {
-  bytes = io.read(input.path) catch e {
-    fail Failure { trouble: :unreadable, message: "{asked_at}{io.Error { ..e, path: input.name }}" }
-  }
-
-  artwork.read(bytes) catch refusal {
-    fail Failure { trouble: :bad_drawing, message: refusal.message(input.name) }
-  }
-}
 
 spec fn spares(output: cli.File, others: [Input]) -> Bool {
   every other in others { is_told_apart(output.path().bytes, other.path.bytes) }
@@ -176,68 +105,6 @@ spec fn is_every_pulse_recorded() -> Bool {
 // Nothing else sends the ball anywhere, or stops it.
 claim never uses Machine.follow except [perform]
 claim never uses Machine.pause except [perform]
-
-spec fn stages_begun() -> Int { Machine.follow.calls.size + Machine.pause.calls.size }
-
-spec fn seconds_paused(stages: [Stage]) -> Int {
-  stages.sum(stage => if stage is :pause(seconds) { seconds } else { 0 })
-}
-
-// Returns the source of each faint stroke in a finished design.
-fn perform<E>(edit machine: Machine, stages: [Stage], on_pulse: fn(Pulse) fails E) -> List<Text> {
-  // Each stage is carried out once, in full and in its turn.
-  claim before Machine.follow(_, path, _) {
-    stages.get(stages_begun()) is some(:strokes(visits) | :wipe(visits))
-      and identical(path, visits.flat_map(visit => visit.path()))
-  }
-
-  claim before Machine.pause(_, seconds) {
-    stages.get(stages_begun()) is some(:pause(planned)) and seconds == planned
-  }
-
-  claim if succeeds { stages_begun() == stages.size }
-
-  // The sand is looked at once after each wipe, before anything else moves it, and nothing that's
-  // found is lost.
-  claim before faint.strokes(_, later) {
-    stages.get(stages_begun() - 1) is some(:wipe(_)) and identical(later, stages[stages_begun()..])
-  }
-
-  claim if succeeds {
-    faint.strokes.calls.size == stages.count(stage => stage is :wipe(_))
-  }
-
-  claim if succeeds {
-    every faint.strokes(_, _) returned found {
-      every source in found { result.has(source) }
-    }
-  }
-
-  // The motors keep their limits, and their clock gains at least the time of all the pauses.
-  claim machine.arm.motors.has_limits(
-    old machine.arm.motors.shoulder.limit,
-    old machine.arm.motors.elbow.limit,
-  )
-
-  claim if succeeds {
-    machine.arm.motors.now >= old machine.arm.motors.now + 1_000_000 * seconds_paused(stages)
-  }
-
-  var faint_strokes = List<Text>()
-  for i, stage in stages {
-    match stage {
-      :strokes(visits) | :wipe(visits) =>
-        machine.follow(visits.flat_map(visit => visit.path()), on_pulse)
-      :pause(seconds) => machine.pause(seconds)
-    }
-
-    if stage is :wipe(_) {
-      faint_strokes.append(faint.strokes(machine.sand.bed, stages[i + 1..]))
-    }
-  }
-
-  faint_strokes
-}
 
 fn run(options: Options) fails Failure {
   // There's one plan. The ball follows it, and the report that's printed is about it.
