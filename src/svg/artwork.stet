@@ -1,9 +1,11 @@
 // Finds the strokes that show in an SVG. README.md says what's drawn, and what's refused.
 import ../geometry { Point }
-import ./css { Sheet, Style }
+import ./cascade { style_of }
+import ./css { Sheet }
 import ./fit
 import ./look { Look, hides_all }
 import ./outline { Outline }
+import ./properties { Style }
 import ./refusal { Cause, Refusal }
 import ./shapes { Shape }
 import ./transform { Transform, translation }
@@ -129,7 +131,7 @@ fn Walk.enter(edit self, visit: Visit) fails Cause {
   element = @elements[visit.index]
   kind = kind_of(element)
   if kind is :passed_over or @blanks.has((visit.index, visit.look)) { return }
-  style = @sheet.style_of(element)
+  style = style_of(element, @sheet)
   animations = element.children.filter(child => is_animation(@elements[child]))
   if hides_all(style) and not animations.any(child => can_reveal(@elements[child])) { return }
   if not animations.is_empty() { fail Cause.animation }

@@ -1,6 +1,9 @@
+import ./cascade { style_of }
+import ./properties { Style, markers }
+
 fn style_with(rules: Str, attributes: Str) -> Style {
   document = xml.parse("<svg><g {attributes}/>\n<style>\n<![CDATA[{rules}]]></style></svg>")
-  Sheet(document).style_of(document.elements[1])
+  style_of(document.elements[1], Sheet(document))
 }
 
 // Gold wins, and gray loses.

@@ -1,5 +1,6 @@
 // Whether an element shows, given its style and what it inherits.
-import ./css { Style, markers }
+import ./paint { parse_opacity }
+import ./properties { Style, markers }
 
 // What a color or an opacity leaves to be seen. A variable might stand for `none`, or for 0.
 pub type Paint = bare | painted | variable
@@ -19,9 +20,7 @@ pub fn hides_all(style: Style) -> Bool {
   style.get("display") == "none" or is_clear(style.get("opacity") else "1")
 }
 
-fn is_clear(opacity: Str) -> Bool {
-  opacity.trim_suffix("%").to_float() is some(share) and share <= 0.0
-}
+fn is_clear(opacity: Str) -> Bool { parse_opacity(opacity) is some(share) and share <= 0.0 }
 
 // Returns the look of a child that has this style.
 pub fn Look.with_style(self, style: Style) -> Look {
@@ -30,8 +29,8 @@ pub fn Look.with_style(self, style: Style) -> Look {
     look.is_visible = value is not "hidden" | "collapse"
   }
 
-  if own_value(style, "fill") is some(value) { look.fill = paint(value, Look {}.fill) }
-  if own_value(style, "stroke") is some(value) { look.stroke = paint(value, Look {}.stroke) }
+  if own_value(style, "fill") is some(value) { look.fill = ink_of_paint(value, Look {}.fill) }
+  if own_value(style, "stroke") is some(value) { look.stroke = ink_of_paint(value, Look {}.stroke) }
   if own_value(style, "fill-opacity") is some(value) { look.fill_opacity = paint_at(value) }
   if own_value(style, "stroke-opacity") is some(value) { look.stroke_opacity = paint_at(value) }
   for i, marker in markers {
@@ -49,7 +48,7 @@ fn own_value(style: Style, property: Str) -> Text? {
   if value is "inherit" | "unset" | "revert" { none } else { value }
 }
 
-fn paint(value: Str, initial: Paint) -> Paint {
+fn ink_of_paint(value: Str, initial: Paint) -> Paint {
   if value == "initial" { return initial }
   if value.starts_with("var(") or value.starts_with("context-") { return :variable }
   if value is "none" | "transparent" { :bare } else { :painted }
@@ -69,7 +68,9 @@ table seen(color: Paint, opacity: Paint) -> Paint {
 
 fn Look.paints(self) -> [Paint; 2] { [seen(@fill, @fill_opacity), seen(@stroke, @stroke_opacity)] }
 
-pub fn Look.has_ink(self) -> Bool { @is_visible and @paints().any(paint => paint is not :bare) }
+pub fn Look.has_ink(self) -> Bool {
+  @is_visible and @paints().any(seen_paint => seen_paint is not :bare)
+}
 
 // Whether it has ink, whatever any variables stand for.
 pub fn Look.has_sure_ink(self) -> Bool { @is_visible and @paints().has(:painted) }

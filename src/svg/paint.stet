@@ -40,3 +40,6 @@ const page_colors = """
   menu menutext scrollbar threeddarkshadow threedface threedhighlight threedlightshadow threedshadow
   window windowframe windowtext
   """
+
+// An opacity may be a percentage. Only its sign matters here, so that isn't scaled.
+pub fn parse_opacity(value: Str) -> F64? { value.trim_suffix("%").to_float() }

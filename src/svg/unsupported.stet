@@ -1,6 +1,8 @@
 // Finds the parts of SVG that change which lines show, in ways that the table can't follow.
-import ./css { Sheet, Style, moves }
+import ./cascade { style_of }
+import ./css { Sheet }
 import ./look { Look, hides_all }
+import ./properties { Style, geometry_of, moves }
 import ./refusal { Cause }
 import ./shapes { Shape }
 import ./xml { Element, svg_namespace, xhtml_namespace }
@@ -41,14 +43,6 @@ pub fn is_sized_by_style(shape: Shape, style: Style) -> Bool {
   geometry_of(shape).words().any(property => style.has(property))
 }
 
-table geometry_of(shape: Shape) -> Str {
-  :rect                          => "x y width height rx ry"
-  :circle                        => "cx cy r"
-  :ellipse                       => "cx cy rx ry"
-  :path                          => "d"
-  :line or :polyline or :polygon => ""
-}
-
 // Markers show even if their shape has no stroke or fill, but only on shapes that have corners.
 pub fn shows_markers(shape: Shape, look: Look) -> Bool {
   look.is_visible and look.has_marker.has(true) and shape is :path | :line | :polyline | :polygon
@@ -61,7 +55,7 @@ pub fn shows_text(text: Element, look: Look, elements: [Element], sheet: Sheet) 
   var spans = text.children.map(child => (child, look))
   while spans.pop() is some((index, inherited)) {
     span = elements[index]
-    style = sheet.style_of(span)
+    style = style_of(span, sheet)
     if span.name is "title" | "desc" | "metadata" or hides_all(style) { continue }
     own = inherited.with_style(style)
     if own.has_ink() and not span.text.is_blank() { return true }
