@@ -5,9 +5,9 @@ import ./css { Sheet }
 import ./fit
 import ./look { Look, hides_all }
 import ./outline { Outline }
-import ./properties { Style }
 import ./refusal { Cause, Refusal }
 import ./shapes { Shape }
+import ./style { Style }
 import ./transform { Transform, translation }
 import ./unsupported {
   act_from_afar, can_reveal, is_animation, is_sized_by_style, shows_markers, shows_text,

@@ -2,7 +2,8 @@
 // file's class rules.
 import ./css { Declaration, Sheet, declarations, word }
 import ./css_text { plain, without_comments }
-import ./properties { Style, is_valid, markers, presentation }
+import ./properties { is_valid, markers, presentation }
+import ./style { Style, is_keyword }
 import ./xml { Element }
 
 // What's important wins, and otherwise what comes last. The order of an element's classes doesn't
@@ -25,7 +26,10 @@ pub fn style_of(element: Element, sheet: Sheet) -> Style {
 
   var style = Style()
   for declared in found {
-    if not is_valid(declared.property, declared.value) { continue }
+    if not is_keyword(declared.value) and not is_valid(declared.property, declared.value) {
+      continue
+    }
+
     style[declared.property] = declared.value
     if declared.property == "marker" {
       for marker in markers { style[marker] = declared.value }

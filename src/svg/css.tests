@@ -1,5 +1,6 @@
 import ./cascade { style_of }
-import ./properties { Style, markers }
+import ./properties { markers }
+import ./style { Style }
 
 fn style_with(rules: Str, attributes: Str) -> Style {
   document = xml.parse("<svg><g {attributes}/>\n<style>\n<![CDATA[{rules}]]></style></svg>")

@@ -1,8 +1,32 @@
-// Tells what a browser takes as a fill or a stroke from what it passes over, such as `null`.
+// Paints and opacities: which values a browser takes for them, and what those leave to be seen.
 import colors
 import html/css_syntax { cut_outside }
 
-// The value is trimmed, and in lower case.
+// What a paint or an opacity leaves to be seen. A variable might stand for `none`, or for 0.
+pub type Ink = absent | present | variable
+
+pub fn ink_of_paint(paint: Str) -> Ink {
+  if paint.starts_with("var(") or paint.starts_with("context-") { return :variable }
+  if paint is "none" | "transparent" { :absent } else { :present }
+}
+
+pub fn ink_of_opacity(opacity: Str) -> Ink {
+  if opacity.has('(') { return :variable }
+  if parse_opacity(opacity) is some(share) and share <= 0.0 { :absent } else { :present }
+}
+
+pub table combined(paint: Ink, opacity: Ink) -> Ink {
+  :absent  | _        => :absent
+  _        | :absent  => :absent
+  :present | :present => :present
+  _        | _        => :variable
+}
+
+// An opacity may be a percentage. Only its sign matters here, so that isn't scaled.
+pub fn parse_opacity(value: Str) -> F64? { value.trim_suffix("%").to_float() }
+
+// Tells a fill or a stroke from what a browser passes over, such as `null`. The value is trimmed,
+// and in lower case.
 pub fn is_paint(value: Str) -> Bool {
   if value is "context-fill" | "context-stroke" { return true }
   address = value.strip_prefix("url(") else return is_flat_paint(value)
@@ -40,6 +64,3 @@ const page_colors = """
   menu menutext scrollbar threeddarkshadow threedface threedhighlight threedlightshadow threedshadow
   window windowframe windowtext
   """
-
-// An opacity may be a percentage. Only its sign matters here, so that isn't scaled.
-pub fn parse_opacity(value: Str) -> F64? { value.trim_suffix("%").to_float() }

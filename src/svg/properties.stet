@@ -2,9 +2,6 @@
 import ./paint { is_paint, parse_opacity }
 import ./shapes { Shape }
 
-// The values are trimmed, and in lower case.
-pub type Style = Map<Text, Text>
-
 // These can be attributes too.
 pub const presentation = [
   "display", "visibility", "opacity", "fill", "stroke", "fill-opacity", "stroke-opacity",
@@ -32,6 +29,21 @@ pub fn matters(property: Str) -> Bool {
     or property == "transform-box"
 }
 
+// Whether a child takes its parent's value, unless it has one of its own.
+pub fn is_inherited(property: Str) -> Bool {
+  property is "visibility" | "fill" | "stroke" | "fill-opacity" | "stroke-opacity"
+    or property.starts_with("marker")
+}
+
+// For the properties that aren't named here, `none` stands for having no effect.
+pub table initial_value(property: Str) -> Str {
+  "display"    => "inline"
+  "visibility" => "visible"
+  "fill"       => "black"
+  "opacity" or "fill-opacity" or "stroke-opacity" => "1"
+  else         => "none"
+}
+
 const displays = [
   "none", "contents", "inline", "block", "flex", "grid", "table", "flow", "list-item", "ruby",
 ]
@@ -39,9 +51,9 @@ const displays = [
 // Others are made from those, as `inline-block` and `table-row` are.
 fn is_display(word: Str) -> Bool { displays.has(word) or displays.has(word.cut('-').0) }
 
-// A browser passes over a value that it doesn't know.
+// A browser passes over a value that it doesn't know. Keywords aren't judged here.
 pub fn is_valid(property: Str, value: Str) -> Bool {
-  if value is "inherit" | "initial" | "unset" | "revert" or value.contains("var(") { return true }
+  if value.contains("var(") { return true }
   if property is "fill" | "stroke" { return is_paint(value) }
   if value.has('(') { return true }
   match property {

@@ -2,9 +2,10 @@
 import ./cascade { style_of }
 import ./css { Sheet }
 import ./look { Look, hides_all }
-import ./properties { Style, geometry_of, moves }
+import ./properties { geometry_of, moves }
 import ./refusal { Cause }
 import ./shapes { Shape }
+import ./style { Style, value_of }
 import ./xml { Element, svg_namespace, xhtml_namespace }
 
 // Returns why the strokes in an element can't be drawn as they are. If none of them shows, that
@@ -23,9 +24,8 @@ pub fn obstacle(element: Element, style: Style) -> Cause? {
   none
 }
 
-fn is_set(style: Style, property: Str) -> Bool {
-  (style.get(property) else "none") is not "none" | "initial" | "unset" | "revert"
-}
+// A value that's taken from the parent might be anything.
+fn is_set(style: Style, property: Str) -> Bool { value_of(style, property) != "none" }
 
 fn is_moved_by_style(element: Element, style: Style) -> Bool {
   if moves.any(property => is_set(style, property)) or style.has("all") { return true }
