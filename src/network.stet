@@ -17,7 +17,7 @@ pub type Network {
   pub cover: Cover = Cover(),
   pub grain: Grain = Grain(),
   knots: Knots = Knots(),
-  junctions: List<Junction> = List.filled(site_count, Junction()),
+  junctions: List<Junction> = List.filled_by(site_count, _ => Junction()),
 }
 
 pub fn Network.new() -> Network { Network {} }

@@ -30,9 +30,9 @@ pub fn matters(property: Str) -> Bool {
 }
 
 // Whether a child takes its parent's value, unless it has one of its own.
-pub fn is_inherited(property: Str) -> Bool {
-  property is "visibility" | "fill" | "stroke" | "fill-opacity" | "stroke-opacity"
-    or property.starts_with("marker")
+pub inline fn is_inherited(property: Str) -> Bool {
+  property is "visibility" | "fill" | "stroke" | "fill-opacity" | "stroke-opacity" | "marker"
+    or markers.has(property)
 }
 
 // For the properties that aren't named here, `none` stands for having no effect.

@@ -18,7 +18,7 @@ table Keyword | if_inherited: Origin | otherwise: Origin {
 pub fn is_keyword(value: Str) -> Bool { Keyword.from_name(value) is not none }
 
 // Returns a property's value, or none if the element takes its parent's.
-pub fn value_of(style: Style, property: Str) -> Str? {
+pub inline fn value_of(style: Style, property: Str) -> Str? {
   keyword = match style.get(property) {
     some(written) => Keyword.from_name(written) else return written
     none => Keyword.unset

@@ -25,7 +25,9 @@ pub fn obstacle(element: Element, style: Style) -> Cause? {
 }
 
 // A value that's taken from the parent might be anything.
-fn is_set(style: Style, property: Str) -> Bool { value_of(style, property) != "none" }
+fn is_set(style: Style, property: Str) -> Bool {
+  style.has(property) and value_of(style, property) != "none"
+}
 
 fn is_moved_by_style(element: Element, style: Style) -> Bool {
   if moves.any(property => is_set(style, property)) or style.has("all") { return true }
