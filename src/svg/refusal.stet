@@ -32,6 +32,7 @@ pub table Cause    | message: Str {
   inner_svg        | "an svg inside another can't be drawn"
   choice           | "what a switch or a language chooses can't be drawn"
   animation        | "an animation or a script can't be drawn"
+  script           | "an animation or a script can't be drawn"
   styled_place     | "a style or a transform-origin can't move or size a shape"
   variable         | "whether this shows depends on a value that isn't written out"
 }

@@ -82,10 +82,8 @@ pub fn act_from_afar(element: Element) -> Cause? {
   is_xhtml = element.namespace == xhtml_namespace
   if not is_xhtml and element.namespace != svg_namespace { return none }
   if is_xhtml and has_sheet(element) { return :xhtml_sheet }
-  if has_script(element) or (is_animation(element) and element.link() is not none) {
-    return :animation
-  }
-
+  if has_script(element) { return :script }
+  if is_animation(element) and element.link() is not none { return :animation }
   none
 }
 

@@ -85,22 +85,6 @@ test "a shape is drawn if none of that applies to it" {
   for body in cases { expect strokes_with(body) == strokes_with("<circle r='1'/>") }
 }
 
-test "a script, or an animation of something else, is refused wherever it is" {
-  body = each("<script>go()</script>", "<script href='a.js'/>", "<set href='#a'/>")
-  expect strokes_with("<defs>{body}</defs>") fails Refusal { line: 2, cause: :animation, .. }
-}
-
-const xhtml = "xmlns='http://www.w3.org/1999/xhtml'"
-
-test "so is a style sheet in an XHTML tag, and an `onload` script" {
-  body = each(
-    "<link {xhtml} rel='stylesheet' href='a.css' type='text/css'/>",
-    "<style {xhtml}>.h \{ display: none }</style>",
-    "<g onload='hide()'/>",
-  )
-  expect strokes_with(body) fails Refusal { line: 2, .. }
-}
-
 // Each sits in one place that shows, or in one of several that don't.
 fn strokes_around(tag: Str) -> List<PlacedStroke> {
   (before, after) = each(
@@ -114,25 +98,32 @@ fn strokes_around(tag: Str) -> List<PlacedStroke> {
   strokes_with(before + tag + after)
 }
 
+const xhtml = "xmlns='http://www.w3.org/1999/xhtml'"
 const svg = "xmlns='http://www.w3.org/2000/svg'"
 
 test "whatever a browser would load or run by itself is refused, wherever it is" {
   (tag, cause): (Text, Cause) = each(
     ("<link {xhtml} rel='stylesheet' href='a.css'/>", :xhtml_sheet),
+    ("<link {xhtml} rel='stylesheet' href='a.css' type='text/css'/>", :xhtml_sheet),
     ("<link {xhtml} rel=' preload StyleSheet ' href='a.css'/>", :xhtml_sheet),
     (
       "<h:link xmlns:h='http://www.w3.org/1999/xhtml' rel='stylesheet' href='a.css'/>",
       :xhtml_sheet,
     ),
+    ("<style {xhtml}>.h \{ display: none }</style>", :xhtml_sheet),
     ("<style {xhtml}>@import 'a.css';</style>", :xhtml_sheet),
     ("<style {xhtml}><![CDATA[.a \{ opacity: 0 }]]></style>", :xhtml_sheet),
-    ("<script {xhtml}>hide()</script>", :animation),
-    ("<script {xhtml} src='a.js'/>", :animation),
-    ("<script {svg}>hide()</script>", :animation),
-    ("<circle {svg} onload='hide()'/>", :animation),
-    ("<image {svg} href='lost.png' onerror='hide()'/>", :animation),
-    ("<img {xhtml} src='a.png' onload='hide()'/>", :animation),
-    ("<set {svg} onbegin='hide()'/>", :animation),
+    ("<script {xhtml}>hide()</script>", :script),
+    ("<script {xhtml} src='a.js'/>", :script),
+    ("<script {svg}>hide()</script>", :script),
+    ("<script>go()</script>", :script),
+    ("<script href='a.js'/>", :script),
+    ("<g onload='hide()'/>", :script),
+    ("<circle {svg} onload='hide()'/>", :script),
+    ("<image {svg} href='lost.png' onerror='hide()'/>", :script),
+    ("<img {xhtml} src='a.png' onload='hide()'/>", :script),
+    ("<set {svg} onbegin='hide()'/>", :script),
+    ("<set {svg} href='#a'/>", :animation),
   )
   expect strokes_around(tag) fails Refusal { line: 2, cause, .. }
 }
