@@ -4,7 +4,7 @@ import ./cascade { style_of }
 import ./css { Sheet }
 import ./fit
 import ./look { Look, hides_all }
-import ./outline { Outline }
+import ./outline { ShapeOutline }
 import ./refusal { Cause, Refusal }
 import ./shapes { Shape }
 import ./style { Style }
@@ -16,9 +16,9 @@ import ./xml { Element, svg_namespace }
 
 const most_strokes = 10_000
 
-// The outlines are in the file's order, and in a circle of radius 1. Each has its shape's line.
-pub type Artwork { outlines: List<Outline>, lines: List<Int> }
-  claim 1 <= @outlines.size <= 10_000 and @lines.size == @outlines.size
+// The outlines are in the file's order, and in a circle of radius 1.
+pub type Artwork { outlines: List<ShapeOutline> }
+  claim 1 <= @outlines.size <= 10_000
 
 pub data PlacedStroke { points: List<Point>, line: Int }
 
@@ -45,13 +45,13 @@ pub fn read(bytes: [u8]) -> Artwork fails Refusal {
     fail Refusal { line: root.line, cause }
   }
 
-  Artwork { outlines, lines: walk.lines }
+  Artwork { outlines }
 }
 
 // The circle can't be larger than the table.
 pub fn Artwork.placed(self, middle: Point, radius: F64) -> List<PlacedStroke> {
-  List.filled_by(@outlines.size, i => {
-    PlacedStroke { points: fit.placed(@outlines[i], middle, radius), line: @lines[i] }
+  @outlines.map(outline => {
+    PlacedStroke { points: fit.placed(outline, middle, radius), line: outline.line }
   })
 }
 
@@ -101,10 +101,9 @@ type Walk {
 
   // These drew nothing, and aren't tried again, or copies of copies of them could take for ever.
   blanks: Set<(Int, Look)> = Set(),
-  outlines: List<Outline> = [],
-  lines: List<Int> = [],
+  outlines: List<ShapeOutline> = [],
 }
-  claim @outlines.size <= most_strokes and @lines.size == @outlines.size
+  claim @outlines.size <= most_strokes
 
 fn Walk.run(edit self) fails Refusal {
   @steps.push(:enter(Visit { index: 0, look: Look {}, transform: Transform {}, use_line: none }))
@@ -198,9 +197,8 @@ fn Walk.add_shape(edit self, shape: Shape, element: Element, style: Style, visit
   if not visit.look.has_sure_ink() { fail Cause.variable }
   if is_sized_by_style(shape, style) { fail Cause.styled_place }
 
-  for found in shape.outlines(element) {
+  for pieces in take shape.outlines(element) {
     if @outlines.size == most_strokes { fail Cause.too_many_strokes }
-    @outlines.push(found.map(piece => piece.transformed(visit.transform)))
-    @lines.push(element.line)
+    @outlines.push(ShapeOutline { pieces, line: element.line }.transformed(visit.transform))
   }
 }

@@ -1,6 +1,6 @@
 // Finds the smallest circle that holds some artwork, and moves the artwork onto another.
 import ../geometry { Point, center, distance }
-import ./outline { Outline, Piece, points_of }
+import ./outline { Piece, ShapeOutline, points_of }
 import ./refusal { Cause }
 import ./transform { Transform, scaling, translation }
 
@@ -14,11 +14,11 @@ const tolerance = 1e-8
 const rounding = 1e-13
 
 // Returns the outlines with their smallest circle at the origin, and of radius 1.
-pub fn in_unit_circle(outlines: [Outline]) -> List<Outline> fails Cause {
+pub fn in_unit_circle(outlines: [ShapeOutline]) -> List<ShapeOutline> fails Cause {
   require not outlines.is_empty()
 
   // The search needs a size of about 1, whatever the file's units.
-  start = outlines[0][0].from
+  start = outlines[0].pieces[0].from
   near = moved(outlines, translation(-start))
   size = rough_size(near)
   if size <= start.max_abs_component() * rounding { fail Cause.one_point }
@@ -30,28 +30,28 @@ pub fn in_unit_circle(outlines: [Outline]) -> List<Outline> fails Cause {
 
 // Takes an outline from `in_unit_circle` to a circle on the table, where y runs up and not down.
 // Rounding gives a corner the very numbers that the maker would have typed, and so the same routes.
-pub fn placed(outline: Outline, middle: Point, radius: F64) -> List<Point> {
+pub fn placed(outline: ShapeOutline, middle: Point, radius: F64) -> List<Point> {
   onto_table = translation(middle).after(scaling(radius, -radius))
-  points = points_of(outline.map(piece => piece.transformed(onto_table)))
+  points = points_of(outline.transformed(onto_table).pieces)
   points.map(at => at.map(value => value.round_to(9)))
 }
 
-fn moved(outlines: [Outline], by: Transform) -> List<Outline> fails Cause {
-  var result = List<Outline>()
+fn moved(outlines: [ShapeOutline], by: Transform) -> List<ShapeOutline> fails Cause {
+  var result = List<ShapeOutline>()
   for outline in outlines {
-    pieces = outline.map(piece => piece.transformed(by))
-    if not pieces.all(piece => piece.is_in_range()) { fail Cause.out_of_range }
-    result.push(pieces)
+    transformed = outline.transformed(by)
+    if not transformed.pieces.all(piece => piece.is_in_range()) { fail Cause.out_of_range }
+    result.push(transformed)
   }
 
   result
 }
 
 // Four points fix a cubic or an arc, so it can't go many times further out than they do.
-fn rough_size(outlines: [Outline]) -> F64 {
+fn rough_size(outlines: [ShapeOutline]) -> F64 {
   var size = 0.0
   for outline in outlines {
-    for piece in outline {
+    for piece in outline.pieces {
       for at in [piece.from, piece.at(0.3), piece.at(0.7), piece.to] {
         size = max(size, at.max_abs_component())
       }
@@ -63,13 +63,13 @@ fn rough_size(outlines: [Outline]) -> F64 {
 
 // Grows a circle round the furthest point that's outside it, until there's none. The outlines have
 // to start at the origin.
-fn smallest_circle(outlines: [Outline]) -> Circle {
+fn smallest_circle(outlines: [ShapeOutline]) -> Circle {
   var outermost: List<Point> = [center]
   loop {
     circle = circle_round(outermost)
     var furthest = Furthest { middle: circle.middle, at: circle.middle, distance: circle.radius }
     for outline in outlines {
-      for piece in outline { furthest.search(piece, 0.0, piece.from, 1.0, piece.to) }
+      for piece in outline.pieces { furthest.search(piece, 0.0, piece.from, 1.0, piece.to) }
     }
 
     if furthest.distance <= circle.radius + tolerance { return circle }

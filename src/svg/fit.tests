@@ -3,8 +3,12 @@ import ../geometry { point, polar, subdivided }
 import ../measuring { Place, passes_in_order }
 import ./path_data
 
+fn in_unit_circle_from(data: Str) -> List<ShapeOutline> {
+  in_unit_circle(path_data.parse(data).map(pieces => ShapeOutline { pieces, line: 1 }))
+}
+
 fn fitted(data: Str, middle: Point = center, radius: F64 = 190.0) -> List<List<Point>> {
-  in_unit_circle(path_data.parse(data)).map(outline => placed(outline, middle, radius))
+  in_unit_circle_from(data).map(outline => placed(outline, middle, radius))
 }
 
 test "artwork is moved and scaled onto the circle, and stays the way up that a browser shows it" {
@@ -56,9 +60,9 @@ test "any path is fitted to within a tenth of a millimeter" (start: Place, steps
     })
   }
 
-  outlines = in_unit_circle(path_data.parse(data)) catch :one_point { return }
+  outlines = in_unit_circle_from(data) catch :one_point { return }
   var points = List<Point>()
-  for piece in outlines.flat_map(outline => copy outline) {
+  for piece in outlines.flat_map(outline => copy outline.pieces) {
     points.append(peaks_of(piece).map(at => at.scale(190.0)))
   }
 

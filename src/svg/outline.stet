@@ -15,6 +15,13 @@ pub data Piece { from: Point, bend: Bend, to: Point }
 // Each piece starts where the one before it ends.
 pub type Outline = List<Piece> where it.size > 0
 
+// An outline, and the line of the file where its shape's tag starts.
+pub data ShapeOutline { pieces: Outline, line: Int }
+
+pub fn ShapeOutline.transformed(self, by: Transform) -> ShapeOutline {
+  ShapeOutline { pieces: @pieces.map(piece => piece.transformed(by)), line: @line }
+}
+
 // In millimeters. Points that are this close differ only by rounding.
 const same_place = 1e-6
 
