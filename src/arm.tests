@@ -1,4 +1,4 @@
-import ./measuring { Place, distance_to_segment }
+import ./testing/measuring { Place, distance_to_segment }
 
 // Replays the pulses with no help from the arm, and checks each one's timing and where it leads.
 fn check_path(path: [Point], shoulder_limit: SpeedLimit, elbow_limit: SpeedLimit) {

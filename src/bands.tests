@@ -3,30 +3,22 @@
 import math { tau }
 import random
 import ./bed { Bed, Spot, cell_center, side }
-import ./designs { items_in }
 import ./geometry { Point, center, distance, point, polar, subdivided }
+import ./network { Footing }
 import ./planner { Visit, plan }
 import ./report { cuts }
-
-fn line_text(points: [Point]) -> Text { "line " + points.map(at => "{at.x},{at.y}").join(" ") }
+import ./testing/beds { pressed_bed }
+import ./testing/plans { plan_of }
+import ./testing/typed { line_through }
 
 fn spiral(gap: F64, turns: Size) -> List<Point> {
   List.filled_by(96 * turns + 1, i => polar(gap * F64(i) / 96.0, tau * F64(i) / 96.0))
 }
 
-fn press_along(edit bed: Bed, path: [Point]) {
-  for at in subdivided(path, 0.25) { bed.press(Spot.nearest(at)) }
-}
-
 test "in the sand, a route under a later fill leaves no band in it" {
-  visits = plan(items_in(["line 13,-75\nline 70,-10", line_text(spiral(2.0, 48))])).visits()
+  visits = plan_of(["line 13,-75\nline 70,-10", line_through(spiral(2.0, 48))])
   expect cuts(visits).is_empty()
-  var real = Bed.flat(), lifted = Bed.flat()
-  for visit in visits {
-    for move in visit.route { press_along(edit real, [move.from, move.to]) }
-    press_along(edit real, visit.stroke.points)
-    press_along(edit lifted, visit.stroke.points)
-  }
+  (real, lifted) = (pressed_bed(visits, Footing.all), pressed_bed(visits, []))
 
   // These are half a millimeter lower than a lifted ball would leave them, away from the fill's
   // edge and its middle, where routes may turn.
@@ -61,7 +53,7 @@ fn Cover.text(self) -> Text {
 }
 
 fn Cover.stroke(self, points: [Point]) -> Text {
-  line_text(points.map(at => @middle + at.rotate(polar(1.0, @slant))))
+  line_through(points.map(at => @middle + at.rotate(polar(1.0, @slant))))
 }
 
 // Returns how far across the lines a place is, unless it's among the outermost ones or beyond them.
@@ -98,7 +90,7 @@ fn Cover.longest_band(self, visits: [Visit]) -> F64 {
 // A route that crosses the middle of a spiral or of rings can seem to follow them for 25 mm.
 fn expect_no_band(under: Str, cover: Cover, on_top: Str) {
   Log.line("{cover} is drawn over {under}")
-  visits = plan(items_in([under, cover.text(), on_top])).visits()
+  visits = plan_of([under, cover.text(), on_top])
   expect cover.longest_band(visits[..visits.size - on_top.lines().size]) < 30.0
 }
 

@@ -1,4 +1,4 @@
-import ./measuring { Place }
+import ./testing/measuring { Place }
 
 fn Bed.total(self) -> Int { @cells.sum(height => Int(height)) }
 

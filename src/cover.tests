@@ -1,6 +1,6 @@
 import ./geometry { point }
-import ./measuring { row_of_points }
 import ./sites { nearest_site }
+import ./testing/measuring { row_of_points }
 
 fn Cover.covers(self, y: Int) -> Bool { @is_covered_later(nearest_site(point(0.0, F64(y)))) }
 

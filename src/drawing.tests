@@ -1,7 +1,7 @@
 import ./arm { Arm }
 import ./geometry { path_length, subdivided }
-import ./measuring { Place, passes_in_order }
-import ./typed { parse }
+import ./testing/measuring { Place, passes_in_order }
+import ./testing/typed { parse }
 
 fn strokes_of(text: Str) -> List<Stroke> {
   [:strokes(strokes)] = parse("a", text) else panic("it's one drawing")

@@ -1,10 +1,9 @@
 // These look at the sand itself after several wipes.
-import ./arm { Arm }
 import ./bed { Bed, cells_per_mm, side }
 import ./geometry { Point, distance, polar, subdivided }
-import ./machine { Machine }
-import ./planner { plan }
-import ./typed { parse }
+import ./testing/beds { finished_bed }
+import ./testing/plans { plan_of }
+import ./testing/typed { parse }
 
 const boat: Str = embed "../examples/boat.txt"
 const flower: Str = embed "../examples/flower.txt"
@@ -17,15 +16,6 @@ const least_depth = 10
 
 // In millimeters. This near another stroke, a groove has no bank, even in a flat bed.
 const junction_radius = 5.0
-
-fn bed_after(text: Str) -> Bed {
-  var machine = Machine(Arm(50, 90, 120))
-  for visit in plan(parse("run", text)).visits() {
-    machine.follow(visit.path(), _ => {})
-  }
-
-  machine.sand.bed
-}
 
 fn height(bed: Bed, at: Point) -> Int { bed.cells[cell_line(at.y) * side + cell_line(at.x)] }
 
@@ -50,7 +40,7 @@ fn depth(bed: Bed, at: Point, heading: Point) -> Int {
 pub fn groove_depths(before: Str, last: Str) -> List<List<Int>> {
   [:strokes(strokes)] = parse("last", last) else panic("it's one drawing")
   paths = strokes.map(stroke => subdivided(stroke.points, 1.0))
-  bed = bed_after(before + last)
+  bed = finished_bed(plan_of([before + last]))
   List.filled_by(paths.size, own => {
     (path, others) = (paths[own], (paths[..own] + paths[own + 1..]).join([]))
     var depths = List<Int>()
@@ -102,7 +92,8 @@ fn mean_height(bed: Bed, radius: F64) -> Int {
 
 // Returns the most levels that a wiped circle leaves the sand above or below where it would be.
 fn ring_left(wipes: Str) -> Int {
-  (wiped, blank) = (bed_after("circle 0,0 150\n{wipes}"), bed_after(wipes))
+  wiped = finished_bed(plan_of(["circle 0,0 150\n{wipes}"]))
+  blank = finished_bed(plan_of([wipes]))
   var most = 0
   for radius in 130..=170 {
     most = max(most, (mean_height(wiped, F64(radius)) - mean_height(blank, F64(radius))).abs())

@@ -2,12 +2,13 @@ import math { tau }
 import ./bed { Spot }
 import ./geometry { polar, subdivided }
 import ./planner { Visit }
+import ./testing/beds { press_along }
 
 // A tight spiral outward, which leaves next to no sand within 25 mm of the center.
 fn hollowed_bed() -> Bed {
   var bed = Bed.flat()
   spiral = List.filled_by(96 * 60, i => polar(F64(i) / 192.0, tau * F64(i) / 96.0))
-  for at in subdivided(spiral, 0.25) { bed.press(Spot.nearest(at)) }
+  press_along(edit bed, spiral)
   bed
 }
 

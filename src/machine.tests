@@ -1,6 +1,6 @@
 import ./bed { cell_center, cell_count, flat_level, side }
 import ./geometry { point }
-import ./measuring { Place, distance_to_segment }
+import ./testing/measuring { Place, distance_to_segment }
 
 fn lag_at(speed: Int) -> F64 {
   var machine = Machine(Arm(speed, 100_000, 100_000))

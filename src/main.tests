@@ -4,7 +4,7 @@ import random
 import server/scenarios { CommandResult, read_file, read_file_bytes, run_command, write_file }
 import ./fading { groove_depths }
 import ./geometry { polar }
-import ./typed
+import ./testing/typed { hatching }
 
 fn with_tool(scene: fn()) {
   files: List<(Str, [u8])> = [("dash", "line 0,0 20,0\n"), ("bad", "line 0,0\nline 300,0\n")]
@@ -29,17 +29,6 @@ test "the report lists each cut, and the stroke that it leads to" with scenarios
   })
 }
 
-// One stroke, to and fro in rows that are 100 mm long.
-fn hatching(gap: F64, rows: Size) -> Text {
-  "line "
-    + List
-      .filled_by(rows, row => {
-        y = gap * F64(row)
-        if row % 2 == 0 { "0,{y} 100,{y}" } else { "100,{y} 0,{y}" }
-      })
-      .join(" ")
-}
-
 fn expect_report(under: Str, top: Str, report: Str) {
   with_tool(() => {
     write_file("under", under)
@@ -55,7 +44,7 @@ test "the way back into a fill is one reported cut" with scenarios {
     (4.0, 11, "line 50,20", 1140, 50, 27, 20, "50,40 to 50,20"),
     (5.0, 9, "line 50,20 50,0", 960, 50, 23, 20, "50,40 to 50,20"),
   )
-  expect_report(hatching(gap, rows), top, """
+  expect_report(hatching(100, gap, rows), top, """
     Strokes: 2, {drawn} mm
     Routes along grooves: {along} mm
     Routes that are covered later: 0 mm
@@ -68,8 +57,8 @@ test "the way back into a fill is one reported cut" with scenarios {
 
 test "a fill's last line, lines far apart and lines that cross need no cut" with scenarios {
   (under, top, drawn, along, seconds) = each(
-    (hatching(4.0, 11), "line 50,40 50,70", 1170, 50, "27"),
-    (hatching(10.0, 5), "line 50,20", 540, 270, "18"),
+    (hatching(100, 4.0, 11), "line 50,40 50,70", 1170, 50, "27"),
+    (hatching(100, 10.0, 5), "line 50,20", 540, 270, "18"),
     ("line 0,0 100,0 100,30 50,30 50,-30", "line 20,0 20,-30", 270, 60, "08"),
   )
   expect_report(under, top, """

@@ -6,10 +6,7 @@ import ./drawing { Item, Stroke }
 import ./geometry { Point, center, point, polar }
 import ./planner { plan }
 import ./report { cuts }
-
-fn drawing_of(paths: [List<Point>]) -> Item {
-  :strokes(paths.map(points => Stroke { points, source: "test" }))
-}
+import ./testing/typed { drawing_of }
 
 // Whether there's any cut in some drawings and then a dot.
 fn is_cut(drawings: [Item], dot: Point) -> Bool {

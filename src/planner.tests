@@ -1,29 +1,22 @@
 import math { tau }
 import random
 import ./geometry { Point, distance, path_length, point, polar }
-import ./measuring { Place }
-import ./typed { parse }
-
-fn plan_of(texts: [Str]) -> List<Visit> {
-  plan(List.filled_by(texts.size, i => parse("{i + 1}", texts[i])).join([])).visits()
-}
+import ./testing/measuring { Place }
+import ./testing/plans { cuts_in, plan_of }
+import ./testing/typed { hatching, line_through }
 
 fn order(visits: [Visit]) -> Text { visits.map(visit => visit.stroke.source).join(" ") }
-
-fn cuts_in(visits: [Visit]) -> List<Move> {
-  visits.flat_map(visit => visit.route.filter(move => move.footing is :cut))
-}
 
 test "nothing to draw makes an empty plan" { expect plan_of(["", "# nothing"]).is_empty() }
 
 test "strokes are reordered and reversed to follow on from each other" {
   visits = plan_of(["line 20,20 40,20\nline 20,20 20,0\nline 0,0 20,0"])
-  expect order(visits) == "1:3 1:2 1:1"
+  expect order(visits) == "0:3 0:2 0:1"
   expect visits.all(visit => visit.route.is_empty())
 }
 
 test "drawings keep their order" {
-  expect order(plan_of(["line 30,0 60,0", "line 0,0 30,0"])) == "1:1 2:1"
+  expect order(plan_of(["line 30,0 60,0", "line 0,0 30,0"])) == "0:1 1:1"
 }
 
 test "a loop is entered at its nearest point, and drawn all the way round" {
@@ -61,16 +54,10 @@ test "a groove that a fill has buried can't be used" {
   expect not cuts_in(plan_of([line, fill, "line 100,0 100,9", "line 0,0 0,9"])).is_empty()
 }
 
-// Nine rows in one stroke, from the center upward.
-fn rows(gap: Int) -> Text {
-  ends = List.filled_by(18, i => "{(i + 1) / 2 % 2 * 60},{i / 2 * gap}")
-  "line " + ends.join(" ")
-}
-
 test "a fill buries a groove that runs across it, between its lines too" {
   gap = each(2..=6)
   across = "line 0,0 0,-20 30,-20 30,70 30,-20 0,-20 0,0"
-  expect cuts_in(plan_of([across, rows(gap), "line 30,{2 * gap}"]))
+  expect cuts_in(plan_of([across, hatching(60, F64(gap), 9), "line 30,{2 * gap}"]))
       .map(cut => (distance(cut.from, cut.to) / F64(gap)).round())
     == [6.0]
 }
@@ -88,8 +75,6 @@ fn zigzags(row_count: Size) -> Text {
 test "a strip of zigzags under 18 mm across isn't a fill" {
   expect cuts_in(plan_of([zigzags(4), "line 50,4"])).is_empty()
 }
-
-fn line_through(points: [Point]) -> Text { "line " + points.map(at => "{at.x},{at.y}").join(" ") }
 
 // Returns the corners of a Koch curve, without its last.
 fn koch(from: Point, to: Point, level: Int) -> List<Point> {
@@ -129,7 +114,7 @@ test "the way back into a fill of zigzags is one cut" {
 
 test "so is the way back into a square spiral that twists as it grows" {
   corners = List.filled_by(50, i => polar(F64(i) / 2.0, F64(i) * 1.6))
-  spiral = "line " + corners.map(at => "{at.x},{at.y}").join(" ")
+  spiral = line_through(corners)
   [cut] = cuts_in(plan_of([spiral, "line 1.6,4.1"])) else panic("one cut")
   expect distance(cut.from, cut.to) > 10.0
 }
@@ -142,7 +127,7 @@ test "a pair of lines isn't a fill where another crosses it, nor on top of a wip
 test "a fill's last line is still a groove where other lines have met it" {
   gap = each(2..=6)
   stems = [10, 30, 50].map(x => "line {x},{8 * gap} {x},80").join("\n")
-  expect cuts_in(plan_of([rows(gap), stems])).is_empty()
+  expect cuts_in(plan_of([hatching(60, F64(gap), 9), stems])).is_empty()
 }
 
 test "the ball can go back through the middle of an asterisk" {
@@ -269,7 +254,7 @@ test "it crosses them straight where they turn from one of the map's directions 
 }
 
 test "a pause ends a drawing, so no stroke is moved across it" {
-  expect order(plan_of(["line 30,0 60,0\npause 1\nline 0,0 30,0"])) == "1:1 1:3"
+  expect order(plan_of(["line 30,0 60,0\npause 1\nline 0,0 30,0"])) == "0:1 0:3"
 }
 
 test "a route that would show during a pause is a cut, whatever covers it afterward" {

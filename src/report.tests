@@ -2,15 +2,15 @@
 // use nothing of the planner's map.
 import math { tau }
 import random
-import ./arm { Arm }
 import ./bed { Bed, Spot, cell_center, side }
-import ./designs { Figure, design, items_in }
 import ./drawing { Item, Stroke }
 import ./geometry { center, point, polar, subdivided }
-import ./machine { Machine }
-import ./measuring { is_near }
 import ./planner { plan }
-import ./typed { parse }
+import ./testing/beds { finished_bed, pressed_bed }
+import ./testing/designs { Figure, design }
+import ./testing/measuring { is_near }
+import ./testing/plans { drawing_number }
+import ./testing/typed { drawing_of, items_in, parse }
 
 // There are few places, so that strokes often touch, cross and repeat.
 type Tick = Int where -6 <= it <= 6
@@ -41,14 +41,10 @@ fn cut_paths(visits: [Visit]) -> List<List<Point>> {
   cuts(visits).map(cut => segment(cut.move.from, cut.move.to))
 }
 
-fn drawing_number(stroke: Stroke) -> Int {
-  stroke.source.cut(':').0.to_int() else panic("drawings are named by number")
-}
-
 fn expect_whole_journey(items: [Item]) {
   (strokes, visits) = (strokes_in(items), plan(items).visits())
   expect visits.size == strokes.size + items.count(item => item is :wipe(_))
-  expect visits.map(visit => drawing_number(visit.stroke)).is_sorted()
+  expect visits.map(drawing_number).is_sorted()
   for stroke in strokes {
     visit = visits.first_where(visit => visit.stroke.source == stroke.source) else panic("missing")
     drawn = visit.stroke.points
@@ -117,32 +113,16 @@ test "a design that's all in one piece is never cut" (branches: Branches, slant:
   expect cuts(plan([:strokes(strokes)]).visits()).is_empty()
 }
 
-// Only here can the ball be lifted.
-fn bed_without_routes(visits: [Visit]) -> Bed {
-  var bed = Bed.flat()
-  for visit in visits { press_along(edit bed, visit.stroke.points) }
-  bed
-}
-
-fn press_along(edit bed: Bed, path: [Point]) {
-  for at in subdivided(path, 0.25) { bed.press(Spot.nearest(at)) }
-}
-
 test "in the sand, no groove shows but the last drawing's lines and the reported cuts" {
   erased = "line 0,0 -22,-12\nline 14,-15 22,12\ncircle -12,12 6"
   fill = "line " + List.filled_by(21, i => "{3 * i - 31},-25 {3 * i - 30},25").join(" ")
   on_top = parse("c", "line -22,-12 -22,5\nline 22,12 8,12\ncircle 5,-8 6")
   visits = plan(parse("a", erased) + parse("b", fill) + on_top).visits()
-  var machine = Machine(Arm(50, 90, 120))
-  for visit in visits {
-    machine.follow(visit.path(), _ => {})
-  }
-
-  (ideal, reported) = (bed_without_routes(visits), cuts(visits))
+  (ideal, reported) = (pressed_bed(visits, []), cuts(visits))
   filled = visits.first_where(visit => visit.stroke.source == "b:1") else panic("it's drawn")
   first_line = filled.stroke.points.first_items(51)
   var explained = 0
-  for cell, height in machine.sand.bed.cells {
+  for cell, height in finished_bed(visits).cells {
     // This is a cell at the bottom of a groove, where the design has none.
     if height > 36 or ideal.cells[cell] < 50 { continue }
     at = cell_center(cell % side, cell / side)
@@ -202,10 +182,6 @@ fn last_line(lines: [List<Point>]) -> List<Point> {
   lines[lines.size - 2].last_items(4) + lines[lines.size - 1]
 }
 
-fn drawing_of(paths: [List<Point>]) -> Item {
-  :strokes(paths.map(points => Stroke { points, source: "test" }))
-}
-
 fn plan_with_dot(lines: [List<Point>], division: Division, dot: Point) -> List<Visit> {
   var drawings: List<Item> = match division {
     :one_stroke => [drawing_of([lines.join([])])]
@@ -246,16 +222,7 @@ test "a route into a fill is reported from where it leaves the last line" (
 
 fn expect_fill_unharmed(lines: [List<Point>], dot: Point) {
   visits = plan_with_dot(lines, :one_stroke, dot)
-  var real = Bed.flat(), reported = Bed.flat()
-  for visit in visits {
-    for move in visit.route {
-      press_along(edit real, [move.from, move.to])
-      if move.footing is :cut { press_along(edit reported, [move.from, move.to]) }
-    }
-
-    press_along(edit real, visit.stroke.points)
-    press_along(edit reported, visit.stroke.points)
-  }
+  (real, reported) = (pressed_bed(visits, Footing.all), pressed_bed(visits, [:cut]))
 
   // A ball in the last line moves the sand under it, and a cut can carry some of that along.
   excused = [last_line(lines)] + cut_paths(visits)

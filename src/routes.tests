@@ -1,25 +1,21 @@
-// These judge the routes of generated designs, by the plain model in grooves.tests and in the sand.
+// These judge the routes of generated designs, by the plain model in burial_model.tests and in the
+// sand.
 import math { tau }
-import ./arm { Arm }
 import ./bed { Bed, Spot, cell_center, side }
-import ./designs { Figure, design, items_in, fills, outlines }
 import ./geometry { Point, center, distance, polar, subdivided }
-import ./grooves { Burials, Marks }
-import ./machine { Machine }
-import ./measuring { segments_meet }
 import ./planner { Move, Visit, plan }
+import ./testing/beds { finished_bed, pressed_bed }
+import ./testing/burial_model { Burials, Marks }
+import ./testing/designs { Figure, design, fills, outlines }
+import ./testing/measuring { segments_meet }
+import ./testing/plans { cuts_in, drawing_number, plan_of }
+import ./testing/typed { items_in }
 
 // The way to one stroke. Its cuts' marks begin at the time `leaves`, and the stroke's at `arrives`.
 data Trip { visit: Visit, leaves: Int, arrives: Int }
 
 // All that happens after the last wipe. `is_stroke` tells a stroke's marks from a cut's.
 type Journey { trips: List<Trip>, marks: Marks, is_stroke: List<Bool> }
-
-fn drawing_number(visit: Visit) -> Int {
-  visit.stroke.source.cut(':').0.to_int() else panic("drawings are named by number")
-}
-
-fn cuts_in(visit: Visit) -> List<Move> { visit.route.filter(move => move.footing is :cut) }
 
 fn Journey.new(texts: [Text], visits: [Visit]) -> Journey {
   var journey = Journey { trips: [], marks: Marks(), is_stroke: [] }
@@ -33,7 +29,7 @@ fn Journey.new(texts: [Text], visits: [Visit]) -> Journey {
 
   for visit in visits[(wipe else -1) + 1..] {
     leaves = journey.marks.all.size
-    for cut in cuts_in(visit) {
+    for cut in cuts_in([visit]) {
       journey.add_line(subdivided([cut.from, cut.to], 1.0), visit, false)
     }
 
@@ -87,7 +83,7 @@ fn Journey.unreported(self) -> List<Text> {
   })
 }
 
-fn journey_of(texts: [Text]) -> Journey { Journey(texts, plan(items_in(texts)).visits()) }
+fn journey_of(texts: [Text]) -> Journey { Journey(texts, plan_of(texts)) }
 
 fn expect_routes_reported(texts: [Text]) {
   Log.line("the design is {texts}")
@@ -124,7 +120,7 @@ test "a route after a pause is reported, unless it's in an open groove or covere
 test "the judge sees a cut that's left out of the report" {
   under = each("line 0,0 60,0", "line 0,0 60,0 60,4 0,4 0,8 60,8 60,12 0,12", "wipe")
   texts: List<Text> = [under, "line 30,4"]
-  var visits = plan(items_in(texts)).visits()
+  var visits = plan_of(texts)
   for edit move in visits[1].route { move.footing = :groove }
   expect Journey(texts, visits).unreported().size == 1
 }
@@ -194,7 +190,7 @@ fn Journey.entrances(self, index: Int) -> List<Int> {
 // Returns what's wrong with a trip's cuts, if there was a harmless way round or a shorter cut.
 fn Journey.better_way(self, burials: Burials, index: Int) -> Text? {
   trip = @trips[index]
-  cuts = cuts_in(trip.visit)
+  cuts = cuts_in([trip.visit])
   if cuts.is_empty() { return none }
 
   (ball, ways) = (trip.visit.route[0].from, @ways_at(burials, trip.leaves))
@@ -244,19 +240,10 @@ test "the judge finds the way that a planner missed" {
     (["line 0,0 40,0", "line 0,20", "line 20,-5 20,30 0,30 0,20"], "a harmless way leads to 1:1"),
     (["line 0,0 40,0", "line 0,20"], "a shorter cut leads to 1:1"),
   )
-  var visits = plan(items_in(texts)).visits()
+  var visits = plan_of(texts)
   (from, to) = (visits[1].route[0].from, visits[1].stroke.points[0])
   visits[1].route = [Move { from, to, footing: :cut }]
   expect Journey(texts, visits).needless_cuts() == [complaint]
-}
-
-fn finished_bed(visits: [Visit]) -> Bed {
-  var machine = Machine(Arm(50, 90, 120))
-  for visit in visits {
-    machine.follow(visit.path(), _ => {})
-  }
-
-  machine.sand.bed
 }
 
 // Returns the most levels of sand that are in the way of the ball's middle 4 mm, if it's set down
@@ -276,21 +263,12 @@ fn depth_in_way(bed: Bed, at: Point) -> F64 {
   depth
 }
 
-// The bed as it would be if the ball were lifted over every route that isn't reported.
-fn lifted_bed(visits: [Visit]) -> Bed {
-  var bed = Bed.flat()
-  for visit in visits {
-    cuts = cuts_in(visit).map(cut => subdivided([cut.from, cut.to], 0.25))
-    for at in cuts.join([]) + subdivided(visit.stroke.points, 0.25) { bed.press(Spot.nearest(at)) }
-  }
-
-  bed
-}
-
 // Returns the routes whose own groove is still in the sand at the end, where there's no line and
 // no cut. A covered route may leave a notch in the side of a later line, but no more than 4 mm.
 fn grooves_left(texts: [Text], visits: [Visit]) -> List<Text> {
-  (journey, real, lifted) = (Journey(texts, visits), finished_bed(visits), lifted_bed(visits))
+  // For `lifted`, the ball is lifted over every route that isn't reported.
+  (journey, real, lifted) =
+    (Journey(texts, visits), finished_bed(visits), pressed_bed(visits, [:cut]))
   burials = Burials(journey.marks, :surely)
   var found = List<Text>()
   for visit in visits {
@@ -317,7 +295,7 @@ fn grooves_left(texts: [Text], visits: [Visit]) -> List<Text> {
 
 fn expect_no_groove_left(texts: [Text]) {
   Log.line("the design is {texts}")
-  expect grooves_left(texts, plan(items_in(texts)).visits()) == []
+  expect grooves_left(texts, plan_of(texts)) == []
 }
 
 test "in the sand, a route that isn't reported leaves no groove of its own" (seed: u64) {
@@ -332,7 +310,7 @@ test "nor does one before a wipe or after it" {
 test "the sand shows a cut that's left out of the report" {
   under = each("line 0,0 60,0", "line 0,0 60,0 60,4 0,4 0,8 60,8 60,12 0,12 0,16 60,16 60,20 0,20")
   texts: List<Text> = [under, "line 30,-20"]
-  var visits = plan(items_in(texts)).visits()
+  var visits = plan_of(texts)
   for edit move in visits[1].route { move.footing = :groove }
   expect grooves_left(texts, visits).size == 1
 }

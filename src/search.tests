@@ -1,8 +1,8 @@
 import ./geometry { Point, center, distance, point, polar, subdivided }
 import ./knots { knot_spacing }
-import ./measuring { Place }
 import ./network { Footing }
 import ./sites { nearest_site }
+import ./testing/measuring { Place }
 
 // Adds a line, and returns its first and last vertices.
 fn add(edit network: Network, path: [Point], is_drawn: Bool) -> (Int, Int) {

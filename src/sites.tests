@@ -1,4 +1,4 @@
-import ./measuring { Place }
+import ./testing/measuring { Place }
 
 test "the nearest site is the nearest" (place: Place) {
   offset = site_point(nearest_site(place.point())) - place.point()

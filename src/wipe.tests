@@ -1,8 +1,10 @@
 // These judge a run's wipes by where the plan takes the ball, and by the rules in NOTES.md.
-import ./designs { Figure, design, items_in }
 import ./geometry { path_length }
 import ./planner { Stage, Visit, plan }
 import ./report { cuts }
+import ./testing/designs { Figure, design }
+import ./testing/plans { plan_of }
+import ./testing/typed { items_in }
 
 type Radius = Int where 0 <= it <= 200
 type Part = wipe | dot(Radius)
@@ -13,9 +15,9 @@ fn Part.text(self) -> Text {
 }
 
 // Each part is a file of its own, or they're all in one.
-fn plan_of(parts: [Part], is_one_file: Bool) -> List<Visit> {
+fn plan_parts(parts: [Part], is_one_file: Bool) -> List<Visit> {
   texts = parts.map(part => part.text())
-  plan(items_in(if is_one_file { [texts.join("\n")] } else { texts })).visits()
+  plan_of(if is_one_file { [texts.join("\n")] } else { texts })
 }
 
 // A pass is 64 meters long, and no other stroke here is near that.
@@ -66,7 +68,7 @@ test "passes take turns, end near the next strokes, and are no more than that ta
   parts: Parts,
   is_one_file: Bool,
 ) {
-  expect_rules_of_rows(parts, plan_of(parts, is_one_file))
+  expect_rules_of_rows(parts, plan_parts(parts, is_one_file))
 }
 
 test "so they do where a row is as near the center as the edge, or the last has no strokes" {
@@ -74,7 +76,7 @@ test "so they do where a row is as near the center as the edge, or the last has 
     [:wipe, :dot(100), :wipe, :dot(30), :dot(170), :wipe],
     [:dot(0), :wipe, :wipe, :wipe, :dot(101), :wipe, :wipe, :dot(0)],
   )
-  expect_rules_of_rows(parts, plan_of(parts, true))
+  expect_rules_of_rows(parts, plan_parts(parts, true))
 }
 
 test "the runs of test/passes.sh make their passes in these orders" {
@@ -88,14 +90,14 @@ test "the runs of test/passes.sh make their passes in these orders" {
     (["wipe", middle, "wipe", "wipe", edge], "in out in out"),
     (["circle 0,0 150", "wipe", "wipe"], "out in"),
   )
-  made = plan(items_in(texts)).visits().filter(is_pass)
+  made = plan_of(texts).filter(is_pass)
   expect made.map(pass => if is_inward(pass) { "in" } else { "out" }).join(" ") == order
 }
 
 test "earlier wipes and drawings don't change the cuts after the last wipe" {
   before = each("wipe", "wipe\nline 0,0 0,75", "wipe\ncircle 0,0 200")
   last = ["wipe"] + design(u64(each(0..4)), Figure.all, 3)
-  (alone, later) = (plan(items_in(last)).visits(), plan(items_in([before] + last)).visits())
+  (alone, later) = (plan_of(last), plan_of([before] + last))
   expect cuts(later).map(cut => cut.move) == cuts(alone).map(cut => cut.move)
 }
 

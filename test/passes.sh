@@ -1,6 +1,7 @@
 #!/bin/sh
 # Runs the built program, $PROGRAM, on several wipes. Each pass counts as a stroke in the report.
 set -e
+. "$(dirname "$0")/expect_report.sh"
 
 echo 'wipe' > wipe
 echo 'line 0,0 0,75' > middle
@@ -8,11 +9,6 @@ echo 'line 180,0 150,0' > near
 echo 'line 200,0 150,0' > edge
 echo 'line 0,0 80,0' > east
 echo 'circle 0,0 150' > ring
-
-expect_report() {
-  "$PROGRAM" "$@" > report
-  diff - report
-}
 
 expect_report wipe middle wipe middle <<'END'
 Strokes: 5, 192417 mm

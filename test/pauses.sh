@@ -3,11 +3,7 @@
 set -e
 here=$(dirname "$0")
 examples=$here/../examples
-
-expect_report() {
-  "$PROGRAM" "$@" > report
-  diff - report
-}
+. "$here/expect_report.sh"
 
 printf 'line 0,0 40,0 0,30 0,0\npause 600\nwipe\n' > shown
 expect_report shown <<'END'

@@ -1,5 +1,5 @@
 import ../geometry { polar }
-import ../measuring { row_of_points }
+import ../testing/measuring { row_of_points }
 
 fn Grooves.roll_row(edit self, y: Int) -> Imprint {
   var imprints = List<Imprint>()

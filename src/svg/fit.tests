@@ -1,6 +1,6 @@
 import math { tau }
 import ../geometry { point, polar, subdivided }
-import ../measuring { Place, passes_in_order }
+import ../testing/measuring { Place, passes_in_order }
 import ./path_data
 
 fn in_unit_circle_from(data: Str) -> List<ShapeOutline> {

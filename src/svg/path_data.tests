@@ -1,5 +1,5 @@
 import ../geometry { distance, polar, subdivided }
-import ../measuring { Place, passes_in_order }
+import ../testing/measuring { Place, passes_in_order }
 import ./outline { points_of }
 import ./transform
 

@@ -1,6 +1,6 @@
 import ../geometry { distance, subdivided }
-import ../measuring { passes_in_order }
-import ../typed { parse }
+import ../testing/measuring { passes_in_order }
+import ../testing/typed { parse }
 import ./outline { points_of }
 
 fn strokes_of(tag: Str) -> List<List<Point>> {

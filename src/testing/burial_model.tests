@@ -3,7 +3,7 @@
 //
 // That map is only good to a millimeter, so the rules are read in two ways. A route must keep off
 // what's surely buried, and mustn't miss a way that isn't even maybe buried.
-import ./geometry { Point, distance, point }
+import ../geometry { Point, distance, point }
 import ./measuring { distance_to_segment }
 
 // In millimeters, but for `parting`, which is how fast lines that are side by side may part.

@@ -1,19 +1,13 @@
 // Makes designs of every kind, as the text that a maker would write, anywhere on the table.
 import math { tau }
 import random { Rng }
-import ./drawing { Item }
-import ./geometry { Point, center, point, polar, subdivided }
+import ../geometry { Point, center, point, polar, subdivided }
 import ./typed { parse }
 
 pub type Figure = dot | line | loop_of_lines | circle | curve | hatching | rings | spiral
 
 pub const outlines: List<Figure> = [:dot, :line, :loop_of_lines, :circle, :curve]
 pub const fills: List<Figure> = [:hatching, :rings, :spiral]
-
-// Each text is a file, and is named by its position.
-pub fn items_in(texts: [Text]) -> List<Item> {
-  List.filled_by(texts.size, i => parse("{i}", texts[i])).join([])
-}
 
 // Returns a design of up to `most` figures, which are of the given kinds.
 pub fn design(seed: u64, kinds: [Figure], most: Int, has_wipe: Bool = false) -> List<Text> {

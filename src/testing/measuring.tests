@@ -1,5 +1,5 @@
 // Plain geometry for tests to judge by.
-import ./geometry { Point, point }
+import ../geometry { Point, point }
 
 pub type Hundredths = Int where -14_000 <= it <= 14_000
 

@@ -1,0 +1,14 @@
+// Makes plans for tests, and reads them without the report's help.
+import ../planner { Move, Visit, plan }
+import ./typed { items_in }
+
+// Each text is a file, and is named by its position.
+pub fn plan_of(texts: [Text]) -> List<Visit> { plan(items_in(texts)).visits() }
+
+pub fn cuts_in(visits: [Visit]) -> List<Move> {
+  visits.flat_map(visit => visit.route.filter(move => move.footing is :cut))
+}
+
+pub fn drawing_number(visit: Visit) -> Int {
+  visit.stroke.source.cut(':').0.to_int() else panic("drawings are named by number")
+}
