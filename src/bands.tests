@@ -2,10 +2,10 @@
 // lines, but one that ran along them is left as a band in its ripples.
 import math { tau }
 import random
-import ./bed { Bed, Spot, cell_center, side }
+import ./bed { cell_center, side }
 import ./geometry { Point, center, distance, point, polar, subdivided }
 import ./network { Footing }
-import ./planner { Visit, plan }
+import ./planner { Visit }
 import ./report { cuts }
 import ./testing/beds { pressed_bed }
 import ./testing/plans { plan_of }

@@ -1,5 +1,5 @@
 import math { tau }
-import ./bed { Spot }
+import ./bed
 import ./geometry { polar, subdivided }
 import ./planner { Visit }
 import ./testing/beds { press_along }

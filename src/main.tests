@@ -4,9 +4,9 @@ import random
 import server/scenarios { CommandResult, read_file, read_file_bytes, run_command, write_file }
 import ./fading { groove_depths }
 import ./geometry { polar }
-import ./testing/typed { hatching }
+import ./testing/typed
 
-fn with_tool(scene: fn()) {
+pub fn with_tool(scene: fn()) {
   files: List<(Str, [u8])> = [("dash", "line 0,0 20,0\n"), ("bad", "line 0,0\nline 300,0\n")]
   scenarios.run(main, autostart: false, files: files, scene)
 }
@@ -27,48 +27,6 @@ test "the report lists each cut, and the stroke that it leads to" with scenarios
         """,
     }
   })
-}
-
-fn expect_report(under: Str, top: Str, report: Str) {
-  with_tool(() => {
-    write_file("under", under)
-    write_file("top", top)
-    expect run_command("under top") == CommandResult { stdout: report }
-  })
-}
-
-test "the way back into a fill is one reported cut" with scenarios {
-  (gap, rows, top, drawn, along, seconds, length, ends) = each(
-    (2.5, 17, "line 50,20", 1740, 50, 40, 20, "50,40 to 50,20"),
-    (3.5, 13, "line 60,28", 1342, 40, 31, 14, "60,42 to 60,28"),
-    (4.0, 11, "line 50,20", 1140, 50, 27, 20, "50,40 to 50,20"),
-    (5.0, 9, "line 50,20 50,0", 960, 50, 23, 20, "50,40 to 50,20"),
-  )
-  expect_report(hatching(100, gap, rows), top, """
-    Strokes: 2, {drawn} mm
-    Routes along grooves: {along} mm
-    Routes that are covered later: 0 mm
-    Time: 0:00:{seconds}
-    Cuts across the design: 1, {length} mm
-      {length}.0 mm from {ends}, on the way to top:1
-
-    """)
-}
-
-test "a fill's last line, lines far apart and lines that cross need no cut" with scenarios {
-  (under, top, drawn, along, seconds) = each(
-    (hatching(100, 4.0, 11), "line 50,40 50,70", 1170, 50, "27"),
-    (hatching(100, 10.0, 5), "line 50,20", 540, 270, "18"),
-    ("line 0,0 100,0 100,30 50,30 50,-30", "line 20,0 20,-30", 270, 60, "08"),
-  )
-  expect_report(under, top, """
-    Strokes: 2, {drawn} mm
-    Routes along grooves: {along} mm
-    Routes that are covered later: 0 mm
-    Time: 0:00:{seconds}
-    Cuts across the design: 0, 0 mm
-
-    """)
 }
 
 test "the steps are saved" with scenarios {

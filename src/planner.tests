@@ -1,9 +1,9 @@
 import math { tau }
 import random
-import ./geometry { Point, distance, path_length, point, polar }
+import ./geometry { distance, path_length, point, polar }
 import ./testing/measuring { Place }
 import ./testing/plans { cuts_in, plan_of }
-import ./testing/typed { hatching, line_through }
+import ./testing/typed { line_through }
 
 fn order(visits: [Visit]) -> Text { visits.map(visit => visit.stroke.source).join(" ") }
 
@@ -47,95 +47,6 @@ test "islands are joined by the shortest cuts, and each cut is made once" {
   }
 }
 
-test "a groove that a fill has buried can't be used" {
-  fill = "line " + List.filled_by(11, i => "{20 + 4 * i},-20 {22 + 4 * i},20").join(" ")
-  line = "line 0,0 100,0"
-  expect cuts_in(plan_of([line, "line 100,0 100,9", "line 0,0 0,9"])).is_empty()
-  expect not cuts_in(plan_of([line, fill, "line 100,0 100,9", "line 0,0 0,9"])).is_empty()
-}
-
-test "a fill buries a groove that runs across it, between its lines too" {
-  gap = each(2..=6)
-  across = "line 0,0 0,-20 30,-20 30,70 30,-20 0,-20 0,0"
-  expect cuts_in(plan_of([across, hatching(60, F64(gap), 9), "line 30,{2 * gap}"]))
-      .map(cut => (distance(cut.from, cut.to) / F64(gap)).round())
-    == [6.0]
-}
-
-// Rows of 5 mm zigzags in one stroke, 4 mm apart.
-fn zigzags(row_count: Size) -> Text {
-  corners = List.filled_by(row_count * 21, i => {
-    (row, column) = (i / 21, if i / 21 % 2 == 0 { i % 21 } else { 20 - i % 21 })
-    "{5 * column},{4 * row + 5 * (column % 2)}"
-  })
-
-  "line " + corners.join(" ")
-}
-
-test "a strip of zigzags under 18 mm across isn't a fill" {
-  expect cuts_in(plan_of([zigzags(4), "line 50,4"])).is_empty()
-}
-
-// Returns the corners of a Koch curve, without its last.
-fn koch(from: Point, to: Point, level: Int) -> List<Point> {
-  if level == 0 { return [from] }
-  third = (to - from).scale(1.0 / 3.0)
-  corners = [from, from + third, from + third + third.rotate(polar(1.0, tau / 6.0)), to - third, to]
-  List.filled_by(4, i => koch(corners[i], corners[i + 1], level - 1)).join([])
-}
-
-test "the ball goes back along a narrow zigzag, a row of beads or a Koch curve" {
-  end = point(180.0, 0.0)
-  wiggle = each(
-    line_through(List.filled_by(21, i => point(F64(2 * i), F64(5 * (i % 2))))),
-    line_through(List.filled_by(18, i => point(F64(i / 2 * 5), F64((i + 1) / 2 % 2 * 10)))),
-    List.filled_by(35, i => "circle {2 + 4 * i},0 2").join("\n"),
-    line_through(koch(center, end, 4) + [end]),
-    line_through(koch(center, end, 5) + [end]),
-  )
-  expect cuts_in(plan_of([wiggle, "line 0,0 -30,0"])).is_empty()
-}
-
-test "a ring with small teeth isn't cut" {
-  ring = List.filled_by(301, i => polar(F64(100 + 4 * (i % 2)), F64(i % 300) * tau / 300.0))
-  expect cuts_in(plan_of(["line 0,0 100,0\n{line_through(ring)}\nline -100,0 -150,0"])).is_empty()
-}
-
-test "a narrow band of long lines is still a fill" {
-  band = "line 0,0 100,0 100,4 0,4 0,8 100,8 100,12 0,12"
-  expect cuts_in(plan_of([band, "line 50,0 50,-30"]))
-    == [Move { from: point(50.0, 12.0), to: point(50.0, 0.0), footing: :cut }]
-}
-
-test "the way back into a fill of zigzags is one cut" {
-  [cut] = cuts_in(plan_of([zigzags(12), "line 50,12"])) else panic("one cut")
-  expect distance(cut.from, point(50.0, 44.0)) < 1.0 and cut.to == point(50.0, 12.0)
-}
-
-test "so is the way back into a square spiral that twists as it grows" {
-  corners = List.filled_by(50, i => polar(F64(i) / 2.0, F64(i) * 1.6))
-  spiral = line_through(corners)
-  [cut] = cuts_in(plan_of([spiral, "line 1.6,4.1"])) else panic("one cut")
-  expect distance(cut.from, cut.to) > 10.0
-}
-
-test "a pair of lines isn't a fill where another crosses it, nor on top of a wipe" {
-  pair = "line 0,0 60,0 60,6 30,6 30,-15 30,20 30,6 0,6"
-  expect cuts_in(plan_of([each("", "wipe"), pair, "line 20,0", "line 45,0"])).is_empty()
-}
-
-test "a fill's last line is still a groove where other lines have met it" {
-  gap = each(2..=6)
-  stems = [10, 30, 50].map(x => "line {x},{8 * gap} {x},80").join("\n")
-  expect cuts_in(plan_of([hatching(60, F64(gap), 9), stems])).is_empty()
-}
-
-test "the ball can go back through the middle of an asterisk" {
-  asterisk = "line -40,0 40,0\nline 0,-40 0,40\nline -30,-30 30,30\nline -30,30 30,-30"
-  tips = "line 40,0\nline 0,40\nline 30,30\nline 30,-30"
-  expect cuts_in(plan_of([asterisk, tips])).is_empty()
-}
-
 test "the ball can go through a crowd of tiny strokes, from any line to any other" (seed: u64) {
   var rng = random.new(seed)
   (hub, slant) = (polar(20.0 + rng.float(), tau * rng.float()), tau * rng.float())
@@ -152,19 +63,6 @@ test "the ball can go through a crowd of tiny strokes, from any line to any othe
   dots = tips.map(tip => line_through([tip]))
   visits = plan_of([strokes.join("\n"), dots.join("\n")])
   expect Set.of(visits.map(visit => visit.stroke.source)).size == 38 and cuts_in(visits).is_empty()
-}
-
-test "the hub of a dozen spokes is a fill, and takes short cuts" {
-  tips = List.filled_by(12, i => polar(50.0, F64(30 * i).to_radians())).map(at => "{at.x},{at.y}")
-  (spokes, dots) = (tips.map(tip => "line 0,0 {tip}"), tips.map(tip => "line {tip}"))
-  cuts = cuts_in(plan_of([spokes.join("\n"), dots.join("\n")]))
-  expect not cuts.is_empty() and cuts.all(cut => distance(cut.from, cut.to) < 3.0)
-}
-
-test "the ball can go on along a comb's back while its teeth make a fill" {
-  gap = each(2..=6)
-  teeth = List.filled_by(9, i => "line 0,{i * gap} 50,{i * gap}").join("\n")
-  expect cuts_in(plan_of(["line 0,0 0,{8 * gap} 0,0", teeth])).is_empty()
 }
 
 test "nothing before a wipe is a cut" {
@@ -202,29 +100,6 @@ test "after a wipe, a design in one piece is cut no more than it must be, in any
   // The search goes in eight directions, so a cut may be 9% over the shortest, and a site long.
   // It may also be carried on for 3 mm under a later piece, to join the one that it leads to.
   expect length <= 1.09 * min(radii[0], 200.0 - radii[3]) + 1.5 + 3.0
-}
-
-test "a frame's short side is buried with its long ones, even if one of those was drawn twice" {
-  again = each("", "line 0,0 40,0")
-  framed = "line 0,0 40,0 40,10 0,10 0,0\n{again}\nline 0,5 40,5"
-  expect cuts_in(plan_of([framed, "line 40,10"]))
-    == [Move { from: point(40.0, 5.0), to: point(40.0, 10.0), footing: :cut }]
-}
-
-test "a sharp tip doesn't make a fill with the lines that pass across it" {
-  design = """
-    line -2.065,187.367 0,0 3.577,-5.982 -2.065,187.367
-    circle -4.751,-7.397 8.791
-    line -13.542,-7.397 3.985,-8.381 3.169,-3.583 3.547,-10.3 -13.542,-7.397
-    circle 5.311,145.34 39.382
-    """
-  expect cuts_in(plan_of([design])).is_empty()
-}
-
-test "squares that are too narrow for a fill don't make one at their corners" {
-  squares = [13.0, 10.5, 8.0].map(r => "line {-r},{-r} {r},{-r} {r},{r} {-r},{r} {-r},{-r}")
-  visits = plan_of(["line 0,0 0,-13", squares.join("\n"), "line 0,0 0,-13", "line 0,13"])
-  expect cuts_in(visits).is_empty()
 }
 
 // A route along them would leave a band in the wipe's ripples.

@@ -1,7 +1,7 @@
 // A stroke of an SVG, as true curves. It's only made into chords once its size is known.
 import math { tau }
 import ../chords
-import ../geometry { Point, distance, path_length, point }
+import ../geometry { Point, distance, point }
 import ./transform { Transform, rotation, scaling }
 
 // Part of an ellipse. `radius` runs from its center to where the arc starts, and `ahead` to where

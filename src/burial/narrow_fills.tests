@@ -2,11 +2,12 @@
 // and long lines side by side are.
 import math { tau }
 import random
-import ./drawing { Item, Stroke }
-import ./geometry { Point, center, point, polar }
-import ./planner { plan }
-import ./report { cuts }
-import ./testing/typed { drawing_of }
+import ../drawing { Item }
+import ../geometry { Point, center, distance, point, polar }
+import ../planner { Move, plan }
+import ../report { cuts }
+import ../testing/plans { cuts_in, plan_of }
+import ../testing/typed { drawing_of, line_through }
 
 // Whether there's any cut in some drawings and then a dot.
 fn is_cut(drawings: [Item], dot: Point) -> Bool {
@@ -105,4 +106,60 @@ test "three lines side by side for 22 mm or more are a fill, however narrow the 
     "the rows are {length} long, {gap} apart, bend by {strip.bend}, sway by {sway}, and are in {pieces.size} pieces"
   )
   expect is_cut([drawing_of(pieces)], rows[0][length / 2])
+}
+
+// Rows of 5 mm zigzags in one stroke, 4 mm apart.
+fn zigzags(row_count: Size) -> Text {
+  corners = List.filled_by(row_count * 21, i => {
+    (row, column) = (i / 21, if i / 21 % 2 == 0 { i % 21 } else { 20 - i % 21 })
+    "{5 * column},{4 * row + 5 * (column % 2)}"
+  })
+
+  "line " + corners.join(" ")
+}
+
+test "a strip of zigzags under 18 mm across isn't a fill" {
+  expect cuts_in(plan_of([zigzags(4), "line 50,4"])).is_empty()
+}
+
+test "the way back into a fill of zigzags is one cut" {
+  [cut] = cuts_in(plan_of([zigzags(12), "line 50,12"])) else panic("one cut")
+  expect distance(cut.from, point(50.0, 44.0)) < 1.0 and cut.to == point(50.0, 12.0)
+}
+
+// Returns the corners of a Koch curve, without its last.
+fn koch(from: Point, to: Point, level: Int) -> List<Point> {
+  if level == 0 { return [from] }
+  third = (to - from).scale(1.0 / 3.0)
+  corners = [from, from + third, from + third + third.rotate(polar(1.0, tau / 6.0)), to - third, to]
+  List.filled_by(4, i => koch(corners[i], corners[i + 1], level - 1)).join([])
+}
+
+test "the ball goes back along a narrow zigzag, a row of beads or a Koch curve" {
+  end = point(180.0, 0.0)
+  wiggle = each(
+    line_through(List.filled_by(21, i => point(F64(2 * i), F64(5 * (i % 2))))),
+    line_through(List.filled_by(18, i => point(F64(i / 2 * 5), F64((i + 1) / 2 % 2 * 10)))),
+    List.filled_by(35, i => "circle {2 + 4 * i},0 2").join("\n"),
+    line_through(koch(center, end, 4) + [end]),
+    line_through(koch(center, end, 5) + [end]),
+  )
+  expect cuts_in(plan_of([wiggle, "line 0,0 -30,0"])).is_empty()
+}
+
+test "a ring with small teeth isn't cut" {
+  ring = List.filled_by(301, i => polar(F64(100 + 4 * (i % 2)), F64(i % 300) * tau / 300.0))
+  expect cuts_in(plan_of(["line 0,0 100,0\n{line_through(ring)}\nline -100,0 -150,0"])).is_empty()
+}
+
+test "a narrow band of long lines is still a fill" {
+  band = "line 0,0 100,0 100,4 0,4 0,8 100,8 100,12 0,12"
+  expect cuts_in(plan_of([band, "line 50,0 50,-30"]))
+    == [Move { from: point(50.0, 12.0), to: point(50.0, 0.0), footing: :cut }]
+}
+
+test "squares that are too narrow for a fill don't make one at their corners" {
+  squares = [13.0, 10.5, 8.0].map(r => "line {-r},{-r} {r},{-r} {r},{r} {-r},{r} {-r},{-r}")
+  visits = plan_of(["line 0,0 0,-13", squares.join("\n"), "line 0,0 0,-13", "line 0,13"])
+  expect cuts_in(visits).is_empty()
 }

@@ -1,146 +1,19 @@
-// These judge a whole plan as the maker would, from the drawings and the reported cuts alone. They
-// use nothing of the planner's map.
+// These judge generated fills by their reported cuts, by plain geometry and in the sand. They use
+// nothing of the planner's map.
 import math { tau }
 import random
-import ./bed { Bed, Spot, cell_center, side }
-import ./drawing { Item, Stroke }
-import ./geometry { center, point, polar, subdivided }
-import ./planner { plan }
-import ./testing/beds { finished_bed, pressed_bed }
-import ./testing/designs { Figure, design }
-import ./testing/measuring { is_near }
-import ./testing/plans { drawing_number }
-import ./testing/typed { drawing_of, items_in, parse }
-
-// There are few places, so that strokes often touch, cross and repeat.
-type Tick = Int where -6 <= it <= 6
-data Corner { x: Tick, y: Tick }
-type Corners = List<Corner> where 1 <= it.size <= 4
-data Sketch { corners: Corners, is_loop: Bool, starts_drawing: Bool }
-type Sketches = List<Sketch> where it.size <= 8
-
-fn drawings_of(sketches: [Sketch]) -> List<Item> {
-  var groups: List<List<Stroke>> = [[]]
-  for i, sketch in sketches {
-    if sketch.starts_drawing { groups.push([]) }
-    var points = sketch.corners.map(corner => point(F64(corner.x) * 4.3, F64(corner.y) * 3.7))
-    if sketch.is_loop { points.push(points[0]) }
-    groups[groups.size - 1].push(Stroke { points, source: "{groups.size}:{i}" })
-  }
-
-  groups.map(group => Item.strokes(group))
-}
-
-fn strokes_in(items: [Item]) -> List<Stroke> {
-  items.flat_map(item => if item is :strokes(strokes) { copy strokes } else { [] })
-}
-
-fn segment(from: Point, to: Point) -> List<Point> { [from, to] }
-
-fn cut_paths(visits: [Visit]) -> List<List<Point>> {
-  cuts(visits).map(cut => segment(cut.move.from, cut.move.to))
-}
-
-fn expect_whole_journey(items: [Item]) {
-  (strokes, visits) = (strokes_in(items), plan(items).visits())
-  expect visits.size == strokes.size + items.count(item => item is :wipe(_))
-  expect visits.map(drawing_number).is_sorted()
-  for stroke in strokes {
-    visit = visits.first_where(visit => visit.stroke.source == stroke.source) else panic("missing")
-    drawn = visit.stroke.points
-    expect (path_length(drawn) - path_length(stroke.points)).abs() < 1e-6
-    expect subdivided(stroke.points, 2.0).all(at => is_near(at, drawn, 1e-6))
-    expect subdivided(drawn, 0.6).all(at => is_near(at, stroke.points, 1e-6))
-  }
-
-  var ball = center
-  for visit in visits {
-    for move in visit.route {
-      expect move.from == ball
-      ball = move.to
-    }
-
-    expect visit.stroke.points[0] == ball
-    ball = visit.stroke.points[visit.stroke.points.size - 1]
-  }
-}
-
-test "every stroke is drawn once and whole, in one unbroken journey" (sketches: Sketches) {
-  expect_whole_journey(drawings_of(sketches))
-}
-
-test "so is every stroke of any design" (seed: u64) {
-  expect_whole_journey(items_in(design(seed, Figure.all, 5, has_wipe: seed % 4 == 0)))
-}
-
-test "the ball is always on a line, a reported cut, or ground covered later" (sketches: Sketches) {
-  drawings = drawings_of(sketches)
-  visits = plan(drawings).visits()
-  lines = cut_paths(visits) + strokes_in(drawings).map(stroke => copy stroke.points[..])
-  for i, visit in visits {
-    for at in subdivided(visit.route.map(move => move.from) + [visit.stroke.points[0]], 0.5) {
-      if lines.any(line => is_near(at, line, 1.0)) { continue }
-
-      // The middle 4 mm of the ball's mark has to be inside later grooves, which are 6 mm wide. The
-      // map can't see a sliver that's under a millimeter wide, so they get half of that on each
-      // side.
-      for spoke in 0..8 {
-        edge = at + polar(2.0, F64(spoke * 45).to_radians())
-        expect visits[i..].any(later => is_near(edge, later.stroke.points, 3.5))
-      }
-    }
-  }
-}
-
-type Branches = List<(u8, Tick)> where it.size <= 8
-
-// Each branch leaves an earlier line at a right angle. They're on a slanted grid, since lines that
-// crowd together make a fill, where a groove may be buried and a cut is right.
-test "a design that's all in one piece is never cut" (branches: Branches, slant: u8) {
-  var lines: List<(Point, Point)> = [(center, polar(12.0, F64(slant)))]
-  var strokes: List<Stroke> = [Stroke { points: [center, lines[0].1.scale(3.0)], source: "trunk" }]
-  for (choice, length) in branches {
-    (start, step) = lines[Int(choice) % lines.size]
-    (root, across) =
-      (start + step, point(-step.y, step.x).scale(if length < 0 { -1.0 } else { 1.0 }))
-    lines.push((root, across))
-    strokes.push(Stroke {
-      points: [root, root + across.scale(F64(length.abs() + 1))],
-      source: "branch",
-    })
-  }
-
-  expect cuts(plan([:strokes(strokes)]).visits()).is_empty()
-}
-
-test "in the sand, no groove shows but the last drawing's lines and the reported cuts" {
-  erased = "line 0,0 -22,-12\nline 14,-15 22,12\ncircle -12,12 6"
-  fill = "line " + List.filled_by(21, i => "{3 * i - 31},-25 {3 * i - 30},25").join(" ")
-  on_top = parse("c", "line -22,-12 -22,5\nline 22,12 8,12\ncircle 5,-8 6")
-  visits = plan(parse("a", erased) + parse("b", fill) + on_top).visits()
-  (ideal, reported) = (pressed_bed(visits, []), cuts(visits))
-  filled = visits.first_where(visit => visit.stroke.source == "b:1") else panic("it's drawn")
-  first_line = filled.stroke.points.first_items(51)
-  var explained = 0
-  for cell, height in finished_bed(visits).cells {
-    // This is a cell at the bottom of a groove, where the design has none.
-    if height > 36 or ideal.cells[cell] < 50 { continue }
-    at = cell_center(cell % side, cell / side)
-
-    // A ball that's set down leaves more sand behind it than one that has rolled in.
-    if visits.any(visit => distance(at, visit.stroke.points[0]) < 6.5) { continue }
-
-    // Nor is the fill's first line a route's groove, though it's deeper where a route has joined
-    // it.
-    if is_near(at, first_line, 1.0) { continue }
-
-    is_reported = reported.any(cut => is_near(at, [cut.move.from, cut.move.to], 3.0))
-    expect is_reported or strokes_in(on_top).any(stroke => is_near(at, stroke.points, 3.0))
-    if is_reported { explained += 1 }
-  }
-
-  expect explained > 40
-}
+import ../bed { cell_center, side }
+import ../drawing { Item }
+import ../geometry { Point, center, distance, path_length, point, polar }
+import ../network { Footing }
+import ../planner { Visit, plan }
+import ../report { cuts }
+import ../testing/beds { pressed_bed }
+import ../testing/designs { design, fills }
+import ../testing/measuring { is_near }
+import ../testing/plans { reported_paths, segment }
+import ../testing/route_judge { expect_no_needless_cut, expect_routes_reported }
+import ../testing/typed { drawing_of }
 
 type Shape = straight | wavy | bent | widening_arcs | narrowing_arcs
 type Division = one_stroke | many_strokes | many_drawings
@@ -194,7 +67,7 @@ fn plan_with_dot(lines: [List<Point>], division: Division, dot: Point) -> List<V
 }
 
 fn expect_route_keeps_to_last_line(lines: [List<Point>], visits: [Visit], dot: Point) {
-  grooves = [last_line(lines)] + cut_paths(visits)
+  grooves = [last_line(lines)] + reported_paths(visits)
   for move in visits[visits.size - 1].route {
     expect distance(move.to, dot) <= 2.0 or grooves.any(groove => is_near(move.to, groove, 1.0))
   }
@@ -211,7 +84,7 @@ test "a route into a fill is reported from where it leaves the last line" (
   expect_route_keeps_to_last_line(lines, visits, dot)
 
   // It takes one cut, unless the groove of an earlier one lies on the way.
-  made = cut_paths(visits.last_items(1))
+  made = reported_paths(visits.last_items(1))
   expect made.size == 1 or cuts(visits).size > made.size
 
   // The search goes in eight directions, so a cut may be 9% over the shortest, and a site long.
@@ -225,7 +98,7 @@ fn expect_fill_unharmed(lines: [List<Point>], dot: Point) {
   (real, reported) = (pressed_bed(visits, Footing.all), pressed_bed(visits, [:cut]))
 
   // A ball in the last line moves the sand under it, and a cut can carry some of that along.
-  excused = [last_line(lines)] + cut_paths(visits)
+  excused = [last_line(lines)] + reported_paths(visits)
   for cell, height in real.cells {
     if height == reported.cells[cell] { continue }
     expect excused.any(path => is_near(cell_center(cell % side, cell / side), path, 7.0))
@@ -346,3 +219,9 @@ test "nor do they where a tight arc comes round to run their way" {
   arcs = Pattern { shape: :narrowing_arcs, slant: 251, line_count: 9, dot_line: 0, dot_place: 0 }
   expect_crossings_harmless(arcs, 20, each(120..=140))
 }
+
+test "so is a route among fills, and between a fill's own strokes" (seed: u64) {
+  expect_routes_reported(design(seed, fills, 3))
+}
+
+test "nor does a cut among fills" (seed: u64) { expect_no_needless_cut(design(seed, fills, 3)) }
