@@ -1,7 +1,10 @@
 import math { tau }
-import ./bed
+import random
+import server/scenarios { CommandResult, run_command, write_file }
 import ./geometry { polar, subdivided }
+import ./main { with_tool }
 import ./planner { Visit }
+import ./sand_after_wipes { groove_depths }
 import ./testing/beds { press_along }
 
 // A tight spiral outward, which leaves next to no sand within 25 mm of the center.
@@ -61,4 +64,82 @@ test "just the strokes that are seen before the next wipe are listed, in order" 
 
     expect strokes(bed, stages) == if is_wiped { seen } else { seen + unseen }
   }
+}
+
+// A square spiral with turns 1 mm apart, which pushes the sand out from the center.
+fn solid_square() -> Text {
+  "line 0,0 "
+    + List
+      .filled_by(30, i => {
+        n = i + 1
+        "{n},{-i} {n},{n} {-n},{n} {-n},{-n}"
+      })
+      .join(" ")
+}
+
+test "a stroke on too little sand is listed, unless it's wiped before it's shown" with scenarios {
+  set_time_limit(200s)
+  listed = "Faint strokes, on too little sand: 1\n  plan:3\n"
+  (ending, strokes, along, time, faint) = each(
+    ("", "5, 68097", 0, "0:24:09", listed),
+    ("pause 60\nwipe\n", "6, 132186", 185, "0:47:06", listed),
+    ("wipe\n", "6, 132186", 185, "0:46:06", ""),
+  )
+  with_tool(() => {
+    write_file("fill", solid_square())
+    write_file("back", "line -30,-30 0,0\n")
+    write_file(
+      "plan",
+      "wipe\nline 200,0 15,0\nline 15,0 15,15 -15,15 -15,-15 15,-15 15,0\n{ending}",
+    )
+    expect run_command("fill back plan") == CommandResult {
+      stdout: """
+        Strokes: {strokes} mm
+        Routes along grooves: {along} mm
+        Routes that are covered later: 0 mm
+        Time: {time}
+        Cuts across the design: 0, 0 mm
+        {faint}
+        """,
+    }
+  })
+}
+
+// Rings or short lines, spread over the place where a solid disc was wiped. They're too far apart
+// to take each other's sand.
+fn over_wiped_disc(seed: u64) -> (Text, Text) {
+  var rng = random.new(seed)
+  (middle, radius) = (polar(40.0 * rng.float().powi(2), tau * rng.float()), rng.between(40, 60))
+  disc = List.filled_by(radius, i => "circle {middle.x},{middle.y} {i + 1}\n").join("")
+  (hub, are_rings) = (middle + polar(15.0 * rng.float(), tau * rng.float()), rng.chance(0.5))
+  strokes = List.filled_by(5, i => {
+    out = 2.0 + 16.0 * F64(i) + 3.0 * rng.float()
+    if are_rings { return "circle {hub.x},{hub.y} {out}\n" }
+    (at, half) = (hub + polar(out, 2.4 * F64(i)), polar(6.0, tau * rng.float()))
+    "line {at.x - half.x},{at.y - half.y} {at.x + half.x},{at.y + half.y}\n"
+  })
+
+  // A dot on the edge makes the pass run outward.
+  steering = if rng.chance(0.7) { "line 200,0\npause 1\n" } else { "" }
+  ("{disc}wipe\n{steering}", strokes.join(""))
+}
+
+// In levels of sand. Between these two depths, a stroke is near the limit.
+const faded_depth = 12
+const clear_depth = 32
+
+test "a stroke that the sand shows to be faint is listed, and a clear one isn't" with scenarios {
+  set_time_limit(200s)
+  (before, last) = over_wiped_disc(u64(each(0..5)))
+  Log.line("{last} is drawn after {before.lines().last_items(4)}")
+  with_tool(() => {
+    write_file("before", before)
+    write_file("last", last)
+    report = run_command("before last").stdout
+    for i, depths in groove_depths(before, last) {
+      is_listed = report.lines().has("  last:{i + 1}")
+      if depths[depths.size * 2 / 3] <= faded_depth { expect is_listed }
+      if depths[depths.size / 3] >= clear_depth { expect not is_listed }
+    }
+  })
 }

@@ -1,7 +1,6 @@
 import math { tau }
 import random
 import ./geometry { distance, path_length, point, polar }
-import ./testing/measuring { Place }
 import ./testing/plans { cuts_in, plan_of }
 import ./testing/typed { line_through }
 
@@ -100,32 +99,6 @@ test "after a wipe, a design in one piece is cut no more than it must be, in any
   // The search goes in eight directions, so a cut may be 9% over the shortest, and a site long.
   // It may also be carried on for 3 mm under a later piece, to join the one that it leads to.
   expect length <= 1.09 * min(radii[0], 200.0 - radii[3]) + 1.5 + 3.0
-}
-
-// A route along them would leave a band in the wipe's ripples.
-fn expect_way_across_turns(place: Place, is_inward: Bool) {
-  ball = place.point()
-  visits = plan_of(["line {ball.x},{ball.y}", "wipe", if is_inward { "line 0,0" } else { "" }])
-  var inside = 0.0
-  for move in visits[1].route {
-    if move.to.length() < 199.0 { inside += distance(move.from, move.to) }
-  }
-
-  // From near the center, the shortest way to the edge's start may be straight through it.
-  is_through = is_inward and ball.length() < 40.0 and inside <= 1.09 * (ball.length() + 200.0)
-  expect is_through
-    or inside <= 1.25 * (visits[1].stroke.points[0].length() - ball.length()).abs() + 3.0
-}
-
-test "the way to a wipe crosses its turns, and follows only the edge" (
-  place: Place,
-  is_inward: Bool,
-) {
-  expect_way_across_turns(place, is_inward)
-}
-
-test "it crosses them straight where they turn from one of the map's directions to the next" {
-  expect_way_across_turns(Place { x: -1287, y: -12624 }, false)
 }
 
 test "a pause ends a drawing, so no stroke is moved across it" {

@@ -3,11 +3,12 @@
 import math { tau }
 import random
 import ./bed { cell_center, side }
-import ./geometry { Point, center, distance, point, polar, subdivided }
+import ./geometry { center, distance, polar, subdivided }
 import ./network { Footing }
 import ./planner { Visit }
 import ./report { cuts }
 import ./testing/beds { pressed_bed }
+import ./testing/measuring { Place }
 import ./testing/plans { plan_of }
 import ./testing/typed { line_through }
 
@@ -34,13 +35,13 @@ test "in the sand, a route under a later fill leaves no band in it" {
 type Shape = spiral | rings | hatching | wipe
 
 // A round or square fill, with `count` gaps from its middle to its outermost lines.
-data Cover { shape: Shape, middle: Point, slant: F64, gap: F64, count: Size }
+data Overlay { shape: Shape, middle: Point, slant: F64, gap: F64, count: Size }
 
-const wipe = Cover { shape: :wipe, middle: center, slant: 0.0, gap: 2.0, count: 100 }
+const wipe = Overlay { shape: :wipe, middle: center, slant: 0.0, gap: 2.0, count: 100 }
 
-fn Cover.reach(self) -> F64 { @gap * F64(@count) }
+fn Overlay.reach(self) -> F64 { @gap * F64(@count) }
 
-fn Cover.text(self) -> Text {
+fn Overlay.text(self) -> Text {
   match @shape {
     :spiral => @stroke(spiral(@gap, @count))
     :rings =>
@@ -52,12 +53,12 @@ fn Cover.text(self) -> Text {
   }
 }
 
-fn Cover.stroke(self, points: [Point]) -> Text {
+fn Overlay.stroke(self, points: [Point]) -> Text {
   line_through(points.map(at => @middle + at.rotate(polar(1.0, @slant))))
 }
 
 // Returns how far across the lines a place is, unless it's among the outermost ones or beyond them.
-fn Cover.level(self, at: Point) -> F64? {
+fn Overlay.level(self, at: Point) -> F64? {
   upright = (at - @middle).rotate(polar(1.0, -@slant))
   (level, out) = match @shape {
     :hatching => (upright.y, max(upright.x.abs(), upright.y.abs()))
@@ -69,7 +70,7 @@ fn Cover.level(self, at: Point) -> F64? {
 
 // Returns the furthest that a covered route gets while it stays within a groove's width of one
 // line.
-fn Cover.longest_band(self, visits: [Visit]) -> F64 {
+fn Overlay.longest_band(self, visits: [Visit]) -> F64 {
   var longest = 0.0
   for visit in visits {
     for moves in visit.route.split_where(move => move.footing is not :covered) {
@@ -88,10 +89,10 @@ fn Cover.longest_band(self, visits: [Visit]) -> F64 {
 }
 
 // A route that crosses the middle of a spiral or of rings can seem to follow them for 25 mm.
-fn expect_no_band(under: Str, cover: Cover, on_top: Str) {
-  Log.line("{cover} is drawn over {under}")
-  visits = plan_of([under, cover.text(), on_top])
-  expect cover.longest_band(visits[..visits.size - on_top.lines().size]) < 30.0
+fn expect_no_band(under: Str, overlay: Overlay, on_top: Str) {
+  Log.line("{overlay} is drawn over {under}")
+  visits = plan_of([under, overlay.text(), on_top])
+  expect overlay.longest_band(visits[..visits.size - on_top.lines().size]) < 30.0
 }
 
 test "a route under a later fill or wipe crosses its lines, and follows only the outermost" (
@@ -101,19 +102,45 @@ test "a route under a later fill or wipe crosses its lines, and follows only the
   var rng = random.new(seed)
   (middle, gap) = (polar(40.0 * rng.float(), tau * rng.float()), 1.5 + 3.5 * rng.float())
   count = (70.0 / gap).to_int() else panic("it's small")
-  cover = if shape is :wipe {
+  overlay = if shape is :wipe {
     wipe
   } else {
-    Cover { shape, middle, slant: tau * rng.float(), gap, count }
+    Overlay { shape, middle, slant: tau * rng.float(), gap, count }
   }
 
   dots = List.filled_by(3, _ => {
-    cover.stroke([polar(0.9 * cover.reach() * rng.float().sqrt(), tau * rng.float())])
+    overlay.stroke([polar(0.9 * overlay.reach() * rng.float().sqrt(), tau * rng.float())])
   })
 
-  expect_no_band(dots.join("\n"), cover, if rng.chance(0.5) { "line 0,0" } else { "" })
+  expect_no_band(dots.join("\n"), overlay, if rng.chance(0.5) { "line 0,0" } else { "" })
 }
 
 test "so does the way between two dots that are wiped" {
   expect_no_band("line 27,-170\nline 150,-20", wipe, "line 0,0")
+}
+
+// A route along them would leave a band in the wipe's ripples.
+fn expect_way_across_turns(place: Place, is_inward: Bool) {
+  ball = place.point()
+  visits = plan_of(["line {ball.x},{ball.y}", "wipe", if is_inward { "line 0,0" } else { "" }])
+  var inside = 0.0
+  for move in visits[1].route {
+    if move.to.length() < 199.0 { inside += distance(move.from, move.to) }
+  }
+
+  // From near the center, the shortest way to the edge's start may be straight through it.
+  is_through = is_inward and ball.length() < 40.0 and inside <= 1.09 * (ball.length() + 200.0)
+  expect is_through
+    or inside <= 1.25 * (visits[1].stroke.points[0].length() - ball.length()).abs() + 3.0
+}
+
+test "the way to a wipe crosses its turns, and follows only the edge" (
+  place: Place,
+  is_inward: Bool,
+) {
+  expect_way_across_turns(place, is_inward)
+}
+
+test "it crosses them straight where they turn from one of the map's directions to the next" {
+  expect_way_across_turns(Place { x: -1287, y: -12624 }, false)
 }

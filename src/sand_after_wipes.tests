@@ -1,4 +1,5 @@
-// These look at the sand itself after several wipes.
+// These measure the sand itself after several wipes: how deep new grooves come out, and what's left
+// of old ones. Which strokes the report lists as faint is tested in faint.tests.
 import ./bed { Bed, cells_per_mm, side }
 import ./geometry { Point, distance, polar, subdivided }
 import ./testing/beds { finished_bed }
