@@ -35,17 +35,17 @@ test "any path is followed within the limits" (a: Place, b: Place, shoulder: u8,
   check_path([a.point(), b.point()], Int(shoulder) + 1, Int(elbow) + 1)
 }
 
-test "so is a line through the center, or just past it" {
+test "a line through the center, or just past it, is followed within the limits" {
   miss = each(0.0, 0.01, -0.03, 0.1, 0.5, -2.0)
   check_path([point(-5.0, miss), point(5.0, miss), center, point(0.0, -3.0)], 90, 120)
 }
 
-test "so is any turn at the center" (a: Place, b: Place, c: Place) {
+test "any turn at the center is followed within the limits" (a: Place, b: Place, c: Place) {
   size = each(0.002, 0.01, 1.0)
   check_path([a.point().scale(size), center, b.point().scale(size), c.point().scale(size)], 90, 120)
 }
 
-test "so is the edge of the table" {
+test "the edge of the table is followed within the limits" {
   check_path(List.filled_by(700, i => polar(200.01, F64(i) / 100.0)), 90, 120)
 }
 

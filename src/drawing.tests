@@ -41,7 +41,7 @@ test "a wipe splits a file into drawings" {
     is [:wipe("a:1"), :strokes([_, _]), :wipe("a:4"), :strokes([_])]
 }
 
-test "so does a pause" {
+test "a pause splits a file into drawings" {
   expect parse("a", "pause 1\nline 0,0\nline 1,1\n pause\t86400 # a day\npause 090\nline 2,2")
     is [:pause(1), :strokes([_, _]), :pause(86_400), :pause(90), :strokes([_])]
 }

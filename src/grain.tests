@@ -115,7 +115,7 @@ test "a route under a later fill or wipe crosses its lines, and follows only the
   expect_no_band(dots.join("\n"), overlay, if rng.chance(0.5) { "line 0,0" } else { "" })
 }
 
-test "so does the way between two dots that are wiped" {
+test "the way between two dots that are wiped crosses the wipe's turns" {
   expect_no_band("line 27,-170\nline 150,-20", wipe, "line 0,0")
 }
 
@@ -141,6 +141,6 @@ test "the way to a wipe crosses its turns, and follows only the edge" (
   expect_way_across_turns(place, is_inward)
 }
 
-test "it crosses them straight where they turn from one of the map's directions to the next" {
+test "the way to a wipe goes straight on where its grain changes direction on the map" {
   expect_way_across_turns(Place { x: -1287, y: -12624 }, false)
 }

@@ -62,7 +62,7 @@ test "every stroke is drawn once and whole, in one unbroken journey" (sketches: 
   expect_whole_journey(drawings_of(sketches))
 }
 
-test "so is every stroke of any design" (seed: u64) {
+test "every stroke of any generated design is drawn once and whole" (seed: u64) {
   expect_whole_journey(items_in(design(seed, Figure.all, 5, has_wipe: seed % 4 == 0)))
 }
 

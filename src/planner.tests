@@ -30,7 +30,7 @@ test "the ball goes back along its grooves" {
   expect visits.size == 4 and cuts_in(visits).is_empty()
 }
 
-test "it uses the grooves of an earlier drawing, and the lines of a later one" {
+test "a route uses the grooves of an earlier drawing, and the lines of a later one" {
   (bridge, islands) = ("line -60,-21 60,21", "circle -70,-21 10\ncircle 70,21 10")
   expect cuts_in(plan_of([bridge, islands])).is_empty()
   expect cuts_in(plan_of([islands, bridge])).is_empty()

@@ -10,9 +10,11 @@ test "a route among outlines is reported, unless it's in an open groove or cover
   expect_routes_reported(design(seed, outlines, 8))
 }
 
-test "so is a route among both" (seed: u64) { expect_routes_reported(design(seed, Figure.all, 6)) }
+test "a route among outlines and fills is reported, unless it's harmless" (seed: u64) {
+  expect_routes_reported(design(seed, Figure.all, 6))
+}
 
-test "so is a route after a wipe" (seed: u64) {
+test "a route after a wipe is reported, unless it's in an open groove or covered" (seed: u64) {
   expect_routes_reported(design(seed, Figure.all, 4, has_wipe: true))
 }
 
@@ -33,7 +35,7 @@ test "no cut among outlines has a harmless way round, or is longer than it need 
   expect_no_needless_cut(design(seed, outlines, 8))
 }
 
-test "nor does a cut among both, or after a wipe" (seed: u64) {
+test "no cut among outlines and fills, or after a wipe, has a better way" (seed: u64) {
   expect_no_needless_cut(design(seed, Figure.all, 6, has_wipe: seed % 4 == 1))
 }
 
@@ -41,7 +43,7 @@ test "in the sand, a route that isn't reported leaves no groove of its own" (see
   expect_no_groove_left(design(seed, Figure.all, 4))
 }
 
-test "nor does one before a wipe or after it" {
+test "in the sand, an unreported route before or after a wipe leaves no groove of its own" {
   set_time_limit(120s)
   expect_no_groove_left(design(u64(each(0..3)), Figure.all, 4, has_wipe: true))
 }

@@ -73,7 +73,7 @@ test "the seventh boat has all its strokes, with a wipe after each of the others
   expect faded_strokes("{boat}wipe\n".repeat(6), boat) == []
 }
 
-test "so does the fifth flower" {
+test "the fifth flower has all its strokes, with a wipe after each of the others" {
   set_time_limit(400s)
   expect faded_strokes("{flower}wipe\n".repeat(4), flower) == []
 }

@@ -71,7 +71,7 @@ test "passes take turns, end near the next strokes, and are no more than that ta
   expect_rules_of_rows(parts, plan_parts(parts, is_one_file))
 }
 
-test "so they do where a row is as near the center as the edge, or the last has no strokes" {
+test "passes keep their rules where a row is as near the center as the edge, or has no strokes" {
   parts: List<Part> = each(
     [:wipe, :dot(100), :wipe, :dot(30), :dot(170), :wipe],
     [:dot(0), :wipe, :wipe, :wipe, :dot(101), :wipe, :wipe, :dot(0)],

@@ -163,7 +163,10 @@ test "a route into a fill is reported, however its rows wiggle" (
   expect_route_keeps_to_last_line(lines, plan_with_dot(lines, division, dot), dot)
 }
 
-test "and what isn't reported leaves their sand as it was" (wiggles: Wiggles, gap: FillGap) {
+test "in the sand, a route that isn't reported leaves wiggly rows as they were" (
+  wiggles: Wiggles,
+  gap: FillGap,
+) {
   lines = wiggles.lines(gap)
   expect_fill_unharmed(lines, wiggles.dot(lines))
 }
@@ -215,13 +218,17 @@ test "lines that cross a fill's last line don't block it" (
   expect_crossings_harmless(pattern, gap, degrees)
 }
 
-test "nor do they where a tight arc comes round to run their way" {
+test "lines that cross a fill's last arc don't block it where it comes round to run their way" {
   arcs = Pattern { shape: :narrowing_arcs, slant: 251, line_count: 9, dot_line: 0, dot_place: 0 }
   expect_crossings_harmless(arcs, 20, each(120..=140))
 }
 
-test "so is a route among fills, and between a fill's own strokes" (seed: u64) {
+test "a route among fills, or between a fill's own strokes, is reported unless it's harmless" (
+  seed: u64,
+) {
   expect_routes_reported(design(seed, fills, 3))
 }
 
-test "nor does a cut among fills" (seed: u64) { expect_no_needless_cut(design(seed, fills, 3)) }
+test "no cut among fills has a harmless way round, or is longer than it need be" (seed: u64) {
+  expect_no_needless_cut(design(seed, fills, 3))
+}

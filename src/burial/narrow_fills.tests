@@ -66,7 +66,7 @@ test "one line that wiggles within 10 mm is never cut, whatever its shape" (
   expect not is_cut(drawings, center)
 }
 
-test "nor is a pair of long lines, with a row of beads between them or beside them" (seed: u64) {
+test "a pair of long lines is never cut, with a row of beads between or beside them" (seed: u64) {
   var rng = random.new(seed)
   strip = Strip { slant: tau * rng.float(), bend: 0.0 }
   (radius, gap) = (1.0 + rng.float(), 3.0 + 3.0 * rng.float())

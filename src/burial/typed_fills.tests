@@ -63,7 +63,7 @@ test "a fill buries a groove that runs across it, between its lines too" {
     == [6.0]
 }
 
-test "so is the way back into a square spiral that twists as it grows" {
+test "the way back into a square spiral that twists as it grows is one cut" {
   corners = List.filled_by(50, i => polar(F64(i) / 2.0, F64(i) * 1.6))
   spiral = line_through(corners)
   [cut] = cuts_in(plan_of([spiral, "line 1.6,4.1"])) else panic("one cut")

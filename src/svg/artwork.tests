@@ -78,7 +78,7 @@ test "what a child or a copy shows again is drawn" {
   for body in cases { expect starts_of(body) == "0,0:2" }
 }
 
-test "any other color, any width, and a line with only a fill are drawn" {
+test "any color but `transparent`, any width, and a line with only a fill are drawn" {
   paint = each(
     "fill='rgba(0,0,0,0)'",
     "fill='#0000'",
@@ -292,7 +292,7 @@ test "what's no valid paint neither shows a shape nor hides it" {
   expect shows_with(each("fill", "stroke"), each(not_paints), under) == (under == "red")
 }
 
-test "nor does a `display` that only starts like a real one" {
+test "a `display` that only starts like a real one doesn't show a hidden shape" {
   expect starts_of("<line display='none' style='display:{each("blocky", "nonesuch", "flex 1")}'/>")
     == ""
   shown = each("block", "inline flow-root", "inline-block", "table-row")

@@ -37,7 +37,7 @@ test "`marker` sets all three markers" {
   expect markers.map(marker => copy style[marker]) == ["none", "url(#b)", "none"]
 }
 
-test "any other rule that sets what shows is refused at its line" {
+test "a rule that sets what shows, and isn't a plain class rule, is refused at its line" {
   rule = each(
     `path { fill: none }`,
     `rect { fill-opacity: 0 }`,
@@ -61,7 +61,7 @@ test "any other rule that sets what shows is refused at its line" {
   }
 }
 
-test "other rules are passed over if they set nothing that matters" {
+test "a rule of any kind is passed over if it sets nothing that matters" {
   rules = `@charset "utf-8"; @font-face { src: url(a;b) } svg { width: 9em } g { stroke-width: 2 }`
   expect style_with(rules + ` .a { fill: none }`, "class='a'") == Map.of_pairs([("fill", "none")])
 }

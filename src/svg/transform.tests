@@ -67,7 +67,7 @@ test "a list of transforms is flat just if one of them leaves no area" (parts: P
   expect parse(text).is_flat() == parts.any(part => part.leaves_no_area())
 }
 
-test "one that's only very thin isn't flat" {
+test "a transform that only makes a shape very thin isn't flat" {
   expect not parse(each("rotate(30) scale(1 1e-9) rotate(17)", "matrix(1 1 1 1.000001 0 0)"))
     .is_flat()
 }

@@ -40,13 +40,13 @@ const refused: List<(Str, Cause)> = [
   ("<line style='opacity: calc(1 - 1)'/>", :variable),
 ]
 
-test "whatever else changes which lines show is refused at its line" {
+test "text, images and whatever else can't be drawn are refused at their line" {
   for (body, cause) in refused {
     expect strokes_with(body) fails Refusal { line: 2, cause, .. }
   }
 }
 
-test "it's passed over if it's hidden or unused" {
+test "what can't be drawn is passed over if it's hidden or unused" {
   (before, after) = each(
     ("<g display='none'>", "</g>"),
     ("<g opacity='0'>", "</g>"),
@@ -59,7 +59,7 @@ test "it's passed over if it's hidden or unused" {
   }
 }
 
-test "it's passed over if it changes no line" {
+test "what can't be drawn is passed over if it changes no line" {
   cases = [
     "<text> <title>a</title><tspan/><tspan display='none'>a</tspan></text>",
     "<text fill='none'>a</text>",
@@ -72,7 +72,7 @@ test "it's passed over if it changes no line" {
   for body in cases { expect strokes_with(body) == strokes_with("") }
 }
 
-test "a shape is drawn if none of that applies to it" {
+test "a shape is drawn if its markers, clipping, variables and the like change nothing" {
   cases = [
     "<circle r='1' style='marker:none; clip-path:none; mask:none; transform:none; width:9em'/>",
     "<circle r='1' marker-end='url(#a)' filter='url(#b)' transform-origin='center'/>",
@@ -128,7 +128,7 @@ test "whatever a browser would load or run by itself is refused, wherever it is"
   expect strokes_around(tag) fails Refusal { line: 2, cause, .. }
 }
 
-test "what it wouldn't is passed over" {
+test "a link or a handler that a browser wouldn't load or run by itself is passed over" {
   tag = each(
     "<link {xhtml} rel='license' href='a.html'/>",
     "<link {xhtml} rel='stylesheet'/>",
