@@ -14,6 +14,16 @@ test "a bad or missing drawing is refused" with scenarios {
   })
 }
 
+test "a circle may run along the edge, but not a millimeter beyond it" with scenarios {
+  with_tool(() => {
+    write_file("plan", "circle 0,0 200\ncircle 1,0 200\n")
+    expect run_command("plan") == CommandResult {
+      exit_code: 1,
+      stderr: "sand: plan:2: this goes more than 200 mm from the center\n",
+    }
+  })
+}
+
 test "a bad pause names its line" with scenarios {
   (plan, line) =
     each(("pause 5\nline 0,0 100,0\npause 1.5\n", 3), ("pause 86400\npause 86401\n", 2))

@@ -36,9 +36,19 @@ test "the ball goes at the speed that's asked for" with scenarios {
   })
 }
 
+test "the joints' limits slow the ball down" with scenarios {
+  with_tool(() => {
+    write_file("plan", "line 0,0 100,0\n")
+    expect run_command("plan --shoulder-limit 45 --elbow-limit 10") == unbroken(1, 100, 8)
+  })
+}
+
 test "speeds have to be positive" with scenarios {
   option = each("--speed", "--shoulder-limit", "--elbow-limit")
-  with_tool(() => { expect run_command("dash {option} 0").exit_code == 2 })
+  with_tool(() => {
+    refused = run_command("dash {option} 0")
+    expect refused.exit_code == 2 and refused.stdout == "" and refused.stderr.contains(option)
+  })
 }
 
 test "a pause may be a file of its own" with scenarios {

@@ -28,14 +28,16 @@ test "an output never replaces a drawing or the other output" with scenarios {
     expect run_command("dash --steps ./dash")
       == CommandResult { exit_code: 2, stderr: "sand: ./dash would overwrite dash\n" }
     expect run_command("dash --picture dash").exit_code == 2
-    expect run_command("dash --steps out --picture ./out").exit_code == 2
+    expect run_command("dash --steps out --picture ./out")
+      == CommandResult { exit_code: 2, stderr: "sand: ./out would overwrite out\n" }
     expect read_file("dash") == "line 0,0 20,0\n"
   })
 }
 
 test "an output that can't be written is an error" with scenarios {
   with_tool(() => {
-    expect run_command("dash --steps nowhere/out").exit_code == 3
+    expect run_command("dash --steps nowhere/out")
+      == CommandResult { exit_code: 3, stderr: "sand: \"nowhere/out\": no such file or folder\n" }
   })
 }
 
