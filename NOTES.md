@@ -50,13 +50,18 @@ None.
 ### Ground that's covered later
 - Ground counts as covered later if later grooves take in the middle 4 mm of the ball's mark before
   the next pause.
+- A wipe or a fill covers the grooves under it, but doesn't put their sand back. So a stroke that ran the
+  same way as its lines can leave a band in them. Routes cross those lines instead, and follow only the
+  outermost, which can be a long way round.
 - A route under a later fill or wipe goes up to about 20 mm further across its lines, to save going 1 mm
   along an inner one. Where several will cover a place before the next pause, the last one's lines
   count. That may change which stroke is next, but not within a fill that's been begun and that nothing
   will cover. Once a drawing has taken long to plan, routes that go under 6 mm along such lines are kept.
-- A covered route's slight trace and a wiped stroke's ring aren't cuts, and don't break rule 4.
+- A covered route's slight trace isn't reported. Neither that nor a wiped stroke's ring breaks rule 4.
 
 ### Fills and buried grooves
+- A fill's lines may be at any slant, straight or curved, and in one stroke or many. Lines that cross or
+  meet without making a solid patch aren't one.
 - Lines are side by side if they part by less than 1 mm in 3. They make a fill if the outer ones are
   over 6 mm apart, so two lines never do. That limit and the widest gap, also 6 mm, allow 0.1 mm for
   rounding. Lines that are 1 mm apart or less share one groove.
@@ -65,7 +70,9 @@ None.
   sharper than a right angle, or where it keeps bending more tightly than a circle 7 mm across.
 - Lines that are shorter, or that wiggle or fan out so that no three are side by side, make a fill where
   they run the same way within 6 mm of each other, in a solid patch 18 mm across. That counts their
-  grooves' width. The ball may go back along a narrower strip with no report.
+  grooves' width. The ball may go back along a narrower strip with no report. So one zigzag, wave or
+  row of beads that's under 12 mm high isn't a fill. If rows of tight waves are more than 5.5 mm apart,
+  a stretch of one may now and then be taken for an open groove.
 - A later drawing can add lines to a fill's edge. Lines that it draws on top aren't part of that fill.
 - Going along a buried groove is a cut. A line of a fill is buried once a later line runs beside it. So
   is any older groove under the fill, and any turn, corner or stroke of up to 28 mm that was drawn
@@ -76,6 +83,7 @@ None.
 
 ### Wipes
 - A pass is a spiral with turns 2 mm apart, and leaves fine ripples.
+- A pass carries some sand the way that it runs, and sand may also creep over a long run.
 - A row is one or more wipes with no strokes between them, in one file or several. Pauses don't break a
   row, or count in choosing its passes.
 - A row ends at the center if the drawings from there to the next wipe come at least as near the center
@@ -85,46 +93,68 @@ None.
   The run's first pass may go either way, so the first row never needs one more.
 
 ### Faint strokes
-- A faint stroke is listed once, however many designs it shows in, and even if later strokes cover it.
-- Only the sand that the wipe left counts, and not what's been drawn since. A dot is faint if it would
+- The 0.975 mm is an average from the line to 6 mm out, on whichever side has less. That much makes a
+  groove about 0.4 mm deep. After six solid discs with a wipe after each, five more bring the sand back.
+- Faint strokes are listed in the order drawn. Each is listed once, however many designs it shows in, and
+  even if later strokes cover it. A pass is never listed, and nor is a stroke with no wipe before it.
+- Only the sand that the last wipe left counts, and not what's been drawn since. A dot is faint if it would
   be as a line along each axis.
 
 ### Pauses
 - A pause's seconds are plain digits, so `+5`, `5.0`, `1e3` and `1,000` are mistakes.
+- The ball waits where the last stroke or pass ended, or at the center if there's been none. The one
+  picture is of the end.
+- Pauses in a row add up, and `--speed` doesn't change them. The report's time includes even one at the
+  very end, and its hours may go past 24. A pause isn't counted as a stroke.
 - The ball doesn't creep up on the magnet during a pause, and no joint saves up time, so every later
   step is put off by exactly the pause.
-- Adding a pause can change the routes above it, and add cuts and faint strokes to the report.
+- The routes above a pause are planned as if the run ended there, so adding one can change them, and add
+  cuts and faint strokes to the report. But the drawings below a pause still help to decide where a wipe
+  above it ends, which can lengthen the cut from there.
 - A wipe that takes two passes makes both before a pause below it.
 
 ### Files
-- With neither `--picture` nor `--steps`, only the report is printed. An output may replace an old
-  file, but never one of the drawings, a placed SVG, the other output or the file that the report is
-  sent to. A symbolic link to that last file counts as naming standard output, so it gets both.
-- The NAME on an `svg` line may go up with `..`, follow links or start at `/`. It's read as SVG whatever
-  it ends in.
+- An output may replace an old file, but not the one that the report is sent to, as in `--steps x > x`.
+  A symbolic link to that file counts as naming standard output, so it gets both.
+- A drawing's `.svg` may be in any case. The NAME on an `svg` line is read as SVG whatever it ends in.
+  It's the rest of the line before any comment, and may go up with `..`, follow links or start at `/`.
+- An `svg` line's radius is above 0. If one of its strokes lands over 200 mm from the center, the error
+  names that line. Otherwise the report and errors give the SVG's name as it was typed, and the line
+  where the shape's own tag starts. A refused SVG leaves no output.
 - An SVG may be in UTF-8, UTF-16 or a one-byte encoding that it declares. The entities in its doctype
   are filled in, but one that holds tags, other entities or another file is refused where it's used.
   It needn't declare its namespaces.
 
 ### What an SVG shows
-- As in a browser, a shape with no width, height or radius and a `polyline` of one point don't show.
-  A line or a subpath of no length is a dot.
-- A `fill-opacity` or `stroke-opacity` may be a percentage, and one below 0 counts as 0.
+- The artwork stays the way up that a browser shows it, and shapes off the page count. Its strokes are
+  treated as if they'd been typed, in the file's order and direction. Curves are as true as typed ones,
+  however much they're enlarged.
+- Each subpath that's more than a move is a stroke, as is each other shape, and closed ones are loops.
+  A line or a subpath of no length is a dot. A `rect` keeps its rounded corners, and a `line` that has
+  only a fill is drawn. What's in `defs` is drawn only by a `use`.
+- As in a browser, a shape with no width, height or radius, a `polyline` of one point, and anything that
+  a transform squashes flat don't show.
+- A shape is hidden by `display`, `visibility` or an `opacity` of 0, or if its `stroke` and `fill` are both
+  `none`. Either counts as `none` if it's `transparent`, or if its `fill-opacity` or `stroke-opacity` is 0.
+  Those may be percentages, and one below 0 counts as 0.
+- Those properties come from attributes, `style` and plain class rules, such as `.a, .md\:b {…}`. They're
+  inherited and overridden as in a browser.
 - Any CSS color or `url(…)` is a valid paint, and is drawn, even `rgba(0,0,0,0)` or a `url` that leads
   nowhere. So is a color that a browser has to work out, such as `color-mix(…)`, whatever its arguments.
+  Anything else, such as `null`, is passed over, so the paint that it would have overridden counts.
 - A link is a group. So is a `switch` with only one choice that a browser could make, as Illustrator
-  writes. Filters and patterns are ignored, like colors, and so are tags that a browser doesn't know.
+  writes. Filters and patterns are ignored, like colors. So are titles, metadata, comments, a doctype,
+  editors' own tags and tags that a browser doesn't know.
 
 ### Which SVGs are refused
-- These are refused, as well as what README.md lists: any other `switch`, `systemLanguage`,
-  `foreignObject`, Inkscape's flowed text, animation, scripts, a style sheet in another file or in an
-  XHTML tag, a transform or a shape's geometry that's set by a style, `transform-origin`, and a `var()`
-  that could hide a shape.
+- These are refused, as well as what README.md lists: a `switch` with several choices, `systemLanguage`,
+  `foreignObject`, Inkscape's flowed text, a style sheet in an XHTML tag, a transform or a shape's
+  geometry that's set by a style, `transform-origin`, and a `var()` that could hide a shape.
 - A handler that runs by itself, such as `onload` or `onerror`, is a script. One that waits for the
   viewer, such as `onclick`, is passed over.
 - A style rule that isn't a plain class rule is refused for what it sets, even if it matches nothing.
 - An image isn't hidden by a `stroke` and `fill` of `none`, and nor are a path's markers.
-- A hidden shape's broken path data is passed over. So are blank text, and a clipped group, a symbol or
+- A hidden shape's units and broken path data are passed over. So are blank text, and a clipped group, a symbol or
   an inner `svg` with nothing showing inside. A broken transform or a bad `use` is passed over only if
   it's unused, or hidden by `display` or `opacity`.
 - The limit of 10,000 strokes is for each SVG, and counts copies.

@@ -1,4 +1,4 @@
-// Finds the strokes that show in an SVG. README.md says what's drawn, and what's refused.
+// Finds the strokes that show in an SVG. README.md and NOTES.md say what's drawn and refused.
 import ../geometry { Point }
 import ./cascade { style_of }
 import ./css { Sheet }
