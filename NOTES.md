@@ -154,9 +154,9 @@ None.
   viewer, such as `onclick`, is passed over.
 - A style rule that isn't a plain class rule is refused for what it sets, even if it matches nothing.
 - An image isn't hidden by a `stroke` and `fill` of `none`, and nor are a path's markers.
-- A hidden shape's units and broken path data are passed over. So are blank text, and a clipped group, a symbol or
-  an inner `svg` with nothing showing inside. A broken transform or a bad `use` is passed over only if
-  it's unused, or hidden by `display` or `opacity`.
+- A hidden shape's units and broken path data are passed over. So are blank text, and a clipped group,
+  a symbol or an inner `svg` with nothing showing inside. A broken transform or a bad `use` is passed over
+  only if it's unused, or hidden by `display` or `opacity`.
 - The limit of 10,000 strokes is for each SVG, and counts copies.
 - A refusal names the tag or the style rule at fault, and then any `use` or `style` tag that led to it.
   For artwork with nothing to draw or only one point, that's the `svg` tag.
