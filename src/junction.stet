@@ -8,45 +8,45 @@ import ./knots { Knots, for_joined_sites }
 // A junction that has more knots than this is crowded.
 const crowd_size = 100
 
-pub type Junction {
-  joined: List<u32> = [],
-  has_been_crowded: Bool = false,
+// `waiting` has the entrances that were taken out of the crowd, and the last is the one on offer.
+// It's boxed since few junctions need it, and searches are quicker if they're all small.
+type Crowding = never_crowded | thinned(waiting: Box<List<u32>>)
 
-  // The entrances that were taken out of a crowd. The last is the one on offer.
-  waiting: List<u32> = [],
-}
+pub type Junction { joined: List<u32> = [], crowding: Crowding = :never_crowded }
 
 pub fn Junction.new() -> Junction { Junction {} }
 
 pub fn Junction.add(edit self, knot: Int) { @joined.push(u32(knot)) }
 
-pub fn Junction.is_empty(self) -> Bool { @joined.is_empty() and @waiting.is_empty() }
+pub fn Junction.is_empty(self) -> Bool { @joined.is_empty() and @crowding is :never_crowded }
 
 // A crowd may have let this knot go, and needs it now that it's the latest groove.
 pub fn Junction.note_drawn(edit self, knot: Int) {
-  if @has_been_crowded { @add(knot) }
+  if @crowding is :thinned(_) { @add(knot) }
 }
 
 // Visits the knots that are on offer. Call `prune` first.
 pub fn Junction.for_knots(self, visit: fn(Int)) {
-  if @waiting.last() is some(entrance) { visit(entrance) }
+  if @crowding is :thinned(waiting) and waiting.last() is some(entrance) { visit(entrance) }
   for knot in @joined { visit(knot) }
 }
 
 // Forgets the knots that are buried or not needed, and the waiting entrances that have been drawn.
 pub fn Junction.prune(edit self, edit knots: Knots) {
   if @joined.size > crowd_size { @thin_crowd(edit knots) }
-  while @waiting.last() is some(knot) and not knots.is_entrance(knot) { _ = @waiting.pop() }
+  if edit @crowding is :thinned(waiting) {
+    while waiting.last() is some(knot) and not knots.is_entrance(knot) { _ = waiting.pop() }
+  }
+
   @joined.retain(knot => knots.is_open(knot))
 }
 
 // Of the knots that lead to the same sites, this keeps the latest.
 fn Junction.thin_crowd(edit self, edit knots: Knots) {
-  @has_been_crowded = true
-  var kept = List<u32>(), reached = List<Int>()
+  var kept = List<u32>(), entrances = List<u32>(), reached = List<Int>()
   for knot in reverse replace(edit @joined, []) {
     if knots.is_entrance(knot) {
-      @waiting.push(knot)
+      entrances.push(knot)
     } else if knots.is_open(knot) {
       known = reached.size
       for near in knots.before(knot)..=knots.after(knot) {
@@ -59,4 +59,9 @@ fn Junction.thin_crowd(edit self, edit knots: Knots) {
   }
 
   @joined = kept.reversed()
+  if edit @crowding is :thinned(waiting) {
+    waiting.append(entrances)
+  } else {
+    @crowding = :thinned(Box.of(entrances))
+  }
 }
