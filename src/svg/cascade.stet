@@ -20,20 +20,23 @@ pub fn style_of(element: Element, sheet: Sheet) -> Style {
     if sheet.by_class.get(class) is some(declared) { found.extend(declared) }
   }
 
-  own = without_comments(element.attributes.get("style") else "")
-  found.append(declarations(own, sheet.rule_count + 1))
+  if element.attributes.get("style") is some(own) {
+    found.append(declarations(without_comments(own), sheet.rule_count + 1))
+  }
+
   found.sort_by(declared => (declared.is_important, declared.order))
 
   var style = Style()
-  for declared in found {
+  for declared in take found {
     if not is_keyword(declared.value) and not is_valid(declared.property, declared.value) {
       continue
     }
 
-    style[declared.property] = declared.value
     if declared.property == "marker" {
       for marker in markers { style[marker] = declared.value }
     }
+
+    style[declared.property] = declared.value
   }
 
   style

@@ -96,7 +96,8 @@ pub fn declarations(block: Str, order: Int) -> List<Declaration> {
   var found = List<Declaration>()
   for text in split_outside(block, ";") {
     (written, some(setting)) = text.cut(':') else continue
-    name: Text = plain(written).trim_prefix("-webkit-")
+    full_name = plain(written)
+    name = full_name.trim_prefix("-webkit-")
     property = if name == "mask-image" { "mask" } else { name }
     (value, priority) = setting.cut('!')
     is_important = priority.map(plain) == "important"
